@@ -1,0 +1,174 @@
+// The river's water: how it divides at forks, and when a channel chokes. There's no geometry here.
+//
+// A reach is a stretch of channel that begins at a fork, and is known by a number. Only the mouths
+// store any water. What a reach carries is whatever comes out of the mouths below it.
+
+pub const river_flow = 100
+
+// One unit of water can keep this many meters of clean channel open.
+pub const meters_per_unit = 2500
+
+// A channel stays clean only while it has a unit of water for each stretch of this many meters.
+const clean_meters_per_unit = 600
+
+// The growing end of a channel. Its `length` is in meters from the old shore, and its `silt` is
+// counted as the extra meters that would hold the water back as much.
+pub data Mouth { reach: Int, upstream: List<Int> = [], flow: Int, length: Size = 0, silt: Size = 0 }
+
+pub data Fork { arriving: Int, left: Int, right: Int }
+
+// What a month does to a mouth. It grows by `meters`, and takes in `silt` from the land around it.
+// Its `muddiness` is how fast it silts for each unit of water that it's short of.
+pub data Wear { meters: u16, silt: u16, muddiness: u8 }
+
+pub fn Mouth.is_too_weak(self) -> Bool { @flow * meters_per_unit < @length + @silt }
+
+// How near the mouth is to choking, from 0 up to 1.
+pub fn Mouth.strain(self) -> F64 { F64(@length + @silt) / F64(@flow * meters_per_unit) }
+
+// A channel that's short of water silts up, and one that has water to spare scours itself clean.
+pub fn Mouth.wear(edit self, wear: Wear) {
+  claim identical(self, Mouth { ..old self, length: old @length + wear.meters, silt: @silt })
+
+  @length += wear.meters
+  shortage = @length / clean_meters_per_unit - @flow
+  @silt = max(0, @silt + wear.silt + shortage * wear.muddiness)
+}
+
+// The branch that would get `flow` of this mouth's water, along with its part of the silt.
+pub fn Mouth.branch(self, reach: Int, flow: Int) -> Mouth {
+  require 0 < flow < @flow
+
+  upstream = @upstream + [@reach]
+  Mouth { reach, upstream, flow, length: @length, silt: @silt * flow / @flow }
+}
+
+fn Mouth.is_fed_by(self, reach: Int) -> Bool { @reach == reach or @upstream.has(reach) }
+
+fn Mouth.flow_in(self, reach: Int) -> Int {
+  if @is_fed_by(reach) { @flow } else { 0 }
+}
+
+// How many reaches two mouths have in common.
+fn Mouth.kinship(self, other: Mouth) -> Int { @upstream.count(reach => other.upstream.has(reach)) }
+
+// Water that arrives at a fork leaves by just one of its branches.
+spec fn takes_one_branch(mouth: Mouth, fork: Fork) -> Bool {
+  goes_left = mouth.is_fed_by(fork.left)
+  goes_right = mouth.is_fed_by(fork.right)
+  mouth.is_fed_by(fork.arriving) == (goes_left or goes_right) and not (goes_left and goes_right)
+}
+
+// The mouths are in order from the left bank to the right.
+pub type River { pub readonly mouths: List<Mouth>, pub readonly forks: List<Fork> }
+  // All of the river's water reaches the sea, and no open mouth is dry.
+  claim @mouths.sum(mouth => mouth.flow) == river_flow
+  claim every mouth in @mouths { mouth.flow >= 1 }
+  // The rest say that the channels form a tree, from which `forks_conserve_water` follows.
+  claim every fork in @forks {
+    every mouth in @mouths { takes_one_branch(mouth, fork) }
+  }
+  claim every i, a in @mouths {
+    every j, b in @mouths { i == j or not a.is_fed_by(b.reach) }
+  }
+  claim every fork in @forks {
+    max(fork.arriving, max(fork.left, fork.right)) <= 2 * @forks.size
+  }
+  claim every mouth in @mouths {
+    mouth.reach <= 2 * @forks.size and every reach in mouth.upstream { reach <= 2 * @forks.size }
+  }
+
+pub fn River.new() -> River {
+  River { mouths: [Mouth { reach: 0, flow: river_flow }], forks: [] }
+}
+
+pub fn River.reach_count(self) -> Int { 2 * @forks.size + 1 }
+
+// The units of water that run through a reach. It's 0 once the reach has silted up.
+pub fn River.flow_in(self, reach: Int) -> Int { @mouths.sum(mouth => mouth.flow_in(reach)) }
+
+// At every fork, the whole units of water leaving equal those arriving.
+pub proof fn forks_conserve_water(river: River) {
+  claim every fork in river.forks {
+    river.flow_in(fork.arriving) == river.flow_in(fork.left) + river.flow_in(fork.right)
+  }
+}
+
+pub fn River.wear(edit self, at: Int, wear: Wear) {
+  require 0 <= at < @mouths.size
+  claim @mouths.size == old @mouths.size and @forks == old @forks
+  claim every i, before in old @mouths {
+    @mouths[i].reach == before.reach and @mouths[i].flow == before.flow
+  }
+
+  @mouths[at].wear(wear)
+}
+
+// Splits the mouth at `at` in two, and sends `left` units of its water down the left branch.
+pub fn River.fork(edit self, at: Int, left: Int) {
+  require 0 <= at < @mouths.size and 0 < left < @mouths[at].flow
+  claim @mouths.size == old @mouths.size + 1
+  claim @mouths[at].flow == left and @mouths[at + 1].flow == old @mouths[at].flow - left
+  claim every i, before in old @mouths {
+    i == at or @mouths[if i < at { i } else { i + 1 }] == before
+  }
+
+  parent = @mouths[at]
+  fork = Fork { arriving: parent.reach, left: @reach_count(), right: @reach_count() + 1 }
+  left_branch = parent.branch(fork.left, left)
+  right_branch = parent.branch(fork.right, parent.flow - left)
+  @mouths[at] = right_branch
+  @mouths.insert(at, left_branch)
+  @forks.push(fork)
+}
+
+// Closes the first mouth that's too weak, and returns it. Only one closes at a time, since its
+// water may be just what saves the next. The last mouth stays, as its water has nowhere else to go.
+pub fn River.choke(edit self) -> Mouth? {
+  spec was = old @mouths
+  claim (result is none) == (was.size == 1 or not was.any(mouth => mouth.is_too_weak()))
+  claim if result is none { identical(self, old self) }
+  claim if result is some(closed) {
+    was.has(closed) and closed.is_too_weak() and @mouths.size == was.size - 1
+  }
+
+  // Every other mouth stays open, and loses no water by it.
+  claim every before in was {
+    result == before
+      or any after in @mouths { after.reach == before.reach and after.flow >= before.flow }
+  }
+
+  if @mouths.size == 1 { return none }
+  at = try @mouths.find_where(mouth => mouth.is_too_weak())
+  closed = @mouths.remove(at)
+  share_out(edit @mouths, closed.flow, heirs_of(closed, @mouths))
+  closed
+}
+
+// A closed channel's water backs up to the last fork that has another way out. These are the
+// positions of the mouths that lie that way.
+fn heirs_of(closed: Mouth, mouths: [Mouth]) -> List<Int> {
+  kinships = mouths.map(mouth => mouth.kinship(closed))
+  closest = kinships.max()
+  List.filled_by(mouths.size, at => at).filter(at => kinships[at] == closest)
+}
+
+// Deals the water out a unit at a time, so that none is lost to rounding.
+fn share_out(edit mouths: List<Mouth>, units: Int, heirs: [Int]) {
+  require units >= 0
+  claim mouths.sum(mouth => mouth.flow) == old mouths.sum(mouth => mouth.flow) + units
+  claim only_gained(old mouths, mouths)
+
+  for unit in 0..units {
+    invariant mouths.sum(mouth => mouth.flow) == old mouths.sum(mouth => mouth.flow) + unit
+    invariant only_gained(old mouths, mouths)
+
+    mouths[heirs[unit % heirs.size]].flow += 1
+  }
+}
+
+spec fn only_gained(before: [Mouth], after: [Mouth]) -> Bool {
+  after.size == before.size and every i, mouth in after {
+    mouth.flow >= before[i].flow and identical(mouth, Mouth { ..before[i], flow: mouth.flow })
+  }
+}
