@@ -1,0 +1,88 @@
+// The seabed, and the sediment that turns it into land. Both are measured in loads.
+import ./chart { Spot, cell_count, columns, rows }
+
+// Sediment settles no more than this many cells from its mouth, along either axis.
+pub const plume_reach = 16
+
+pub type Offset = Int where -plume_reach <= it <= plume_reach
+
+// How far one load is carried from its mouth, in cells.
+pub data Drift { across: Offset, down: Offset }
+
+// A cell's `depth` is how many loads it takes to fill it. It's 0 or less for the old land.
+pub type Seabed { pub readonly depth: List<Int>, pub readonly sediment: List<Int> }
+  claim @depth.size == cell_count and @sediment.size == cell_count
+
+pub fn Seabed.new(take depth: List<Int>) -> Seabed {
+  require depth.size == cell_count
+  claim result.depth == depth and result.sediment.all(loads => loads == 0)
+
+  Seabed { depth, sediment: List.filled(cell_count, 0) }
+}
+
+pub fn Seabed.is_land(self, cell: Int) -> Bool { @sediment[cell] >= @depth[cell] }
+
+pub fn Seabed.is_old_land(self, cell: Int) -> Bool { @depth[cell] <= 0 }
+
+pub fn Seabed.is_new_land(self, cell: Int) -> Bool {
+  claim if result { @sediment[cell] > 0 }
+
+  @is_land(cell) and not @is_old_land(cell)
+}
+
+// How much of the water has been filled in, from 0 for untouched sea to 1 for land.
+pub fn Seabed.fullness(self, cell: Int) -> F64 {
+  if @is_land(cell) { 1.0 } else { F64(@sediment[cell]) / F64(@depth[cell]) }
+}
+
+pub fn Seabed.new_hectares(self) -> Int {
+  var hectares = 0
+  for cell in 0..cell_count {
+    if @is_new_land(cell) { hectares += 1 }
+  }
+
+  hectares
+}
+
+fn landing(mouth: Spot, drift: Drift) -> Int? {
+  Spot { column: mouth.column + drift.across, row: mouth.row + drift.down }.cell()
+}
+
+pub spec fn is_in_plume(cell: Int, mouth: Spot) -> Bool {
+  -plume_reach <= cell % columns - mouth.column <= plume_reach
+    and -plume_reach <= cell / columns - mouth.row <= plume_reach
+}
+
+// Lets one load settle for each drift. Those that are carried off the map are lost.
+pub fn Seabed.deliver(edit self, mouth: Spot, drifts: [Drift]) {
+  claim @depth == old @depth
+  claim every cell in 0..cell_count {
+    @sediment[cell] == old @sediment[cell] + drifts.count(drift => landing(mouth, drift) == cell)
+  }
+
+  claim every cell in 0..cell_count {
+    is_in_plume(cell, mouth) or @sediment[cell] == old @sediment[cell]
+  }
+
+  claim @sediment.sum() <= old @sediment.sum() + drifts.size
+
+  for drift in drifts {
+    if landing(mouth, drift) is some(cell) { @sediment[cell] += 1 }
+  }
+}
+
+// Says of each cell whether there's a way over land to it from `start`.
+pub fn Seabed.joined_to(self, start: Int) -> List<Bool> {
+  var is_joined = List.filled(cell_count, false)
+  var waiting: List<Int> = [start]
+  while waiting.pop() is some(cell) {
+    if is_joined[cell] or not @is_land(cell) { continue }
+    is_joined[cell] = true
+    if cell % columns > 0 { waiting.push(cell - 1) }
+    if cell % columns < columns - 1 { waiting.push(cell + 1) }
+    if cell / columns > 0 { waiting.push(cell - columns) }
+    if cell / columns < rows - 1 { waiting.push(cell + columns) }
+  }
+
+  is_joined
+}
