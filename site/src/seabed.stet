@@ -2,7 +2,7 @@
 import ./chart { Spot, cell_count, columns, rows }
 
 // Sediment settles no more than this many cells from its mouth, along either axis.
-pub const plume_reach = 16
+pub const plume_reach = 20
 
 pub type Offset = Int where -plume_reach <= it <= plume_reach
 

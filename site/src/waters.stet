@@ -1,0 +1,132 @@
+// The sea as a growing channel feels it, and how the channel's tip finds a way through.
+import math { pi, tau }
+
+import ./chart { Point, direction }
+import ./coast { Coast, Island }
+import ./river { Wear }
+import ./seabed { Seabed }
+
+// The growing end of a reach. It holds to its `bearing`, and meanders to either side of that.
+pub data Tip {
+  reach: Int,
+  position: Point,
+  bearing: F64,
+  heading: F64,
+  traveled: F64 = 0.0,
+  // The reaches that it touches at its fork, and so mustn't take for obstacles.
+  kin: List<Int> = [],
+  // The way that it's turning to get round an obstacle, or 0 if it's free.
+  veer: F64 = 0.0,
+}
+
+pub data Waters {
+  coast: Coast,
+  seabed: Seabed,
+  // For each cell, the open reach that runs through it.
+  beds: List<Int?>,
+  // The islands that the delta hasn't reached yet.
+  unreached: List<Island>,
+}
+
+// A channel that comes this near to an island's shore is drawn into the calm water behind it.
+pub const lure_range = 46.0
+
+// These are how sharply a tip turns, in radians for each point that it grows.
+const spreading_turn = 0.0035
+const shoal_turn = 0.012
+const lure_turn = 0.035
+const current_turn = 0.012
+
+// These are a month's silt for a mouth that's shut in, and for one that's cutting through land.
+const blocked_silt = 450
+const crowded_silt = 60.0
+
+pub fn Waters.new(take coast: Coast) -> Waters {
+  beds = List<Int?>.filled(chart.cell_count, none)
+  Waters { seabed: coast.seabed(), beds, unreached: coast.islands, coast }
+}
+
+// Grows a tip that carries `flow` by a month, and returns what that does to its channel.
+pub fn Waters.steer(self, edit tip: Tip, flow: Int) -> Wear {
+  muddiness = @coast.muddiness
+  pull = @room_toward(tip, 0.6) - @room_toward(tip, -0.6)
+  if @is_blocked(tip, tip.position + direction(tip.heading) * 9.0) {
+    if tip.veer == 0.0 { tip.veer = 0.2.copysign(pull) }
+    tip.heading += tip.veer
+    tip.bearing += tip.veer
+    return Wear { meters: 0, silt: blocked_silt, muddiness }
+  }
+
+  step = 0.19 * F64(flow).cbrt()
+  tip.veer = 0.0
+  tip.position += direction(tip.heading) * step
+  tip.traveled += step
+  tip.bearing += (@lure(tip) else (pull * shoal_turn + @drift(tip, flow))) * step
+  tip.heading = tip.bearing + meander(tip)
+  crowding = 1.0 - @room_at(tip, tip.position + direction(tip.heading) * 34.0)
+  Wear {
+    meters: u16((step * chart.meters_per_point).round().to_int_clamped(0, 1000)),
+    silt: u16((crowding * crowding * crowded_silt).to_int_clamped(0, 1000)),
+    muddiness,
+  }
+}
+
+// A channel can't run off the map, into the old land or across another open channel.
+fn Waters.is_blocked(self, tip: Tip, at: Point) -> Bool {
+  cell = chart.cell_at(at) else return true
+  if @seabed.is_old_land(cell) { return true }
+  @beds[cell] is some(reach) and reach != tip.reach and not tip.kin.has(reach)
+}
+
+// This is 1 in open sea, 0 on new land, and less than that at an obstacle.
+fn Waters.room_at(self, tip: Tip, at: Point) -> F64 {
+  if @is_blocked(tip, at) { return -0.6 }
+  1.0 - (chart.cell_at(at).map(cell => @seabed.fullness(cell)) else 1.0)
+}
+
+fn Waters.room_toward(self, tip: Tip, turn: F64) -> F64 {
+  way = direction(tip.bearing + turn)
+  [18.0, 32.0, 48.0].sum(distance => @room_at(tip, tip.position + way * distance)) / 3.0
+}
+
+fn Waters.lure(self, tip: Tip) -> F64? {
+  for island in @unreached {
+    turn = turn_toward(tip.bearing, island.center - tip.position)
+    is_near = chart.distance(tip.position, island.center) < island.radius + lure_range
+    if is_near and turn.abs() < 1.9 { return turn.clamp(-1.0, 1.0) * lure_turn }
+  }
+
+  none
+}
+
+// Channels tend to spread out from the river, and the weak ones go with the current.
+fn Waters.drift(self, tip: Tip, flow: Int) -> F64 {
+  outward = tip.position - chart.source + chart.point(0.0, -40.0)
+  swept = @coast.current * tip.bearing.cos() / F64(flow).sqrt()
+  turn_toward(tip.bearing, outward) * spreading_turn + swept * current_turn
+}
+
+// The shortest turn from a heading to a direction.
+fn turn_toward(heading: F64, way: Point) -> F64 {
+  (way.x.atan2(-way.y) - heading + pi).floor_mod(tau) - pi
+}
+
+// Each reach has bends of its own, which only begin once it has left its fork.
+fn meander(tip: Tip) -> F64 {
+  phase = F64(tip.reach) * 2.4
+  tightness = min(1.0 + F64(tip.reach) / 14.0, 2.0)
+  along = tip.traveled * tightness
+  bends = 0.36 * (along / 17.0 + phase).sin() + 0.2 * (along / 7.3 + phase * 1.7).sin()
+  bends * min(tip.traveled / 25.0, 1.0)
+}
+
+// Marks the cells around a tip as its channel's bed.
+pub fn Waters.carve(edit self, tip: Tip) {
+  spot = chart.spot_at(tip.position)
+  for row in spot.row - 1..=spot.row + 1 {
+    for column in spot.column - 1..=spot.column + 1 {
+      cell = chart.Spot { column, row }.cell() else continue
+      if @beds[cell] is none { @beds[cell] = tip.reach }
+    }
+  }
+}
