@@ -17,7 +17,7 @@ pub data Mouth { reach: Int, upstream: List<Int> = [], flow: Int, length: Size =
 
 pub data Fork { arriving: Int, left: Int, right: Int }
 
-// What a month does to a mouth. It grows by `meters`, and takes in `silt` from the land around it.
+// What a month does to a mouth. It grows by `meters`, and takes in `silt` if it has no way out.
 // Its `muddiness` is how fast it silts for each unit of water that it's short of.
 pub data Wear { meters: u16, silt: u16, muddiness: u8 }
 

@@ -37,9 +37,8 @@ const shoal_turn = 0.012
 const lure_turn = 0.035
 const current_turn = 0.012
 
-// These are a month's silt for a mouth that's shut in, and for one that's cutting through land.
+// A mouth that's shut in takes this much silt a month.
 const blocked_silt = 450
-const crowded_silt = 60.0
 
 pub fn Waters.new(take coast: Coast) -> Waters {
   beds = List<Int?>.filled(chart.cell_count, none)
@@ -57,18 +56,14 @@ pub fn Waters.steer(self, edit tip: Tip, flow: Int) -> Wear {
     return Wear { meters: 0, silt: blocked_silt, muddiness }
   }
 
-  step = 0.19 * F64(flow).cbrt()
+  step = 0.25 * F64(flow).sqrt().sqrt()
   tip.veer = 0.0
   tip.position += direction(tip.heading) * step
   tip.traveled += step
   tip.bearing += (@lure(tip) else (pull * shoal_turn + @drift(tip, flow))) * step
   tip.heading = tip.bearing + meander(tip)
-  crowding = 1.0 - @room_at(tip, tip.position + direction(tip.heading) * 34.0)
-  Wear {
-    meters: u16((step * chart.meters_per_point).round().to_int_clamped(0, 1000)),
-    silt: u16((crowding * crowding * crowded_silt).to_int_clamped(0, 1000)),
-    muddiness,
-  }
+  meters = (step * chart.meters_per_point).round().to_int_clamped(0, 1000)
+  Wear { meters: u16(meters), silt: 0, muddiness }
 }
 
 // A channel can't run off the map, into the old land or across another open channel.

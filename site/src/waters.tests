@@ -12,17 +12,17 @@ fn grown(waters: Waters, take tip: Tip, flow: Int, months: Int) -> Tip {
   tip
 }
 
-test "a channel with eight times the water grows twice as fast" {
+test "a channel with sixteen times the water grows twice as fast" {
   waters = open_sea()
-  expect grown(waters, tip_at(480.0, 600.0), 8, 100).traveled.is_near(38.0, 0.01)
-  expect grown(waters, tip_at(480.0, 600.0), 64, 100).traveled.is_near(76.0, 0.01)
+  expect grown(waters, tip_at(480.0, 600.0), 1, 100).traveled.is_near(25.0, 0.01)
+  expect grown(waters, tip_at(480.0, 600.0), 16, 100).traveled.is_near(50.0, 0.01)
 }
 
 test "a current sweeps a weak channel further than a strong one of the same length" {
   waters = open_sea(current: 1.0)
   calm = grown(open_sea(), tip_at(480.0, 600.0), 64, 200).position.x
   strong = grown(waters, tip_at(480.0, 600.0), 64, 200).position.x
-  weak = grown(waters, tip_at(480.0, 600.0), 8, 400).position.x
+  weak = grown(waters, tip_at(480.0, 600.0), 4, 400).position.x
   expect calm < strong < weak
 }
 

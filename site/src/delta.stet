@@ -1,0 +1,178 @@
+// A delta as it grows: the river's channels laid out on the map, and the land that they make.
+import random
+
+import ./chart { Point, cell_count, direction, spot_at }
+import ./coast { Coast, Island }
+import ./river { Mouth, River }
+import ./seabed { Drift, is_in_plume, plume_reach }
+import ./waters { Tip, Waters }
+
+// Each unit of water carries this many loads of sediment a month.
+const loads_per_unit = 20
+
+// The angle between the two branches of a new fork.
+const fork_angle = 1.25
+
+// A course has a point each time that its tip has gone this far.
+const point_spacing = 3.0
+
+// Where a reach runs. Once it has forked or closed, its tip stays where that happened.
+pub data Course { points: List<Point>, tip: Tip }
+
+// Where a branch would go if nothing else changed, and whether it would choke there.
+pub data Forecast { flow: Int, points: List<Point>, chokes: Bool }
+
+// The courses are in the order of their reaches' numbers.
+pub type Delta {
+  pub readonly river: River,
+  pub readonly waters: Waters,
+  pub readonly courses: List<Course>,
+  scatter: random.Rng,
+}
+
+fn Course.new(take tip: Tip) -> Course { Course { points: [tip.position], tip } }
+
+fn Course.extend(edit self) {
+  if @tip.traveled >= F64(@points.size) * point_spacing { @points.push(@tip.position) }
+}
+
+pub fn Delta.new(coast: Coast) -> Delta {
+  first = Course(Tip { reach: 0, position: chart.source, bearing: 0.0, heading: 0.0 })
+  Delta { river: River(), waters: Waters(coast), courses: [first], scatter: random.new(coast.seed) }
+}
+
+pub fn Delta.tip_of(self, mouth: Mouth) -> read Tip { @courses[mouth.reach].tip }
+
+// The tips that a fork would start with. The smaller branch is the one that turns further.
+fn Delta.branch_tips(self, mouth: Mouth, left: Int) -> (Tip, Tip) {
+  parent = @tip_of(mouth)
+  share = F64(left) / F64(mouth.flow)
+  middle = (parent.bearing + parent.heading) / 2.0
+  reach = @river.reach_count()
+  kin: List<Int> = [parent.reach, reach, reach + 1]
+  (to_left, to_right) = (middle - fork_angle * (1.0 - share), middle + fork_angle * share)
+  (
+    Tip { reach, position: parent.position, bearing: to_left, heading: to_left, kin },
+    Tip { reach: reach + 1, position: parent.position, bearing: to_right, heading: to_right, kin },
+  )
+}
+
+pub fn Delta.fork(edit self, at: Int, left: Int) {
+  require 0 <= at < @river.mouths.size and 0 < left < @river.mouths[at].flow
+  claim identical(@waters, old @waters)
+
+  (left_tip, right_tip) = @branch_tips(@river.mouths[at], left)
+  @courses.push(Course(left_tip))
+  @courses.push(Course(right_tip))
+  @river.fork(at, left)
+}
+
+// Lets a month pass, and returns the mouth that choked in it, if one did.
+pub fn Delta.grow(edit self) -> Mouth? {
+  // Land forms only where sediment has been delivered, and only an open mouth delivers any.
+  claim @waters.seabed.depth == old @waters.seabed.depth
+  claim every cell in 0..cell_count {
+    @waters.seabed.sediment[cell] == old @waters.seabed.sediment[cell] or @is_near_a_mouth(cell)
+  }
+
+  claim every cell in 0..cell_count {
+    @waters.seabed.sediment[cell] >= old @waters.seabed.sediment[cell]
+  }
+
+  claim if result is some(closed) { closed.is_too_weak() }
+
+  choked = @choke()
+  @advance_tips()
+  @deposit()
+  choked
+}
+
+spec fn Delta.is_near_a_mouth(self, cell: Int) -> Bool {
+  any mouth in @river.mouths {
+    is_in_plume(cell, spot_at(@courses[mouth.reach].tip.position))
+  }
+}
+
+fn Delta.choke(edit self) -> Mouth? {
+  closed = try @river.choke()
+  is_open = List.filled_by(@courses.size, reach => @river.flow_in(reach) > 0)
+  for edit bed in @waters.beds {
+    if bed is some(reach) and not is_open[reach] { bed = none }
+  }
+
+  closed
+}
+
+fn Delta.advance_tips(edit self) {
+  for at in 0..@river.mouths.size {
+    edit course = @courses[@river.mouths[at].reach]
+    @river.wear(at, @waters.steer(edit course.tip, @river.mouths[at].flow))
+    @waters.carve(course.tip)
+    course.extend()
+  }
+}
+
+fn Delta.deposit(edit self) {
+  for mouth in @river.mouths {
+    tip = @courses[mouth.reach].tip
+    @waters.seabed.deliver(spot_at(tip.position), drifts(tip, mouth.flow, edit @scatter))
+  }
+}
+
+// A month's loads. Most settle on the banks just behind the tip, and the rest are carried further.
+// A mouth's spread grows much more slowly than its flow, which is why small ones make more land.
+fn drifts(tip: Tip, flow: Int, edit scatter: random.Rng) -> List<Drift> {
+  spread = 7.5 + 0.55 * F64(flow).sqrt()
+  center = tip.position - direction(tip.heading) * spread * 1.3
+  from = spot_at(tip.position)
+  var found = List<Drift>()
+  for load in 0..flow * loads_per_unit {
+    reach = if load % 2 == 0 { spread * 2.0 } else { spread }
+    to = spot_at(center + chart.point(scatter.normal(), scatter.normal()) * reach)
+    across = seabed.Offset.of(to.column - from.column) else continue
+    down = seabed.Offset.of(to.row - from.row) else continue
+    found.push(Drift { across, down })
+  }
+
+  found
+}
+
+// Takes the islands that land now joins to the old shore off the list, and returns them.
+pub fn Delta.reach_islands(edit self) -> List<Island> {
+  claim identical(@waters.seabed, old @waters.seabed) and identical(@river, old @river)
+
+  if @waters.unreached.is_empty() { return [] }
+  mainland = @waters.seabed.joined_to(cell_count - 1)
+  reached = @waters.unreached.filter(
+    island => chart.cell_at(island.center) is some(cell) and mainland[cell]
+  )
+  @waters.unreached.retain(island => not reached.has(island))
+  reached
+}
+
+// Where a mouth would go in the next `months` if it were left alone.
+pub fn Delta.forecast(self, at: Int, months: Int) -> Forecast {
+  mouth = @river.mouths[at]
+  @follow(mouth, @tip_of(mouth), months)
+}
+
+// Where its two branches would go if it were forked now.
+pub fn Delta.forecast_fork(self, at: Int, left: Int, months: Int) -> (Forecast, Forecast) {
+  mouth = @river.mouths[at]
+  (left_tip, right_tip) = @branch_tips(mouth, left)
+  (
+    @follow(mouth.branch(left_tip.reach, left), left_tip, months),
+    @follow(mouth.branch(right_tip.reach, mouth.flow - left), right_tip, months),
+  )
+}
+
+fn Delta.follow(self, take mouth: Mouth, take tip: Tip, months: Int) -> Forecast {
+  var points: List<Point> = [tip.position]
+  for _ in 0..months {
+    if mouth.is_too_weak() { break }
+    mouth.wear(@waters.steer(edit tip, mouth.flow))
+    points.push(tip.position)
+  }
+
+  Forecast { flow: mouth.flow, points, chokes: mouth.is_too_weak() }
+}

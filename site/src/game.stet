@@ -1,0 +1,142 @@
+// A century on one coast: the clock, the player's two moves, and the goals.
+import ./chart
+import ./coast { Coast, Island }
+import ./delta { Delta }
+import ./pulse { Pulse, left_share }
+import ./river { Mouth }
+
+pub const ticks_per_second = 60
+pub const ticks_per_month = 6
+pub const years = 100
+const last_tick = years * 12 * ticks_per_month
+
+// The port closes for good once ships have waited this long in all.
+pub const patience_years = 10
+
+// A way to divide a mouth's water.
+pub data Split { left: Int, right: Int }
+
+// Something that the player should hear about.
+pub type News = choked(Mouth) | reached(Island) | ships_stopped | ships_sailing | port_closed
+
+pub type Game {
+  pub readonly delta: Delta,
+  pub readonly pulse: Pulse = Pulse {},
+  pub readonly ticks: Size = 0,
+  pub readonly months_waited: Size = 0,
+  pub readonly hectares: Int = 0,
+  pub readonly most_mouths: Int = 1,
+  were_ships_sailing: Bool = true,
+}
+
+pub fn Game.new(coast: Coast) -> Game { Game { delta: Delta(coast) } }
+
+pub fn Game.coast(self) -> read Coast { @delta.waters.coast }
+pub fn Game.mouths(self) -> [Mouth] { @delta.river.mouths }
+pub fn Game.month(self) -> Int { @ticks / ticks_per_month }
+pub fn Game.year(self) -> Int { @month() / 12 }
+pub fn Game.is_over(self) -> Bool { @ticks >= last_tick }
+
+// The mouth that the pulse is at, or is on its way to.
+pub fn Game.visited(self) -> read Mouth { @delta.river.mouths[@pulse.at] }
+
+// What a press would do right now.
+pub fn Game.split(self) -> Split? {
+  flow = @visited().flow
+  if @is_over() or @pulse.phase != :sweeping or flow < 2 { return none }
+  left = left_share(flow, @pulse.ticks)
+  Split { left, right: flow - left }
+}
+
+// Forks the mouth that the pulse is at, if there is one, and sends the pulse on past both branches.
+pub fn Game.fork(edit self) -> Split? {
+  // The player gets just the split that was on offer, and nothing else changes the river.
+  claim result == old @split()
+  claim if result is none { identical(self, old self) }
+  claim if result is some(split) {
+    old @pulse.phase == :sweeping
+      and split.left + split.right == old @visited().flow
+      and @delta.river.mouths[old @pulse.at].flow == split.left
+      and @delta.river.mouths[old @pulse.at + 1].flow == split.right
+  }
+
+  split = try @split()
+  @delta.fork(@pulse.at, split.left)
+  @pulse = Pulse { at: (@pulse.at + 2) % @mouths().size }
+  @most_mouths = max(@most_mouths, @mouths().size)
+  split
+}
+
+// Sends the pulse on from the mouth that it's at, without waiting for the end of its sweep.
+pub fn Game.pass(edit self) {
+  if @pulse.phase == :sweeping and not @is_over() { @pulse.move_on(@mouths().size) }
+}
+
+pub fn Game.tick(edit self) -> List<News> {
+  if @is_over() { return [] }
+  @ticks += 1
+  @pulse.tick(@mouths().size)
+  if @ticks % ticks_per_month == 0 { @end_month() } else { [] }
+}
+
+fn Game.end_month(edit self) -> List<News> {
+  var news = List<News>()
+  reaches = @mouths().map(mouth => mouth.reach)
+  if @delta.grow() is some(closed) {
+    at = reaches.find(closed.reach) else panic("a mouth closed that wasn't open")
+    @pulse.skip_closed(at, @mouths().size)
+    news.push(:choked(closed))
+  }
+
+  if @tend_port() is some(change) { news.push(change) }
+
+  // The survey covers the whole map, so it's only made once a quarter.
+  if @month() % 3 == 0 {
+    @hectares = @delta.waters.seabed.new_hectares()
+    for island in @delta.reach_islands() { news.push(:reached(island)) }
+  }
+
+  news
+}
+
+fn Game.tend_port(edit self) -> News? {
+  if not @is_port_open() { return none }
+  were_sailing = replace(edit @were_ships_sailing, @is_navigable())
+  if @is_navigable() {
+    return if were_sailing { none } else { :ships_sailing }
+  }
+
+  @months_waited += 1
+  if not @is_port_open() { :port_closed } else if were_sailing { :ships_stopped } else { none }
+}
+
+// The strongest mouth is the one that ships make for.
+pub fn Game.main_mouth(self) -> read Mouth {
+  @delta.river.mouths.max_by(mouth => mouth.flow) else panic("the river has no mouth")
+}
+
+pub fn Game.is_navigable(self) -> Bool { @mouths().any(mouth => mouth.flow >= @coast().draft) }
+pub fn Game.is_port_open(self) -> Bool { @months_waited < patience_years * 12 }
+
+// Whether this split of the visited mouth would take away the last channel that ships can use.
+pub fn Game.would_stop_ships(self, split: Split) -> Bool {
+  draft = @coast().draft
+  deep_mouths = @mouths().count(mouth => mouth.flow >= draft)
+  deep_mouths == 1 and @visited().flow >= draft and max(split.left, split.right) < draft
+}
+
+pub fn Game.has_reached(self, island: Island) -> Bool { not @delta.waters.unreached.has(island) }
+pub fn Game.reached_count(self) -> Int { @coast().islands.size - @delta.waters.unreached.size }
+pub fn Game.square_km(self) -> Int { @hectares / chart.cells_per_square_km }
+
+pub type Goal = islands | port | land
+
+pub fn Game.meets(self, goal: Goal) -> Bool {
+  match goal {
+    :islands => @delta.waters.unreached.is_empty()
+    :port => @is_port_open()
+    :land => @square_km() >= @coast().land_goal
+  }
+}
+
+pub fn Game.stars(self) -> Int { Goal.all.count(goal => @meets(goal)) }
