@@ -87,13 +87,13 @@ pub const coasts: List<Coast> = [
       island("Stack", 130.0, 590.0, 19.0),
       island("Gannet", 175.0, 350.0, 23.0),
       island("Shag", 375.0, 420.0, 16.0),
-      island("Ultima", 440.0, 140.0, 26.0),
+      island("Ultima", 440.0, 155.0, 26.0),
       island("Fulmar", 680.0, 255.0, 20.0),
       island("Skua", 690.0, 500.0, 16.0),
       island("Holm", 860.0, 460.0, 24.0),
     ],
     draft: 25,
-    land_goal: 135,
+    land_goal: 125,
     current: -0.25,
   },
 ]
@@ -135,6 +135,6 @@ fn Coast.shore_y(self, x: F64, roughness: F64) -> F64 {
 // The shelf deepens away from the river, and has banks and hollows that become spits and lakes.
 fn Coast.shelf_depth(self, at: Point) -> F64 {
   banks =
-    perlin.Noise { grid_spacing: 80.0, seed: @seed + 2, octaves: 3, gain: 0.7 }.sample(at.x, at.y)
-  (26.0 + chart.distance(at, chart.source) / 22.0) * (banks * 1.1).exp()
+    perlin.Noise { grid_spacing: 105.0, seed: @seed + 2, octaves: 3, gain: 0.7 }.sample(at.x, at.y)
+  (26.0 + chart.distance(at, chart.source) / 22.0) * (banks * 1.7).exp()
 }

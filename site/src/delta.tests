@@ -18,7 +18,7 @@ test "a river that's left alone builds one finger of land, which is joined to th
   seabed = delta.waters.seabed
   mainland = seabed.joined_to(cell_count - 1)
   points = delta.courses[0].points
-  expect points.size == 80
+  expect points.size == 92
   for point in points[..points.size - 3] {
     expect chart.cell_at(point) is some(cell) and mainland[cell]
   }
@@ -53,11 +53,11 @@ test "four mouths make more land from the same water than one does" {
 test "a small branch chokes near where it was forecast to, and gives its water back" {
   var delta = open_sea()
   _ = grow_for(edit delta, 150)
-  (small, large) = delta.forecast_fork(0, 4, 600)
+  (small, large) = delta.forecast_fork(0, 3, 600)
   expect small.chokes and not large.chokes
 
-  delta.fork(0, 4)
-  expect grow_for(edit delta, 400).map(mouth => mouth.reach) == [1]
+  delta.fork(0, 3)
+  expect grow_for(edit delta, 600).map(mouth => mouth.reach) == [1]
   expect delta.river.mouths.map(mouth => mouth.flow) == [100]
   expect small.points.last() is some(end)
     and chart.distance(end, delta.courses[1].tip.position) < 25.0

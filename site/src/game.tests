@@ -59,7 +59,7 @@ test "ships wait while no mouth is deep enough, and ten years of that closes the
 
 test "ships sail again when a choked branch gives its water back" {
   var game = game_with(100)
-  _ = run(edit game, 123 * 6 + travel_ticks)
+  _ = run(edit game, 123 * 12 + travel_ticks)
   expect game.fork() == Split { left: 1, right: 99 }
   _ = run(edit game, 123 * 2)
   expect flows(game) == [100] and game.is_navigable() and game.months_waited < 12

@@ -6,10 +6,10 @@
 pub const river_flow = 100
 
 // One unit of water can keep this many meters of clean channel open.
-pub const meters_per_unit = 2500
+pub const meters_per_unit = 4500
 
 // A channel stays clean only while it has a unit of water for each stretch of this many meters.
-const clean_meters_per_unit = 600
+const clean_meters_per_unit = 900
 
 // The growing end of a channel. Its `length` is in meters from the old shore, and its `silt` is
 // counted as the extra meters that would hold the water back as much.

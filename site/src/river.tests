@@ -16,7 +16,7 @@ test "branches are as long as their parent, and divide its silt" {
 }
 
 test "a weak channel silts up, and a strong one scours itself clean" {
-  var weak = Mouth { reach: 1, flow: 4, length: 5990, silt: 50 }
+  var weak = Mouth { reach: 1, flow: 4, length: 8990, silt: 50 }
   var strong = Mouth { ..weak, flow: 20 }
   month = Wear { meters: 10, silt: 0, muddiness: 3 }
   weak.wear(month)
@@ -26,9 +26,9 @@ test "a weak channel silts up, and a strong one scours itself clean" {
   expect strong.silt == 0
 }
 
-expect not Mouth { reach: 1, flow: 2, length: 4000, silt: 1000 }.is_too_weak()
-expect Mouth { reach: 1, flow: 2, length: 4000, silt: 1001 }.is_too_weak()
-expect Mouth { reach: 1, flow: 2, length: 5001 }.is_too_weak()
+expect not Mouth { reach: 1, flow: 2, length: 4000, silt: 5000 }.is_too_weak()
+expect Mouth { reach: 1, flow: 2, length: 4000, silt: 5001 }.is_too_weak()
+expect Mouth { reach: 1, flow: 2, length: 9001 }.is_too_weak()
 
 // Makes the mouth at `at` as long and as silted as it can be without choking, plus `extra`.
 fn strain(edit river: River, at: Int, extra: Int) {
@@ -65,7 +65,7 @@ test "when two neighbors are both too weak, the first one's water saves the seco
 
 test "the last mouth stays open however silted it is" {
   var river = River()
-  for _ in 0..5 { river.wear(0, Wear { meters: 0, silt: 60000, muddiness: 0 }) }
+  for _ in 0..8 { river.wear(0, Wear { meters: 0, silt: 60000, muddiness: 0 }) }
   expect river.mouths[0].is_too_weak() and river.choke() is none
 }
 

@@ -56,7 +56,7 @@ pub fn Waters.steer(self, edit tip: Tip, flow: Int) -> Wear {
     return Wear { meters: 0, silt: blocked_silt, muddiness }
   }
 
-  step = 0.25 * F64(flow).sqrt().sqrt()
+  step = speed(flow, chart.distance(tip.position, chart.source))
   tip.veer = 0.0
   tip.position += direction(tip.heading) * step
   tip.traveled += step
@@ -64,6 +64,11 @@ pub fn Waters.steer(self, edit tip: Tip, flow: Int) -> Wear {
   tip.heading = tip.bearing + meander(tip)
   meters = (step * chart.meters_per_point).round().to_int_clamped(0, 1000)
   Wear { meters: u16(meters), silt: 0, muddiness }
+}
+
+// The points that a tip grows in a month. It's slower in the deep water offshore.
+fn speed(flow: Int, offshore: F64) -> F64 {
+  0.345 * F64(flow).sqrt().sqrt() / (1.0 + offshore / 650.0)
 }
 
 // A channel can't run off the map, into the old land or across another open channel.
@@ -111,7 +116,7 @@ fn meander(tip: Tip) -> F64 {
   phase = F64(tip.reach) * 2.4
   tightness = min(1.0 + F64(tip.reach) / 14.0, 2.0)
   along = tip.traveled * tightness
-  bends = 0.36 * (along / 17.0 + phase).sin() + 0.2 * (along / 7.3 + phase * 1.7).sin()
+  bends = 0.5 * (along / 17.0 + phase).sin() + 0.28 * (along / 7.3 + phase * 1.7).sin()
   bends * min(tip.traveled / 25.0, 1.0)
 }
 

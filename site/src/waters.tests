@@ -12,10 +12,10 @@ fn grown(waters: Waters, take tip: Tip, flow: Int, months: Int) -> Tip {
   tip
 }
 
-test "a channel with sixteen times the water grows twice as fast" {
-  waters = open_sea()
-  expect grown(waters, tip_at(480.0, 600.0), 1, 100).traveled.is_near(25.0, 0.01)
-  expect grown(waters, tip_at(480.0, 600.0), 16, 100).traveled.is_near(50.0, 0.01)
+test "a channel with sixteen times the water grows twice as fast, and all are slower offshore" {
+  expect speed(16, 100.0).is_near(2.0 * speed(1, 100.0), 0.0001)
+  expect speed(16, 650.0).is_near(speed(16, 0.0) / 2.0, 0.0001)
+  expect grown(open_sea(), tip_at(480.0, 66.0), 16, 1).traveled.is_near(0.345, 0.0001)
 }
 
 test "a current sweeps a weak channel further than a strong one of the same length" {
