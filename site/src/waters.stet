@@ -13,7 +13,7 @@ pub data Tip {
   bearing: F64,
   heading: F64,
   traveled: F64 = 0.0,
-  // The reaches that it touches at its fork, and so mustn't take for obstacles.
+  // The reaches that it touches at its fork, which aren't obstacles until it has left that.
   kin: List<Int> = [],
   // The way that it's turning to get round an obstacle, or 0 if it's free.
   veer: F64 = 0.0,
@@ -33,9 +33,12 @@ pub const lure_range = 46.0
 
 // These are how sharply a tip turns, in radians for each point that it grows.
 const spreading_turn = 0.0035
-const shoal_turn = 0.012
+const shoal_turn = 0.016
 const lure_turn = 0.035
 const current_turn = 0.012
+
+// How far a blocked tip will turn from the way out to sea.
+const widest_detour = 1.55
 
 // A mouth that's shut in takes this much silt a month.
 const blocked_silt = 450
@@ -50,9 +53,7 @@ pub fn Waters.steer(self, edit tip: Tip, flow: Int) -> Wear {
   muddiness = @coast.muddiness
   pull = @room_toward(tip, 0.6) - @room_toward(tip, -0.6)
   if @is_blocked(tip, tip.position + direction(tip.heading) * 9.0) {
-    if tip.veer == 0.0 { tip.veer = 0.2.copysign(pull) }
-    tip.heading += tip.veer
-    tip.bearing += tip.veer
+    look_for_a_way(edit tip, pull)
     return Wear { meters: 0, silt: blocked_silt, muddiness }
   }
 
@@ -66,6 +67,18 @@ pub fn Waters.steer(self, edit tip: Tip, flow: Int) -> Wear {
   Wear { meters: u16(meters), silt: 0, muddiness }
 }
 
+// A blocked tip turns toward the side that has more room. It never doubles back toward the river,
+// so one that's shut in swings to and fro until it chokes.
+fn look_for_a_way(edit tip: Tip, pull: F64) {
+  if tip.veer == 0.0 { tip.veer = 0.2.copysign(pull) }
+  turn = turn_toward(tip.heading, outward(tip))
+  if turn.abs() > widest_detour { tip.veer = 0.2.copysign(turn) }
+  tip.heading += tip.veer
+  tip.bearing += tip.veer
+}
+
+fn outward(tip: Tip) -> Point { tip.position - chart.source + chart.point(0.0, -40.0) }
+
 // The points that a tip grows in a month. It's slower in the deep water offshore.
 fn speed(flow: Int, offshore: F64) -> F64 {
   0.345 * F64(flow).sqrt().sqrt() / (1.0 + offshore / 650.0)
@@ -75,13 +88,15 @@ fn speed(flow: Int, offshore: F64) -> F64 {
 fn Waters.is_blocked(self, tip: Tip, at: Point) -> Bool {
   cell = chart.cell_at(at) else return true
   if @seabed.is_old_land(cell) { return true }
-  @beds[cell] is some(reach) and reach != tip.reach and not tip.kin.has(reach)
+  reach = @beds[cell] else return false
+  reach != tip.reach and not (tip.traveled < 16.0 and tip.kin.has(reach))
 }
 
-// This is 1 in open sea, 0 on new land, and less than that at an obstacle.
+// This is 0 in open sea and -1 at an obstacle. New land counts for little, since a forecast can't
+// know where that will be.
 fn Waters.room_at(self, tip: Tip, at: Point) -> F64 {
-  if @is_blocked(tip, at) { return -0.6 }
-  1.0 - (chart.cell_at(at).map(cell => @seabed.fullness(cell)) else 1.0)
+  if @is_blocked(tip, at) { return -1.0 }
+  -0.3 * (chart.cell_at(at).map(cell => @seabed.fullness(cell)) else 1.0)
 }
 
 fn Waters.room_toward(self, tip: Tip, turn: F64) -> F64 {
@@ -101,9 +116,8 @@ fn Waters.lure(self, tip: Tip) -> F64? {
 
 // Channels tend to spread out from the river, and the weak ones go with the current.
 fn Waters.drift(self, tip: Tip, flow: Int) -> F64 {
-  outward = tip.position - chart.source + chart.point(0.0, -40.0)
   swept = @coast.current * tip.bearing.cos() / F64(flow).sqrt()
-  turn_toward(tip.bearing, outward) * spreading_turn + swept * current_turn
+  turn_toward(tip.bearing, outward(tip)) * spreading_turn + swept * current_turn
 }
 
 // The shortest turn from a heading to a direction.
@@ -116,7 +130,8 @@ fn meander(tip: Tip) -> F64 {
   phase = F64(tip.reach) * 2.4
   tightness = min(1.0 + F64(tip.reach) / 14.0, 2.0)
   along = tip.traveled * tightness
-  bends = 0.5 * (along / 17.0 + phase).sin() + 0.28 * (along / 7.3 + phase * 1.7).sin()
+  wobble = 1.6 * (along / 41.0 + phase * 0.6).sin()
+  bends = 0.52 * (along / 18.0 + phase + wobble).sin() + 0.26 * (along / 7.3 + phase * 1.7).sin()
   bends * min(tip.traveled / 25.0, 1.0)
 }
 

@@ -56,3 +56,18 @@ test "no channel leaves the map" {
     }
   }
 }
+
+test "a channel that's shut in doesn't double back toward the river" {
+  var waters = open_sea()
+  for along in 0..200 {
+    for (x, y) in [
+      (472.0, 500.0 + F64(along)),
+      (492.0, 500.0 + F64(along)),
+      (380.0 + F64(along), 500.0),
+    ] {
+      waters.carve(Tip { ..tip_at(x, y), reach: 7 })
+    }
+  }
+
+  expect grown(waters, tip_at(482.0, 520.0), 50, 300).position.y < 530.0
+}
