@@ -1,35 +1,63 @@
-import browser
+// A game about building a river's delta. This file has the page's frame and its keys.
+import widgets/shortcuts { Command }
 
-import ./chart
-import ./coast { coasts }
-import ./game { Game }
-import ./ground
-import ./palette
-import ./pilot { Pilot }
-import ./scene { Scene }
+import ./controls { Moves }
+import ./map { LiveMap }
+import ./session
 
-fn show_delta(canvas: HTMLCanvasElement) {
-  pen = canvas.get_context("2d") else return
-  var game = Game(coasts[0]), pilot = Pilot()
-  while not game.is_over() {
-    pilot.act(edit game)
-    _ = game.tick()
+type Action = fork | pass | pause | resume
+
+live commands = commands_on(session.screen)
+
+fn commands_on(screen: session.Screen) -> List<Command<Action>> {
+  match screen {
+    :playing => [
+      Command { id: :fork, label: "Fork the mouth that the pulse is at", keys: "space" },
+      Command { id: :pass, label: "Send the pulse on", keys: "right" },
+      Command { id: :pause, label: "Pause", keys: "p" },
+    ]
+    :paused => [Command { id: :resume, label: "Resume", keys: "p" }]
+    else => []
   }
+}
 
-  var scene = Scene(palette.natural, 2, 2.0)
-  _ = scene.update_land(game.delta, ground.tile_count)
-  for pass in 1..=24 { scene.stir_water(game.delta, 1.0 / F64(pass)) }
-  scene.update_water(game.delta)
-  pen.scale(2, 2)
-  scene.draw(pen, game.delta)
+fn run(action: Action) {
+  match action {
+    :fork => session.fork()
+    :pass => session.pass()
+    :pause => session.pause()
+    :resume => session.resume()
+  }
 }
 
 view Page() {
-  <canvas
-    width={chart.width * 2.0}
-    height={chart.height * 2.0}
-    role="img"
-    aria-label="A delta"
-    on.mount={show_delta(element)}
-  ></canvas>
+  var listener = shortcuts.Listener()
+
+  <main
+    class="dark on-{session.screen.name}"
+    on.keydown={
+      // A key that's held down counts once, or it would fork every mouth at its first moment.
+      if @listener.press(event, @commands) is some(action) and not event.repeat { run(action) }
+    }
+  >
+    <div class="stage">
+      <div class="frame">
+        <LiveMap/>
+        if session.screen == :paused {
+          <div class="veil">
+            <h2>"Paused"</h2>
+            <button class="primary" autofocus on.click={session.resume()}>"Resume"</button>
+          </div>
+        }
+      </div>
+    </div>
+    <aside class="panel">
+      if session.screen == :menu {
+        <h1>"A Hundred Mouths"</h1>
+        <button class="primary" autofocus on.click={session.begin(0)}>"Begin"</button>
+      } else {
+        <Moves/>
+      }
+    </aside>
+  </main>
 }

@@ -35,6 +35,7 @@ pub fn Game.coast(self) -> read Coast { @delta.waters.coast }
 pub fn Game.mouths(self) -> [Mouth] { @delta.river.mouths }
 pub fn Game.month(self) -> Int { @ticks / ticks_per_month }
 pub fn Game.year(self) -> Int { @month() / 12 }
+pub fn Game.months_left(self) -> Int { years * 12 - @month() }
 pub fn Game.is_over(self) -> Bool { @ticks >= last_tick }
 
 // The mouth that the pulse is at, or is on its way to.

@@ -4,7 +4,7 @@ import random
 
 import ./chart
 import ./delta { Forecast }
-import ./game { Game, Split, years }
+import ./game { Game, Split }
 import ./pulse { Moment, left_share, sweep_ticks }
 
 type Plan = undecided | fork_at(Moment) | pass
@@ -34,7 +34,7 @@ fn Pilot.choose(edit self, game: Game) -> Plan {
   (delta, at, flow) = (game.delta, game.pulse.at, game.visited().flow)
   if delta.tip_of(game.visited()).traveled < 20.0 { return :pass }
 
-  months = min(years * 12 - game.month(), 420)
+  months = min(game.months_left(), 420)
   others = List
     .filled_by(game.mouths().size, i => i)
     .filter(i => i != at)

@@ -1,0 +1,33 @@
+.moves { display: grid; grid-template-columns: 1fr 3.8rem; gap: 0.5rem }
+.moves button { height: 4.4rem; touch-action: manipulation; user-select: none }
+
+.fork {
+  position: relative;
+  display: grid;
+  grid-template-columns: 2.9rem 1fr 2.9rem;
+  align-items: center;
+  padding: 0;
+  overflow: hidden;
+  border: 1px solid var(--line);
+  border-radius: 0.6rem;
+  color: var(--dim);
+  background: var(--raised);
+  text-align: center;
+  cursor: pointer;
+}
+
+.fork.ready { border-color: var(--gold); color: var(--paper); background: #3a3520 }
+.fork.risky { border-color: var(--alarm) }
+.fork.risky small { color: #ffb4a8; font-weight: 650 }
+
+.sweep { position: absolute; inset: 0 auto 0 0; background: #14465a }
+.ready .sweep { border-right: 2px solid rgb(255 255 255 / 0.7) }
+
+.share, .verb { position: relative }
+.share { font-size: 1.5rem; font-variant-numeric: tabular-nums }
+.left { color: var(--aqua) }
+.right { color: var(--gold) }
+.verb { font-size: 1.15rem; font-weight: 650; line-height: 1.25; white-space: nowrap }
+.verb small { display: flex; justify-content: center; color: inherit; font-size: 0.72rem; font-weight: 400 }
+
+.pass { flex-direction: column; gap: 0.2rem; padding: 0; border-radius: 0.6rem; font-size: 0.8rem }

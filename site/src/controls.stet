@@ -1,0 +1,45 @@
+// The player's two moves, as buttons. The big one also shows the split that's on offer.
+import icons { Icon }
+
+import ./pulse { sweep_ticks }
+import ./session
+
+pub view Moves() {
+  live split = session.game.split()
+  live is_risky = @split is some(offered) and session.game.would_stop_ships(offered)
+  live swept = if @split is none {
+    0.0
+  } else {
+    F64(session.game.pulse.ticks) * 100.0 / F64(sweep_ticks - 1)
+  }
+
+  <div class="moves">
+    // A pointer forks as it goes down, since timing matters. A click with no count is a keyboard's.
+    <button
+      id="fork"
+      class="fork plain"
+      class.ready={@split is not none}
+      class.risky={@is_risky}
+      aria-label="Fork"
+      autofocus={session.screen == :playing}
+      on.pointerdown={if event.button == 0 { session.fork() }}
+      on.click={if event.click_count == 0 { session.fork() }}
+    >
+      <span class="sweep" style.width="{@swept}%"></span>
+      <b class="share left">
+        if @split is some(offered) { "{offered.left}" }
+      </b>
+      <span class="verb">"Fork" <small>{advice(@is_risky)}</small></span>
+      <b class="share right">
+        if @split is some(offered) { "{offered.right}" }
+      </b>
+    </button>
+    <button class="pass" on.click={session.pass()}><Icon name={icons.skip_forward}/>"Pass"</button>
+  </div>
+}
+
+fn advice(is_risky: Bool) -> Str {
+  if is_risky { return "would stop the ships" }
+  if session.game.split() is not none { return "now, to split like this" }
+  if session.game.visited().flow < 2 { "one unit can't be split" } else { "the pulse is coming" }
+}

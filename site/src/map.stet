@@ -1,0 +1,73 @@
+// The live map: a canvas that follows the game, and that takes a press anywhere as a fork.
+import browser
+
+import ./chart
+import ./ground
+import ./ink { Ink }
+import ./marks
+import ./palette
+import ./scene { Scene }
+import ./session
+
+// A frame repaints no more of the land than this, and leaves the rest for the next.
+const pixels_per_frame = 26_000
+
+// The water changes slowly, so it's worked out only once in this many milliseconds.
+const water_interval = 120.0
+
+// Gives the canvas a pixel for each of the screen's, up to two for each point. Returns whether
+// that changed it.
+fn fit(canvas: HTMLCanvasElement) -> Bool {
+  wanted = (F64(canvas.client_width) * window.device_pixel_ratio).to_int_clamped(240, 1920)
+  if canvas.width == wanted { return false }
+  canvas.width = wanted
+  canvas.height = F64(wanted) * chart.height / chart.width
+  true
+}
+
+fn follow_game(canvas: HTMLCanvasElement) {
+  pen = canvas.get_context("2d") else return
+  _ = fit(canvas)
+  detail = if canvas.width > 1200 { 2 } else { 1 }
+  tiles_per_frame = pixels_per_frame / (ground.tile_size * detail).pow(2)
+  var scene = Scene(palette.natural, detail, 4.0)
+  _ = scene.update_land(session.game.delta, ground.tile_count)
+
+  var drawn_ticks = -1, is_land_fresh = true, now = 0.0, watered_at = -water_interval
+  loop {
+    has_moved = session.game.ticks != drawn_ticks
+    if fit(canvas) or has_moved or not is_land_fresh {
+      is_land_fresh = scene.update_land(session.game.delta, tiles_per_frame)
+      if now - watered_at >= water_interval {
+        scene.stir_water(session.game.delta, 0.12)
+        scene.update_water(session.game.delta)
+        watered_at = now
+      }
+
+      draw(canvas, pen, scene)
+      drawn_ticks = session.game.ticks
+    }
+
+    now = await Window.next_frame()
+  }
+}
+
+fn draw(canvas: HTMLCanvasElement, pen: CanvasRenderingContext2D, scene: Scene) {
+  scale = F64(canvas.width) / chart.width
+  pen.set_transform(scale, 0, 0, scale, 0, 0)
+  scene.draw(pen, session.game.delta)
+  ink = Ink { pen, pixel: chart.width / F64(max(canvas.client_width, 240)) }
+  marks.draw_islands(ink, session.game)
+  if session.screen != :menu { marks.draw_play(ink, session.game) }
+}
+
+pub view LiveMap() {
+  <canvas
+    key={session.round}
+    class="map"
+    role="img"
+    aria-label="Map of the delta"
+    on.pointerdown={if event.button == 0 { session.fork() }}
+    on.mount={await follow_game(element)}
+  ></canvas>
+}

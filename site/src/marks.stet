@@ -1,0 +1,125 @@
+// The marks over the map that the player steers by: islands, mouths, the pulse and its forecast.
+import math { pi, tau }
+
+import ./chart { Point, direction, point }
+import ./delta { Delta, Forecast }
+import ./game { Game, Split }
+import ./ink { Ink, alarm, aqua, gold, night, paper }
+import ./pulse { sweep_ticks, travel_ticks }
+import ./river { Mouth }
+import ./scene
+import ./waters
+
+const forecast_months = 30 * 12
+
+// The needle swings this far to each side of the mouth.
+const needle_swing = 1.35
+
+pub fn draw_islands(ink: Ink, game: Game) {
+  for island in game.coast().islands {
+    radius = island.radius * 1.35 + 8.0
+    above = island.center - point(0.0, radius + ink.size(12.0))
+    if game.has_reached(island) {
+      ink.write("✓ {island.name}", island.center, gold, 13.0)
+      continue
+    }
+
+    ink.dash(1.0, 7.0, shift: F64(game.ticks) / 12.0)
+    ink.ring(island.center, radius, paper, 1.8)
+    ink.solid()
+    ink.write(island.name, above, paper, 14.0)
+  }
+}
+
+pub fn draw_play(ink: Ink, game: Game) {
+  if game.is_navigable() and game.is_port_open() { draw_shipping(ink, game) }
+  split = game.split()
+  if split is some(offered) { draw_forecasts(ink, game, offered) }
+  for at, mouth in game.mouths() {
+    if split is none or at != game.pulse.at { draw_badge(ink, game.delta.tip_of(mouth), mouth) }
+  }
+
+  if split is some(offered) { draw_needle(ink, game, offered) } else { draw_pulse(ink, game) }
+}
+
+// The way from the edge of the map down to a mouth.
+fn route(delta: Delta, mouth: Mouth) -> List<Point> {
+  var points = scene.upriver.reversed()
+  for reach in mouth.upstream + [mouth.reach] { points.extend(delta.courses[reach].points) }
+  points.push(delta.tip_of(mouth).position)
+  points
+}
+
+// The ships are a line of white dashes, which moves up the strongest channel.
+fn draw_shipping(ink: Ink, game: Game) {
+  way = route(game.delta, game.main_mouth())
+  ink.dash(6.0, 46.0, shift: F64(game.ticks) * -0.25)
+  ink.line(way, night, 5.5)
+  ink.line(way, "white", 3.0)
+  ink.solid()
+}
+
+// A mouth's units of water, in a ring that fills as it gets nearer to choking.
+fn draw_badge(ink: Ink, tip: waters.Tip, mouth: Mouth) {
+  radius = ink.size(10.5)
+  center = tip.position + direction(tip.heading) * (radius + 4.0)
+  strain = min(mouth.strain(), 1.0)
+  color = if strain > 0.8 { alarm } else if strain > 0.55 { gold } else { paper }
+  ink.disc(center, radius, night)
+  ink.arc(center, radius, -pi / 2.0, -pi / 2.0 + tau * strain, color, 2.0)
+  ink.write("{mouth.flow}", center, color, 11.0)
+}
+
+// A bright surge that runs down the channel, while a ring closes on the mouth that it's bound for.
+fn draw_pulse(ink: Ink, game: Game) {
+  way = route(game.delta, game.visited())
+  is_there = game.pulse.phase == :sweeping
+  done = if is_there { 1.0 } else { F64(game.pulse.ticks + 1) / F64(travel_ticks) }
+  head = (F64(way.size) * (1.0 - (1.0 - done).powi(2))).to_int_clamped(1, way.size)
+  for (length, width) in [(30, 4.0), (16, 7.0), (6, 10.0)] {
+    ink.line(way[max(head - length, 0)..head], "rgb(190 242 255 / 0.5)", width)
+  }
+
+  mouth = game.delta.tip_of(game.visited()).position
+  ink.ring(mouth, ink.size(30.0 + 26.0 * (1.0 - done)), "rgb(190 242 255 / {done})", 2.0)
+}
+
+// The needle divides a dial across the mouth, just as a press would divide its water.
+fn draw_needle(ink: Ink, game: Game, split: Split) {
+  tip = game.delta.tip_of(game.visited())
+  (center, radius) = (tip.position, ink.size(30.0))
+  turn = (F64(game.pulse.ticks) / F64(sweep_ticks - 1) * 2.0 - 1.0) * needle_swing
+  ahead = tip.bearing - pi / 2.0
+  ink.disc(center, ink.size(11.0), "rgb(190 242 255 / 0.35)")
+  ink.arc(center, radius, ahead - needle_swing, ahead + needle_swing, night, 11.0)
+  ink.arc(center, radius, ahead - needle_swing, ahead + turn, aqua, 6.0)
+  ink.arc(center, radius, ahead + turn, ahead + needle_swing, gold, 6.0)
+
+  needle = [center, center + direction(tip.bearing + turn) * radius * 1.35]
+  ink.line(needle, night, 6.0)
+  ink.line(needle, if game.would_stop_ships(split) { alarm } else { "white" }, 3.0)
+  ink.write("{split.left}", center + direction(tip.bearing - 1.75) * radius * 1.45, aqua, 18.0)
+  ink.write("{split.right}", center + direction(tip.bearing + 1.75) * radius * 1.45, gold, 18.0)
+}
+
+// The faint line is where the mouth will go if it's left alone.
+fn draw_forecasts(ink: Ink, game: Game, split: Split) {
+  months = min(forecast_months, game.months_left())
+  (left, right) = game.delta.forecast_fork(game.pulse.at, split.left, months)
+  ink.line(game.delta.forecast(game.pulse.at, months).points, "rgb(255 255 255 / 0.4)", 1.2)
+  draw_forecast(ink, left, aqua)
+  draw_forecast(ink, right, gold)
+}
+
+// A dotted line shows where a branch would run, and a cross shows where it would choke.
+fn draw_forecast(ink: Ink, forecast: Forecast, color: Str) {
+  ink.dash(0.1, 8.0)
+  ink.line(forecast.points, night, 5.5)
+  ink.line(forecast.points, color, 3.2)
+  ink.solid()
+  if not forecast.chokes { return }
+  end = forecast.points.last() else return
+  for arm in [point(5.0, 5.0), point(5.0, -5.0)] {
+    ink.line([end - arm * ink.size(1.0), end + arm * ink.size(1.0)], alarm, 3.0)
+  }
+}
