@@ -2,6 +2,7 @@
 import widgets/shortcuts { Command }
 
 import ./controls { Moves }
+import ./dashboard { Calendar, Goals, Logbook, Water }
 import ./map { LiveMap }
 import ./session
 
@@ -56,7 +57,11 @@ view Page() {
         <h1>"A Hundred Mouths"</h1>
         <button class="primary" autofocus on.click={session.begin(0)}>"Begin"</button>
       } else {
+        <Calendar/>
         <Moves/>
+        <Water/>
+        <Goals/>
+        <Logbook/>
       }
     </aside>
   </main>

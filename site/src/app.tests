@@ -1,4 +1,4 @@
-import test_tabs { BrowserTab, css, open_tab, role, wait }
+import test_tabs { BrowserTab, becomes_true, css, open_tab, role, wait }
 
 with test_tabs
 
@@ -33,4 +33,63 @@ test "the game stands still while it's paused, and pauses when the tab is left" 
   tab.hide()
   tab.show()
   expect tab.is_visible("Paused")
+}
+
+fn water(tab: BrowserTab) -> List<Text> { tab.texts(css(".water li")) }
+
+test "Space, the map, the button and Enter each fork once, by just the split that's on offer" {
+  tab = begun()
+  wait(900ms)
+  match each("space", "map", "button", "enter") {
+    "map" => tab.click(role(:img, "Map of the delta"))
+    "button" => tab.click("Fork")
+    key => tab.press(key)
+  }
+
+  expect water(tab) == ["28", "72"]
+  expect tab.is_visible("100 units of water in 2 mouths")
+  expect tab.texts(css(".logbook li")) == ["Year 0 100 units forked into 28 and 72."]
+  expect tab.texts(css(".goal-port b")) == ["72 units"]
+}
+
+test "a press that's early, repeated, held down or made while paused forks nothing" {
+  tab = begun()
+  tab.press("space")
+  wait(900ms)
+  expect water(tab) == ["100"]
+
+  tab.key_down("space")
+  tab.click("Fork")
+  wait(900ms)
+  tab.key_repeat("space")
+  tab.key_up("space")
+  expect water(tab) == ["28", "72"] and offered(tab) == ["8", "20"]
+
+  tab.press("p")
+  tab.click("Fork")
+  tab.click("Pass")
+  expect water(tab) == ["28", "72"] and offered(tab) == ["8", "20"]
+}
+
+test "a pass sends the pulse to the next mouth" {
+  tab = begun()
+  wait(900ms)
+  tab.press("space")
+  wait(500ms)
+  expect tab.texts(css(".water [aria-current=true]")) == ["28"]
+  if each(true, false) { tab.press("right") } else { tab.click("Pass") }
+  expect tab.texts(css(".water [aria-current=true]")) == ["72"]
+}
+
+test "a trickle chokes, and its water comes back" {
+  tab = begun()
+  wait(500ms)
+  tab.press("space")
+  expect water(tab) == ["4", "96"]
+  wait(500ms)
+  tab.press("space")
+  expect water(tab) == ["1", "3", "96"]
+  tab.set_frame_rate(4)
+  expect becomes_true(70s, () => tab.has_text(css(".logbook"), "and gave back 1 unit."))
+  expect water(tab) == ["4", "96"]
 }

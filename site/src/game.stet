@@ -17,7 +17,13 @@ pub const patience_years = 10
 pub data Split { left: Int, right: Int }
 
 // Something that the player should hear about.
-pub type News = choked(Mouth) | reached(Island) | ships_stopped | ships_sailing | port_closed
+pub type News =
+  | forked(Split, at: chart.Point)
+  | choked(Mouth)
+  | reached(Island)
+  | ships_stopped
+  | ships_sailing
+  | port_closed
 
 pub type Game {
   pub readonly delta: Delta,

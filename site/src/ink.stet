@@ -47,6 +47,8 @@ pub fn Ink.dash(self, on: F64, off: F64, shift: F64 = 0.0) {
 
 pub fn Ink.solid(self) { @pen.set_line_dash(List<F64>()) }
 
+pub fn Ink.set_opacity(self, opacity: F64) { @pen.global_alpha = opacity }
+
 // Writes with a dark edge, and moves the words in if they'd run off the map.
 pub fn Ink.write(self, words: Str, at: Point, color: Str, pixels: F64) {
   height = pixels * @pixel.pow(0.85)

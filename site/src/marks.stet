@@ -5,6 +5,7 @@ import ./chart { Point, direction, point }
 import ./delta { Delta, Forecast }
 import ./game { Game, Split }
 import ./ink { Ink, alarm, aqua, gold, night, paper }
+import ./logbook { Entry }
 import ./pulse { sweep_ticks, travel_ticks }
 import ./river { Mouth }
 import ./scene
@@ -122,4 +123,29 @@ fn draw_forecast(ink: Ink, forecast: Forecast, color: Str) {
   for arm in [point(5.0, 5.0), point(5.0, -5.0)] {
     ink.line([end - arm * ink.size(1.0), end + arm * ink.size(1.0)], alarm, 3.0)
   }
+}
+
+const ripple_ticks = 100
+
+// A ripple spreads from where something has just happened, with a word about it.
+pub fn draw_ripples(ink: Ink, game: Game, entries: [Entry]) {
+  for entry in entries {
+    age = F64(game.ticks - entry.ticks) / F64(ripple_ticks)
+    if age >= 1.0 { continue }
+    ink.set_opacity(1.0 - age * age)
+    match entry.news {
+      :forked(_, at) => draw_ripple(ink, at, 50.0, age, aqua, "")
+      :reached(island) => draw_ripple(ink, island.center, 120.0, age, gold, "Reached!")
+      :choked(mouth) =>
+        draw_ripple(ink, game.delta.tip_of(mouth).position, 26.0, age, alarm, "choked")
+      else => {}
+    }
+  }
+
+  ink.set_opacity(1.0)
+}
+
+fn draw_ripple(ink: Ink, at: Point, radius: F64, age: F64, color: Str, words: Str) {
+  ink.ring(at, ink.size(radius) * age.sqrt(), color, 3.0 * (1.0 - age))
+  ink.write(words, at - point(0.0, ink.size(22.0 + 22.0 * age)), color, 14.0)
 }

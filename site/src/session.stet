@@ -1,6 +1,7 @@
 // The page's state: which screen is showing, the game on it, and the clock that drives that.
 import ./coast { coasts }
-import ./game { Game, ticks_per_second }
+import ./game { Game, News, ticks_per_second }
+import ./logbook { Entry }
 import ./pilot { Pilot }
 
 pub type Screen = menu | playing | paused | portrait
@@ -11,6 +12,7 @@ pub var coast_index = 0
 // Behind the menu this is the pilot's game, and on the other screens it's the player's.
 pub var game = Game(coasts[0])
 var pilot = Pilot()
+pub var entries = List<Entry>()
 
 // This counts the games, so that whatever draws one can tell when to start afresh.
 pub var round = 0
@@ -19,6 +21,7 @@ fn open(index: Int, next: Screen) {
   @coast_index = index
   @game = Game(coasts[index])
   @pilot = Pilot()
+  @entries.clear()
   @round += 1
   @screen = next
 }
@@ -27,7 +30,13 @@ pub fn show_menu(index: Int) { open(index, :menu) }
 pub fn begin(index: Int) { open(index, :playing) }
 
 pub fn fork() {
-  if @screen == :playing { _ = @game.fork() }
+  if @screen != :playing { return }
+  position = @game.delta.tip_of(@game.visited()).position
+  if @game.fork() is some(split) { report(:forked(split, position)) }
+}
+
+fn report(take news: News) {
+  @entries.push(Entry { id: @entries.size, ticks: @game.ticks, news })
 }
 
 pub fn pass() {
@@ -77,5 +86,7 @@ fn speed() -> F64 {
 
 fn tick() {
   if @screen == :menu { @pilot.act(edit @game) }
-  _ = @game.tick()
+  for news in @game.tick() {
+    if @screen == :playing { report(news) }
+  }
 }
