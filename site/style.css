@@ -26,7 +26,8 @@ main {
   background: var(--night);
 }
 
-h1, h2 { margin: 0; font-weight: 500; letter-spacing: 0 }
+h1, h2 { margin: 0; font-family: var(--font-heading); font-weight: 500; letter-spacing: 0 }
+dialog { background: var(--raised) }
 button.primary { color: var(--night); background: var(--gold); font-weight: 650 }
 
 /* The map is as large as fits, and keeps the chart's shape. */
@@ -40,12 +41,12 @@ button.primary { color: var(--night); background: var(--gold); font-weight: 650 
   inset: 0;
   display: grid;
   place-content: center;
-  justify-items: center;
-  gap: 1rem;
+  gap: 0.6rem;
   background: rgb(5 18 28 / 0.6);
 }
 
-.veil h2 { font-size: 2.2rem }
+.veil h2 { font-size: 2.2rem; text-align: center }
+.veil button { min-width: 12rem }
 
 .panel {
   display: flex;

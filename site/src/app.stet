@@ -1,28 +1,37 @@
 // A game about building a river's delta. This file has the page's frame and its keys.
 import widgets/shortcuts { Command }
+import widgets/tooltips { Tooltips }
 
-import ./controls { Moves }
+import ./controls { Moves, PauseMenu, Toolbar }
 import ./dashboard { Calendar, Goals, Logbook, Water }
+import ./help { Help }
 import ./map { LiveMap }
+import ./menu { Menu }
 import ./session
 
 type Action = fork | pass | pause | resume
 
-live commands = commands_on(session.screen)
+const play_keys: List<Command<Action>> = [
+  Command { id: :fork, label: "Fork the mouth that the pulse is at", keys: "space" },
+  Command { id: :pass, label: "Pass, and send the pulse on at once", keys: "right" },
+  Command { id: :pause, label: "Pause or resume", keys: "p" },
+]
 
-fn commands_on(screen: session.Screen) -> List<Command<Action>> {
-  match screen {
-    :playing => [
-      Command { id: :fork, label: "Fork the mouth that the pulse is at", keys: "space" },
-      Command { id: :pass, label: "Send the pulse on", keys: "right" },
-      Command { id: :pause, label: "Pause", keys: "p" },
-    ]
-    :paused => [Command { id: :resume, label: "Resume", keys: "p" }]
-    else => []
+const pause_keys: List<Command<Action>> = [Command { id: :resume, label: "Resume", keys: "p" }]
+
+var listener = shortcuts.Listener()
+var is_help_open = false
+
+fn press(key: KeyEvent) {
+  command = match session.screen {
+    :playing => @listener.press(key, play_keys)
+    :paused => @listener.press(key, pause_keys)
+    else => none
   }
-}
 
-fn run(action: Action) {
+  // A key that's held down counts once, or it would fork every mouth at its first moment.
+  if key.repeat { return }
+  action = command else return
   match action {
     :fork => session.fork()
     :pass => session.pass()
@@ -31,31 +40,22 @@ fn run(action: Action) {
   }
 }
 
-view Page() {
-  var listener = shortcuts.Listener()
+fn open_help() {
+  session.pause()
+  @is_help_open = true
+}
 
-  <main
-    class="dark on-{session.screen.name}"
-    on.keydown={
-      // A key that's held down counts once, or it would fork every mouth at its first moment.
-      if @listener.press(event, @commands) is some(action) and not event.repeat { run(action) }
-    }
-  >
+view Page() {
+  <main class="dark on-{session.screen.name}" on.keydown={press(event)}>
     <div class="stage">
       <div class="frame">
         <LiveMap/>
-        if session.screen == :paused {
-          <div class="veil">
-            <h2>"Paused"</h2>
-            <button class="primary" autofocus on.click={session.resume()}>"Resume"</button>
-          </div>
-        }
+        if session.screen == :paused { <PauseMenu/> }
       </div>
     </div>
     <aside class="panel">
       if session.screen == :menu {
-        <h1>"A Hundred Mouths"</h1>
-        <button class="primary" autofocus on.click={session.begin(0)}>"Begin"</button>
+        <Menu/>
       } else {
         <Calendar/>
         <Moves/>
@@ -63,6 +63,11 @@ view Page() {
         <Goals/>
         <Logbook/>
       }
+      <Toolbar on.help={open_help()}/>
     </aside>
+    if @is_help_open {
+      <Help on.close={@is_help_open = false}><shortcuts.Sheet commands={play_keys}/></Help>
+    }
+    <Tooltips/>
   </main>
 }

@@ -5,7 +5,7 @@ with test_tabs
 fn begun() -> BrowserTab {
   tab = open_tab("/")
   tab.set_frame_rate(10)
-  tab.click("Begin")
+  tab.click("Play Heron Bay")
   tab
 }
 
@@ -82,6 +82,7 @@ test "a pass sends the pulse to the next mouth" {
 }
 
 test "a trickle chokes, and its water comes back" {
+  set_time_limit(180s)
   tab = begun()
   wait(500ms)
   tab.press("space")

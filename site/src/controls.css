@@ -31,3 +31,6 @@
 .verb small { display: flex; justify-content: center; color: inherit; font-size: 0.72rem; font-weight: 400 }
 
 .pass { flex-direction: column; gap: 0.2rem; padding: 0; border-radius: 0.6rem; font-size: 0.8rem }
+
+.toolbar { display: flex; align-items: center; gap: 0.1rem }
+.toolbar .segmented { margin-right: auto }

@@ -1,6 +1,7 @@
 // The player's two moves, as buttons. The big one also shows the split that's on offer.
 import icons { Icon }
 
+import ./progress { Pace }
 import ./pulse { sweep_ticks }
 import ./session
 
@@ -42,4 +43,37 @@ fn advice(is_risky: Bool) -> Str {
   if is_risky { return "would stop the ships" }
   if session.game.split() is not none { return "now, to split like this" }
   if session.game.visited().flow < 2 { "one unit can't be split" } else { "the pulse is coming" }
+}
+
+pub view Toolbar(on.help) {
+  <footer class="toolbar">
+    <div class="segmented" role="group" aria-label="Pace">
+      for pace in Pace.all {
+        <button
+          class="small"
+          aria-pressed={pace == session.saved.value.pace}
+          on.click={session.set_pace(pace)}
+        >
+          {pace.title}
+        </button>
+      }
+    </div>
+    if session.screen == :playing {
+      <button class="icon ghost" aria-label="Pause" data-tip="Pause" on.click={session.pause()}>
+        <Icon name={icons.pause}/>
+      </button>
+    }
+    <button class="icon ghost" aria-label="How to play" data-tip="How to play" on.click={on.help()}>
+      <Icon name={icons.circle_question_mark}/>
+    </button>
+  </footer>
+}
+
+pub view PauseMenu() {
+  <div class="veil">
+    <h2>"Paused"</h2>
+    <button class="primary" autofocus on.click={session.resume()}>"Resume"</button>
+    <button on.click={session.begin(session.game.coast())}>"Start over"</button>
+    <button on.click={session.show_menu(session.game.coast())}>"Choose a coast"</button>
+  </div>
 }

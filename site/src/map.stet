@@ -2,6 +2,7 @@
 import browser
 
 import ./chart
+import ./game { ticks_per_month }
 import ./ground
 import ./ink { Ink }
 import ./marks
@@ -10,7 +11,7 @@ import ./scene { Scene }
 import ./session
 
 // A frame repaints no more of the land than this, and leaves the rest for the next.
-const pixels_per_frame = 26_000
+const pixels_per_frame = 20_000
 
 // The water changes slowly, so it's worked out only once in this many milliseconds.
 const water_interval = 120.0
@@ -37,7 +38,10 @@ fn follow_game(canvas: HTMLCanvasElement) {
   loop {
     has_moved = session.game.ticks != drawn_ticks
     if fit(canvas) or has_moved or not is_land_fresh {
-      is_land_fresh = scene.update_land(session.game.delta, tiles_per_frame)
+      if not is_land_fresh or session.game.month() != drawn_ticks / ticks_per_month {
+        is_land_fresh = scene.update_land(session.game.delta, tiles_per_frame)
+      }
+
       if now - watered_at >= water_interval {
         scene.stir_water(session.game.delta, 0.12)
         scene.update_water(session.game.delta)

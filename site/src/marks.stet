@@ -37,9 +37,16 @@ pub fn draw_play(ink: Ink, game: Game) {
   split = game.split()
   if split is some(offered) { draw_forecasts(ink, game, offered) }
   for at, mouth in game.mouths() {
-    if split is none or at != game.pulse.at { draw_badge(ink, game.delta.tip_of(mouth), mouth) }
+    if split is not none and at == game.pulse.at { continue }
+
+    // The needle's neighbors fade, so that its numbers can be read.
+    tip = game.delta.tip_of(mouth)
+    gap = chart.distance(tip.position, game.delta.tip_of(game.visited()).position)
+    ink.set_opacity(if split is not none and gap < ink.size(60.0) { 0.35 } else { 1.0 })
+    draw_badge(ink, tip, mouth)
   }
 
+  ink.set_opacity(1.0)
   if split is some(offered) { draw_needle(ink, game, offered) } else { draw_pulse(ink, game) }
 }
 

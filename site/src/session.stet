@@ -1,13 +1,16 @@
 // The page's state: which screen is showing, the game on it, and the clock that drives that.
-import ./coast { coasts }
+import storage
+
+import ./coast { Coast, coasts }
 import ./game { Game, News, ticks_per_second }
 import ./logbook { Entry }
 import ./pilot { Pilot }
+import ./progress { Pace, Progress, Score }
 
 pub type Screen = menu | playing | paused | portrait
 
 pub var screen = Screen.menu
-pub var coast_index = 0
+pub live saved = storage.slot("progress", Progress {})
 
 // Behind the menu this is the pilot's game, and on the other screens it's the player's.
 pub var game = Game(coasts[0])
@@ -17,17 +20,21 @@ pub var entries = List<Entry>()
 // This counts the games, so that whatever draws one can tell when to start afresh.
 pub var round = 0
 
-fn open(index: Int, next: Screen) {
-  @coast_index = index
-  @game = Game(coasts[index])
+// Whether the game that has just ended was the player's best on its coast.
+pub var is_new_best = false
+
+fn open(coast: Coast, next: Screen) {
+  @game = Game(coast)
   @pilot = Pilot()
   @entries.clear()
   @round += 1
   @screen = next
 }
 
-pub fn show_menu(index: Int) { open(index, :menu) }
-pub fn begin(index: Int) { open(index, :playing) }
+pub fn show_menu(coast: Coast) { open(coast, :menu) }
+pub fn begin(coast: Coast) { open(coast, :playing) }
+
+pub fn set_pace(pace: Pace) { @saved.change(it => it.pace = pace) }
 
 pub fn fork() {
   if @screen != :playing { return }
@@ -76,12 +83,20 @@ task keep_time {
     }
   }
 
-  if @screen == :playing { @screen = :portrait }
+  if @screen == :playing { finish() }
+}
+
+fn finish() {
+  name = @game.coast().name
+  score = Score { stars: @game.stars(), square_km: @game.square_km() }
+  @is_new_best = @saved.change(it => it.record(name, score))
+  @screen = :portrait
 }
 
 // The demonstration is a time-lapse, which hurries through the early years.
 fn speed() -> F64 {
-  if @screen != :menu { 1.0 } else if @game.year() < 25 { 9.0 } else { 3.0 }
+  if @screen != :menu { return @saved.value.pace.speed }
+  if @game.year() < 25 { 9.0 } else { 3.0 }
 }
 
 fn tick() {

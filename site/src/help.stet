@@ -1,0 +1,35 @@
+// The rules, in a dialog.
+import widgets/dialog
+
+import ./game { patience_years, years }
+import ./river { meters_per_unit, river_flow }
+
+pub view Help(children: view(), on.close) {
+  live km_per_unit = (F64(meters_per_unit) / 1000.0).to_fixed(1)
+
+  <dialog.Dialog aria-label="How to play" on.close={on.close()}>
+    <h2 tabindex="-1" autofocus>"How to play"</h2>
+    <dl class="rules">
+      <dt>"Fork"</dt>
+      <dd>
+        "A pulse of floodwater visits each mouth in turn, and a needle crosses it. Press then, and "
+        "the mouth splits where the needle is. The smaller branch turns further. Dotted lines show "
+        "where each would go, and a red cross where it would choke."
+      </dd>
+      <dt>"Choke"</dt>
+      <dd>
+        "The river has {river_flow} units of water. Each can keep {@km_per_unit} km of clean "
+        "channel open, but a weak or shut-in channel gathers silt. When the ring round a mouth's "
+        "number fills, it closes, and its water goes down the nearest other branch."
+      </dd>
+      <dt>"Win"</dt>
+      <dd>
+        "You have {years} years. Join every island to the shore, build enough land, and keep one "
+        "mouth strong enough for ships. They'll wait {patience_years} years in all, and then the "
+        "port closes. Each of those earns a star."
+      </dd>
+    </dl>
+    children()
+    <button class="primary" on.click={on.close()}>"Got it"</button>
+  </dialog.Dialog>
+}

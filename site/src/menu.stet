@@ -1,0 +1,46 @@
+// The first screen's panel, where a coast is chosen.
+import icons { Icon }
+
+import ./coast { Coast, coasts }
+import ./session
+
+pub view Menu() {
+  live chosen = session.game.coast().name
+
+  <hgroup>
+    <h1>"A Hundred Mouths"</h1>
+    <p>
+      "Fork a muddy river at the right moments, and build its delta out to the islands before "
+      "the small streams silt up."
+    </p>
+  </hgroup>
+  <button class="primary begin" autofocus on.click={session.begin(session.game.coast())}>
+    <Icon name={icons.play}/>"Play {@chosen}"
+  </button>
+  <ul class="coasts" aria-label="Coasts">
+    for coast in coasts key coast.name {
+      <CoastRow coast={coast} is_chosen={coast.name == @chosen}/>
+    }
+  </ul>
+}
+
+view CoastRow(coast: Coast, is_chosen: Bool) {
+  live best = session.saved.value.bests.get(coast.name)
+  live stars = @best?.stars else 0
+
+  <li class.chosen={is_chosen}>
+    <button
+      class="plain"
+      aria-label={coast.name}
+      aria-pressed={is_chosen}
+      on.click={if not is_chosen { session.show_menu(coast) }}
+    >
+      <b>{coast.name}</b>
+      if @best is some(best) { <small class="best">"{best.square_km} km²"</small> }
+      <span class="stars" role="img" aria-label="{@stars} of 3 stars">
+        for star in 0..3 { <span class.lit={star < @stars}>"★"</span> }
+      </span>
+    </button>
+    if is_chosen { <p>{coast.blurb}</p> }
+  </li>
+}

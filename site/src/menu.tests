@@ -1,0 +1,65 @@
+import test_tabs { css, open_blank_tab, open_tab, role, wait }
+
+with test_tabs
+
+test "choosing a coast describes it, and Play starts it from year 0 with its own goals" {
+  tab = open_tab("/")
+  tab.set_frame_rate(4)
+  tab.click("Ochre Gulf")
+  expect tab.has_text(css(".chosen"), "thick with mud")
+  wait(1s)
+  tab.click("Play Ochre Gulf")
+  expect tab.texts(css(".calendar")) == ["Ochre Gulf Year 0 of 100"]
+  expect tab.texts(css(".goals li")) == [
+    "Reach every island 0 of 5 Umber Sienna Rust Madder Clay",
+    "Keep a ship channel 100 units Ships need one mouth of 30 units.",
+    "Build 115 km² of land 0 km² Many small mouths build the most.",
+  ]
+}
+
+test "each coast shows its own best result" {
+  tab = open_blank_tab()
+  tab.store(:local, "progress", `{"bests":{"Longshore":{"stars":2,"square_km":97}}}`)
+  tab.visit("/")
+  expect tab.texts(css(".coasts button:has(.best)")) == ["Longshore 97 km² ★★★"]
+  expect tab.count(css(".lit")) == 2 and tab.is_visible(role(:img, "2 of 3 stars"))
+}
+
+test "the page still opens if what it saved is damaged" {
+  tab = open_blank_tab()
+  tab.store(:local, "progress", `{"bests":{"Longshore":{"stars":9`)
+  tab.visit("/")
+  expect tab.is_visible("Play Heron Bay") and tab.count(css(".lit")) == 0
+}
+
+test "the pace sets how fast the years go by, and is remembered" {
+  set_time_limit(120s)
+  (pace, year) = each(("Gentle", 2), ("Steady", 4), ("Brisk", 8))
+  tab = open_tab("/")
+  tab.click(pace)
+  tab.reload()
+  tab.set_frame_rate(4)
+  tab.click("Play Heron Bay")
+  wait(5250ms)
+  expect tab.texts(css(".calendar p")) == ["Year {year} of 100"]
+}
+
+test "reading the rules pauses the game, from where it can be started over or left" {
+  tab = open_tab("/")
+  tab.set_frame_rate(4)
+  tab.click("Play Heron Bay")
+  wait(1500ms)
+  tab.press("space")
+  tab.click("How to play")
+  tab.press("p")
+  wait(3s)
+  tab.click("Got it")
+  expect tab.is_visible("Year 1 of 100") and tab.count(css(".water li")) == 2
+
+  tab.click("Start over")
+  expect tab.is_visible("Year 0 of 100") and tab.texts(css(".water li")) == ["100"]
+  expect tab.count(css(".logbook li")) == 1 and tab.is_visible(css(".hint"))
+  tab.click("Pause")
+  tab.click("Choose a coast")
+  expect tab.is_focused("Play Heron Bay")
+}

@@ -1,0 +1,45 @@
+// What the page remembers between visits: the best result on each coast, and the settings.
+import json { Json }
+
+pub table Pace | title: Str | speed: F64 {
+  gentle       | "Gentle"   | 0.6
+  steady       | "Steady"   | 1.0
+  brisk        | "Brisk"    | 2.0
+}
+
+pub type Stars = Int where 0 <= it <= 3
+pub data Score { stars: Stars, square_km: Int }
+pub data Progress { bests: Map<Text, Score> = Map(), pace: Pace = :steady }
+
+Pace is Json
+Score is Json
+pub Progress is Json
+
+// Stars come first, and land settles a tie.
+fn Score.beats(self, other: Score) -> Bool {
+  @stars > other.stars or (@stars == other.stars and @square_km > other.square_km)
+}
+
+// Keeps a score if it's the best so far on its coast, and says whether it was.
+pub fn Progress.record(edit self, coast: Str, score: Score) -> Bool {
+  // Playing again never costs anyone a star.
+  claim every name, before in old @bests {
+    @bests.get(name) is some(best) and best.stars >= before.stars
+  }
+
+  claim @bests.get(coast) is some(best) and best.stars >= score.stars
+
+  if @bests.get(coast) is some(best) and not score.beats(best) { return false }
+  @bests[coast] = score
+  true
+}
+
+test "more stars beat more land, and each coast has its own best" {
+  var progress = Progress {}
+  expect progress.record("Bay", Score { stars: 2, square_km: 90 })
+  expect not progress.record("Bay", Score { stars: 1, square_km: 140 })
+  expect not progress.record("Bay", Score { stars: 2, square_km: 90 })
+  expect progress.record("Bay", Score { stars: 2, square_km: 91 })
+  expect progress.record("Gulf", Score { stars: 0, square_km: 5 })
+  expect progress.bests.get("Bay") == Score { stars: 2, square_km: 91 }
+}
