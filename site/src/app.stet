@@ -1,12 +1,14 @@
 // A game about building a river's delta. This file has the page's frame and its keys.
 import widgets/shortcuts { Command }
+import widgets/toasts { ToastList }
 import widgets/tooltips { Tooltips }
 
-import ./controls { Moves, PauseMenu, Toolbar }
-import ./dashboard { Calendar, Goals, Logbook, Water }
+import ./controls { PauseMenu, Toolbar }
+import ./dashboard { Dashboard }
 import ./help { Help }
 import ./map { LiveMap }
 import ./menu { Menu }
+import ./portrait { Portrait, Results }
 import ./session
 
 type Action = fork | pass | pause | resume
@@ -51,17 +53,14 @@ view Page() {
       <div class="frame">
         <LiveMap/>
         if session.screen == :paused { <PauseMenu/> }
+        if session.screen == :portrait { <Portrait/> }
       </div>
     </div>
     <aside class="panel">
-      if session.screen == :menu {
-        <Menu/>
-      } else {
-        <Calendar/>
-        <Moves/>
-        <Water/>
-        <Goals/>
-        <Logbook/>
+      match session.screen {
+        :menu => <Menu/>
+        :playing | :paused => <Dashboard/>
+        :portrait => <Results/>
       }
       <Toolbar on.help={open_help()}/>
     </aside>
@@ -69,5 +68,6 @@ view Page() {
       <Help on.close={@is_help_open = false}><shortcuts.Sheet commands={play_keys}/></Help>
     }
     <Tooltips/>
+    <ToastList/>
   </main>
 }

@@ -1,11 +1,20 @@
 // The figures beside the map: the year, the three goals, where the water is, and the logbook.
 import icons { Icon }
 
+import ./controls { Moves }
 import ./game { Goal, patience_years, years }
 import ./river { river_flow }
 import ./session
 
-pub view Calendar() {
+pub view Dashboard() {
+  <Calendar/>
+  <Moves/>
+  <Water/>
+  <Goals/>
+  <Logbook/>
+}
+
+view Calendar() {
   live year = session.game.year()
 
   <header class="calendar">
@@ -72,7 +81,7 @@ fn port_report() -> Text {
 }
 
 // The whole river as one bar, which is divided among its mouths from left to right.
-pub view Water() {
+view Water() {
   live mouths = session.game.mouths().map(mouth => (mouth.reach, mouth.flow))
 
   <section class="water">
@@ -91,7 +100,7 @@ pub view Water() {
   </section>
 }
 
-pub view Logbook() {
+view Logbook() {
   <ol class="logbook" role="log" aria-label="Logbook">
     if session.entries.is_empty() {
       <li class="hint">

@@ -76,7 +76,7 @@ pub fn tile_pixels(seabed: Seabed, colors: Palette, tile: Int, detail: Int) -> L
 // Mudflats turn to marsh, meadow and forest as sediment piles up. The highest ground is farmed.
 fn new_land(colors: Palette, x: F64, y: F64, height: F64) -> Color {
   patches = rough_noise(x, y, 19.0, 4)
-  growth = height * (0.15 + 2.8 * patches * patches)
+  growth = height / (1.0 + height / 330.0) * (0.1 + 2.9 * patches * patches)
   wild = colors.mud
     .mix(colors.marsh, ramp(growth, 4.0, 22.0))
     .mix(colors.meadow, ramp(growth, 25.0, 80.0))

@@ -34,3 +34,31 @@ pub const natural = Palette {
   desert: hex(0xb69c70),
   rock: hex(0x7a6548),
 }
+
+// The false colors of a survey satellite, in which whatever grows is red.
+pub const infrared = Palette {
+  deep_sea: hex(0x04061c),
+  shelf: hex(0x0b1c4d),
+  shallows: hex(0x2b78b8),
+  plume: hex(0xa9e2e4),
+  river: hex(0x9fdbe3),
+  pond: hex(0x101c44),
+  mud: hex(0x7c7284),
+  marsh: hex(0x96505e),
+  meadow: hex(0xc8303c),
+  forest: hex(0x7e1026),
+  stubble: hex(0xe6a090),
+  sand: hex(0xf2f0e6),
+  desert: hex(0xb4b6a6),
+  rock: hex(0x5f6c6c),
+}
+
+pub table Bands | title: Str {
+  natural       | "Natural color"
+  infrared      | "Infrared"
+}
+
+pub table Bands.colors(self) -> Palette {
+  :natural  => natural
+  :infrared => infrared
+}

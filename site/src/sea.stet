@@ -29,7 +29,7 @@ pub fn Plumes.stir(edit self, delta: Delta, fraction: F64) {
   for mouth in delta.river.mouths {
     tip = delta.tip_of(mouth)
     length = 90.0 + 26.0 * F64(mouth.flow).sqrt()
-    for wisp in 0..4 + mouth.flow {
+    for _ in 0..4 + mouth.flow {
       @stirs += 1
       heading = tip.heading + (hash(@stirs, 1) + hash(@stirs, 2) - 1.0) * 1.7
       @trail(tip.position, chart.direction(heading), length, delta.waters.coast.current, fraction)

@@ -1,0 +1,106 @@
+// The last screen: a satellite's portrait of the finished delta, and how the player did.
+import browser
+import icons { Icon }
+import extra/zoomable { Zoomable }
+import widgets/toasts
+
+import ./caption
+import ./chart
+import ./coast { coasts }
+import ./dashboard { Goals }
+import ./palette { Bands }
+import ./scene { Scene }
+import ./session
+
+const detail = 2
+const tiles_per_frame = 24
+const water_passes = 24
+
+var bands = Bands.natural
+var is_developed = false
+
+// This takes a second or so, which it spreads over frames to keep the page responsive.
+fn develop(canvas: HTMLCanvasElement) {
+  @is_developed = false
+  pen = canvas.get_context("2d") else return
+  var scene = Scene(@bands.colors(), detail, 1.25)
+  while not scene.update_land(session.game.delta, tiles_per_frame) { _ = await Window.next_frame() }
+  for pass in 1..=water_passes {
+    scene.stir_water(session.game.delta, 1.0 / F64(pass))
+    if pass % 8 == 0 { _ = await Window.next_frame() }
+  }
+
+  scene.update_water(session.game.delta)
+  pen.scale(detail, detail)
+  scene.draw(pen, session.game.delta)
+  caption.draw(pen, session.game, @bands.title)
+  @is_developed = true
+}
+
+action save() {
+  skip if running
+
+  name = "{session.game.coast().name.lower_ascii().replace(" ", "-")}-delta.png"
+  canvas = document.element("canvas#portrait")
+  if await canvas.blob("image/png") is some(picture) {
+    Files.download(File([picture], name, type: "image/png"))
+  } else {
+    toasts.show("This browser couldn't make the picture.", kind: :error)
+  }
+}
+
+pub view Portrait() {
+  <div class="portrait" class.developed={@is_developed}>
+    <Zoomable label="Portrait of the delta" most={4.0}>
+      <canvas
+        key={@bands}
+        id="portrait"
+        width={chart.width * F64(detail)}
+        height={chart.height * F64(detail)}
+        role="img"
+        aria-label={caption.summary(session.game)}
+        on.mount={await develop(element)}
+      ></canvas>
+    </Zoomable>
+  </div>
+  if not @is_developed {
+    <p class="passing" role="status">"A satellite is passing over…"</p>
+  }
+}
+
+table verdict(stars: Int) -> Str {
+  3    => "A great delta"
+  2    => "A fine delta"
+  1    => "A modest delta"
+  else => "The sea has won"
+}
+
+pub view Results() {
+  live coast = session.game.coast()
+  live next = coasts.find(@coast).map(index => coasts[(index + 1) % coasts.size]) else coasts[0]
+
+  // The heading takes the focus, so that a last press of Space can't start another game.
+  <hgroup>
+    <h2 tabindex="-1" autofocus on.keydown.space.prevent={}>{verdict(session.game.stars())}</h2>
+    <p>
+      "{session.game.stars()} of 3 stars, with {session.game.most_mouths.with_noun("mouth", "mouths")} at its height."
+      if session.is_new_best { " It's your best on {@coast.name}." }
+    </p>
+  </hgroup>
+  <Goals/>
+  <div class="picture">
+    <div class="segmented" role="group" aria-label="Colors">
+      for choice in Bands.all {
+        <button aria-pressed={choice == @bands} on.click={@bands = choice}>{choice.title}</button>
+      }
+    </div>
+    <button disabled={not @is_developed} on.click={save()}>
+      <Icon name={icons.download}/>"Save the portrait"
+    </button>
+  </div>
+  <div class="onward">
+    <button class="primary" on.click={session.begin(@next)}>"Next: {@next.name}"</button>
+    <button on.click={session.begin(@coast)}>"Play again"</button>
+    <button on.click={session.show_menu(@coast)}>"Choose a coast"</button>
+  </div>
+}

@@ -1,0 +1,112 @@
+import test_tabs { BrowserTab, TestColor, becomes_true, css, open_tab, role, wait }
+
+import ./game { Game }
+
+with test_tabs
+
+// At the brisk pace and four frames a second, each frame is 30 ticks.
+const forks_at_frames = [7, 19, 23, 48, 52, 60, 64, 90, 110]
+
+// The same game as the page is given, played straight through the rules.
+fn expected_game() -> Game {
+  var game = Game(coasts[0])
+  while not game.is_over() {
+    _ = game.tick()
+    if game.ticks % 30 == 0 and forks_at_frames.has(game.ticks / 30) { _ = game.fork() }
+  }
+
+  game
+}
+
+fn portrait_color(tab: BrowserTab, at: chart.Point) -> TestColor {
+  scale = tab.bounding_box(css("#portrait")).width / chart.width
+  tab.color_at(css("#portrait"), at.x * scale, at.y * scale)
+}
+
+fn wait_for_portrait(tab: BrowserTab) {
+  expect becomes_true(30s, () => tab.is_enabled("Save the portrait"))
+}
+
+// Each open channel is where the rules put it, with living land beside it and blue sea beyond.
+fn check_picture(tab: BrowserTab, game: Game) {
+  river_color = TestColor { r: 185, g: 165, b: 117, a: 255 }
+  for mouth in game.mouths() {
+    points = game.delta.courses[mouth.reach].points
+    expect portrait_color(tab, points[points.size / 2]) == river_color
+  }
+
+  main_course = game.delta.courses[game.main_mouth().reach].points
+  bank = main_course[main_course.size - 20] + chart.point(0.0, 12.0)
+  (land, sea) = (portrait_color(tab, bank), portrait_color(tab, chart.point(20.0, 130.0)))
+  expect land.g > land.r and land.g > land.b and sea.b > sea.g
+
+  tab.click("Infrared")
+  expect tab.is_disabled("Save the portrait")
+  wait_for_portrait(tab)
+  expect portrait_color(tab, bank).r > 2 * portrait_color(tab, bank).g
+}
+
+test "a whole game ends in a true portrait, which can be saved, and its score is kept" {
+  set_time_limit(5m)
+  game = expected_game()
+  (km, stars, mouths) = (game.square_km(), game.stars(), game.mouths().size)
+  expect mouths > 3 and game.reached_count() > 0
+
+  tab = open_tab("/")
+  tab.click("Brisk")
+  tab.set_frame_rate(4)
+  tab.click("Play Heron Bay")
+  for frame in 1..=240 {
+    wait(250ms)
+    if forks_at_frames.has(frame) { tab.press("space") }
+  }
+
+  // A press that comes too late starts nothing.
+  tab.press("space")
+  expect tab.is_visible("A satellite is passing over…") and tab.is_disabled("Save the portrait")
+  wait_for_portrait(tab)
+  expect tab.texts(css("hgroup p")) == [
+    "{stars} of 3 stars, with {game.most_mouths} mouths at its height. It's your best on Heron Bay.",
+  ]
+  expect tab.texts(css(".goals b"))
+    == ["{game.reached_count()} of 3", "{game.main_mouth().flow} units", "{km} km²"]
+  expect tab.count(css(".won")) == stars
+  expect tab.name_of(css("#portrait"))
+    == "{km} km² of new land · {mouths} mouths · {game.reached_count()} of 3 islands"
+
+  check_picture(tab, game)
+
+  tab.click("Save the portrait")
+  expect becomes_true(10s, () => tab.downloads().size == 1)
+  file = tab.downloads()[0]
+  expect file.name == "heron-bay-delta.png"
+  expect file.body.be32(16) == 1920 and file.body.be32(20) == 1600
+
+  tab.click("Next: The Scatters")
+  expect tab.texts(css(".calendar")) == ["The Scatters Year 0 of 100"]
+  tab.reload()
+  expect tab.texts(css(".best")) == ["{km} km²"]
+    and tab.is_visible(role(:img, "{stars} of 3 stars"))
+}
+
+test "a worse game doesn't replace the best, even one that another tab has just saved" {
+  set_time_limit(5m)
+  tab = open_tab("/")
+  tab.click("Brisk")
+  tab.set_frame_rate(4)
+  tab.click("Play Heron Bay")
+  wait(59s)
+  tab.store(
+    :local,
+    "progress",
+    `{"bests":{"Heron Bay":{"stars":3,"square_km":111}},"pace":"brisk"}`,
+    is_heard: false,
+  )
+  wait(1s)
+  expect tab.texts(css("hgroup")) == ["A modest delta 1 of 3 stars, with 1 mouth at its height."]
+
+  // Leaving while the portrait is still being made is no trouble.
+  tab.click("Choose a coast")
+  wait(1s)
+  expect tab.texts(css(".best")) == ["111 km²"]
+}
