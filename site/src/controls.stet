@@ -46,6 +46,8 @@ fn advice(is_risky: Bool) -> Str {
 }
 
 pub view Toolbar(on.help) {
+  live has_sound = session.saved.value.has_sound
+
   <footer class="toolbar">
     <div class="segmented" role="group" aria-label="Pace">
       for pace in Pace.all {
@@ -63,6 +65,9 @@ pub view Toolbar(on.help) {
         <Icon name={icons.pause}/>
       </button>
     }
+    <button class="icon ghost" aria-label="Sound" data-tip="Sound" aria-pressed={@has_sound} on.click={session.set_sound(not @has_sound)}>
+      <Icon name={if @has_sound { icons.volume_2 } else { icons.volume_x }}/>
+    </button>
     <button class="icon ghost" aria-label="How to play" data-tip="How to play" on.click={on.help()}>
       <Icon name={icons.circle_question_mark}/>
     </button>

@@ -63,3 +63,13 @@ test "reading the rules pauses the game, from where it can be started over or le
   tab.click("Choose a coast")
   expect tab.is_focused("Play Heron Bay")
 }
+
+test "two tabs share their settings, and neither undoes the other's" {
+  (first, second) = (open_tab("/"), open_tab("/"))
+  expect first.attribute("Sound", "aria-pressed") == "true"
+  first.click("Sound")
+  second.click("Gentle")
+  first.reload()
+  expect first.attribute("Sound", "aria-pressed") == "false"
+  expect first.attribute("Gentle", "aria-pressed") == "true"
+}

@@ -9,7 +9,7 @@ pub table Pace | title: Str | speed: F64 {
 
 pub type Stars = Int where 0 <= it <= 3
 pub data Score { stars: Stars, square_km: Int }
-pub data Progress { bests: Map<Text, Score> = Map(), pace: Pace = :steady }
+pub data Progress { bests: Map<Text, Score> = Map(), pace: Pace = :steady, has_sound: Bool = true }
 
 Pace is Json
 Score is Json

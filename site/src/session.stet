@@ -1,6 +1,7 @@
 // The page's state: which screen is showing, the game on it, and the clock that drives that.
 import storage
 
+import ./chimes
 import ./coast { Coast, coasts }
 import ./game { Game, News, ticks_per_second }
 import ./logbook { Entry }
@@ -35,6 +36,7 @@ pub fn show_menu(coast: Coast) { open(coast, :menu) }
 pub fn begin(coast: Coast) { open(coast, :playing) }
 
 pub fn set_pace(pace: Pace) { @saved.change(it => it.pace = pace) }
+pub fn set_sound(is_on: Bool) { @saved.change(it => it.has_sound = is_on) }
 
 pub fn fork() {
   if @screen != :playing { return }
@@ -43,6 +45,7 @@ pub fn fork() {
 }
 
 fn report(take news: News) {
+  if @saved.value.has_sound { chimes.ring(news) }
   @entries.push(Entry { id: @entries.size, ticks: @game.ticks, news })
 }
 
