@@ -1,10 +1,13 @@
 // The first screen's panel, where a coast is chosen.
 import icons { Icon }
+import time
 
 import ./coast { Coast, coasts }
+import ./daily
 import ./session
 
 pub view Menu() {
+  var choices = coasts + [daily.coast_of(time.date(Clock.now()))]
   live chosen = session.game.coast().name
 
   <hgroup>
@@ -18,7 +21,7 @@ pub view Menu() {
     <Icon name={icons.play}/>"Play {@chosen}"
   </button>
   <ul class="coasts" aria-label="Coasts">
-    for coast in coasts key coast.name {
+    for coast in @choices key coast.name {
       <CoastRow coast={coast} is_chosen={coast.name == @chosen}/>
     }
   </ul>

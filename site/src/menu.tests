@@ -73,3 +73,10 @@ test "two tabs share their settings, and neither undoes the other's" {
   expect first.attribute("Sound", "aria-pressed") == "false"
   expect first.attribute("Gentle", "aria-pressed") == "true"
 }
+
+test "the day's coast can be played" {
+  tab = open_tab("/")
+  tab.click("Uncharted 2027-03-01")
+  tab.click("Play Uncharted 2027-03-01")
+  expect tab.texts(css(".goal-islands b")) == ["0 of 5"]
+}
