@@ -65,7 +65,13 @@ pub view Toolbar(on.help) {
         <Icon name={icons.pause}/>
       </button>
     }
-    <button class="icon ghost" aria-label="Sound" data-tip="Sound" aria-pressed={@has_sound} on.click={session.set_sound(not @has_sound)}>
+    <button
+      class="icon ghost"
+      aria-label="Sound"
+      data-tip="Sound"
+      aria-pressed={@has_sound}
+      on.click={session.set_sound(not @has_sound)}
+    >
       <Icon name={if @has_sound { icons.volume_2 } else { icons.volume_x }}/>
     </button>
     <button class="icon ghost" aria-label="How to play" data-tip="How to play" on.click={on.help()}>

@@ -37,6 +37,8 @@ fn Course.extend(edit self) {
 }
 
 pub fn Delta.new(coast: Coast) -> Delta {
+  claim result.waters.seabed.sediment.all(loads => loads == 0)
+
   first = Course(Tip { reach: 0, position: chart.source, bearing: 0.0, heading: 0.0 })
   Delta { river: River(), waters: Waters(coast), courses: [first], scatter: random.new(coast.seed) }
 }
@@ -79,7 +81,12 @@ pub fn Delta.grow(edit self) -> Mouth? {
     @waters.seabed.sediment[cell] >= old @waters.seabed.sediment[cell]
   }
 
-  claim if result is some(closed) { closed.is_too_weak() }
+  // A mouth closes only if it's too weak. The others all stay open, with no less water.
+  claim if result is some(closed) { old @river.mouths.has(closed) and closed.is_too_weak() }
+  claim every before in old @river.mouths {
+    result == before
+      or any after in @river.mouths { after.reach == before.reach and after.flow >= before.flow }
+  }
 
   choked = @choke()
   @advance_tips()

@@ -23,6 +23,19 @@ pub data Wear { meters: u16, silt: u16, muddiness: u8 }
 
 pub fn Mouth.is_too_weak(self) -> Bool { @flow * meters_per_unit < @length + @silt }
 
+// Nobody loses a channel for making it stronger, shorter or cleaner, or loses one that's short
+// and clean.
+pub proof fn weakness_is_fair(mouth: Mouth, better: Mouth) {
+  require 1 <= mouth.flow <= river_flow and 1 <= better.flow <= river_flow
+  claim if better.flow >= mouth.flow
+      and better.length <= mouth.length
+      and better.silt <= mouth.silt {
+    mouth.is_too_weak() or not better.is_too_weak()
+  }
+
+  claim if mouth.silt == 0 and mouth.length <= 4500 { not mouth.is_too_weak() }
+}
+
 // How near the mouth is to choking, from 0 up to 1.
 pub fn Mouth.strain(self) -> F64 { F64(@length + @silt) / F64(@flow * meters_per_unit) }
 
