@@ -47,9 +47,17 @@ fn open_help() {
   @is_help_open = true
 }
 
+// On a phone the buttons are below the map, which may have been scrolled away to reach them.
+task show_map {
+  restart on session.round, session.screen
+
+  await next_draw()
+  Window.scroll_into_view("stage")
+}
+
 view Page() {
   <main class="dark on-{session.screen.name}" on.keydown={press(event)}>
-    <div class="stage">
+    <div id="stage" class="stage">
       <div class="frame">
         <LiveMap/>
         if session.screen == :paused { <PauseMenu/> }
