@@ -3,7 +3,7 @@ import widgets/shortcuts { Command }
 import widgets/toasts { ToastList }
 import widgets/tooltips { Tooltips }
 
-import ./controls { PauseMenu, Toolbar }
+import ./controls { Hint, PauseMenu, Toolbar }
 import ./dashboard { Dashboard }
 import ./help { Help }
 import ./map { LiveMap }
@@ -60,6 +60,7 @@ view Page() {
     <div id="stage" class="stage">
       <div class="frame">
         <LiveMap/>
+        if session.screen == :playing and session.game.delta.river.forks.is_empty() { <Hint/> }
         if session.screen == :paused { <PauseMenu/> }
         if session.screen == :portrait { <Portrait/> }
       </div>

@@ -58,11 +58,12 @@ test "a press that's early, repeated, held down or made while paused forks nothi
   wait(900ms)
   expect water(tab) == ["100"]
 
-  tab.key_down("space")
+  key = each("space", "enter")
+  tab.key_down(key)
   tab.click("Fork")
   wait(900ms)
-  tab.key_repeat("space")
-  tab.key_up("space")
+  tab.key_repeat(key)
+  tab.key_up(key)
   expect water(tab) == ["28", "72"] and offered(tab) == ["8", "20"]
 
   tab.press("p")

@@ -34,3 +34,19 @@
 
 .toolbar { display: flex; align-items: center; gap: 0.1rem }
 .toolbar .segmented { margin-right: auto }
+
+.hint {
+  position: absolute;
+  inset: 3% 0.6rem auto;
+  width: fit-content;
+  max-width: 28rem;
+  margin: 0 auto;
+  padding: 0.5em 1.1em;
+  border-radius: 0.6rem;
+  background: rgb(5 18 28 / 0.72);
+  font-size: clamp(0.72rem, 1.3vw, 0.98rem);
+  text-align: center;
+  pointer-events: none;
+}
+
+.hint b { display: block }

@@ -25,6 +25,7 @@ pub view Moves() {
       autofocus={session.screen == :playing}
       on.pointerdown={if event.button == 0 { session.fork() }}
       on.click={if event.click_count == 0 { session.fork() }}
+      on.keydown.enter={if event.repeat { event.prevent_default() }}
     >
       <span class="sweep" style.width="{@swept}%"></span>
       <b class="share left">
@@ -60,11 +61,6 @@ pub view Toolbar(on.help) {
         </button>
       }
     </div>
-    if session.screen == :playing {
-      <button class="icon ghost" aria-label="Pause" data-tip="Pause" on.click={session.pause()}>
-        <Icon name={icons.pause}/>
-      </button>
-    }
     <button
       class="icon ghost"
       aria-label="Sound"
@@ -87,4 +83,12 @@ pub view PauseMenu() {
     <button on.click={session.begin(session.game.coast())}>"Start over"</button>
     <button on.click={session.show_menu(session.game.coast())}>"Choose a coast"</button>
   </div>
+}
+
+// This lies over the map until the player has made a fork.
+pub view Hint() {
+  <p class="hint">
+    <b>"Tap or press Space as the needle crosses the mouth."</b>
+    " Early sends a small branch left, and late sends one right."
+  </p>
 }

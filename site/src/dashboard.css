@@ -1,6 +1,6 @@
-.calendar { display: grid; grid-template-columns: 1fr auto; align-items: baseline; gap: 0.45rem }
-.calendar h2 { font-size: 1.6rem }
-.calendar p { margin: 0; color: var(--dim); font-variant-numeric: tabular-nums }
+.calendar { display: grid; grid-template-columns: 1fr auto auto; align-items: center; gap: 0.3rem 0.4rem }
+.calendar h2 { font-size: 1.5rem; line-height: 1.1 }
+.calendar p { min-width: 6.2rem; margin: 0; text-align: end; color: var(--dim); font-variant-numeric: tabular-nums }
 .calendar b { color: var(--paper) }
 .calendar progress { grid-column: 1 / -1; width: 100%; height: 4px }
 
@@ -39,4 +39,3 @@ li { margin: 0 }
 .logbook { display: grid; flex: 1; align-content: start; gap: 0.45rem; min-height: 5rem; overflow: hidden; font-size: 0.85rem }
 .logbook li { display: grid; grid-template-columns: 3.6rem 1fr; align-items: baseline }
 .logbook li + li, .logbook small { color: var(--dim) }
-.logbook .hint { display: block; padding: 0.7rem 0.85rem; border-radius: 0.6rem; background: var(--raised) }

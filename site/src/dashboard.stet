@@ -20,6 +20,15 @@ view Calendar() {
   <header class="calendar">
     <h2>{session.game.coast().name}</h2>
     <p role="timer">"Year " <b>"{@year}"</b> " of {years}"</p>
+    <button
+      class="icon ghost"
+      aria-label="Pause"
+      data-tip="Pause"
+      disabled={session.screen == :paused}
+      on.click={session.pause()}
+    >
+      <Icon name={icons.pause}/>
+    </button>
     <progress aria-label="Years gone" max={years} value={@year}></progress>
   </header>
 }
@@ -103,10 +112,7 @@ view Water() {
 view Logbook() {
   <ol class="logbook" role="log" aria-label="Logbook">
     if session.entries.is_empty() {
-      <li class="hint">
-        "Press Space, or tap the map, while the needle crosses the mouth. Early sends a small "
-        "branch left, and late sends one right. The dotted lines show where they'd go."
-      </li>
+      <li><small>"Year 0"</small> " " <span>"The river meets the sea."</span></li>
     }
     for entry in session.entries[max(session.entries.size - 4, 0)..].reversed() {
       <li><small>"Year {entry.year()}"</small> " " <span>{entry.words()}</span></li>

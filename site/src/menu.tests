@@ -50,6 +50,7 @@ test "reading the rules pauses the game, from where it can be started over or le
   tab.click("Play Heron Bay")
   wait(1500ms)
   tab.press("space")
+  expect not tab.is_visible(css(".hint"))
   tab.click("How to play")
   tab.press("p")
   wait(3s)
@@ -58,7 +59,8 @@ test "reading the rules pauses the game, from where it can be started over or le
 
   tab.click("Start over")
   expect tab.is_visible("Year 0 of 100") and tab.texts(css(".water li")) == ["100"]
-  expect tab.count(css(".logbook li")) == 1 and tab.is_visible(css(".hint"))
+  expect tab.texts(css(".logbook li")) == ["Year 0 The river meets the sea."]
+  expect tab.is_visible(css(".hint"))
   tab.click("Pause")
   tab.click("Choose a coast")
   expect tab.is_focused("Play Heron Bay")
