@@ -39,6 +39,17 @@ test "the dial is divided where the needle is, with the left branch's share on t
   expect color(tab, later.position + chart.direction(1.15) * 30.0) == gold
 }
 
+test "each dotted line runs where its branch is forecast to" {
+  set_time_limit(120s)
+  tab = playing()
+  wait(750ms)
+  (left, right) = game_at(45).delta.forecast_fork(0, 19, 360)
+  for (forecast, own, other) in [(left, aqua, gold), (right, gold, aqua)] {
+    colors = forecast.points[320..350].map(point => color(tab, point))
+    expect colors.has(own) and not colors.has(other)
+  }
+}
+
 // Clear water is blue and muddy water is pale, but whatever grows is a dark green.
 fn is_sea(pixel: TestColor) -> Bool { pixel.b > pixel.g or pixel.b > 100 }
 
@@ -58,6 +69,7 @@ test "the sea turns to land where the river has been, and starting over gives it
 }
 
 test "on a phone, the map and the Fork button are both in view when a game begins" {
+  set_time_limit(120s)
   (width, height) = each((360, 640), (740, 360), (820, 1100))
   tab = open_tab("/")
   tab.resize(width, height)

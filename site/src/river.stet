@@ -122,6 +122,14 @@ pub fn River.fork(edit self, at: Int, left: Int) {
   require 0 <= at < @mouths.size and 0 < left < @mouths[at].flow
   claim @mouths.size == old @mouths.size + 1
   claim @mouths[at].flow == left and @mouths[at + 1].flow == old @mouths[at].flow - left
+  claim @forks
+    == old @forks + [
+      Fork {
+        arriving: old @mouths[at].reach,
+        left: @mouths[at].reach,
+        right: @mouths[at + 1].reach,
+      },
+    ]
   claim every i, before in old @mouths {
     i == at or @mouths[if i < at { i } else { i + 1 }] == before
   }
@@ -140,7 +148,7 @@ pub fn River.fork(edit self, at: Int, left: Int) {
 pub fn River.choke(edit self) -> Mouth? {
   spec was = old @mouths
   claim (result is none) == (was.size == 1 or not was.any(mouth => mouth.is_too_weak()))
-  claim if result is none { identical(self, old self) }
+  claim if result is none { identical(self, old self) } else { @forks == old @forks }
   claim if result is some(closed) {
     was.has(closed) and closed.is_too_weak() and @mouths.size == was.size - 1
   }
