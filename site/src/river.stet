@@ -180,12 +180,7 @@ fn share_out(edit mouths: List<Mouth>, units: Int, heirs: [Int]) {
   claim mouths.sum(mouth => mouth.flow) == old mouths.sum(mouth => mouth.flow) + units
   claim only_gained(old mouths, mouths)
 
-  for unit in 0..units {
-    invariant mouths.sum(mouth => mouth.flow) == old mouths.sum(mouth => mouth.flow) + unit
-    invariant only_gained(old mouths, mouths)
-
-    mouths[heirs[unit % heirs.size]].flow += 1
-  }
+  for unit in 0..units { mouths[heirs[unit % heirs.size]].flow += 1 }
 }
 
 spec fn only_gained(before: [Mouth], after: [Mouth]) -> Bool {
