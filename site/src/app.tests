@@ -95,3 +95,14 @@ test "a trickle chokes, and its water comes back" {
   expect becomes_true(70s, () => tab.has_text(css(".logbook"), "and gave back 1 unit."))
   expect water(tab) == ["4", "96"]
 }
+
+test "a long press on the button forks as it goes down, and not again as it's let go" {
+  tab = begun()
+  wait(900ms)
+  tab.hover("Fork")
+  tab.pointer_down()
+  expect water(tab) == ["28", "72"]
+  wait(900ms)
+  tab.pointer_up()
+  expect water(tab) == ["28", "72"]
+}

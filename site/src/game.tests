@@ -79,3 +79,21 @@ test "nothing changes after a hundred years" {
   expect game.fork() is none and game.ticks == finished.ticks and game.pulse == finished.pulse
   expect game.delta.courses == finished.delta.courses
 }
+
+test "when a mouth chokes, a sweep of any other mouth goes on undisturbed" {
+  var game = game_with(20)
+  var before_it = 0, after_it = 0
+  while not game.is_over() {
+    if game.ticks % 97 == 0 { _ = game.fork() }
+    (was, reach) = (game.pulse, game.visited().reach)
+    reaches = game.mouths().map(mouth => mouth.reach)
+    for news in game.tick() {
+      :choked(closed) = news else continue
+      if closed.reach == reach or was.phase != :sweeping or was.ticks == 95 { continue }
+      expect game.visited().reach == reach and game.pulse.ticks == was.ticks + 1
+      if reaches[..was.at].has(closed.reach) { before_it += 1 } else { after_it += 1 }
+    }
+  }
+
+  expect before_it > 0 and after_it > 0
+}
