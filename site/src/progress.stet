@@ -22,12 +22,25 @@ fn Score.beats(self, other: Score) -> Bool {
 
 // Keeps a score if it's the best so far on its coast, and says whether it was.
 pub fn Progress.record(edit self, coast: Str, score: Score) -> Bool {
-  // Playing again never costs anyone a star.
+  // Playing again never costs anyone a star, and only another star makes up for less land.
   claim every name, before in old @bests {
-    @bests.get(name) is some(best) and best.stars >= before.stars
+    @bests.get(name) is some(best)
+      and (best.stars, best.square_km) >= (before.stars, before.square_km)
   }
 
   claim @bests.get(coast) is some(best) and best.stars >= score.stars
+  claim result
+    == if (old @bests).get(coast) is some(best) {
+      (score.stars, score.square_km) > (best.stars, best.square_km)
+    } else {
+      true
+    }
+
+  claim if result { @bests.get(coast) == score } else { identical(self, old self) }
+
+  // The other coasts and the settings are left alone.
+  claim every name: Text { name == coast or @bests.get(name) == (old @bests).get(name) }
+  claim identical(self, Progress { ..old self, bests: @bests })
 
   if @bests.get(coast) is some(best) and not score.beats(best) { return false }
   @bests[coast] = score
@@ -42,4 +55,6 @@ test "more stars beat more land, and each coast has its own best" {
   expect progress.record("Bay", Score { stars: 2, square_km: 91 })
   expect progress.record("Gulf", Score { stars: 0, square_km: 5 })
   expect progress.bests.get("Bay") == Score { stars: 2, square_km: 91 }
+  expect progress.record("Bay", Score { stars: 3, square_km: 60 })
+  expect progress.bests.get("Gulf") == Score { stars: 0, square_km: 5 }
 }
