@@ -72,6 +72,43 @@ test "a press that's early, repeated, held down or made while paused forks nothi
   expect water(tab) == ["28", "72"] and offered(tab) == ["8", "20"]
 }
 
+// Lets Enter repeat for longer than the pulse takes to arrive at a mouth and sweep it.
+fn keep_holding_enter(tab: BrowserTab) {
+  for _ in 0..8 {
+    wait(300ms)
+    tab.key_repeat("enter")
+  }
+
+  tab.key_up("enter")
+}
+
+test "Enter forks once however long it's held, and again when it's pressed again" {
+  tab = begun()
+  wait(900ms)
+  tab.key_down("enter")
+  keep_holding_enter(tab)
+  expect water(tab) == ["28", "72"]
+  wait(600ms)
+  tab.press("enter")
+  expect water(tab) == ["28", "23", "49"]
+}
+
+test "an Enter that's still held from Play or Resume forks nothing once Fork has the focus" {
+  tab = open_tab("/")
+  tab.set_frame_rate(10)
+  button = each("Play Heron Bay", "Resume")
+  if button == "Resume" {
+    tab.click("Play Heron Bay")
+    tab.press("p")
+  }
+
+  expect tab.is_focused(button)
+  tab.key_down("enter")
+  expect tab.is_focused("Fork")
+  keep_holding_enter(tab)
+  expect water(tab) == ["100"]
+}
+
 test "a pass sends the pulse to the next mouth" {
   tab = begun()
   wait(900ms)

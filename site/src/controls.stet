@@ -16,6 +16,7 @@ pub view Moves() {
 
   <div class="moves">
     // A pointer forks as it goes down, since timing matters. A click with no count is a keyboard's.
+    // Stet gives a held Enter just one click, though a keydown handler would hear every repeat.
     <button
       id="fork"
       class="fork plain"
@@ -25,7 +26,6 @@ pub view Moves() {
       autofocus={session.screen == :playing}
       on.pointerdown={if event.button == 0 { session.fork() }}
       on.click={if event.click_count == 0 { session.fork() }}
-      on.keydown.enter={if event.repeat { event.prevent_default() }}
     >
       <span class="sweep" style.width="{@swept}%"></span>
       <b class="share left">
