@@ -72,6 +72,15 @@ spec fn takes_one_branch(mouth: Mouth, fork: Fork) -> Bool {
   mouth.is_fed_by(fork.arriving) == (goes_left or goes_right) and not (goes_left and goes_right)
 }
 
+// Two mouths that share a reach share all those above it, which have lower numbers.
+spec fn never_rejoin(a: Mouth, b: Mouth) -> Bool {
+  every shared in a.upstream {
+    every above in a.upstream {
+      if above < shared and b.upstream.has(shared) { b.upstream.has(above) }
+    }
+  }
+}
+
 // The mouths are in order from the left bank to the right.
 pub type River { pub readonly mouths: List<Mouth>, pub readonly forks: List<Fork> }
   // All of the river's water reaches the sea, and no open mouth is dry.
@@ -83,6 +92,12 @@ pub type River { pub readonly mouths: List<Mouth>, pub readonly forks: List<Fork
   }
   claim every i, a in @mouths {
     every j, b in @mouths { i == j or not a.is_fed_by(b.reach) }
+  }
+  claim every a in @mouths {
+    every b in @mouths { never_rejoin(a, b) }
+  }
+  claim every mouth in @mouths {
+    every reach in mouth.upstream { reach < mouth.reach }
   }
   claim every fork in @forks {
     max(fork.arriving, max(fork.left, fork.right)) <= 2 * @forks.size
@@ -159,6 +174,12 @@ pub fn River.choke(edit self) -> Mouth? {
       or any after in @mouths { after.reach == before.reach and after.flow >= before.flow }
   }
 
+  claim if result is some(closed) {
+    any at in 0..was.size {
+      was[at] == closed and is_shared_out(closed, was.without(at), @mouths)
+    }
+  }
+
   if @mouths.size == 1 { return none }
   at = try @mouths.find_where(mouth => mouth.is_too_weak())
   closed = @mouths.remove(at)
@@ -166,10 +187,36 @@ pub fn River.choke(edit self) -> Mouth? {
   closed
 }
 
-// A closed channel's water backs up to the last fork that has another way out. These are the
-// positions of the mouths that lie that way.
+// A closed channel's water backs up to the last fork that has another way out. So a mouth is on
+// the nearest other branch if it shares every reach with the closed one that any of the others do.
+pub spec fn is_nearest(mouth: Mouth, closed: Mouth, others: [Mouth]) -> Bool {
+  every other in others {
+    every reach in closed.upstream {
+      if other.upstream.has(reach) { mouth.upstream.has(reach) }
+    }
+  }
+}
+
+// Only the mouths on the nearest branch gain water, and they gain the same, to within a unit.
+pub spec fn is_shared_out(closed: Mouth, before: [Mouth], after: [Mouth]) -> Bool {
+  only_gained(before, after)
+    and (every i, mouth in before { is_nearest(mouth, closed, before) or after[i] == mouth })
+    and every i, mouth in before {
+      every j, other in before {
+        if is_nearest(mouth, closed, before) {
+          after[j].flow - other.flow <= after[i].flow - mouth.flow + 1
+        }
+      }
+    }
+}
+
+// The positions of the mouths that get a closed channel's water.
 fn heirs_of(closed: Mouth, mouths: [Mouth]) -> List<Int> {
-  kinships = mouths.map(mouth => mouth.kinship(closed))
+  proved require mouths.size > 0 and every mouth in mouths { never_rejoin(closed, mouth) }
+  claim result.size > 0 and are_places(result, mouths.size)
+  claim every at, mouth in mouths { result.has(at) == is_nearest(mouth, closed, mouths) }
+
+  kinships = mouths.map(mouth => closed.kinship(mouth))
   closest = kinships.max()
   List.filled_by(mouths.size, at => at).filter(at => kinships[at] == closest)
 }
@@ -177,10 +224,34 @@ fn heirs_of(closed: Mouth, mouths: [Mouth]) -> List<Int> {
 // Deals the water out a unit at a time, so that none is lost to rounding.
 fn share_out(edit mouths: List<Mouth>, units: Int, heirs: [Int]) {
   require units >= 0
+  proved require heirs.size > 0 and are_places(heirs, mouths.size)
+  claim every at, before in old mouths {
+    if heirs.has(at) {
+      0 <= mouths[at].flow - before.flow - units / heirs.size <= 1
+    } else {
+      mouths[at] == before
+    }
+  }
+
   claim mouths.sum(mouth => mouth.flow) == old mouths.sum(mouth => mouth.flow) + units
   claim only_gained(old mouths, mouths)
 
-  for unit in 0..units { mouths[heirs[unit % heirs.size]].flow += 1 }
+  for unit in 0..units {
+    invariant only_gained(old mouths, mouths)
+    invariant every at, before in old mouths { heirs.has(at) or mouths[at] == before }
+    invariant every turn, at in heirs {
+      mouths[at].flow - (old mouths)[at].flow == unit / heirs.size + Int(turn < unit % heirs.size)
+    }
+
+    mouths[heirs[unit % heirs.size]].flow += 1
+  }
+}
+
+// Positions in a list of this size, with none given twice.
+spec fn are_places(places: [Int], size: Int) -> Bool {
+  every i, place in places {
+    0 <= place < size and every j in 0..i { places[j] < place }
+  }
 }
 
 spec fn only_gained(before: [Mouth], after: [Mouth]) -> Bool {

@@ -52,6 +52,21 @@ test "a choked channel's water goes down the other branch of its fork, in whole 
   expect List.filled_by(7, reach => river.flow_in(reach)) == [100, 40, 60, 0, 60, 33, 27]
 }
 
+test "the water backs up past a fork whose other branch has silted up too" {
+  var river = River()
+  river.fork(0, 40)
+  river.fork(1, 10)
+  river.fork(1, 3)
+  expect flows(river) == [40, 3, 7, 50]
+
+  strain(edit river, 1, 1)
+  _ = river.choke()
+  expect flows(river) == [40, 10, 50]
+  strain(edit river, 1, 1)
+  _ = river.choke()
+  expect flows(river) == [40, 60]
+}
+
 test "when two neighbors are both too weak, the first one's water saves the second" {
   var river = River()
   river.fork(0, 6)
