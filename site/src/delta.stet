@@ -29,6 +29,12 @@ pub type Delta {
   pub readonly courses: List<Course>,
   scatter: random.Rng,
 }
+  // Every reach has a course of its own, and every bed on the map belongs to one of them.
+  claim @courses.size == @river.reach_count()
+  claim every reach, course in @courses { course.tip.reach == reach }
+  claim @waters.beds.size == cell_count and every bed in @waters.beds {
+    if bed is some(reach) { 0 <= reach < @courses.size }
+  }
 
 fn Course.new(take tip: Tip) -> Course { Course { points: [tip.position], tip } }
 
@@ -83,6 +89,7 @@ pub fn Delta.grow(edit self) -> Mouth? {
 
   // A mouth closes only if it's too weak. The others all stay open, with no less water.
   claim if result is some(closed) { old @river.mouths.has(closed) and closed.is_too_weak() }
+  claim @river.mouths.size == old @river.mouths.size - Int(result is not none)
   claim every before in old @river.mouths {
     result == before
       or any after in @river.mouths { after.reach == before.reach and after.flow >= before.flow }

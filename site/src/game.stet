@@ -34,6 +34,8 @@ pub type Game {
   pub readonly most_mouths: Int = 1,
   were_ships_sailing: Bool = true,
 }
+  // The pulse is always at an open mouth, or on its way to one.
+  claim @pulse.at < @delta.river.mouths.size
 
 pub fn Game.new(coast: Coast) -> Game { Game { delta: Delta(coast) } }
 
@@ -91,7 +93,7 @@ fn Game.end_month(edit self) -> List<News> {
   reaches = @mouths().map(mouth => mouth.reach)
   if @delta.grow() is some(closed) {
     at = reaches.find(closed.reach) else panic("a mouth closed that wasn't open")
-    @pulse.skip_closed(at, @mouths().size)
+    @pulse.skip_closed(at, @delta.river.mouths.size)
     news.push(:choked(closed))
   }
 

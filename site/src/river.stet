@@ -85,7 +85,7 @@ spec fn never_rejoin(a: Mouth, b: Mouth) -> Bool {
 pub type River { pub readonly mouths: List<Mouth>, pub readonly forks: List<Fork> }
   // All of the river's water reaches the sea, and no open mouth is dry.
   claim @mouths.sum(mouth => mouth.flow) == river_flow
-  claim every mouth in @mouths { mouth.flow >= 1 }
+  claim @mouths.size >= 1 and every mouth in @mouths { 1 <= mouth.flow <= river_flow }
   // The rest say that the channels form a tree, from which `forks_conserve_water` follows.
   claim every fork in @forks {
     every mouth in @mouths { takes_one_branch(mouth, fork) }
@@ -97,7 +97,7 @@ pub type River { pub readonly mouths: List<Mouth>, pub readonly forks: List<Fork
     every b in @mouths { never_rejoin(a, b) }
   }
   claim every mouth in @mouths {
-    every reach in mouth.upstream { reach < mouth.reach }
+    mouth.reach >= 0 and every reach in mouth.upstream { 0 <= reach < mouth.reach }
   }
   claim every fork in @forks {
     max(fork.arriving, max(fork.left, fork.right)) <= 2 * @forks.size
