@@ -19,7 +19,11 @@ pub const source = point(480.0, 716.0)
 
 pub fn point(x: F64, y: F64) -> Point { vectors.vec2(x, y) }
 
-pub fn distance(a: Point, b: Point) -> F64 { (a - b).length() }
+pub fn distance(a: Point, b: Point) -> F64 {
+  claim not (result < 0.0)
+
+  (a - b).length()
+}
 
 // Headings are in radians, clockwise from straight out to sea.
 pub fn direction(heading: F64) -> Point { point(heading.sin(), -heading.cos()) }

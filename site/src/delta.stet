@@ -3,9 +3,9 @@ import random
 
 import ./chart { Point, cell_count, direction, spot_at }
 import ./coast { Coast, Island }
-import ./river { Mouth, River }
+import ./river { Fork, Mouth, River, Wear, is_worn, river_flow }
 import ./seabed { Drift, is_in_plume, plume_reach }
-import ./waters { Tip, Waters }
+import ./waters { Tip, Waters, is_growth }
 
 // Each unit of water carries this many loads of sediment a month.
 const loads_per_unit = 20
@@ -44,6 +44,7 @@ fn Course.extend(edit self) {
 
 pub fn Delta.new(coast: Coast) -> Delta {
   claim result.waters.seabed.sediment.all(loads => loads == 0)
+  claim result.river.mouths == [Mouth { reach: 0, flow: river_flow, length: 0, silt: 0 }]
 
   first = Course(Tip { reach: 0, position: chart.source, bearing: 0.0, heading: 0.0 })
   Delta { river: River(), waters: Waters(coast), courses: [first], scatter: random.new(coast.seed) }
@@ -65,9 +66,38 @@ fn Delta.branch_tips(self, mouth: Mouth, left: Int) -> (Tip, Tip) {
   )
 }
 
+// A branch sets out from where its parent's tip is, as long as that was, and with its part of the
+// silt.
+spec fn branches_from(parent: Mouth, tip: Tip, branch: Mouth, course: Course) -> Bool {
+  branch.upstream == parent.upstream + [parent.reach]
+    and branch.length == parent.length
+    and branch.silt == parent.silt * branch.flow / max(parent.flow, 1)
+    and identical(course.points, [tip.position])
+    and identical(course.tip.position, tip.position)
+    and course.tip.traveled == 0.0
+}
+
+// A fork puts two branches in one mouth's place, and changes no other mouth, course or land.
+pub spec fn has_forked(before: Delta, after: Delta, at: Int, left: Int) -> Bool {
+  (were, are) = (before.river.mouths, after.river.mouths)
+  0 <= at < were.size
+    and are.size == were.size + 1
+    and are[at].flow == left
+    and are[at + 1].flow == were[at].flow - left
+    and after.river.forks == before.river.forks + [
+      Fork { arriving: were[at].reach, left: are[at].reach, right: are[at + 1].reach },
+    ]
+    and (every i in at..=at + 1 {
+      branches_from(were[at], before.tip_of(were[at]), are[i], after.courses[are[i].reach])
+    })
+    and (every i, was in were { i == at or are[if i < at { i } else { i + 1 }] == was })
+    and identical(after.courses[..before.courses.size], before.courses)
+    and identical(after.waters, before.waters)
+}
+
 pub fn Delta.fork(edit self, at: Int, left: Int) {
   require 0 <= at < @river.mouths.size and 0 < left < @river.mouths[at].flow
-  claim identical(@waters, old @waters)
+  claim has_forked(old self, self, at, left)
 
   (left_tip, right_tip) = @branch_tips(@river.mouths[at], left)
   @courses.push(Course(left_tip))
@@ -95,10 +125,37 @@ pub fn Delta.grow(edit self) -> Mouth? {
       or any after in @river.mouths { after.reach == before.reach and after.flow >= before.flow }
   }
 
+  claim have_grown(old self, self)
+
   choked = @choke()
   @advance_tips()
   @deposit()
   choked
+}
+
+// Each open mouth gets longer by just what its course does, and takes in just a month's silt.
+pub spec fn have_grown(before: Delta, after: Delta) -> Bool {
+  after.courses.size == before.courses.size and every mouth in after.river.mouths {
+    any was in before.river.mouths {
+      was.reach == mouth.reach
+        and has_grown(
+          was,
+          before.courses[was.reach],
+          mouth,
+          after.courses[was.reach],
+          before.waters.coast.muddiness,
+        )
+    }
+  }
+}
+
+spec fn has_grown(was: Mouth, from: Course, mouth: Mouth, to: Course, muddiness: u8) -> Bool {
+  (identical(to.points, from.points) or identical(to.points, from.points + [to.tip.position]))
+    and any wear: Wear {
+      wear.muddiness == muddiness
+        and is_growth(from.tip, to.tip, mouth.flow, wear)
+        and is_worn(was, mouth, wear)
+    }
 }
 
 spec fn Delta.is_near_a_mouth(self, cell: Int) -> Bool {
@@ -118,7 +175,32 @@ fn Delta.choke(edit self) -> Mouth? {
 }
 
 fn Delta.advance_tips(edit self) {
+  claim @river.mouths.size == old @river.mouths.size and @river.forks == old @river.forks
+  claim every at, was in old @river.mouths {
+    mouth = @river.mouths[at]
+    mouth == Mouth { ..was, length: mouth.length, silt: mouth.silt }
+      and has_grown(
+        was,
+        (old @courses)[was.reach],
+        mouth,
+        @courses[was.reach],
+        @waters.coast.muddiness,
+      )
+  }
+
   for at in 0..@river.mouths.size {
+    invariant @river.mouths.size == old @river.mouths.size and @river.forks == old @river.forks
+    invariant every i, was in old @river.mouths {
+      mouth = @river.mouths[i]
+      (from, to) = ((old @courses)[was.reach], @courses[was.reach])
+      mouth == Mouth { ..was, length: mouth.length, silt: mouth.silt }
+        and if i < at {
+          has_grown(was, from, mouth, to, @waters.coast.muddiness)
+        } else {
+          mouth == was and identical(to, from)
+        }
+    }
+
     edit course = @courses[@river.mouths[at].reach]
     @river.wear(at, @waters.steer(edit course.tip, @river.mouths[at].flow))
     @waters.carve(course.tip)
@@ -181,6 +263,8 @@ pub fn Delta.forecast_fork(self, at: Int, left: Int, months: Int) -> (Forecast, 
 }
 
 fn Delta.follow(self, take mouth: Mouth, take tip: Tip, months: Int) -> Forecast {
+  proved require 1 <= mouth.flow <= river_flow
+
   var points: List<Point> = [tip.position]
   for _ in 0..months {
     if mouth.is_too_weak() { break }

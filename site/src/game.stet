@@ -1,7 +1,7 @@
 // A century on one coast: the clock, the player's two moves, and the goals.
 import ./chart
 import ./coast { Coast, Island }
-import ./delta { Delta }
+import ./delta { Delta, has_forked }
 import ./pulse { Pulse, left_share }
 import ./river { Mouth }
 
@@ -65,8 +65,7 @@ pub fn Game.fork(edit self) -> Split? {
   claim if result is some(split) {
     old @pulse.phase == :sweeping
       and split.left + split.right == old @visited().flow
-      and @delta.river.mouths[old @pulse.at].flow == split.left
-      and @delta.river.mouths[old @pulse.at + 1].flow == split.right
+      and has_forked(old @delta, @delta, old @pulse.at, split.left)
   }
 
   split = try @split()

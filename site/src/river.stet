@@ -40,8 +40,15 @@ pub proof fn weakness_is_fair(mouth: Mouth, better: Mouth) {
 pub fn Mouth.strain(self) -> F64 { F64(@length + @silt) / F64(@flow * meters_per_unit) }
 
 // A channel that's short of water silts up, and one that has water to spare scours itself clean.
+pub spec fn is_worn(before: Mouth, after: Mouth, wear: Wear) -> Bool {
+  shortage = after.length / 900 - after.flow
+  after.length == before.length + wear.meters
+    and after.silt == max(0, before.silt + wear.silt + shortage * wear.muddiness)
+}
+
 pub fn Mouth.wear(edit self, wear: Wear) {
   claim identical(self, Mouth { ..old self, length: old @length + wear.meters, silt: @silt })
+  claim is_worn(old self, self, wear)
 
   @length += wear.meters
   shortage = @length / clean_meters_per_unit - @flow
@@ -126,7 +133,11 @@ pub fn River.wear(edit self, at: Int, wear: Wear) {
   require 0 <= at < @mouths.size
   claim @mouths.size == old @mouths.size and @forks == old @forks
   claim every i, before in old @mouths {
-    @mouths[i].reach == before.reach and @mouths[i].flow == before.flow
+    @mouths[i] == Mouth { ..before, length: @mouths[i].length, silt: @mouths[i].silt }
+  }
+
+  claim every i, before in old @mouths {
+    if i == at { is_worn(before, @mouths[i], wear) } else { @mouths[i] == before }
   }
 
   @mouths[at].wear(wear)

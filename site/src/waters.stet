@@ -3,7 +3,7 @@ import math { pi, tau }
 
 import ./chart { Point, direction }
 import ./coast { Coast, Island }
-import ./river { Wear }
+import ./river { Wear, river_flow }
 import ./seabed { Seabed }
 
 // The growing end of a reach. It holds to its `bearing`, and meanders to either side of that.
@@ -43,13 +43,36 @@ const widest_detour = 1.55
 // A mouth that's shut in takes this much silt a month.
 const blocked_silt = 450
 
+// Even the whole river grows no more than this in a month.
+pub const most_meters = 28
+
 pub fn Waters.new(take coast: Coast) -> Waters {
   beds = List<Int?>.filled(chart.cell_count, none)
   Waters { seabed: coast.seabed(), beds, unreached: coast.islands, coast }
 }
 
+// In a month a tip either takes a step the way it's heading, which its channel is the longer by,
+// to the nearest meter, or else stays put and takes in silt.
+pub spec fn is_growth(from: Tip, to: Tip, flow: Int, wear: Wear) -> Bool {
+  step = speed(flow, chart.distance(from.position, chart.source))
+  has_stepped = identical(to.position, from.position + direction(from.heading) * step)
+    and identical(to.traveled, from.traveled + step)
+    and wear.meters == whole_meters(step)
+    and wear.silt == 0
+  has_stayed = identical(to.position, from.position)
+    and identical(to.traveled, from.traveled)
+    and wear.meters == 0
+    and wear.silt == 450
+  to.reach == from.reach and wear.meters <= most_meters and (has_stepped or has_stayed)
+}
+
 // Grows a tip that carries `flow` by a month, and returns what that does to its channel.
 pub fn Waters.steer(self, edit tip: Tip, flow: Int) -> Wear {
+  proved require 1 <= flow <= river_flow
+  claim is_growth(old tip, tip, flow, result) and result.muddiness == @coast.muddiness
+  claim (result.silt > 0)
+    == @is_blocked(old tip, old tip.position + direction(old tip.heading) * 9.0)
+
   muddiness = @coast.muddiness
   pull = @room_toward(tip, 0.6) - @room_toward(tip, -0.6)
   if @is_blocked(tip, tip.position + direction(tip.heading) * 9.0) {
@@ -63,8 +86,17 @@ pub fn Waters.steer(self, edit tip: Tip, flow: Int) -> Wear {
   tip.traveled += step
   tip.bearing += (@lure(tip) else (pull * shoal_turn + @drift(tip, flow))) * step
   tip.heading = tip.bearing + meander(tip)
-  meters = (step * chart.meters_per_point).round().to_int_clamped(0, 1000)
-  Wear { meters: u16(meters), silt: 0, muddiness }
+  Wear { meters: whole_meters(step), silt: 0, muddiness }
+}
+
+fn whole_meters(step: F64) -> u16 {
+  claim if 0.0 <= step <= 1.1 {
+    result <= most_meters and (F64(result) - step * 25.0).abs() < 0.501
+  }
+
+  claim if step.is_nan() { result == 0 }
+
+  u16((step * chart.meters_per_point).round().to_int_clamped(0, 1000))
 }
 
 // A blocked tip turns toward the side that has more room. It never doubles back toward the river,
@@ -81,6 +113,9 @@ fn outward(tip: Tip) -> Point { tip.position - chart.source + chart.point(0.0, -
 
 // The points that a tip grows in a month. It's slower in the deep water offshore.
 fn speed(flow: Int, offshore: F64) -> F64 {
+  claim if 1 <= flow <= river_flow and offshore >= 0.0 { 0.0 <= result <= 1.1 }
+  claim if offshore.is_nan() { result.is_nan() }
+
   0.345 * F64(flow).sqrt().sqrt() / (1.0 + offshore / 650.0)
 }
 
