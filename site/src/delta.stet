@@ -4,7 +4,7 @@ import random
 import ./chart { Point, cell_count, direction, spot_at }
 import ./coast { Coast, Island }
 import ./river { Fork, Mouth, River, Wear, is_worn, river_flow }
-import ./seabed { Drift, is_in_plume, plume_reach }
+import ./seabed { Drift, Seabed, is_in_plume, touches_plume }
 import ./waters { Tip, Waters, is_growth }
 
 // Each unit of water carries this many loads of sediment a month.
@@ -84,13 +84,15 @@ pub spec fn has_forked(before: Delta, after: Delta, at: Int, left: Int) -> Bool 
     and are.size == were.size + 1
     and are[at].flow == left
     and are[at + 1].flow == were[at].flow - left
-    and after.river.forks == before.river.forks + [
-      Fork { arriving: were[at].reach, left: are[at].reach, right: are[at + 1].reach },
-    ]
+    and after.river.forks
+      == before.river.forks
+        + [Fork { arriving: were[at].reach, left: are[at].reach, right: are[at + 1].reach }]
     and (every i in at..=at + 1 {
       branches_from(were[at], before.tip_of(were[at]), are[i], after.courses[are[i].reach])
     })
-    and (every i, was in were { i == at or are[if i < at { i } else { i + 1 }] == was })
+    and (every i, was in were {
+      i == at or are[if i < at { i } else { i + 1 }] == was
+    })
     and identical(after.courses[..before.courses.size], before.courses)
     and identical(after.waters, before.waters)
 }
@@ -107,15 +109,7 @@ pub fn Delta.fork(edit self, at: Int, left: Int) {
 
 // Lets a month pass, and returns the mouth that choked in it, if one did.
 pub fn Delta.grow(edit self) -> Mouth? {
-  // Land forms only where sediment has been delivered, and only an open mouth delivers any.
-  claim @waters.seabed.depth == old @waters.seabed.depth
-  claim every cell in 0..cell_count {
-    @waters.seabed.sediment[cell] == old @waters.seabed.sediment[cell] or @is_near_a_mouth(cell)
-  }
-
-  claim every cell in 0..cell_count {
-    @waters.seabed.sediment[cell] >= old @waters.seabed.sediment[cell]
-  }
+  claim has_delivered(old @waters.seabed, self)
 
   // A mouth closes only if it's too weak. The others all stay open, with no less water.
   claim if result is some(closed) { old @river.mouths.has(closed) and closed.is_too_weak() }
@@ -156,6 +150,33 @@ spec fn has_grown(was: Mouth, from: Course, mouth: Mouth, to: Course, muddiness:
         and is_growth(from.tip, to.tip, mouth.flow, wear)
         and is_worn(was, mouth, wear)
     }
+}
+
+// Land forms only where sediment has been delivered, and only an open mouth delivers any. No part
+// of the map gains more than 20 loads for each unit of water in the mouths that are near it.
+pub spec fn has_delivered(before: Seabed, delta: Delta) -> Bool {
+  after = delta.waters.seabed
+  after.depth == before.depth
+    and (every cell in 0..cell_count { after.sediment[cell] >= before.sediment[cell] })
+    and (every cell in 0..cell_count {
+      after.sediment[cell] == before.sediment[cell] or delta.is_near_a_mouth(cell)
+    })
+    and after.sediment.sum() - before.sediment.sum() <= 20 * river_flow
+    and every area: Set<Int> {
+      after.loads_in(area) - before.loads_in(area)
+        <= 20 * flow_near(area, delta.river.mouths, delta.courses)
+    }
+}
+
+spec fn flow_near(area: Set<Int>, mouths: [Mouth], courses: [Course]) -> Int {
+  mouths.sum(
+    mouth => if courses.get(mouth.reach) is some(course)
+        and touches_plume(area, spot_at(course.tip.position)) {
+      mouth.flow
+    } else {
+      0
+    }
+  )
 }
 
 spec fn Delta.is_near_a_mouth(self, cell: Int) -> Bool {
@@ -209,7 +230,16 @@ fn Delta.advance_tips(edit self) {
 }
 
 fn Delta.deposit(edit self) {
-  for mouth in @river.mouths {
+  claim has_delivered(old @waters.seabed, self)
+
+  for at, mouth in @river.mouths {
+    invariant @waters.seabed.sediment.sum() - old @waters.seabed.sediment.sum()
+      <= 20 * @river.mouths[..at].sum(done => done.flow)
+    invariant every area: Set<Int> {
+      @waters.seabed.loads_in(area) - old @waters.seabed.loads_in(area)
+        <= 20 * flow_near(area, @river.mouths[..at], @courses)
+    }
+
     tip = @courses[mouth.reach].tip
     @waters.seabed.deliver(spot_at(tip.position), drifts(tip, mouth.flow, edit @scatter))
   }
@@ -218,6 +248,9 @@ fn Delta.deposit(edit self) {
 // A month's loads. Most settle on the banks just behind the tip, and the rest are carried further.
 // A mouth's spread grows much more slowly than its flow, which is why small ones make more land.
 fn drifts(tip: Tip, flow: Int, edit scatter: random.Rng) -> List<Drift> {
+  proved require 1 <= flow <= river_flow
+  claim result.size <= 20 * flow
+
   spread = 7.5 + 0.55 * F64(flow).sqrt()
   center = tip.position - direction(tip.heading) * spread * 1.3
   from = spot_at(tip.position)

@@ -50,6 +50,27 @@ test "four mouths make more land from the same water than one does" {
   expect forked.waters.seabed.new_hectares() * 10 > single.waters.seabed.new_hectares() * 12
 }
 
+test "each mouth delivers twenty loads a month for each of its units" {
+  var delta = open_sea()
+  _ = grow_for(edit delta, 60)
+  delta.fork(0, 10)
+  _ = grow_for(edit delta, 400)
+  (weak, strong) = (delta.courses[1].tip.position, delta.courses[2].tip.position)
+  expect chart.distance(weak, strong) > 250.0
+
+  before = copy delta.waters.seabed.sediment
+  _ = delta.grow()
+  var loads = [0, 0]
+  for cell, sediment in delta.waters.seabed.sediment {
+    center = chart.center_of(cell)
+    nearer = Int(chart.distance(center, strong) < chart.distance(center, weak))
+    loads[nearer] += sediment - before[cell]
+  }
+
+  // A load that would drift over 2 km is lost, which happens to about 1 in 250 of a strong mouth's.
+  expect loads == [200, 1794]
+}
+
 test "a small branch chokes near where it was forecast to, and gives its water back" {
   var delta = open_sea()
   _ = grow_for(edit delta, 150)

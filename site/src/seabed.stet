@@ -26,6 +26,7 @@ pub fn Seabed.is_old_land(self, cell: Int) -> Bool { @depth[cell] <= 0 }
 
 pub fn Seabed.is_new_land(self, cell: Int) -> Bool {
   claim if result { @sediment[cell] > 0 }
+  claim result == (0 < @depth[cell] <= @sediment[cell])
 
   @is_land(cell) and not @is_old_land(cell)
 }
@@ -53,6 +54,15 @@ pub spec fn is_in_plume(cell: Int, mouth: Spot) -> Bool {
     and -plume_reach <= cell / columns - mouth.row <= plume_reach
 }
 
+pub spec fn Seabed.loads_in(self, area: Set<Int>) -> Int {
+  range_list(0, cell_count)
+    .sum(cell => if area.has(cell) and 0 <= cell < cell_count { @sediment[cell] } else { 0 })
+}
+
+pub spec fn touches_plume(area: Set<Int>, mouth: Spot) -> Bool {
+  any cell in 0..cell_count { area.has(cell) and is_in_plume(cell, mouth) }
+}
+
 // Lets one load settle for each drift. Those that are carried off the map are lost.
 pub fn Seabed.deliver(edit self, mouth: Spot, drifts: [Drift]) {
   claim @depth == old @depth
@@ -65,6 +75,10 @@ pub fn Seabed.deliver(edit self, mouth: Spot, drifts: [Drift]) {
   }
 
   claim @sediment.sum() <= old @sediment.sum() + drifts.size
+  claim every area: Set<Int> {
+    @loads_in(area) - old @loads_in(area)
+      <= if touches_plume(area, mouth) { drifts.size } else { 0 }
+  }
 
   for drift in drifts {
     if landing(mouth, drift) is some(cell) { @sediment[cell] += 1 }
