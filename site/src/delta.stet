@@ -3,7 +3,7 @@ import random
 
 import ./chart { Point, cell_count, direction, spot_at }
 import ./coast { Coast, Island }
-import ./river { Fork, Mouth, River, Wear, is_worn, river_flow }
+import ./river { Fork, Mouth, River, Wear, has_choked, is_worn, river_flow }
 import ./seabed { Drift, Seabed, is_in_plume, touches_plume }
 import ./waters { Tip, Waters, is_growth }
 
@@ -109,17 +109,8 @@ pub fn Delta.fork(edit self, at: Int, left: Int) {
 
 // Lets a month pass, and returns the mouth that choked in it, if one did.
 pub fn Delta.grow(edit self) -> Mouth? {
-  claim has_delivered(old @waters.seabed, self)
-
-  // A mouth closes only if it's too weak. The others all stay open, with no less water.
-  claim if result is some(closed) { old @river.mouths.has(closed) and closed.is_too_weak() }
-  claim @river.mouths.size == old @river.mouths.size - Int(result is not none)
-  claim every before in old @river.mouths {
-    result == before
-      or any after in @river.mouths { after.reach == before.reach and after.flow >= before.flow }
-  }
-
-  claim have_grown(old self, self)
+  claim is_a_month_later(old self, self, result)
+  claim identical(@waters.unreached, old @waters.unreached)
 
   choked = @choke()
   @advance_tips()
@@ -127,20 +118,29 @@ pub fn Delta.grow(edit self) -> Mouth? {
   choked
 }
 
-// Each open mouth gets longer by just what its course does, and takes in just a month's silt.
-pub spec fn have_grown(before: Delta, after: Delta) -> Bool {
-  after.courses.size == before.courses.size and every mouth in after.river.mouths {
-    any was in before.river.mouths {
-      was.reach == mouth.reach
-        and has_grown(
-          was,
-          before.courses[was.reach],
-          mouth,
-          after.courses[was.reach],
-          before.waters.coast.muddiness,
-        )
+// All that a month may do to the river and the seabed, where `closed` is the mouth that choked.
+pub spec fn is_a_month_later(before: Delta, after: Delta, closed: Mouth?) -> Bool {
+  identical(after.waters.coast, before.waters.coast)
+    and has_choked(before.river, after.river, closed)
+    and have_grown(before, after)
+    and has_delivered(before.waters.seabed, after)
+}
+
+// Each open mouth gets longer by just what its course does, and takes in just a month's silt. The
+// other courses stay as they are.
+spec fn have_grown(before: Delta, after: Delta) -> Bool {
+  muddiness = before.waters.coast.muddiness
+  after.courses.size == before.courses.size
+    and (every mouth in after.river.mouths {
+      (from, to) = (before.courses[mouth.reach], after.courses[mouth.reach])
+      any was in before.river.mouths {
+        was.reach == mouth.reach and has_grown(was, from, mouth, to, muddiness)
+      }
+    })
+    and every reach, course in before.courses {
+      identical(after.courses[reach], course)
+        or after.river.mouths.any(mouth => mouth.reach == reach)
     }
-  }
 }
 
 spec fn has_grown(was: Mouth, from: Course, mouth: Mouth, to: Course, muddiness: u8) -> Bool {
@@ -154,7 +154,7 @@ spec fn has_grown(was: Mouth, from: Course, mouth: Mouth, to: Course, muddiness:
 
 // Land forms only where sediment has been delivered, and only an open mouth delivers any. No part
 // of the map gains more than 20 loads for each unit of water in the mouths that are near it.
-pub spec fn has_delivered(before: Seabed, delta: Delta) -> Bool {
+spec fn has_delivered(before: Seabed, delta: Delta) -> Bool {
   after = delta.waters.seabed
   after.depth == before.depth
     and (every cell in 0..cell_count { after.sediment[cell] >= before.sediment[cell] })
@@ -186,6 +186,11 @@ spec fn Delta.is_near_a_mouth(self, cell: Int) -> Bool {
 }
 
 fn Delta.choke(edit self) -> Mouth? {
+  claim has_choked(old @river, @river, result)
+  claim every mouth in @river.mouths {
+    any was in old @river.mouths { mouth == Mouth { ..was, flow: mouth.flow } }
+  }
+
   closed = try @river.choke()
   is_open = List.filled_by(@courses.size, reach => @river.flow_in(reach) > 0)
   for edit bed in @waters.beds {
@@ -207,6 +212,10 @@ fn Delta.advance_tips(edit self) {
         @courses[was.reach],
         @waters.coast.muddiness,
       )
+  }
+
+  claim every reach, course in old @courses {
+    identical(@courses[reach], course) or @river.mouths.any(mouth => mouth.reach == reach)
   }
 
   for at in 0..@river.mouths.size {
@@ -268,7 +277,10 @@ fn drifts(tip: Tip, flow: Int, edit scatter: random.Rng) -> List<Drift> {
 
 // Takes the islands that land now joins to the old shore off the list, and returns them.
 pub fn Delta.reach_islands(edit self) -> List<Island> {
-  claim identical(@waters.seabed, old @waters.seabed) and identical(@river, old @river)
+  claim identical(self, Delta {
+    ..old self,
+    waters: Waters { ..old @waters, unreached: @waters.unreached },
+  })
 
   if @waters.unreached.is_empty() { return [] }
   mainland = @waters.seabed.joined_to(cell_count - 1)

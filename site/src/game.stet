@@ -1,8 +1,8 @@
 // A century on one coast: the clock, the player's two moves, and the goals.
 import ./chart
 import ./coast { Coast, Island }
-import ./delta { Delta, has_forked }
-import ./pulse { Pulse, left_share }
+import ./delta { Delta, has_forked, is_a_month_later }
+import ./pulse { Pulse, left_share, sweep_ticks }
 import ./river { Mouth }
 
 pub const ticks_per_second = 60
@@ -36,6 +36,8 @@ pub type Game {
 }
   // The pulse is always at an open mouth, or on its way to one.
   claim @pulse.at < @delta.river.mouths.size
+  // Only a fork or the clock changes anything but the pulse.
+  claim every pub method except [fork, tick] { identical(self, Game { ..old self, pulse: @pulse }) }
 
 pub fn Game.new(coast: Coast) -> Game { Game { delta: Delta(coast) } }
 
@@ -62,6 +64,13 @@ pub fn Game.fork(edit self) -> Split? {
   // The player gets just the split that was on offer, and nothing else changes the river.
   claim result == old @split()
   claim if result is none { identical(self, old self) }
+  claim identical(self, Game {
+    ..old self,
+    delta: @delta,
+    pulse: @pulse,
+    most_mouths: @most_mouths,
+  })
+
   claim if result is some(split) {
     old @pulse.phase == :sweeping
       and split.left + split.right == old @visited().flow
@@ -77,25 +86,46 @@ pub fn Game.fork(edit self) -> Split? {
 
 // Sends the pulse on from the mouth that it's at, without waiting for the end of its sweep.
 pub fn Game.pass(edit self) {
+  claim @pulse
+    == if old @pulse.phase == :sweeping and not @is_over() {
+      Pulse { at: (old @pulse.at + 1) % @mouths().size }
+    } else {
+      old @pulse
+    }
+
   if @pulse.phase == :sweeping and not @is_over() { @pulse.move_on(@mouths().size) }
 }
 
+spec fn choked_in(news: [News]) -> [Mouth] {
+  news.filter_map(item => if item is :choked(mouth) { mouth } else { none })
+}
+
 pub fn Game.tick(edit self) -> List<News> {
+  claim if old @is_over() { identical(self, old self) } else { @ticks == old @ticks + 1 }
+
+  // A month passes once in six ticks, and the player hears of the one mouth that may close in it.
+  claim if @month() > old @month() {
+    choked_in(result).size <= 1 and is_a_month_later(old @delta, @delta, choked_in(result).first())
+  } else {
+    result.is_empty() and identical(self, Game { ..old self, ticks: @ticks, pulse: @pulse })
+  }
+
+  // The needle never jumps to another mouth, and only its own mouth's closing cuts its sweep short.
+  claim if @pulse.phase == :sweeping { @visited().reach == old @visited().reach }
+  claim if not old @is_over()
+      and old @pulse.phase == :sweeping
+      and old @pulse.ticks + 1 < sweep_ticks {
+    choked_in(result).has(old @visited())
+      or (@pulse.phase == :sweeping and @pulse.ticks == old @pulse.ticks + 1)
+  }
+
   if @is_over() { return [] }
   @ticks += 1
   @pulse.tick(@mouths().size)
-  if @ticks % ticks_per_month == 0 { @end_month() } else { [] }
-}
+  if @ticks % ticks_per_month != 0 { return [] }
 
-fn Game.end_month(edit self) -> List<News> {
   var news = List<News>()
-  reaches = @mouths().map(mouth => mouth.reach)
-  if @delta.grow() is some(closed) {
-    at = reaches.find(closed.reach) else panic("a mouth closed that wasn't open")
-    @pulse.skip_closed(at, @delta.river.mouths.size)
-    news.push(:choked(closed))
-  }
-
+  if grow(edit @delta, edit @pulse) is some(closed) { news.push(:choked(closed)) }
   if @tend_port() is some(change) { news.push(change) }
 
   // The survey covers the whole map, so it's only made once a quarter.
@@ -107,7 +137,28 @@ fn Game.end_month(edit self) -> List<News> {
   news
 }
 
+// Grows the delta by a month, and keeps the pulse with its mouth.
+fn grow(edit delta: Delta, edit pulse: Pulse) -> Mouth? {
+  spec visited = (old delta).river.mouths[old pulse.at]
+  proved require pulse.at < delta.river.mouths.size
+  claim is_a_month_later(old delta, delta, result) and pulse.at < delta.river.mouths.size
+  claim if result == visited {
+    pulse.phase == :traveling
+  } else {
+    delta.river.mouths[pulse.at].reach == visited.reach
+      and pulse == Pulse { ..old pulse, at: pulse.at }
+  }
+
+  reaches = delta.river.mouths.map(mouth => mouth.reach)
+  closed = try delta.grow()
+  at = reaches.find(closed.reach) else panic("a mouth closed that wasn't open")
+  pulse.skip_closed(at, delta.river.mouths.size)
+  closed
+}
+
 fn Game.tend_port(edit self) -> News? {
+  claim result is not some(:choked(_))
+
   if not @is_port_open() { return none }
   were_sailing = replace(edit @were_ships_sailing, @is_navigable())
   if @is_navigable() {

@@ -169,25 +169,38 @@ pub fn River.fork(edit self, at: Int, left: Int) {
   @forks.push(fork)
 }
 
+// The rule for closing, as it leaves the water. It says nothing of the open mouths' lengths or
+// silt.
+pub spec fn has_choked(before: River, after: River, closed: Mouth?) -> Bool {
+  were = before.mouths
+  after.forks == before.forks
+    and (closed is none) == (were.size == 1 or not were.any(mouth => mouth.is_too_weak()))
+    and match closed {
+      none => stay_open(were, after.mouths)
+        and every i, was in were { after.mouths[i].flow == was.flow }
+      some(mouth) => mouth.is_too_weak() and any at in 0..were.size {
+        were[at] == mouth and is_shared_out(mouth, were.without(at), after.mouths)
+      }
+    }
+}
+
+// The mouths keep their places, and lose no water.
+spec fn stay_open(before: [Mouth], after: [Mouth]) -> Bool {
+  after.size == before.size and every i, was in before {
+    after[i].reach == was.reach and after[i].upstream == was.upstream and after[i].flow >= was.flow
+  }
+}
+
 // Closes the first mouth that's too weak, and returns it. Only one closes at a time, since its
 // water may be just what saves the next. The last mouth stays, as its water has nowhere else to go.
 pub fn River.choke(edit self) -> Mouth? {
-  spec was = old @mouths
-  claim (result is none) == (was.size == 1 or not was.any(mouth => mouth.is_too_weak()))
-  claim if result is none { identical(self, old self) } else { @forks == old @forks }
-  claim if result is some(closed) {
-    was.has(closed) and closed.is_too_weak() and @mouths.size == was.size - 1
-  }
+  claim has_choked(old self, self, result)
+  claim if result is none { identical(self, old self) }
 
-  // Every other mouth stays open, and loses no water by it.
-  claim every before in was {
-    result == before
-      or any after in @mouths { after.reach == before.reach and after.flow >= before.flow }
-  }
-
-  claim if result is some(closed) {
-    any at in 0..was.size {
-      was[at] == closed and is_shared_out(closed, was.without(at), @mouths)
+  // Every other mouth stays open, and is changed only by gaining water.
+  claim every before in old @mouths {
+    result == before or any after in @mouths {
+      after.flow >= before.flow and after == Mouth { ..before, flow: after.flow }
     }
   }
 
@@ -200,7 +213,7 @@ pub fn River.choke(edit self) -> Mouth? {
 
 // A closed channel's water backs up to the last fork that has another way out. So a mouth is on
 // the nearest other branch if it shares every reach with the closed one that any of the others do.
-pub spec fn is_nearest(mouth: Mouth, closed: Mouth, others: [Mouth]) -> Bool {
+spec fn is_nearest(mouth: Mouth, closed: Mouth, others: [Mouth]) -> Bool {
   every other in others {
     every reach in closed.upstream {
       if other.upstream.has(reach) { mouth.upstream.has(reach) }
@@ -209,9 +222,11 @@ pub spec fn is_nearest(mouth: Mouth, closed: Mouth, others: [Mouth]) -> Bool {
 }
 
 // Only the mouths on the nearest branch gain water, and they gain the same, to within a unit.
-pub spec fn is_shared_out(closed: Mouth, before: [Mouth], after: [Mouth]) -> Bool {
-  only_gained(before, after)
-    and (every i, mouth in before { is_nearest(mouth, closed, before) or after[i] == mouth })
+spec fn is_shared_out(closed: Mouth, before: [Mouth], after: [Mouth]) -> Bool {
+  stay_open(before, after)
+    and (every i, mouth in before {
+      is_nearest(mouth, closed, before) or after[i].flow == mouth.flow
+    })
     and every i, mouth in before {
       every j, other in before {
         if is_nearest(mouth, closed, before) {
