@@ -107,8 +107,20 @@ pub fn Delta.fork(edit self, at: Int, left: Int) {
   @river.fork(at, left)
 }
 
+// The most that some months can come to. These bounds are loose, but they rule out an overflow.
+pub spec fn Delta.could_grow_in(self, months: Int) -> Bool {
+  @waters.seabed.sediment.sum() <= 2000 * months and every mouth in @river.mouths {
+    mouth.length <= 28 * months and mouth.silt <= 10_000 * months
+  }
+}
+
+// Far longer than any game.
+const most_months = 1_000_000
+
 // Lets a month pass, and returns the mouth that choked in it, if one did.
 pub fn Delta.grow(edit self) -> Mouth? {
+  proved require @could_grow_in(most_months)
+  claim never panics
   claim is_a_month_later(old self, self, result)
   claim identical(@waters.unreached, old @waters.unreached)
 
@@ -201,6 +213,8 @@ fn Delta.choke(edit self) -> Mouth? {
 }
 
 fn Delta.advance_tips(edit self) {
+  proved require @could_grow_in(most_months)
+  claim never panics
   claim @river.mouths.size == old @river.mouths.size and @river.forks == old @river.forks
   claim every at, was in old @river.mouths {
     mouth = @river.mouths[at]
@@ -239,6 +253,8 @@ fn Delta.advance_tips(edit self) {
 }
 
 fn Delta.deposit(edit self) {
+  proved require @waters.seabed.sediment.sum() <= 2000 * most_months
+  claim never panics
   claim has_delivered(old @waters.seabed, self)
 
   for at, mouth in @river.mouths {

@@ -36,6 +36,8 @@ pub type Game {
 }
   // The pulse is always at an open mouth, or on its way to one.
   claim @pulse.at < @delta.river.mouths.size
+  // Nothing grows faster than the months allow.
+  claim @ticks <= last_tick and @delta.could_grow_in(@ticks / ticks_per_month)
   // Only a fork or the clock changes anything but the pulse.
   claim every pub method except [fork, tick] { identical(self, Game { ..old self, pulse: @pulse }) }
 
@@ -62,6 +64,7 @@ pub fn Game.split(self) -> Split? {
 // Forks the mouth that the pulse is at, if there is one, and sends the pulse on past both branches.
 pub fn Game.fork(edit self) -> Split? {
   // The player gets just the split that was on offer, and nothing else changes the river.
+  claim never panics
   claim result == old @split()
   claim if result is none { identical(self, old self) }
   claim identical(self, Game {
@@ -86,6 +89,7 @@ pub fn Game.fork(edit self) -> Split? {
 
 // Sends the pulse on from the mouth that it's at, without waiting for the end of its sweep.
 pub fn Game.pass(edit self) {
+  claim never panics
   claim @pulse
     == if old @pulse.phase == :sweeping and not @is_over() {
       Pulse { at: (old @pulse.at + 1) % @mouths().size }
@@ -101,6 +105,7 @@ spec fn choked_in(news: [News]) -> [Mouth] {
 }
 
 pub fn Game.tick(edit self) -> List<News> {
+  claim never panics
   claim if old @is_over() { identical(self, old self) } else { @ticks == old @ticks + 1 }
 
   // A month passes once in six ticks, and the player hears of the one mouth that may close in it.
@@ -140,7 +145,8 @@ pub fn Game.tick(edit self) -> List<News> {
 // Grows the delta by a month, and keeps the pulse with its mouth.
 fn grow(edit delta: Delta, edit pulse: Pulse) -> Mouth? {
   spec visited = (old delta).river.mouths[old pulse.at]
-  proved require pulse.at < delta.river.mouths.size
+  proved require pulse.at < delta.river.mouths.size and delta.could_grow_in(years * 12)
+  claim never panics
   claim is_a_month_later(old delta, delta, result) and pulse.at < delta.river.mouths.size
   claim if result == visited {
     pulse.phase == :traveling

@@ -10,7 +10,7 @@ pub type Moment = Int where 0 <= it < sweep_ticks
 // `at` is a position among the open mouths.
 pub data Pulse { at: Size = 0, phase: Phase = :traveling, ticks: Moment = 0 }
 
-pub fn Pulse.tick(edit self, mouths: Int) {
+pub fn Pulse.tick(edit self, mouths: Size) {
   require @at < mouths
   claim @at == old @at or (@at == (old @at + 1) % mouths and @phase == :traveling)
 
@@ -21,7 +21,7 @@ pub fn Pulse.tick(edit self, mouths: Int) {
   }
 }
 
-pub fn Pulse.move_on(edit self, mouths: Int) {
+pub fn Pulse.move_on(edit self, mouths: Size) {
   require mouths > 0
 
   self = Pulse { at: (@at + 1) % mouths }

@@ -12,6 +12,7 @@ pub data Drift { across: Offset, down: Offset }
 // A cell's `depth` is how many loads it takes to fill it. It's 0 or less for the old land.
 pub type Seabed { pub readonly depth: List<Int>, pub readonly sediment: List<Int> }
   claim @depth.size == cell_count and @sediment.size == cell_count
+  claim every loads in @sediment { loads >= 0 }
 
 pub fn Seabed.new(take depth: List<Int>) -> Seabed {
   require depth.size == cell_count
@@ -65,6 +66,9 @@ pub spec fn touches_plume(area: Set<Int>, mouth: Spot) -> Bool {
 
 // Lets one load settle for each drift. Those that are carried off the map are lost.
 pub fn Seabed.deliver(edit self, mouth: Spot, drifts: [Drift]) {
+  proved require @sediment.sum() + drifts.size <= Int.max_value()
+  proved require mouth.column.abs() <= 2 * columns and mouth.row.abs() <= 2 * rows
+  claim never panics
   claim @depth == old @depth
   claim every cell in 0..cell_count {
     @sediment[cell] == old @sediment[cell] + drifts.count(drift => landing(mouth, drift) == cell)

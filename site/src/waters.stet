@@ -68,7 +68,8 @@ pub spec fn is_growth(from: Tip, to: Tip, flow: Int, wear: Wear) -> Bool {
 
 // Grows a tip that carries `flow` by a month, and returns what that does to its channel.
 pub fn Waters.steer(self, edit tip: Tip, flow: Int) -> Wear {
-  proved require 1 <= flow <= river_flow
+  proved require 1 <= flow <= river_flow and @beds.size == chart.cell_count
+  claim never panics
   claim is_growth(old tip, tip, flow, result) and result.muddiness == @coast.muddiness
   claim (result.silt > 0)
     == @is_blocked(old tip, old tip.position + direction(old tip.heading) * 9.0)
@@ -172,6 +173,9 @@ fn meander(tip: Tip) -> F64 {
 
 // Marks the cells around a tip as its channel's bed.
 pub fn Waters.carve(edit self, tip: Tip) {
+  proved require @beds.size == chart.cell_count
+  claim never panics
+
   spot = chart.spot_at(tip.position)
   for row in spot.row - 1..=spot.row + 1 {
     for column in spot.column - 1..=spot.column + 1 {
