@@ -34,9 +34,9 @@ fn notes_for(news: News) -> List<Note> {
     ]
     :choked(_) => [Note { hertz: 98.0, seconds: 0.3, volume: 0.16 }]
     :reached(_) => tune([5, 7, 8, 10])
-    :ships_sailing => tune([0, 3])
-    :ships_stopped => tune([3, 0])
-    :port_closed => tune([3, 2, 1, 0])
+    :ships(:sailing) => tune([0, 3])
+    :ships(:stopped) => tune([3, 0])
+    :ships(:gave_up) => tune([3, 2, 1, 0])
   }
 }
 

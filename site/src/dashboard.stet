@@ -2,9 +2,10 @@
 import icons { Icon }
 
 import ./controls { Moves }
-import ./game { Goal, patience_years, years }
+import ./game { Goal, years }
 import ./river { river_flow }
 import ./session
+import ./shipping { patience_years }
 
 pub view Dashboard() {
   <Calendar/>
@@ -81,7 +82,8 @@ view GoalRow(goal: Goal, title: Str, figure: Str, children: view()) {
 }
 
 fn port_report() -> Text {
-  left = (patience_years * 12 - session.game.months_waited).ceil_div(12).with_noun("year", "years")
+  left = (patience_years * 12 - session.game.shipping.months_waited).ceil_div(12)
+    .with_noun("year", "years")
   draft = session.game.coast().draft
   if not session.game.is_port_open() { return "The port has closed." }
   if session.game.is_over() { return "The port stayed open." }

@@ -4,35 +4,26 @@ import ./coast { Coast, Island }
 import ./delta { Delta, has_forked, is_a_month_later }
 import ./pulse { Pulse, left_share, sweep_ticks }
 import ./river { Mouth }
+import ./shipping { Change, Shipping, has_waited }
 
 pub const ticks_per_second = 60
 pub const ticks_per_month = 6
 pub const years = 100
 const last_tick = years * 12 * ticks_per_month
 
-// The port closes for good once ships have waited this long in all.
-pub const patience_years = 10
-
 // A way to divide a mouth's water.
 pub data Split { left: Int, right: Int }
 
 // Something that the player should hear about.
-pub type News =
-  | forked(Split, at: chart.Point)
-  | choked(Mouth)
-  | reached(Island)
-  | ships_stopped
-  | ships_sailing
-  | port_closed
+pub type News = forked(Split, at: chart.Point) | choked(Mouth) | reached(Island) | ships(Change)
 
 pub type Game {
   pub readonly delta: Delta,
   pub readonly pulse: Pulse = Pulse {},
   pub readonly ticks: Size = 0,
-  pub readonly months_waited: Size = 0,
+  pub readonly shipping: Shipping = Shipping(),
   pub readonly hectares: Int = 0,
   pub readonly most_mouths: Int = 1,
-  were_ships_sailing: Bool = true,
 }
   // The pulse is always at an open mouth, or on its way to one.
   claim @pulse.at < @delta.river.mouths.size
@@ -41,7 +32,13 @@ pub type Game {
   // Only a fork or the clock changes anything but the pulse.
   claim every pub method except [fork, tick] { identical(self, Game { ..old self, pulse: @pulse }) }
 
-pub fn Game.new(coast: Coast) -> Game { Game { delta: Delta(coast) } }
+pub fn Game.new(coast: Coast) -> Game {
+  claim identical(result.coast(), coast)
+    and result.ticks == 0
+    and result.shipping.months_waited == 0
+
+  Game { delta: Delta(coast) }
+}
 
 pub fn Game.coast(self) -> read Coast { @delta.waters.coast }
 pub fn Game.mouths(self) -> [Mouth] { @delta.river.mouths }
@@ -110,7 +107,9 @@ pub fn Game.tick(edit self) -> List<News> {
 
   // A month passes once in six ticks, and the player hears of the one mouth that may close in it.
   claim if @month() > old @month() {
-    choked_in(result).size <= 1 and is_a_month_later(old @delta, @delta, choked_in(result).first())
+    choked_in(result).size <= 1
+      and is_a_month_later(old @delta, @delta, choked_in(result).first())
+      and has_waited(old @shipping, @shipping, @is_navigable())
   } else {
     result.is_empty() and identical(self, Game { ..old self, ticks: @ticks, pulse: @pulse })
   }
@@ -131,7 +130,8 @@ pub fn Game.tick(edit self) -> List<News> {
 
   var news = List<News>()
   if grow(edit @delta, edit @pulse) is some(closed) { news.push(:choked(closed)) }
-  if @tend_port() is some(change) { news.push(change) }
+  is_navigable = has_ship_channel(@delta)
+  if @shipping.pass_month(is_navigable) is some(change) { news.push(:ships(change)) }
 
   // The survey covers the whole map, so it's only made once a quarter.
   if @month() % 3 == 0 {
@@ -162,29 +162,32 @@ fn grow(edit delta: Delta, edit pulse: Pulse) -> Mouth? {
   closed
 }
 
-fn Game.tend_port(edit self) -> News? {
-  claim result is not some(:choked(_))
-
-  if not @is_port_open() { return none }
-  were_sailing = replace(edit @were_ships_sailing, @is_navigable())
-  if @is_navigable() {
-    return if were_sailing { none } else { :ships_sailing }
-  }
-
-  @months_waited += 1
-  if not @is_port_open() { :port_closed } else if were_sailing { :ships_stopped } else { none }
-}
-
 // The strongest mouth is the one that ships make for.
 pub fn Game.main_mouth(self) -> read Mouth {
+  claim never panics
+  claim @mouths().has(result) and every mouth in @mouths() { mouth.flow <= result.flow }
+
   @delta.river.mouths.max_by(mouth => mouth.flow) else panic("the river has no mouth")
 }
 
-pub fn Game.is_navigable(self) -> Bool { @mouths().any(mouth => mouth.flow >= @coast().draft) }
-pub fn Game.is_port_open(self) -> Bool { @months_waited < patience_years * 12 }
+fn has_ship_channel(delta: Delta) -> Bool {
+  delta.river.mouths.any(mouth => mouth.flow >= delta.waters.coast.draft)
+}
+
+pub fn Game.is_navigable(self) -> Bool {
+  claim result == any mouth in @mouths() { mouth.flow >= @coast().draft }
+
+  has_ship_channel(@delta)
+}
+
+pub fn Game.is_port_open(self) -> Bool { @shipping.is_port_open() }
 
 // Whether this split of the visited mouth would take away the last channel that ships can use.
 pub fn Game.would_stop_ships(self, split: Split) -> Bool {
+  spec stays_deep = max(split.left, split.right) >= @coast().draft
+    or any at, mouth in @mouths() { at != @pulse.at and mouth.flow >= @coast().draft }
+  claim result == (@is_navigable() and not stays_deep)
+
   draft = @coast().draft
   deep_mouths = @mouths().count(mouth => mouth.flow >= draft)
   deep_mouths == 1 and @visited().flow >= draft and max(split.left, split.right) < draft

@@ -51,9 +51,9 @@ test "ships wait while no mouth is deep enough, and ten years of that closes the
   expect game.would_stop_ships(Split { left: 50, right: 50 })
   expect not game.would_stop_ships(Split { left: 49, right: 51 })
   _ = game.fork()
-  expect run(edit game, 119 * ticks_per_month) == [:ships_stopped]
+  expect run(edit game, 119 * ticks_per_month) == [:ships(:stopped)]
   expect game.meets(:port)
-  expect run(edit game, ticks_per_month) == [:port_closed]
+  expect run(edit game, ticks_per_month) == [:ships(:gave_up)]
   expect not game.meets(:port)
 }
 
@@ -62,7 +62,7 @@ test "ships sail again when a choked branch gives its water back" {
   _ = run(edit game, 123 * 12 + travel_ticks)
   expect game.fork() == Split { left: 1, right: 99 }
   _ = run(edit game, 123 * 2)
-  expect flows(game) == [100] and game.is_navigable() and game.months_waited < 12
+  expect flows(game) == [100] and game.is_navigable() and game.shipping.months_waited < 12
 }
 
 test "nothing changes after a hundred years" {

@@ -1,8 +1,9 @@
 // The rules, in a dialog.
 import widgets/dialog
 
-import ./game { patience_years, years }
+import ./game { years }
 import ./river { meters_per_unit, river_flow }
+import ./shipping { patience_years }
 
 pub view Help(children: view(), on.close) {
   live km_per_unit = (F64(meters_per_unit) / 1000.0).to_fixed(1)

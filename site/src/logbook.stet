@@ -15,9 +15,9 @@ pub fn Entry.words(self) -> Text {
       "A mouth choked {km} km out, and gave back {mouth.flow.with_noun("unit", "units")}."
     }
     :reached(island) => "The delta reached {island.name}."
-    :ships_stopped => "No channel is deep enough. The ships are waiting."
-    :ships_sailing => "The ships are sailing again."
-    :port_closed => "The ships gave up, and the port has closed."
+    :ships(:stopped) => "No channel is deep enough. The ships are waiting."
+    :ships(:sailing) => "The ships are sailing again."
+    :ships(:gave_up) => "The ships gave up, and the port has closed."
   }
 }
 

@@ -14,7 +14,7 @@ fn played(coast: coast.Coast) -> Game {
 test "every coast can be won with the player's own two moves" {
   set_time_limit(120s)
   game = played(coasts[each(0..coasts.size)])
-  expect game.stars() == 3 and game.months_waited == 0
+  expect game.stars() == 3 and game.shipping.months_waited == 0
 
   // A real delta has grown: some channels have silted up, and all of its land is near a channel.
   expect game.delta.river.forks.size > game.mouths().size
