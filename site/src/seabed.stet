@@ -89,18 +89,112 @@ pub fn Seabed.deliver(edit self, mouth: Spot, drifts: [Drift]) {
   }
 }
 
+pub spec data Way { cells: List<Int> }
+
+spec fn share_a_side(a: Int, b: Int) -> Bool {
+  (a / columns - b / columns).abs() + (a % columns - b % columns).abs() == 1
+}
+
+spec fn Seabed.is_dry(self, cell: Int) -> Bool {
+  0 <= cell < cell_count and @sediment[cell] >= @depth[cell]
+}
+
+spec fn Seabed.is_way(self, cells: [Int], from: Int, to: Int) -> Bool {
+  cells.first() == from
+    and cells.last() == to
+    and (every cell in cells { @is_dry(cell) })
+    and every i in 1..cells.size { share_a_side(cells[i - 1], cells[i]) }
+}
+
+// Someone could walk from one cell to the other, by the cells' sides, without crossing any water.
+pub spec fn Seabed.is_joined(self, from: Int, to: Int) -> Bool {
+  opaque
+  any way: Way { @is_way(way.cells, from, to) }
+}
+
 // Says of each cell whether there's a way over land to it from `start`.
 pub fn Seabed.joined_to(self, start: Int) -> List<Bool> {
-  var is_joined = List.filled(cell_count, false)
+  require 0 <= start < cell_count
+  claim never panics
+  claim result.size == cell_count
+    and every cell, is_found in result { is_found == @is_joined(start, cell) }
+
+  var is_found = List.filled(cell_count, false)
   var waiting: List<Int> = [start]
+  proof a_way_begins(self, start)
   while waiting.pop() is some(cell) {
-    if is_joined[cell] or not @is_land(cell) { continue }
-    is_joined[cell] = true
+    invariant is_found.size == cell_count
+
+    // All that's found is joined to the start, and so is any land that's waiting.
+    invariant every found in 0..cell_count { not is_found[found] or @is_joined(start, found) }
+    invariant every next in waiting {
+      0 <= next < cell_count and (not @is_dry(next) or @is_joined(start, next))
+    }
+
+    // No land beside what's found has been forgotten.
+    invariant not @is_dry(start) or is_found[start] or waiting.has(start)
+    invariant every found in 0..cell_count {
+      every next in 0..cell_count {
+        if is_found[found] and share_a_side(found, next) and @is_dry(next) {
+          is_found[next] or waiting.has(next)
+        }
+      }
+    }
+
+    if is_found[cell] or not @is_land(cell) { continue }
+    proof a_way_goes_on(self, start, cell)
+    is_found[cell] = true
     if cell % columns > 0 { waiting.push(cell - 1) }
     if cell % columns < columns - 1 { waiting.push(cell + 1) }
     if cell / columns > 0 { waiting.push(cell - columns) }
     if cell / columns < rows - 1 { waiting.push(cell + columns) }
   }
 
-  is_joined
+  proof no_way_leaves(self, start, is_found)
+  is_found
+}
+
+proof fn a_way_begins(seabed: Seabed, start: Int) {
+  claim if seabed.is_dry(start) { seabed.is_joined(start, start) }
+
+  prove if seabed.is_dry(start) { seabed.is_way(Way { cells: [start] }.cells, start, start) }
+}
+
+proof fn a_way_goes_on(seabed: Seabed, start: Int, cell: Int) {
+  require seabed.is_joined(start, cell)
+  claim every next in 0..cell_count {
+    if share_a_side(cell, next) and seabed.is_dry(next) { seabed.is_joined(start, next) }
+  }
+
+  prove every way: Way {
+    every next in 0..cell_count {
+      if seabed.is_way(way.cells, start, cell)
+          and share_a_side(cell, next)
+          and seabed.is_dry(next) {
+        seabed.is_joined(start, next)
+      }
+    }
+  } by {
+    prove seabed.is_way(Way { cells: way.cells + [next] }.cells, start, next)
+  }
+}
+
+// If some cells take in the start and all the land beside them, every way stays among them.
+proof fn no_way_leaves(seabed: Seabed, start: Int, is_found: [Bool]) {
+  require is_found.size == cell_count and (not seabed.is_dry(start) or is_found[start])
+  require every found in 0..cell_count {
+    every next in 0..cell_count {
+      if is_found[found] and share_a_side(found, next) and seabed.is_dry(next) { is_found[next] }
+    }
+  }
+
+  claim every cell in 0..cell_count { is_found[cell] or not seabed.is_joined(start, cell) }
+
+  prove every cell in 0..cell_count {
+    every way: Way {
+      if seabed.is_way(way.cells, start, cell) {
+        every i in 0..way.cells.size { is_found[way.cells[i]] }
+      }
+    }
+  }
 }
