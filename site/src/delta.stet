@@ -4,7 +4,7 @@ import random
 import ./chart { Point, cell_count, direction, spot_at }
 import ./coast { Coast, Island }
 import ./river { Fork, Mouth, River, Wear, has_choked, is_worn, river_flow }
-import ./seabed { Drift, Seabed, is_in_plume, touches_plume }
+import ./seabed { Drift, Seabed, is_in_plume, land_lasts, touches_plume }
 import ./waters { Tip, Waters, is_growth }
 
 // Each unit of water carries this many loads of sediment a month.
@@ -35,6 +35,11 @@ pub type Delta {
   claim @waters.beds.size == cell_count and every bed in @waters.beds {
     if bed is some(reach) { 0 <= reach < @courses.size }
   }
+  // An island is off the list only if land joins it to the shore, and the list has no strangers.
+  claim every island in @waters.coast.islands {
+    is_among(island, @waters.unreached) or is_reached(island, @waters.seabed)
+  }
+  claim every island in @waters.unreached { is_among(island, @waters.coast.islands) }
 
 fn Course.new(take tip: Tip) -> Course { Course { points: [tip.position], tip } }
 
@@ -268,6 +273,8 @@ fn Delta.deposit(edit self) {
     tip = @courses[mouth.reach].tip
     @waters.seabed.deliver(spot_at(tip.position), drifts(tip, mouth.flow, edit @scatter))
   }
+
+  proof land_lasts(old @waters.seabed, @waters.seabed)
 }
 
 // A month's loads. Most settle on the banks just behind the tip, and the rest are carried further.
@@ -291,19 +298,38 @@ fn drifts(tip: Tip, flow: Int, edit scatter: random.Rng) -> List<Drift> {
   found
 }
 
+// The map's last cell is a corner of the old land.
+const shore = cell_count - 1
+
+pub spec fn is_reached(island: Island, seabed: Seabed) -> Bool {
+  chart.cell_at(island.center) is some(cell) and seabed.is_joined(shore, cell)
+}
+
+spec fn is_among(island: Island, islands: [Island]) -> Bool {
+  any other in islands { identical(other, island) }
+}
+
+fn lies_on(island: Island, land: [Bool]) -> Bool {
+  chart.cell_at(island.center) is some(cell) and land[cell]
+}
+
 // Takes the islands that land now joins to the old shore off the list, and returns them.
 pub fn Delta.reach_islands(edit self) -> List<Island> {
+  claim never panics
+  claim every island in @waters.unreached { not is_reached(island, @waters.seabed) }
+  claim identical(
+    result,
+    old @waters.unreached.filter(island => is_reached(island, @waters.seabed)),
+  )
   claim identical(self, Delta {
     ..old self,
     waters: Waters { ..old @waters, unreached: @waters.unreached },
   })
 
   if @waters.unreached.is_empty() { return [] }
-  mainland = @waters.seabed.joined_to(cell_count - 1)
-  reached = @waters.unreached.filter(
-    island => chart.cell_at(island.center) is some(cell) and mainland[cell]
-  )
-  @waters.unreached.retain(island => not reached.has(island))
+  mainland = @waters.seabed.joined_to(shore)
+  reached = @waters.unreached.filter(island => lies_on(island, mainland))
+  @waters.unreached.retain(island => not lies_on(island, mainland))
   reached
 }
 

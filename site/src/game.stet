@@ -1,9 +1,10 @@
 // A century on one coast: the clock, the player's two moves, and the goals.
 import ./chart
 import ./coast { Coast, Island }
-import ./delta { Delta, has_forked, is_a_month_later }
+import ./delta { Delta, has_forked, is_a_month_later, is_reached }
 import ./pulse { Pulse, left_share, sweep_ticks }
 import ./river { Mouth }
+import ./seabed { land_lasts }
 import ./shipping { Change, Shipping, has_waited }
 
 pub const ticks_per_second = 60
@@ -29,8 +30,17 @@ pub type Game {
   claim @pulse.at < @delta.river.mouths.size
   // Nothing grows faster than the months allow.
   claim @ticks <= last_tick and @delta.could_grow_in(@ticks / ticks_per_month)
+  // The land that's counted is never more than there is. At each quarter, and so at the end, it's
+  // all counted, and every island that it joins to the shore has been reached.
+  claim 0 <= @hectares <= @delta.waters.seabed.filled_cells()
+  claim if @ticks >= 6 and @ticks / 6 % 3 == 0 { is_surveyed(@delta, @hectares) }
   // Only a fork or the clock changes anything but the pulse.
   claim every pub method except [fork, tick] { identical(self, Game { ..old self, pulse: @pulse }) }
+
+spec fn is_surveyed(delta: Delta, hectares: Int) -> Bool {
+  hectares == delta.waters.seabed.filled_cells()
+    and every island in delta.waters.unreached { not is_reached(island, delta.waters.seabed) }
+}
 
 pub fn Game.new(coast: Coast) -> Game {
   claim identical(result.coast(), coast)
@@ -119,26 +129,32 @@ pub fn Game.tick(edit self) -> List<News> {
   claim if not old @is_over()
       and old @pulse.phase == :sweeping
       and old @pulse.ticks + 1 < sweep_ticks {
-    choked_in(result).has(old @visited())
+    choked_in(result).first() == old @visited()
       or (@pulse.phase == :sweeping and @pulse.ticks == old @pulse.ticks + 1)
   }
 
   if @is_over() { return [] }
-  @ticks += 1
   @pulse.tick(@mouths().size)
+  @ticks += 1
   if @ticks % ticks_per_month != 0 { return [] }
 
-  var news = List<News>()
-  if grow(edit @delta, edit @pulse) is some(closed) { news.push(:choked(closed)) }
-  is_navigable = has_ship_channel(@delta)
-  if @shipping.pass_month(is_navigable) is some(change) { news.push(:ships(change)) }
+  closed = grow(edit @delta, edit @pulse)
+  change = @shipping.pass_month(has_ship_channel(@delta))
 
   // The survey covers the whole map, so it's only made once a quarter.
-  if @month() % 3 == 0 {
-    @hectares = @delta.waters.seabed.new_hectares()
-    for island in @delta.reach_islands() { news.push(:reached(island)) }
-  }
+  if @ticks % (3 * ticks_per_month) != 0 { return news_of(closed, change, []) }
+  @hectares = @delta.waters.seabed.new_hectares()
+  news_of(closed, change, @delta.reach_islands())
+}
 
+fn news_of(closed: Mouth?, change: Change?, reached: [Island]) -> List<News> {
+  claim choked_in(result).size <= 1 and choked_in(result).first() == closed
+  claim every told: Change { result.has(:ships(told)) == (change == told) }
+
+  var news = List<News>()
+  if closed is some(mouth) { news.push(:choked(mouth)) }
+  if change is some(ships) { news.push(:ships(ships)) }
+  for island in reached { news.push(:reached(island)) }
   news
 }
 
@@ -148,6 +164,7 @@ fn grow(edit delta: Delta, edit pulse: Pulse) -> Mouth? {
   proved require pulse.at < delta.river.mouths.size and delta.could_grow_in(years * 12)
   claim never panics
   claim is_a_month_later(old delta, delta, result) and pulse.at < delta.river.mouths.size
+  claim delta.waters.seabed.filled_cells() >= (old delta).waters.seabed.filled_cells()
   claim if result == visited {
     pulse.phase == :traveling
   } else {
@@ -199,7 +216,21 @@ pub fn Game.square_km(self) -> Int { @hectares / chart.cells_per_square_km }
 
 pub type Goal = islands | port | land
 
+// What each star is for.
+spec fn Game.deserves(self, goal: Goal) -> Bool {
+  seabed = @delta.waters.seabed
+  match goal {
+    :islands => every island in @coast().islands { is_reached(island, seabed) }
+    :port => @shipping.months_waited < 120
+    :land => seabed.filled_cells() >= 100 * @coast().land_goal
+  }
+}
+
+// A star may be up to three months late during the game, but it's never early.
 pub fn Game.meets(self, goal: Goal) -> Bool {
+  claim if result { @deserves(goal) }
+  claim if @is_over() { result == @deserves(goal) }
+
   match goal {
     :islands => @delta.waters.unreached.is_empty()
     :port => @is_port_open()
@@ -207,4 +238,11 @@ pub fn Game.meets(self, goal: Goal) -> Bool {
   }
 }
 
-pub fn Game.stars(self) -> Int { Goal.all.count(goal => @meets(goal)) }
+pub fn Game.stars(self) -> Int {
+  claim never panics
+  claim if @is_over() {
+    result == Int(@deserves(:islands)) + Int(@deserves(:port)) + Int(@deserves(:land))
+  }
+
+  Goal.all.count(goal => @meets(goal))
+}

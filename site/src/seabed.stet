@@ -37,7 +37,15 @@ pub fn Seabed.fullness(self, cell: Int) -> F64 {
   if @is_land(cell) { 1.0 } else { F64(@sediment[cell]) / F64(@depth[cell]) }
 }
 
+// The cells of sea that sediment has filled.
+pub spec fn Seabed.filled_cells(self) -> Int {
+  range_list(0, cell_count)
+    .count(cell => 0 <= cell < cell_count and 0 < @depth[cell] <= @sediment[cell])
+}
+
 pub fn Seabed.new_hectares(self) -> Int {
+  claim result == @filled_cells()
+
   var hectares = 0
   for cell in 0..cell_count {
     if @is_new_land(cell) { hectares += 1 }
@@ -196,5 +204,15 @@ proof fn no_way_leaves(seabed: Seabed, start: Int, is_found: [Bool]) {
         every i in 0..way.cells.size { is_found[way.cells[i]] }
       }
     }
+  }
+}
+
+// More sediment never takes any land away, or cuts it off.
+pub proof fn land_lasts(before: Seabed, after: Seabed) {
+  require after.depth == before.depth
+  require every cell in 0..cell_count { after.sediment[cell] >= before.sediment[cell] }
+  claim after.filled_cells() >= before.filled_cells()
+  claim every from in 0..cell_count {
+    every to in 0..cell_count { after.is_joined(from, to) or not before.is_joined(from, to) }
   }
 }
