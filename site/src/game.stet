@@ -62,6 +62,11 @@ pub fn Game.visited(self) -> read Mouth { @delta.river.mouths[@pulse.at] }
 
 // What a press would do right now.
 pub fn Game.split(self) -> Split? {
+  claim never panics
+  claim (result is not none)
+    == (not @is_over() and @pulse.phase == :sweeping and @visited().flow >= 2)
+  claim if result is some(split) { split.left == left_share(@visited().flow, @pulse.ticks) }
+
   flow = @visited().flow
   if @is_over() or @pulse.phase != :sweeping or flow < 2 { return none }
   left = left_share(flow, @pulse.ticks)
@@ -85,6 +90,7 @@ pub fn Game.fork(edit self) -> Split? {
     old @pulse.phase == :sweeping
       and split.left + split.right == old @visited().flow
       and has_forked(old @delta, @delta, old @pulse.at, split.left)
+      and @pulse == Pulse { at: (old @pulse.at + 2) % @mouths().size }
   }
 
   split = try @split()

@@ -14,6 +14,13 @@ pub fn Pulse.tick(edit self, mouths: Size) {
   require @at < mouths
   claim @at == old @at or (@at == (old @at + 1) % mouths and @phase == :traveling)
 
+  // It takes 27 ticks to reach a mouth and 96 to sweep it, and then it makes for the next.
+  claim self == match (old @phase, old @ticks) {
+    (:traveling, ticks) if ticks >= 26 => Pulse { at: old @at, phase: :sweeping, ticks: 0 }
+    (:sweeping, 95) => Pulse { at: (old @at + 1) % mouths, phase: :traveling, ticks: 0 }
+    (_, ticks) => Pulse { ..old self, ticks: ticks + 1 }
+  }
+
   match @phase {
     :traveling if @ticks + 1 >= travel_ticks => self = Pulse { at: @at, phase: :sweeping }
     :sweeping if @ticks + 1 == sweep_ticks => @move_on(mouths)
@@ -42,6 +49,9 @@ pub fn left_share(flow: Int, moment: Moment) -> Int {
   require 2 <= flow <= 100
   claim 0 < result < flow
   claim if moment == 0 { result == 1 }
+
+  // Every split has an equal part of the sweep, to within a tick.
+  claim (result - 1) * 96 <= (flow - 1) * moment < result * 96
 
   1 + (flow - 1) * moment / sweep_ticks
 }

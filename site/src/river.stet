@@ -21,7 +21,11 @@ pub data Fork { arriving: Int, left: Int, right: Int }
 // Its `muddiness` is how fast it silts for each unit of water that it's short of.
 pub data Wear { meters: u16, silt: u16, muddiness: u8 }
 
-pub fn Mouth.is_too_weak(self) -> Bool { @flow * meters_per_unit < @length + @silt }
+pub fn Mouth.is_too_weak(self) -> Bool {
+  claim result == (@length + @silt > 4500 * @flow)
+
+  @flow * meters_per_unit < @length + @silt
+}
 
 // Nobody loses a channel for making it stronger, shorter or cleaner, or loses one that's short
 // and clean.

@@ -55,6 +55,11 @@ pub fn Seabed.new_hectares(self) -> Int {
 }
 
 fn landing(mouth: Spot, drift: Drift) -> Int? {
+  spec column = mouth.column + drift.across
+  spec row = mouth.row + drift.down
+  claim (result is not none) == (0 <= column < columns and 0 <= row < rows)
+  claim if result is some(cell) { cell % columns == column and cell / columns == row }
+
   Spot { column: mouth.column + drift.across, row: mouth.row + drift.down }.cell()
 }
 
