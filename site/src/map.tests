@@ -1,3 +1,4 @@
+import math { tau }
 import test_tabs { BrowserTab, TestColor, css, open_tab, wait }
 
 import ./chart { Point, point }
@@ -8,6 +9,8 @@ with test_tabs
 
 const aqua = TestColor { r: 127, g: 227, b: 255, a: 255 }
 const gold = TestColor { r: 255, g: 209, b: 102, a: 255 }
+const paper = TestColor { r: 244, g: 239, b: 224, a: 255 }
+const alarm = TestColor { r: 255, g: 122, b: 102, a: 255 }
 
 // In this window a pixel of the map is a point of the chart.
 fn playing() -> BrowserTab {
@@ -48,6 +51,74 @@ test "each dotted line runs where its branch is forecast to" {
     colors = forecast.points[320..350].map(point => color(tab, point))
     expect colors.has(own) and not colors.has(other)
   }
+}
+
+// A thin stroke is blended with what's under it, but a badge's three colors are still told apart.
+fn is_inked(pixel: TestColor, ink: TestColor) -> Bool {
+  max((pixel.r - ink.r).abs(), max((pixel.g - ink.g).abs(), (pixel.b - ink.b).abs())) < 45
+}
+
+fn badge_center(game: Game, at: Int) -> Point {
+  tip = game.delta.tip_of(game.mouths()[at])
+  tip.position + chart.direction(tip.heading) * 14.5
+}
+
+// The pixels from the left edge of a badge's number to its right, along its middle.
+fn number_width(tab: BrowserTab, center: Point) -> Int {
+  inked = List.filled_by(17, x => color(tab, center + point(F64(x - 8), 0.0)).r > 130)
+  first = inked.find_where(is_lit => is_lit) else return 0
+  (inked.find_last_where(is_lit => is_lit) else first) - first + 1
+}
+
+test "a mouth's ring fills clockwise as it silts up, and turns gold and then red" {
+  set_time_limit(180s)
+  tab = open_tab("/")
+  tab.resize(1400, 800)
+  tab.click("Brisk")
+  tab.set_frame_rate(4)
+  tab.click("Play Heron Bay")
+
+  // A frame is 30 ticks. The first two presses leave mouths of 1, 3 and 96 units.
+  var game = Game(coasts[0])
+  for frame in 1..=77 {
+    wait(250ms)
+    for _ in 0..30 { _ = game.tick() }
+    if frame <= 2 {
+      tab.press("space")
+      _ = game.fork()
+    }
+
+    // At these frames the needle is far off. One unit can keep 4500 meters open.
+    (meters, ink) = match frame {
+      40 => (1979, paper)
+      65 => (3342, gold)
+      77 => (4130, alarm)
+      else => continue
+    }
+
+    expect game.mouths()[0].length + game.mouths()[0].silt == meters
+    (center, filled) = (badge_center(game, 0), F64(meters) / 4500.0)
+    for turn in [0.03, filled / 2.0, filled - 0.03, filled + 0.04] {
+      pixel = color(tab, center + chart.direction(turn * tau) * 10.5)
+      expect is_inked(pixel, ink) == (turn < filled)
+    }
+
+    expect 1 <= number_width(tab, center) <= 4
+  }
+}
+
+test "a badge shows three digits for 100 units, and two for 96" {
+  tab = playing()
+  wait(250ms)
+  expect number_width(tab, badge_center(game_at(15), 0)) >= 15
+  wait(250ms)
+  tab.press("space")
+  var game = game_at(30)
+  _ = game.fork()
+  wait(10s)
+  for _ in 0..600 { _ = game.tick() }
+  expect game.mouths().map(mouth => mouth.flow) == [4, 96] and game.pulse.at == 0
+  expect 10 <= number_width(tab, badge_center(game, 1)) <= 13
 }
 
 // Clear water is blue and muddy water is pale, but whatever grows is a dark green.

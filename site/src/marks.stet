@@ -33,6 +33,17 @@ pub fn draw_islands(ink: Ink, game: Game) {
 }
 
 pub fn draw_play(ink: Ink, game: Game) {
+  // Every open mouth has a badge at its own tip, except the one that has the needle.
+  claim before draw_badge(_, tip, mouth) {
+    game.mouths().has(mouth) and identical(tip, game.delta.tip_of(mouth))
+  }
+
+  claim every at, mouth in game.mouths() {
+    (at == game.pulse.at and game.split() is not none) or draw_badge(mouth: mouth) called
+  }
+
+  claim before draw_needle(_, _, split) { split == game.split() }
+
   if game.is_navigable() and game.is_port_open() { draw_shipping(ink, game) }
   split = game.split()
   if split is some(offered) { draw_forecasts(ink, game, offered) }
@@ -69,6 +80,12 @@ fn draw_shipping(ink: Ink, game: Game) {
 
 // A mouth's units of water, in a ring that fills as it gets nearer to choking.
 fn draw_badge(ink: Ink, tip: waters.Tip, mouth: Mouth) {
+  claim Ink.write.calls.size == 1 and Ink.arc.calls.size == 1
+  claim before Ink.write(_, words) { words == "{mouth.flow}" }
+  claim before Ink.arc(_, _, _, from, to) {
+    from == -pi / 2.0 and identical(to, from + tau * min(mouth.strain(), 1.0))
+  }
+
   radius = ink.size(10.5)
   center = tip.position + direction(tip.heading) * (radius + 4.0)
   strain = min(mouth.strain(), 1.0)

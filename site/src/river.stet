@@ -41,7 +41,13 @@ pub proof fn weakness_is_fair(mouth: Mouth, better: Mouth) {
 }
 
 // How near the mouth is to choking, from 0 up to 1.
-pub fn Mouth.strain(self) -> F64 { F64(@length + @silt) / F64(@flow * meters_per_unit) }
+pub fn Mouth.strain(self) -> F64 {
+  claim if 1 <= @flow <= river_flow and @length + @silt <= 100_000_000 {
+    (result * F64(4500 * @flow) - F64(@length + @silt)).abs() < 0.001
+  }
+
+  F64(@length + @silt) / F64(@flow * meters_per_unit)
+}
 
 // A channel that's short of water silts up, and one that has water to spare scours itself clean.
 pub spec fn is_worn(before: Mouth, after: Mouth, wear: Wear) -> Bool {
