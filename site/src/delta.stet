@@ -335,12 +335,21 @@ pub fn Delta.reach_islands(edit self) -> List<Island> {
 
 // Where a mouth would go in the next `months` if it were left alone.
 pub fn Delta.forecast(self, at: Int, months: Int) -> Forecast {
+  proved require 0 <= at < @river.mouths.size
+    and @could_grow_in(most_months)
+    and months <= most_months
+  claim never panics
+
   mouth = @river.mouths[at]
   @follow(mouth, @tip_of(mouth), months)
 }
 
 // Where its two branches would go if it were forked now.
 pub fn Delta.forecast_fork(self, at: Int, left: Int, months: Int) -> (Forecast, Forecast) {
+  proved require 0 <= at < @river.mouths.size and 0 < left < @river.mouths[at].flow
+  proved require @could_grow_in(most_months) and months <= most_months
+  claim never panics
+
   mouth = @river.mouths[at]
   (left_tip, right_tip) = @branch_tips(mouth, left)
   (

@@ -129,6 +129,8 @@ fn draw_needle(ink: Ink, game: Game, split: Split) {
 
 // The faint line is where the mouth will go if it's left alone.
 fn draw_forecasts(ink: Ink, game: Game, split: Split) {
+  proved require split == game.split()
+
   months = min(forecast_months, game.months_left())
   (left, right) = game.delta.forecast_fork(game.pulse.at, split.left, months)
   ink.line(game.delta.forecast(game.pulse.at, months).points, "rgb(255 255 255 / 0.4)", 1.2)

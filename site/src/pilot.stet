@@ -16,6 +16,8 @@ pub fn Pilot.new(seed: Int = 12) -> Pilot { Pilot { whim: random.new(seed) } }
 
 // Makes her move for this tick, if she has one.
 pub fn Pilot.act(edit self, edit game: Game) {
+  claim never panics
+
   if game.split() is none {
     @plan = :undecided
     return
