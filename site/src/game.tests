@@ -1,4 +1,8 @@
+import random
+import time
+
 import ./coast { coasts }
+import ./daily
 import ./pulse { travel_ticks }
 
 fn game_with(draft: Int) -> Game { Game(Coast { ..coasts[0], islands: [], draft }) }
@@ -96,4 +100,58 @@ test "when a mouth chokes, a sweep of any other mouth goes on undisturbed" {
   }
 
   expect before_it > 0 and after_it > 0
+}
+
+// Forks at a moment of its own at each mouth, or now and then passes, and returns all the news.
+fn play_eagerly(edit game: Game, seed: Int) -> List<News> {
+  var chance = random.new(seed), news = List<News>(), moment = 48
+  while not game.is_over() {
+    if game.pulse.phase == :sweeping and (game.pulse.ticks == moment or game.split() is none) {
+      if chance.below(8) == 0 or game.fork() is none { game.pass() }
+      moment = chance.below(60)
+    }
+
+    news.append(game.tick())
+  }
+
+  news
+}
+
+// Spreads over the land from the bottom row, by sweeping the map until nothing more is found.
+fn plain_mainland(game: Game) -> Set<(Int, Int)> {
+  seabed = game.delta.waters.seabed
+  var found = Set.of(List.filled_by(240, column => (column, 199))), size = 0
+  while found.size > size {
+    size = found.size
+    for cell in reverse 0..240 * 200 {
+      (x, y) = (cell % 240, cell / 240)
+      if seabed.sediment[cell] < seabed.depth[cell] or found.has((x, y)) { continue }
+      if [(x - 1, y), (x + 1, y), (x, y - 1), (x, y + 1)].any(beside => found.has(beside)) {
+        _ = found.add((x, y))
+      }
+    }
+  }
+
+  found
+}
+
+test "a crowded game's news and figures agree with its map" (seed: u16, place: u8) {
+  set_time_limit(5m)
+  coast = (coasts + [daily.coast_of(time.date(Clock.now()))])[place % 6]
+  var game = Game(coast)
+  news = play_eagerly(edit game, seed)
+
+  mainland = plain_mainland(game)
+  var reached = 0
+  for island in coast.islands {
+    (x, y) = (island.center.x.to_int_clamped() / 4, island.center.y.to_int_clamped() / 4)
+    expect game.has_reached(island) == mainland.has((x, y))
+    expect news.count(item => item == :reached(island)) == Int(mainland.has((x, y)))
+    reached += Int(mainland.has((x, y)))
+  }
+
+  expect game.reached_count() == reached
+  expect news.count(item => item is :choked(_))
+    == game.delta.river.forks.size + 1 - game.mouths().size
+  expect news.count(item => item == :ships(:gave_up)) == Int(not game.meets(:port))
 }

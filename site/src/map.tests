@@ -121,6 +121,22 @@ test "a badge shows three digits for 100 units, and two for 96" {
   expect 10 <= number_width(tab, badge_center(game, 1)) <= 13
 }
 
+// No proof covers the painting, and a panic there fails the test.
+test "a crowded delta is drawn, and listed as the rules have it" {
+  set_time_limit(5m)
+  tab = playing()
+  tab.click("Brisk")
+  var game = Game(coasts[0])
+  while game.mouths().size <= 20 and not game.is_over() {
+    wait(250ms)
+    for _ in 0..30 { _ = game.tick() }
+    if game.pulse.ticks >= 30 and game.fork() is not none { tab.press("space") }
+  }
+
+  expect game.mouths().size == 21
+  expect tab.texts(css(".water li")) == game.mouths().map(mouth => "{mouth.flow}")
+}
+
 // Clear water is blue and muddy water is pale, but whatever grows is a dark green.
 fn is_sea(pixel: TestColor) -> Bool { pixel.b > pixel.g or pixel.b > 100 }
 
