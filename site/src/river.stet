@@ -273,7 +273,6 @@ fn share_out(edit mouths: List<Mouth>, units: Int, heirs: [Int]) {
   claim only_gained(old mouths, mouths)
 
   for unit in 0..units {
-    invariant only_gained(old mouths, mouths)
     invariant every at, before in old mouths { heirs.has(at) or mouths[at] == before }
     invariant every turn, at in heirs {
       mouths[at].flow - (old mouths)[at].flow == unit / heirs.size + Int(turn < unit % heirs.size)

@@ -136,8 +136,6 @@ pub fn Seabed.joined_to(self, start: Int) -> List<Bool> {
   var waiting: List<Int> = [start]
   proof a_way_begins(self, start)
   while waiting.pop() is some(cell) {
-    invariant is_found.size == cell_count
-
     // All that's found is joined to the start, and so is any land that's waiting.
     invariant every found in 0..cell_count { not is_found[found] or @is_joined(start, found) }
     invariant every next in waiting {
@@ -202,14 +200,6 @@ proof fn no_way_leaves(seabed: Seabed, start: Int, is_found: [Bool]) {
   }
 
   claim every cell in 0..cell_count { is_found[cell] or not seabed.is_joined(start, cell) }
-
-  prove every cell in 0..cell_count {
-    every way: Way {
-      if seabed.is_way(way.cells, start, cell) {
-        every i in 0..way.cells.size { is_found[way.cells[i]] }
-      }
-    }
-  }
 }
 
 // More sediment never takes any land away, or cuts it off.
