@@ -146,12 +146,11 @@ pub spec fn is_a_month_later(before: Delta, after: Delta, closed: Mouth?) -> Boo
 // Each open mouth gets longer by just what its course does, and takes in just a month's silt. The
 // other courses stay as they are.
 spec fn have_grown(before: Delta, after: Delta) -> Bool {
-  muddiness = before.waters.coast.muddiness
   after.courses.size == before.courses.size
     and (every mouth in after.river.mouths {
       (from, to) = (before.courses[mouth.reach], after.courses[mouth.reach])
       any was in before.river.mouths {
-        was.reach == mouth.reach and has_grown(was, from, mouth, to, muddiness)
+        was.reach == mouth.reach and has_grown(was, from, mouth, to, after.waters)
       }
     })
     and every reach, course in before.courses {
@@ -160,10 +159,11 @@ spec fn have_grown(before: Delta, after: Delta) -> Bool {
     }
 }
 
-spec fn has_grown(was: Mouth, from: Course, mouth: Mouth, to: Course, muddiness: u8) -> Bool {
+spec fn has_grown(was: Mouth, from: Course, mouth: Mouth, to: Course, waters: Waters) -> Bool {
   (identical(to.points, from.points) or identical(to.points, from.points + [to.tip.position]))
     and any wear: Wear {
-      wear.muddiness == muddiness
+      wear.muddiness == waters.coast.muddiness
+        and (wear.silt == 0 or waters.bars(from.tip))
         and is_growth(from.tip, to.tip, mouth.flow, wear)
         and is_worn(was, mouth, wear)
     }
@@ -224,13 +224,7 @@ fn Delta.advance_tips(edit self) {
   claim every at, was in old @river.mouths {
     mouth = @river.mouths[at]
     mouth == Mouth { ..was, length: mouth.length, silt: mouth.silt }
-      and has_grown(
-        was,
-        (old @courses)[was.reach],
-        mouth,
-        @courses[was.reach],
-        @waters.coast.muddiness,
-      )
+      and has_grown(was, (old @courses)[was.reach], mouth, @courses[was.reach], @waters)
   }
 
   claim every reach, course in old @courses {
@@ -244,7 +238,7 @@ fn Delta.advance_tips(edit self) {
       (from, to) = ((old @courses)[was.reach], @courses[was.reach])
       mouth == Mouth { ..was, length: mouth.length, silt: mouth.silt }
         and if i < at {
-          has_grown(was, from, mouth, to, @waters.coast.muddiness)
+          has_grown(was, from, mouth, to, @waters)
         } else {
           mouth == was and identical(to, from)
         }

@@ -4,7 +4,6 @@ import ./coast { Coast, Island }
 import ./delta { Delta, has_forked, is_a_month_later, is_reached }
 import ./pulse { Pulse, left_share, sweep_ticks }
 import ./river { Mouth }
-import ./seabed { land_lasts }
 import ./shipping { Change, Shipping, has_waited }
 
 pub const ticks_per_second = 60
@@ -75,8 +74,9 @@ pub fn Game.split(self) -> Split? {
 
 // Forks the mouth that the pulse is at, if there is one, and sends the pulse on past both branches.
 pub fn Game.fork(edit self) -> Split? {
-  // The player gets just the split that was on offer, and nothing else changes the river.
   claim never panics
+
+  // The player gets just the split that was on offer, and nothing else changes the river.
   claim result == old @split()
   claim if result is none { identical(self, old self) }
   claim identical(self, Game {
@@ -129,6 +129,8 @@ pub fn Game.tick(edit self) -> List<News> {
   } else {
     result.is_empty() and identical(self, Game { ..old self, ticks: @ticks, pulse: @pulse })
   }
+
+  claim result.has(:ships(:gave_up)) == (old @is_port_open() and not @is_port_open())
 
   // The needle never jumps to another mouth, and only its own mouth's closing cuts its sweep short.
   claim if @pulse.phase == :sweeping { @visited().reach == old @visited().reach }
@@ -232,7 +234,7 @@ spec fn Game.deserves(self, goal: Goal) -> Bool {
   }
 }
 
-// A star may be up to three months late during the game, but it's never early.
+// During the game a goal is met only if it's deserved, though that may wait for the next survey.
 pub fn Game.meets(self, goal: Goal) -> Bool {
   claim if result { @deserves(goal) }
   claim if @is_over() { result == @deserves(goal) }

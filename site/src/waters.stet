@@ -66,11 +66,18 @@ pub spec fn is_growth(from: Tip, to: Tip, flow: Int, wear: Wear) -> Bool {
   to.reach == from.reach and wear.meters <= most_meters and (has_stepped or has_stayed)
 }
 
+// Just ahead of the tip is the edge of the map, the old land or another channel's bed.
+pub spec fn Waters.bars(self, tip: Tip) -> Bool {
+  cell = chart.cell_at(tip.position + direction(tip.heading) * 9.0) else return true
+  @seabed.depth[cell] <= 0 or (@beds.get(cell) is some(some(reach)) and reach != tip.reach)
+}
+
 // Grows a tip that carries `flow` by a month, and returns what that does to its channel.
 pub fn Waters.steer(self, edit tip: Tip, flow: Int) -> Wear {
   proved require 1 <= flow <= river_flow and @beds.size == chart.cell_count
   claim never panics
   claim is_growth(old tip, tip, flow, result) and result.muddiness == @coast.muddiness
+  claim result.silt == 0 or @bars(old tip)
   claim (result.silt > 0)
     == @is_blocked(old tip, old tip.position + direction(old tip.heading) * 9.0)
 
@@ -175,6 +182,9 @@ fn meander(tip: Tip) -> F64 {
 pub fn Waters.carve(edit self, tip: Tip) {
   proved require @beds.size == chart.cell_count
   claim never panics
+  claim @beds.size == old @beds.size and every cell, bed in old @beds {
+    @beds[cell] == bed or (bed is none and @beds[cell] == tip.reach)
+  }
 
   spot = chart.spot_at(tip.position)
   for row in spot.row - 1..=spot.row + 1 {
