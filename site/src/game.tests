@@ -155,3 +155,41 @@ test "a crowded game's news and figures agree with its map" (seed: u16, place: u
     == game.delta.river.forks.size + 1 - game.mouths().size
   expect news.count(item => item == :ships(:gave_up)) == Int(not game.meets(:port))
 }
+
+// Whether two straight pieces of line meet, other than at their ends.
+fn cross(a: chart.Point, b: chart.Point, c: chart.Point, d: chart.Point) -> Bool {
+  (first, second, gap) = (b - a, d - c, c - a)
+  slant = first.x * second.y - first.y * second.x
+  along_first = (gap.x * second.y - gap.y * second.x) / slant
+  along_second = (gap.x * first.y - gap.y * first.x) / slant
+  0.000001 < along_first < 0.999999 and 0.000001 < along_second < 0.999999
+}
+
+// The pairs of open reaches whose lines cross on the map.
+fn crossings(game: Game) -> List<(Int, Int)> {
+  var pieces = List<(Int, chart.Point, chart.Point)>(), found = List<(Int, Int)>()
+  for reach, course in game.delta.courses {
+    if game.delta.river.flow_in(reach) == 0 { continue }
+    line = course.points + [course.tip.position]
+    for i in 1..line.size {
+      for (other, from, to) in pieces {
+        if cross(from, to, line[i - 1], line[i]) { found.push((other, reach)) }
+      }
+
+      pieces.push((reach, line[i - 1], line[i]))
+    }
+  }
+
+  found
+}
+
+test "two branches that grow toward each other don't cross" {
+  var game = Game(coasts[0])
+  for press in [177, 242, 290] {
+    _ = run(edit game, press - game.ticks)
+    _ = game.fork()
+  }
+
+  _ = run(edit game, 520)
+  expect game.mouths().size == 4 and crossings(game) == []
+}
