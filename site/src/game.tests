@@ -193,3 +193,18 @@ test "two branches that grow toward each other don't cross" {
   _ = run(edit game, 520)
   expect game.mouths().size == 4 and crossings(game) == []
 }
+
+// Quick forks pack the young channels together, where they have the most chances to meet.
+test "open channels never cross, however they're forked" (seed: u16, place: u8) {
+  set_time_limit(3m)
+  fresh = Game(coasts[place % 5])
+  var chance = random.new(seed)
+  for odds in [5, 15, 30, 60] {
+    var game = copy fresh
+    while game.year() < 20 {
+      if chance.below(odds) == 0 { _ = game.fork() }
+      _ = game.tick()
+      if game.ticks % 60 == 0 { expect crossings(game) == [] }
+    }
+  }
+}
