@@ -28,6 +28,16 @@ pub fn distance(a: Point, b: Point) -> F64 {
 // Headings are in radians, clockwise from straight out to sea.
 pub fn direction(heading: F64) -> Point { point(heading.sin(), -heading.cos()) }
 
+// Whether the line from a to b goes across the one from c to d. Sharing an end doesn't count.
+pub fn lines_cross(a: Point, b: Point, c: Point, d: Point) -> Bool {
+  side(a, b, c) * side(a, b, d) < 0.0 and side(c, d, a) * side(c, d, b) < 0.0
+}
+
+// Its sign says which side of a line a point is on.
+fn side(from: Point, to: Point, at: Point) -> F64 {
+  (to.x - from.x) * (at.y - from.y) - (to.y - from.y) * (at.x - from.x)
+}
+
 // A place in the grid, which may be off the map.
 pub data Spot { column: Int, row: Int }
 
@@ -51,3 +61,11 @@ pub fn center_of(cell: Int) -> Point {
 expect cell_at(point(7.9, 4.0)) == 241
 expect cell_at(point(-0.1, 4.0)) is none and cell_at(point(width, 4.0)) is none
 expect center_of(241) == point(6.0, 6.0)
+
+test "lines cross only if each goes right across the other" {
+  (left, right) = (point(0.0, 2.0), point(4.0, 2.0))
+  expect lines_cross(left, right, point(1.0, 0.0), point(2.0, 3.0))
+  expect not lines_cross(left, right, point(1.0, 0.0), point(2.0, 1.9))
+  expect not lines_cross(left, right, point(5.0, 0.0), point(5.0, 3.0))
+  expect not lines_cross(left, right, right, point(2.0, 3.0))
+}

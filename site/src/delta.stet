@@ -17,7 +17,7 @@ const fork_angle = 1.25
 const point_spacing = 3.0
 
 // Where a reach runs. Once it has forked or closed, its tip stays where that happened.
-pub data Course { points: List<Point>, tip: Tip }
+pub data Course { points: List<Point>, tip: Tip } where points.size > 0
 
 // Where a branch would go if nothing else changed, and whether it would choke there.
 pub data Forecast { flow: Int, points: List<Point>, chokes: Bool }
@@ -45,6 +45,19 @@ fn Course.new(take tip: Tip) -> Course { Course { points: [tip.position], tip } 
 
 fn Course.extend(edit self) {
   if @tip.traveled >= F64(@points.size) * point_spacing { @points.push(@tip.position) }
+}
+
+// Whether this course's line would go across the other's, if its tip took a step with `flow`.
+fn Course.would_cross(self, other: Course, flow: Int) -> Bool {
+  claim never panics
+
+  (from, to) = (@points[@points.size - 1], @tip.next_position(flow))
+  for i, point in other.points {
+    next = other.points.get(i + 1) else other.tip.position
+    if chart.lines_cross(from, to, point, next) { return true }
+  }
+
+  false
 }
 
 pub fn Delta.new(coast: Coast) -> Delta {
@@ -149,8 +162,10 @@ spec fn have_grown(before: Delta, after: Delta) -> Bool {
   after.courses.size == before.courses.size
     and (every mouth in after.river.mouths {
       (from, to) = (before.courses[mouth.reach], after.courses[mouth.reach])
+      is_cut_off = meets_a_line(from, mouth.flow, after.river, before.courses)
+        or meets_a_tip(from, mouth.flow, after.river.mouths, after.courses)
       any was in before.river.mouths {
-        was.reach == mouth.reach and has_grown(was, from, mouth, to, after.waters)
+        was.reach == mouth.reach and has_grown(was, from, mouth, to, after.waters, is_cut_off)
       }
     })
     and every reach, course in before.courses {
@@ -159,11 +174,30 @@ spec fn have_grown(before: Delta, after: Delta) -> Bool {
     }
 }
 
-spec fn has_grown(was: Mouth, from: Course, mouth: Mouth, to: Course, waters: Waters) -> Bool {
+// A course's next step would cross an open channel.
+spec fn meets_a_line(course: Course, flow: Int, river: River, courses: [Course]) -> Bool {
+  any reach, other in courses { river.is_open(reach) and course.would_cross(other, flow) }
+}
+
+// The tips move one at a time, so a step may also cross what another has grown in the same month.
+spec fn meets_a_tip(course: Course, flow: Int, mouths: [Mouth], grown: [Course]) -> Bool {
+  any mouth in mouths {
+    grown.get(mouth.reach) is some(other) and course.would_cross(other, flow)
+  }
+}
+
+spec fn has_grown(
+  was: Mouth,
+  from: Course,
+  mouth: Mouth,
+  to: Course,
+  waters: Waters,
+  is_cut_off: Bool,
+) -> Bool {
   (identical(to.points, from.points) or identical(to.points, from.points + [to.tip.position]))
     and any wear: Wear {
       wear.muddiness == waters.coast.muddiness
-        and (wear.silt == 0 or waters.bars(from.tip))
+        and (wear.silt == 0 or is_cut_off or waters.bars(from.tip))
         and is_growth(from.tip, to.tip, mouth.flow, wear)
         and is_worn(was, mouth, wear)
     }
@@ -202,6 +236,11 @@ spec fn Delta.is_near_a_mouth(self, cell: Int) -> Bool {
   }
 }
 
+// Says of each reach whether any water still runs through it.
+fn Delta.open_reaches(self) -> List<Bool> {
+  List.filled_by(@courses.size, reach => @river.is_open(reach))
+}
+
 fn Delta.choke(edit self) -> Mouth? {
   claim has_choked(old @river, @river, result)
   claim every mouth in @river.mouths {
@@ -209,7 +248,7 @@ fn Delta.choke(edit self) -> Mouth? {
   }
 
   closed = try @river.choke()
-  is_open = List.filled_by(@courses.size, reach => @river.flow_in(reach) > 0)
+  is_open = @open_reaches()
   for edit bed in @waters.beds {
     if bed is some(reach) and not is_open[reach] { bed = none }
   }
@@ -222,33 +261,60 @@ fn Delta.advance_tips(edit self) {
   claim never panics
   claim @river.mouths.size == old @river.mouths.size and @river.forks == old @river.forks
   claim every at, was in old @river.mouths {
-    mouth = @river.mouths[at]
+    (mouth, from) = (@river.mouths[at], (old @courses)[was.reach])
+    was_cut_off = meets_a_line(from, mouth.flow, @river, old @courses)
+      or meets_a_tip(from, mouth.flow, @river.mouths, @courses)
     mouth == Mouth { ..was, length: mouth.length, silt: mouth.silt }
-      and has_grown(was, (old @courses)[was.reach], mouth, @courses[was.reach], @waters)
+      and has_grown(was, from, mouth, @courses[was.reach], @waters, was_cut_off)
   }
 
   claim every reach, course in old @courses {
     identical(@courses[reach], course) or @river.mouths.any(mouth => mouth.reach == reach)
   }
 
+  is_open = @open_reaches()
   for at in 0..@river.mouths.size {
     invariant @river.mouths.size == old @river.mouths.size and @river.forks == old @river.forks
     invariant every i, was in old @river.mouths {
       mouth = @river.mouths[i]
       (from, to) = ((old @courses)[was.reach], @courses[was.reach])
+      was_cut_off = meets_a_line(from, was.flow, old @river, old @courses)
+        or meets_a_tip(from, was.flow, (old @river.mouths)[..at], @courses)
       mouth == Mouth { ..was, length: mouth.length, silt: mouth.silt }
         and if i < at {
-          has_grown(was, from, mouth, to, @waters)
+          has_grown(was, from, mouth, to, @waters, was_cut_off)
         } else {
           mouth == was and identical(to, from)
         }
     }
 
-    edit course = @courses[@river.mouths[at].reach]
-    @river.wear(at, @waters.steer(edit course.tip, @river.mouths[at].flow))
+    invariant every reach, course in old @courses {
+      identical(@courses[reach], course)
+        or (old @river.mouths)[..at].any(mouth => mouth.reach == reach)
+    }
+
+    (reach, flow) = (@river.mouths[at].reach, @river.mouths[at].flow)
+    is_cut_off = meets_a_channel(@courses[reach], flow, @courses, is_open)
+    edit course = @courses[reach]
+    @river.wear(at, @waters.steer(edit course.tip, flow, is_cut_off: is_cut_off))
     @waters.carve(course.tip)
     course.extend()
   }
+
+  prove every reach in 0..@courses.size { @river.is_open(reach) == old @river.is_open(reach) }
+}
+
+// The beds are too coarse to keep channels from crossing, so each step is tried against the lines
+// that the map draws.
+fn meets_a_channel(course: Course, flow: Int, courses: [Course], is_open: [Bool]) -> Bool {
+  proved require is_open.size == courses.size
+  claim result == any reach, other in courses { is_open[reach] and course.would_cross(other, flow) }
+
+  for reach, other in courses {
+    if is_open[reach] and course.would_cross(other, flow) { return true }
+  }
+
+  false
 }
 
 fn Delta.deposit(edit self) {

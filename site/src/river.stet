@@ -132,6 +132,12 @@ pub fn River.reach_count(self) -> Int { 2 * @forks.size + 1 }
 // The units of water that run through a reach. It's 0 once the reach has silted up.
 pub fn River.flow_in(self, reach: Int) -> Int { @mouths.sum(mouth => mouth.flow_in(reach)) }
 
+pub fn River.is_open(self, reach: Int) -> Bool {
+  claim result == (@flow_in(reach) > 0)
+
+  @mouths.any(mouth => mouth.is_fed_by(reach))
+}
+
 // At every fork, the whole units of water leaving equal those arriving.
 pub proof fn forks_conserve_water(river: River) {
   claim every fork in river.forks {

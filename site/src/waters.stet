@@ -72,18 +72,25 @@ pub spec fn Waters.bars(self, tip: Tip) -> Bool {
   @seabed.depth[cell] <= 0 or (@beds.get(cell) is some(some(reach)) and reach != tip.reach)
 }
 
-// Grows a tip that carries `flow` by a month, and returns what that does to its channel.
-pub fn Waters.steer(self, edit tip: Tip, flow: Int) -> Wear {
+// Where a tip that carries `flow` will be in a month, if nothing stops it.
+pub fn Tip.next_position(self, flow: Int) -> Point {
+  @position + direction(@heading) * speed(flow, chart.distance(@position, chart.source))
+}
+
+// Grows a tip that carries `flow` by a month, and returns what that does to its channel. A tip
+// `is_cut_off` if its caller knows of a channel in its way, whatever the beds show.
+pub fn Waters.steer(self, edit tip: Tip, flow: Int, is_cut_off: Bool = false) -> Wear {
   proved require 1 <= flow <= river_flow and @beds.size == chart.cell_count
   claim never panics
   claim is_growth(old tip, tip, flow, result) and result.muddiness == @coast.muddiness
-  claim result.silt == 0 or @bars(old tip)
+  claim result.silt == 0 or is_cut_off or @bars(old tip)
   claim (result.silt > 0)
-    == @is_blocked(old tip, old tip.position + direction(old tip.heading) * 9.0)
+    == (is_cut_off or @is_blocked(old tip, old tip.position + direction(old tip.heading) * 9.0))
+  claim result.silt > 0 or identical(tip.position, (old tip).next_position(flow))
 
   muddiness = @coast.muddiness
   pull = @room_toward(tip, 0.6) - @room_toward(tip, -0.6)
-  if @is_blocked(tip, tip.position + direction(tip.heading) * 9.0) {
+  if is_cut_off or @is_blocked(tip, tip.position + direction(tip.heading) * 9.0) {
     look_for_a_way(edit tip, pull)
     return Wear { meters: 0, silt: blocked_silt, muddiness }
   }
@@ -127,7 +134,7 @@ fn speed(flow: Int, offshore: F64) -> F64 {
   0.345 * F64(flow).sqrt().sqrt() / (1.0 + offshore / 650.0)
 }
 
-// A channel can't run off the map, into the old land or across another open channel.
+// A channel steers clear of the map's edge, the old land and the other channels' beds.
 fn Waters.is_blocked(self, tip: Tip, at: Point) -> Bool {
   cell = chart.cell_at(at) else return true
   if @seabed.is_old_land(cell) { return true }
