@@ -69,6 +69,15 @@ test "ships sail again when a choked branch gives its water back" {
   expect flows(game) == [100] and game.is_navigable() and game.shipping.months_waited < 12
 }
 
+test "once the port has closed, no split is said to stop the ships" {
+  var game = game_with(100)
+  _ = run(edit game, travel_ticks)
+  _ = game.fork()
+  while game.mouths().size > 1 or game.split() is none { _ = game.tick() }
+  expect game.is_navigable() and not game.is_port_open()
+  expect not game.would_stop_ships(Split { left: 50, right: 50 })
+}
+
 test "nothing changes after a hundred years" {
   var game = game_with(20)
   _ = run(edit game, 120 * ticks_per_second - 1)
