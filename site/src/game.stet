@@ -218,6 +218,21 @@ pub fn Game.would_stop_ships(self, split: Split) -> Bool {
   deep_mouths == 1 and @visited().flow >= draft and max(split.left, split.right) < draft
 }
 
+// The warning is given just when a fork makes a difference to the ships: they'd sail next month
+// with the mouths as they are, and wouldn't with the mouths as the fork leaves them.
+pub proof fn the_warning_is_true(game: Game, split: Split, forked: Delta) {
+  require game.split() == split and has_forked(game.delta, forked, game.pulse.at, split.left)
+  require split.left + split.right == game.visited().flow
+  claim every left_alone: Shipping {
+    every after_fork: Shipping {
+      if has_waited(game.shipping, left_alone, has_ship_channel(game.delta))
+          and has_waited(game.shipping, after_fork, has_ship_channel(forked)) {
+        game.would_stop_ships(split) == (after_fork.months_waited > left_alone.months_waited)
+      }
+    }
+  }
+}
+
 pub fn Game.has_reached(self, island: Island) -> Bool { not @delta.waters.unreached.has(island) }
 pub fn Game.reached_count(self) -> Int { @coast().islands.size - @delta.waters.unreached.size }
 pub fn Game.square_km(self) -> Int { @hectares / chart.cells_per_square_km }
