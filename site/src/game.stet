@@ -64,7 +64,10 @@ pub fn Game.split(self) -> Split? {
   claim never panics
   claim (result is not none)
     == (not @is_over() and @pulse.phase == :sweeping and @visited().flow >= 2)
-  claim if result is some(split) { split.left == left_share(@visited().flow, @pulse.ticks) }
+  claim if result is some(split) {
+    split.left == left_share(@visited().flow, @pulse.ticks)
+      and split.right == @visited().flow - split.left
+  }
 
   flow = @visited().flow
   if @is_over() or @pulse.phase != :sweeping or flow < 2 { return none }
@@ -211,8 +214,9 @@ pub fn Game.is_port_open(self) -> Bool { @shipping.is_port_open() }
 pub fn Game.would_stop_ships(self, split: Split) -> Bool {
   spec stays_deep = max(split.left, split.right) >= @coast().draft
     or any at, mouth in @mouths() { at != @pulse.at and mouth.flow >= @coast().draft }
-  claim result == (@is_navigable() and not stays_deep)
+  claim result == (@is_port_open() and @is_navigable() and not stays_deep)
 
+  if not @is_port_open() { return false }
   draft = @coast().draft
   deep_mouths = @mouths().count(mouth => mouth.flow >= draft)
   deep_mouths == 1 and @visited().flow >= draft and max(split.left, split.right) < draft
@@ -222,7 +226,6 @@ pub fn Game.would_stop_ships(self, split: Split) -> Bool {
 // with the mouths as they are, and wouldn't with the mouths as the fork leaves them.
 pub proof fn the_warning_is_true(game: Game, split: Split, forked: Delta) {
   require game.split() == split and has_forked(game.delta, forked, game.pulse.at, split.left)
-  require split.left + split.right == game.visited().flow
   claim every left_alone: Shipping {
     every after_fork: Shipping {
       if has_waited(game.shipping, left_alone, has_ship_channel(game.delta))
@@ -230,6 +233,11 @@ pub proof fn the_warning_is_true(game: Game, split: Split, forked: Delta) {
         game.would_stop_ships(split) == (after_fork.months_waited > left_alone.months_waited)
       }
     }
+  }
+
+  // Each mouth but the two branches is one that was there before.
+  prove every i, mouth in forked.river.mouths {
+    0 <= i - game.pulse.at <= 1 or mouth == game.mouths()[if i < game.pulse.at { i } else { i - 1 }]
   }
 }
 
