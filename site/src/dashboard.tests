@@ -30,3 +30,24 @@ test "the player is warned before stopping the ships, and the port closes ten ye
   expect tab.texts(css(".trouble")) == ["The port has closed."]
   expect tab.texts(css(".logbook li"))[0] == "Year 13 The ships gave up, and the port has closed."
 }
+
+test "a port that lasts the game isn't shown as in trouble, even if ships were waiting" {
+  set_time_limit(5m)
+  tab = open_tab("/")
+  tab.click("Ochre Gulf")
+  tab.click("Brisk")
+  tab.set_frame_rate(4)
+  tab.click("Play Ochre Gulf")
+
+  // In the last seven years, seven presses leave no mouth of 30 units.
+  wait(55500ms)
+  for _ in 0..7 {
+    wait(500ms)
+    tab.press("space")
+  }
+
+  expect tab.texts(css(".trouble")) == ["No mouth has 30. Ships leave in 10 years!"]
+  wait(2s)
+  expect tab.has_text(css(".goal-port.won"), "The port stayed open.")
+  expect tab.texts(css(".trouble")) == []
+}
