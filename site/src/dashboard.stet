@@ -53,9 +53,7 @@ pub view Goals() {
       title="Keep a ship channel"
       figure={session.game.main_mouth().flow.with_noun("unit", "units")}
     >
-      <span class.trouble={not session.game.is_navigable() or not session.game.is_port_open()}>
-        {port_report()}
-      </span>
+      <span class.trouble={session.game.is_port_in_trouble()}>{port_report()}</span>
     </GoalRow>
     <GoalRow
       goal={:land}

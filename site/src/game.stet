@@ -269,6 +269,14 @@ pub fn Game.meets(self, goal: Goal) -> Bool {
   }
 }
 
+// Whether the port's star is lost, or is on its way to being lost.
+pub fn Game.is_port_in_trouble(self) -> Bool {
+  claim if @is_over() { result == not @deserves(:port) }
+  claim if not @is_over() { result == not (@deserves(:port) and @is_navigable()) }
+
+  not @is_navigable() or not @is_port_open()
+}
+
 pub fn Game.stars(self) -> Int {
   claim never panics
   claim if @is_over() {
