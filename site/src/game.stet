@@ -274,7 +274,7 @@ pub fn Game.is_port_in_trouble(self) -> Bool {
   claim if @is_over() { result == not @deserves(:port) }
   claim if not @is_over() { result == not (@deserves(:port) and @is_navigable()) }
 
-  not @is_navigable() or not @is_port_open()
+  not @is_port_open() or not (@is_navigable() or @is_over())
 }
 
 pub fn Game.stars(self) -> Int {
