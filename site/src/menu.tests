@@ -82,3 +82,22 @@ test "the day's coast can be played" {
   tab.click("Play Uncharted 2027-03-01")
   expect tab.texts(css(".goal-islands b")) == ["0 of 5"]
 }
+
+test "a menu that's left open overnight offers the new day's coast" {
+  tab = open_tab("/")
+  tab.hide()
+  wait(24h)
+  tab.show()
+  expect tab.is_visible("Uncharted 2027-03-02") and not tab.is_visible("Uncharted 2027-03-01")
+}
+
+test "a day's coast that's played past midnight is still on the menu afterward" {
+  tab = open_tab("/")
+  tab.click("Uncharted 2027-03-01")
+  tab.click("Play Uncharted 2027-03-01")
+  tab.hide()
+  wait(24h)
+  tab.show()
+  tab.click("Choose a coast")
+  expect tab.texts(css(".chosen b")) == ["Uncharted 2027-03-01"]
+}
