@@ -1,4 +1,5 @@
 import test_tabs { css, open_blank_tab, open_tab, role, wait }
+import time
 
 with test_tabs
 
@@ -100,4 +101,23 @@ test "a day's coast that's played past midnight is still on the menu afterward" 
   tab.show()
   tab.click("Choose a coast")
   expect tab.texts(css(".chosen b")) == ["Uncharted 2027-03-01"]
+}
+
+test "whenever a player comes back, the menu lists today's coast and the one that Play names" {
+  set_time_limit(2m)
+  tab = open_tab("/")
+  name = each("Longshore", "Uncharted 2027-03-01")
+  was_playing = each(false, true)
+  tab.click(name)
+  if was_playing { tab.click("Play {name}") }
+  tab.hide()
+  wait(each(14h, 15h + 1m, 60h))
+  tab.show()
+  if was_playing { tab.click("Choose a coast") }
+
+  listed = tab.texts(css(".coasts b"))
+  expect Set.of(listed).size == listed.size
+  expect listed.filter(other => other.starts_with("Uncharted") and other != name).size <= 1
+  expect listed.has("Uncharted {time.date(Clock.now())}")
+  expect tab.texts(css(".chosen b")) == [name] and tab.is_visible("Play {name}")
 }
