@@ -7,8 +7,24 @@ import ./daily
 import ./session
 
 pub view Menu() {
-  var choices = coasts + [daily.coast_of(time.date(Clock.now()))]
+  var today = time.date(Clock.now())
+  live offered = coasts + [daily.coast_of(@today)]
   live chosen = session.game.coast().name
+
+  // An earlier day's coast stays on the list for as long as it's the chosen one.
+  live choices = if @offered.any(coast => coast.name == @chosen) {
+    @offered
+  } else {
+    @offered + [session.game.coast()]
+  }
+
+  // One long sleep until midnight would end late on a device that had been asleep too.
+  task follow_the_date {
+    loop {
+      await sleep(1m)
+      @today = time.date(Clock.now())
+    }
+  }
 
   <hgroup>
     <h1>"A Hundred Mouths"</h1>
