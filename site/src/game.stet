@@ -2,7 +2,7 @@
 import ./chart
 import ./coast { Coast, Island }
 import ./delta { Delta, has_forked, is_a_month_later, is_reached }
-import ./pulse { Pulse, left_share, sweep_ticks }
+import ./pulse { Pulse, has_ticked, left_share, sweep_ticks }
 import ./river { Mouth }
 import ./shipping { Change, Shipping, has_waited }
 
@@ -94,6 +94,7 @@ pub fn Game.fork(edit self) -> Split? {
       and split.left + split.right == old @visited().flow
       and has_forked(old @delta, @delta, old @pulse.at, split.left)
       and @pulse == Pulse { at: (old @pulse.at + 2) % @mouths().size }
+      and @most_mouths == max(old @most_mouths, @mouths().size)
   }
 
   split = try @split()
@@ -134,6 +135,13 @@ pub fn Game.tick(edit self) -> List<News> {
   }
 
   claim result.has(:ships(:gave_up)) == (old @is_port_open() and not @is_port_open())
+
+  // The pulse goes on round the mouths, and the most that there have been isn't forgotten.
+  claim if not old @is_over() and choked_in(result).is_empty() {
+    has_ticked(old @pulse, @pulse, @mouths().size)
+  }
+
+  claim @most_mouths == old @most_mouths
 
   // The needle never jumps to another mouth, and only its own mouth's closing cuts its sweep short.
   claim if @pulse.phase == :sweeping { @visited().reach == old @visited().reach }
@@ -176,6 +184,7 @@ fn grow(edit delta: Delta, edit pulse: Pulse) -> Mouth? {
   claim never panics
   claim is_a_month_later(old delta, delta, result) and pulse.at < delta.river.mouths.size
   claim delta.waters.seabed.filled_cells() >= (old delta).waters.seabed.filled_cells()
+  claim if result is none { pulse == old pulse }
   claim if result == visited {
     pulse.phase == :traveling
   } else {

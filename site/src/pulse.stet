@@ -10,16 +10,20 @@ pub type Moment = Int where 0 <= it < sweep_ticks
 // `at` is a position among the open mouths.
 pub data Pulse { at: Size = 0, phase: Phase = :traveling, ticks: Moment = 0 }
 
+// It takes 27 ticks to reach a mouth and 96 to sweep it, and then it makes for the next.
+pub spec fn has_ticked(before: Pulse, after: Pulse, mouths: Int) -> Bool {
+  after == match (before.phase, before.ticks) {
+    (:traveling, ticks) if ticks >= 26 => Pulse { at: before.at, phase: :sweeping, ticks: 0 }
+    (:sweeping, 95) => Pulse { at: (before.at + 1) % max(mouths, 1), phase: :traveling, ticks: 0 }
+    (_, ticks) => Pulse { ..before, ticks: ticks + 1 }
+  }
+}
+
 pub fn Pulse.tick(edit self, mouths: Size) {
   require @at < mouths
   claim @at == old @at or (@at == (old @at + 1) % mouths and @phase == :traveling)
 
-  // It takes 27 ticks to reach a mouth and 96 to sweep it, and then it makes for the next.
-  claim self == match (old @phase, old @ticks) {
-    (:traveling, ticks) if ticks >= 26 => Pulse { at: old @at, phase: :sweeping, ticks: 0 }
-    (:sweeping, 95) => Pulse { at: (old @at + 1) % mouths, phase: :traveling, ticks: 0 }
-    (_, ticks) => Pulse { ..old self, ticks: ticks + 1 }
-  }
+  claim has_ticked(old self, self, mouths)
 
   match @phase {
     :traveling if @ticks + 1 >= travel_ticks => self = Pulse { at: @at, phase: :sweeping }

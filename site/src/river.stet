@@ -101,7 +101,7 @@ spec fn never_rejoin(a: Mouth, b: Mouth) -> Bool {
 // The mouths are in order from the left bank to the right.
 pub type River { pub readonly mouths: List<Mouth>, pub readonly forks: List<Fork> }
   // All of the river's water reaches the sea, and no open mouth is dry.
-  claim @mouths.sum(mouth => mouth.flow) == river_flow
+  claim @mouths.sum(mouth => mouth.flow) == 100
   claim @mouths.size >= 1 and every mouth in @mouths { 1 <= mouth.flow <= river_flow }
   // The rest say that the channels form a tree, from which `forks_conserve_water` follows.
   claim every fork in @forks {

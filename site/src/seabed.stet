@@ -64,8 +64,7 @@ fn landing(mouth: Spot, drift: Drift) -> Int? {
 }
 
 pub spec fn is_in_plume(cell: Int, mouth: Spot) -> Bool {
-  -plume_reach <= cell % columns - mouth.column <= plume_reach
-    and -plume_reach <= cell / columns - mouth.row <= plume_reach
+  -20 <= cell % columns - mouth.column <= 20 and -20 <= cell / columns - mouth.row <= 20
 }
 
 pub spec fn Seabed.loads_in(self, area: Set<Int>) -> Int {

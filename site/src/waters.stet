@@ -43,9 +43,6 @@ const widest_detour = 1.55
 // A mouth that's shut in takes this much silt a month.
 const blocked_silt = 450
 
-// Even the whole river grows no more than this in a month.
-pub const most_meters = 28
-
 pub fn Waters.new(take coast: Coast) -> Waters {
   beds = List<Int?>.filled(chart.cell_count, none)
   Waters { seabed: coast.seabed(), beds, unreached: coast.islands, coast }
@@ -63,7 +60,7 @@ pub spec fn is_growth(from: Tip, to: Tip, flow: Int, wear: Wear) -> Bool {
     and identical(to.traveled, from.traveled)
     and wear.meters == 0
     and wear.silt == 450
-  to.reach == from.reach and wear.meters <= most_meters and (has_stepped or has_stayed)
+  to.reach == from.reach and wear.meters <= 28 and (has_stepped or has_stayed)
 }
 
 // Just ahead of the tip is the edge of the map, the old land or another channel's bed.
@@ -105,9 +102,7 @@ pub fn Waters.steer(self, edit tip: Tip, flow: Int, is_cut_off: Bool = false) ->
 }
 
 fn whole_meters(step: F64) -> u16 {
-  claim if 0.0 <= step <= 1.1 {
-    result <= most_meters and (F64(result) - step * 25.0).abs() < 0.501
-  }
+  claim if 0.0 <= step <= 1.1 { result <= 28 and (F64(result) - step * 25.0).abs() < 0.501 }
 
   claim if step.is_nan() { result == 0 }
 
