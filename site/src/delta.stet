@@ -29,11 +29,11 @@ pub type Delta {
   pub readonly courses: List<Course>,
   scatter: random.Rng,
 }
-  // Every reach has a course of its own, and every bed on the map belongs to one of them.
+  // Every reach has a course of its own, and every bed on the map belongs to one that's still open.
   claim @courses.size == @river.reach_count()
   claim every reach, course in @courses { course.tip.reach == reach }
   claim @waters.beds.size == cell_count and every bed in @waters.beds {
-    if bed is some(reach) { 0 <= reach < @courses.size }
+    if bed is some(reach) { 0 <= reach < @courses.size and @river.is_open(reach) }
   }
   // An island is off the list only if land joins it to the shore, and the list has no strangers.
   claim every island in @waters.coast.islands {
@@ -236,11 +236,6 @@ spec fn Delta.is_near_a_mouth(self, cell: Int) -> Bool {
   }
 }
 
-// Says of each reach whether any water still runs through it.
-fn Delta.open_reaches(self) -> List<Bool> {
-  List.filled_by(@courses.size, reach => @river.is_open(reach))
-}
-
 fn Delta.choke(edit self) -> Mouth? {
   claim has_choked(old @river, @river, result)
   claim every mouth in @river.mouths {
@@ -248,7 +243,7 @@ fn Delta.choke(edit self) -> Mouth? {
   }
 
   closed = try @river.choke()
-  is_open = @open_reaches()
+  is_open = @river.open_reaches()
   for edit bed in @waters.beds {
     if bed is some(reach) and not is_open[reach] { bed = none }
   }
@@ -272,7 +267,7 @@ fn Delta.advance_tips(edit self) {
     identical(@courses[reach], course) or @river.mouths.any(mouth => mouth.reach == reach)
   }
 
-  is_open = @open_reaches()
+  is_open = @river.open_reaches()
   for at in 0..@river.mouths.size {
     invariant @river.mouths.size == old @river.mouths.size and @river.forks == old @river.forks
     invariant every i, was in old @river.mouths {

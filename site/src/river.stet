@@ -138,6 +138,11 @@ pub fn River.is_open(self, reach: Int) -> Bool {
   @mouths.any(mouth => mouth.is_fed_by(reach))
 }
 
+// Says of each reach whether any water still runs through it.
+pub fn River.open_reaches(self) -> List<Bool> {
+  List.filled_by(@reach_count(), reach => @is_open(reach))
+}
+
 // At every fork, the whole units of water leaving equal those arriving.
 pub proof fn forks_conserve_water(river: River) {
   claim every fork in river.forks {

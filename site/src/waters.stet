@@ -22,7 +22,7 @@ pub data Tip {
 pub data Waters {
   coast: Coast,
   seabed: Seabed,
-  // For each cell, the open reach that runs through it.
+  // For each cell, the open reach that marked it first. When that closes, the cell is left clear.
   beds: List<Int?>,
   // The islands that the delta hasn't reached yet.
   unreached: List<Island>,
