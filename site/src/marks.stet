@@ -111,6 +111,11 @@ fn draw_pulse(ink: Ink, game: Game) {
 
 // The needle divides a dial across the mouth, just as a press would divide its water.
 fn draw_needle(ink: Ink, game: Game, split: Split) {
+  // Each branch's share is written in its own color, as its side of the dial and its forecast are.
+  claim Ink.write.calls.size == 2
+  claim Ink.write(words: "{split.left}", color: aqua) called
+  claim Ink.write(words: "{split.right}", color: gold) called
+
   tip = game.delta.tip_of(game.visited())
   (center, radius) = (tip.position, ink.size(30.0))
   turn = (F64(game.pulse.ticks) / F64(sweep_ticks - 1) * 2.0 - 1.0) * needle_swing
