@@ -48,3 +48,18 @@ test "a day's islands are on the map, apart from each other and clear of the sho
     }
   }
 }
+
+test "a day's islands are land that's cut off from the shore, which the river comes through" (
+  day: time.Date,
+) {
+  set_time_limit(2m)
+  coast = coast_of(day)
+  seabed = coast.seabed()
+  mainland = seabed.joined_to(chart.cell_count - 1)
+  expect chart.cell_at(chart.source + chart.point(0.0, 4.0)) is some(inland) and mainland[inland]
+  for island in coast.islands {
+    expect chart.cell_at(island.center) is some(cell)
+      and seabed.is_land(cell)
+      and not mainland[cell]
+  }
+}

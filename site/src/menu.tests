@@ -77,6 +77,15 @@ test "two tabs share their settings, and neither undoes the other's" {
   expect first.attribute("Gentle", "aria-pressed") == "true"
 }
 
+test "changing a setting loses no best result" {
+  tab = open_blank_tab()
+  tab.store(:local, "progress", `{"bests":{"Longshore":{"stars":2,"square_km":97}}}`)
+  tab.visit("/")
+  tab.click(each("Sound", "Gentle"))
+  tab.reload()
+  expect tab.texts(css(".best")) == ["97 km²"]
+}
+
 test "the day's coast can be played" {
   tab = open_tab("/")
   tab.click("Uncharted 2027-03-01")
