@@ -30,14 +30,14 @@ These are **proved**, for every game. The page can change a game only by a tick,
 | **Closing.** A channel closes only when its length and silt come to more than 4.5 km for each unit of its water. If any is that weak as a month ends, just one such closes, unless it's the last, and the tick reports it. | The logbook's words for it are tested. | river, game |
 | **Giving back.** A closed channel's water all goes to the mouths on the nearest other branch, evenly to within a unit. No other mouth's water changes. | | river |
 | **Length.** In a month a channel gets longer by the step that its tip takes, to the nearest meter, and by 28 m at most. A branch starts at its parent's tip, with its parent's length. | The step's speed and direction are tested, and so is that the drawn line is as long as the channel, to within 1%. | waters, delta |
-| **Silt.** In a month a channel gains the coast's muddiness for each unit that it's short of one in 900 m, and loses as much for each to spare. It gains 450 more only if its tip stays put, with the map's edge, the old land or another channel's bed just ahead. A fork divides the silt as it does the water. | Where beds are marked and cleared is tested, and so is that a tip does stop at them. | river, waters, delta |
+| **Silt.** In a month a channel gains the coast's muddiness for each unit that it's short of one in 900 m, and loses as much for each to spare. It gains 450 more only if its tip stays put: with the map's edge, the old land or another open channel's bed just ahead, or because its step would cross an open channel. A fork divides the silt as it does the water. | Where beds are marked is tested, as are whether two lines cross and that a tip does stop. A bed can have gaps where a neighbor has closed. | river, waters, delta |
 | **Land** forms only where sediment has been delivered. The seabed starts with none, and a cell is new land once it has as many loads as it's deep. In a month only cells within 2 km of an open mouth, along each axis, gain any. No part of the map gains more than 20 loads for each unit of water in the mouths that are that near to it. | These are upper limits. That mouths do deliver is tested, as are the seabed's shape and which cell a point is in. | seabed, delta |
-| **A press** forks just when the pulse is at a mouth of two units or more, and by just the split on offer. Each branch gets at least a unit, and every split has an equal part of the sweep, to within a tick. No other mouth changes. | Which keys and buttons press is tested. | game, pulse |
-| **The pulse** is always at an open mouth, or on its way to one. A sweep never jumps to another mouth, and the clock cuts it short only if its own mouth closes. | That a game's pulse goes on round the mouths is tested. | game, pulse |
-| **The port.** Ships wait in just the months that end with no mouth deep enough, and the 120th closes the port for good. The warning on a split is given just when it would stop them. | What the dashboard says is tested. | shipping, game |
+| **A press** forks just when the pulse is at a mouth of two units or more, and by just the split on offer. Each branch gets at least a unit, and every split has an equal part of the sweep, to within a tick. No other mouth changes. | Which keys and buttons press is tested. A sweep has 96 ticks, so a mouth of 98 units or more skips up to three splits. | game, pulse |
+| **The pulse** is always at an open mouth, or on its way to one. It takes 27 ticks to arrive and 96 to sweep, and then makes for the next. A sweep never jumps to another mouth, and the clock cuts it short only if its own mouth closes. | In a tick that closes a mouth, only the first and last of those are proved. | game, pulse |
+| **The port.** Ships wait in just the months that end with no mouth deep enough, and the 120th closes the port for good. The warning on a split is given just when it would stop them, and so never once the port has closed. A finished game's port counts as in trouble just if its star is lost. | What the dashboard says is tested. | shipping, game |
 | **Stars.** An island counts as reached only if its middle can be walked to from the old shore, by the cells' sides. A game ends with a star for each of these that's true, and no other: every island can be walked to, the port is open, and there's enough new land. | The islands' count and news, and the score that the page saves, are tested. | seabed, delta, game |
-| **Bests.** A result is kept just when it's the coast's first, or has more stars, or as many and more land. Recording it changes no other coast, and no setting. | The browser's storage is tested. | progress |
-| **Badges.** Each open mouth but the needle's is given a badge for its own tip, which writes its units of water. The ring is given the share of its strength that its length and silt take up. | It stops at the calls of the pen. Tests read back the ring's sweep and colors, and the number's width, but not its digits. | marks, river |
+| **Bests.** A result is kept just when it's the coast's first, or has more stars, or as many and more land. Recording it changes no other coast, and no setting. | The browser's storage is tested, and so is that changing a setting keeps the bests. | progress |
+| **Badges.** Each open mouth but the needle's is given a badge for its own tip, which writes its units of water. The ring is given the share of its strength that its length and silt take up. The needle writes the two shares that are on offer, each in its branch's color. | It stops at the calls of the pen. Tests read back the ring's sweep and colors, and the number's width, but not its digits. | marks, river |
 | **No panics** in a tick, a fork, a pass, a forecast, the pilot's moves or the count of stars. Every open mouth has a course, and a closed channel's water always has somewhere to go. | Making a coast, painting, the sound and the views could still panic, and are tested. Nothing proves that a call ends. | game, delta, pilot |
 
 The code's `require` lines are also checked at run time, wherever they aren't proved. No rule above rests on such a check alone.
@@ -45,13 +45,14 @@ The code's `require` lines are also checked at run time, wherever they aren't pr
 These are **only tested** too:
 
 - That several small mouths build more land than one large one.
-- How channels steer, and how near a forecast comes. It's an estimate, which doesn't know what the other channels will do.
-- That each of the five coasts can be won. The pilot who plays behind the menu earns all three stars on them. A day's coast has no such test.
+- That the lines of open channels never cross.
+- How channels steer, and how near a forecast comes. It's an estimate, which doesn't know what the other channels will do, and sees only their beds.
+- That each of the five coasts can be won. The pilot who plays behind the menu earns all three stars on them. A day's coast has no such test, only one that its islands are land and start out cut off.
 - What the page shows and draws, and its controls. A held key forks once: the page sees to that for Space, and Stet for Enter. Painted land keeps to within two cells of the real land, whose outline it roughens. Plumes, ponds, creeks and fields are only for show.
 
-The needle's two numbers, the map's ships and ripples, and the portrait's lettering were only looked at. Nobody has listened to the sound.
+Where the needle's numbers go, the map's ships and ripples, and the portrait's lettering were only looked at. Nobody has listened to the sound.
 
-Where the brief was silent: one mouth closes in a month at most, since its water may save the next, and the last mouth never closes, since the river would have nowhere to go.
+Where the brief was silent: one mouth closes in a month at most, since its water may save the next, and the last mouth never closes, since the river would have nowhere to go. The port's star goes to any port that hasn't closed, even if ships are waiting as the game ends. Any press on the map forks, even the start of a swipe or the second half of a double click on Resume.
 
 ## The code
 

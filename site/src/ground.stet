@@ -1,4 +1,4 @@
-// What the land looks like from above. Noise bends its outline a little, and never adds to it.
+// What the land looks like from above. Noise bends its outline by up to two cells, either way.
 import ./chart { cell_size, columns, rows }
 import ./palette { Palette }
 import ./seabed { Seabed }
@@ -25,7 +25,7 @@ pub fn tile_corner(tile: Int) -> (Int, Int) {
   (tile % tiles_across * tile_size, tile / tiles_across * tile_size)
 }
 
-// A number that's 0 for a tile of open sea, and that grows whenever the tile would look different.
+// A number that's 0 for a tile of open sea, and that grows as land forms or rises in or near it.
 // Fresh land counts for more than sediment on top of old.
 pub fn tile_stamp(seabed: Seabed, tile: Int) -> Int {
   (left, top) = (tile % tiles_across * cells_per_tile, tile / tiles_across * cells_per_tile)

@@ -110,7 +110,7 @@ fn whole_meters(step: F64) -> u16 {
 }
 
 // A blocked tip turns toward the side that has more room. It never doubles back toward the river,
-// so one that's shut in swings to and fro until it chokes.
+// so one that's shut in swings to and fro, and chokes unless it has the water to scour its silt.
 fn look_for_a_way(edit tip: Tip, pull: F64) {
   if tip.veer == 0.0 { tip.veer = 0.2.copysign(pull) }
   turn = turn_toward(tip.heading, outward(tip))
