@@ -290,6 +290,11 @@ fn Delta.advance_tips(edit self) {
 
     (reach, flow) = (@river.mouths[at].reach, @river.mouths[at].flow)
     is_cut_off = meets_a_channel(@courses[reach], flow, @courses, is_open)
+    prove if is_cut_off {
+      meets_a_line((old @courses)[reach], flow, old @river, old @courses)
+        or meets_a_tip((old @courses)[reach], flow, (old @river.mouths)[..at], @courses)
+    }
+
     edit course = @courses[reach]
     @river.wear(at, @waters.steer(edit course.tip, flow, is_cut_off: is_cut_off))
     @waters.carve(course.tip)
