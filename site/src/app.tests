@@ -1,5 +1,7 @@
 import test_tabs { BrowserTab, becomes_true, css, open_tab, role, wait }
 
+import ./helpers { water }
+
 with test_tabs
 
 fn begun() -> BrowserTab {
@@ -34,8 +36,6 @@ test "the game stands still while it's paused, and pauses when the tab is left" 
   tab.show()
   expect tab.is_visible("Paused")
 }
-
-fn water(tab: BrowserTab) -> List<Text> { tab.texts(css(".water li")) }
 
 test "Space, the map, the button and Enter each fork once, by just the split that's on offer" {
   tab = begun()

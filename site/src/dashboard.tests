@@ -1,4 +1,6 @@
-import test_tabs { css, open_tab, wait }
+import test_tabs { BrowserTab, css, open_tab, wait }
+
+import ./helpers { run_between, water }
 
 with test_tabs
 
@@ -50,4 +52,53 @@ test "a port that lasts the game isn't shown as in trouble, even if ships were w
   wait(2s)
   expect tab.has_text(css(".goal-port.won"), "The port stayed open.")
   expect tab.texts(css(".trouble")) == []
+}
+
+// Plays Ochre Gulf, whose ships need 30 units, up to the last of these forks.
+fn forked_at(presses: [Int]) -> BrowserTab {
+  tab = open_tab("/")
+  tab.click("Ochre Gulf")
+  tab.set_frame_rate(4)
+  tab.click("Play Ochre Gulf")
+  var now = 0
+  for press in presses {
+    run_between(tab, now, press)
+    tab.press("space")
+    now = press
+  }
+
+  tab
+}
+
+fn port_line(tab: BrowserTab) -> List<Text> { tab.texts(css(".goal-port small")) }
+fn trouble(tab: BrowserTab) -> List<Text> { tab.texts(css(".trouble")) }
+
+test "a delta that ends with no ship channel loses the port's star, and is told why" {
+  set_time_limit(5m)
+  tab = forked_at([6963, 7038, 7113])
+  expect water(tab) == ["25", "25", "25", "25"]
+
+  run_between(tab, 7113, 7200)
+  expect tab.has_text(css("hgroup"), "0 of 3 stars") and tab.count(css(".won")) == 0
+  expect trouble(tab) == ["No mouth had 30 units at the end."]
+}
+
+test "a port whose ships waited and sailed again earns its star" {
+  set_time_limit(5m)
+  tab = forked_at([75, 150, 234, 1495])
+  expect water(tab) == ["25", "25", "2", "28", "20"]
+  expect trouble(tab) == ["No mouth has 30. Ships leave in 10 years!"]
+
+  run_between(tab, 1495, 7200)
+  expect tab.has_text(css("hgroup"), "1 of 3 stars") and tab.count(css(".goal-port.won")) == 1
+  expect port_line(tab) == ["The port stayed open."] and trouble(tab) == []
+}
+
+test "a port that has closed earns no star, though a deep mouth comes back" {
+  set_time_limit(5m)
+  tab = forked_at([75, 150, 234, 1501])
+  run_between(tab, 1501, 7200)
+  expect tab.texts(css(".goal-port b")) == ["30 units"]
+  expect tab.has_text(css("hgroup"), "0 of 3 stars") and tab.count(css(".won")) == 0
+  expect trouble(tab) == ["The port has closed."]
 }

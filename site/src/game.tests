@@ -78,6 +78,25 @@ test "once the port has closed, no split is said to stop the ships" {
   expect not game.would_stop_ships(Split { left: 50, right: 50 })
 }
 
+test "the port's star takes an open port, and a deep mouth at the end" {
+  set_time_limit(120s)
+  (presses, mouths, months_waited, stars) = each(
+    ([6963, 7038, 7113][..], [25, 25, 25, 25], 15, 0),
+    ([75, 150, 234, 1495][..], [25, 25, 30, 20], 61, 1),
+    ([75, 150, 234, 1501][..], [25, 25, 30, 20], 120, 0),
+  )
+
+  var game = Game(coasts[3])
+  for press in presses {
+    _ = run(edit game, press - game.ticks)
+    _ = game.fork()
+  }
+
+  _ = run(edit game, last_tick - game.ticks)
+  expect flows(game) == mouths and game.shipping.months_waited == months_waited
+  expect game.stars() == stars and game.meets(:port) == (stars == 1)
+}
+
 test "nothing changes after a hundred years" {
   var game = game_with(20)
   _ = run(edit game, 120 * ticks_per_second - 1)
