@@ -262,6 +262,7 @@ spec fn Game.deserves(self, goal: Goal) -> Bool {
   match goal {
     :islands => every island in @coast().islands { is_reached(island, seabed) }
     :port => @shipping.months_waited < 120
+      and any mouth in @mouths() { mouth.flow >= @coast().draft }
     :land => seabed.filled_cells() >= 100 * @coast().land_goal
   }
 }
@@ -280,8 +281,7 @@ pub fn Game.meets(self, goal: Goal) -> Bool {
 
 // Whether the port's star is lost, or is on its way to being lost.
 pub fn Game.is_port_in_trouble(self) -> Bool {
-  claim if @is_over() { result == not @deserves(:port) }
-  claim if not @is_over() { result == not (@deserves(:port) and @is_navigable()) }
+  claim result == not @deserves(:port)
 
   not @is_port_open() or not (@is_navigable() or @is_over())
 }
