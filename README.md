@@ -16,7 +16,7 @@ A pulse of floodwater visits each mouth in turn, and a needle sweeps across it.
 - **Fork** with Space, or by pressing the map or the button. The water splits where the needle is, and the smaller branch turns further. Dotted lines forecast each branch's next thirty years, with a cross where it would choke.
 - **Pass** with →, to send the pulse on at once. **Pause** with P.
 
-There are three stars: for joining every island to the shore by land, for building enough land, and for keeping the port open. Ships need one mouth with enough water. They'll wait ten years in all, and then the port closes, though the game goes on.
+There are three stars: for joining every island to the shore by land, for building enough land, and for keeping a ship channel. Ships need one mouth with enough water. They'll wait ten years in all, and then the port closes, though the game goes on. The port's star takes both a port that hasn't closed and a mouth that's deep enough when the last month ends.
 
 There are five coasts, and a new one each day (UTC). The browser keeps your best result on each, along with the pace and the sound setting. A game in progress isn't kept.
 
@@ -35,7 +35,7 @@ These are **proved**, for every game. The page can change a game only by a tick,
 | **A press** forks just when the pulse is at a mouth of two units or more, and by just the split on offer. Each branch gets at least a unit, and every split has an equal part of the sweep, to within a tick. No other mouth changes. | Which keys and buttons press is tested. A sweep has 96 ticks, so a mouth of 98 units or more skips up to three splits. | game, pulse |
 | **The pulse** is always at an open mouth, or on its way to one. It takes 27 ticks to arrive and 96 to sweep, and then makes for the next. A sweep never jumps to another mouth, and the clock cuts it short only if its own mouth closes. | Its timing isn't proved for a tick in which a mouth closes. | game, pulse |
 | **The port.** Ships wait in just the months that end with no mouth deep enough, and the 120th closes the port for good. The warning on a split is given just when it would stop them, and so never once the port has closed. A finished game's port counts as in trouble just if its star is lost. | What the dashboard says is tested. | shipping, game |
-| **Stars.** An island counts as reached only if its middle can be walked to from the old shore, by the cells' sides. A game ends with a star for each of these that's true, and no other: every island can be walked to, the port is open, and there's enough new land. | The islands' count and news, and the score that the page saves, are tested. | seabed, delta, game |
+| **Stars.** An island counts as reached only if its middle can be walked to from the old shore, by the cells' sides. A game ends with a star for each of these that's true, and no other: every island can be walked to; the port never closed and some mouth ends deep enough for ships; and there's enough new land. | The islands' count and news, and the score that the page saves, are tested. | seabed, delta, game |
 | **Bests.** A result is kept just when it's the coast's first, or has more stars, or as many and more land. Recording it changes no other coast, and no setting. | The browser's storage is tested, and so is that changing a setting keeps the bests. | progress |
 | **Badges.** Each open mouth but the needle's is given a badge for its own tip, which writes its units of water. The ring is given the share of its strength that its length and silt take up. The needle writes the two shares that are on offer, each in its branch's color. | It stops at the calls of the pen. Tests read back the ring's sweep and colors, and the number's width, but not its digits. | marks, river |
 | **No panics** in a tick, a fork, a pass, a forecast, the pilot's moves or the count of stars. Every open mouth has a course, and a closed channel's water always has somewhere to go. | Making a coast, painting, the sound and the views could still panic, and are tested. Nothing proves that a call ends. | game, delta, pilot |
@@ -52,7 +52,7 @@ These are **only tested** too:
 
 Where the needle's numbers go, the map's ships and ripples, and the portrait's lettering were only looked at. Nobody has listened to the sound.
 
-Where the brief was silent: one mouth closes in a month at most, since its water may save the next, and the last mouth never closes, since the river would have nowhere to go. The port's star goes to any port that hasn't closed, even if ships are waiting as the game ends. Any press on the map forks, even the start of a swipe or the second half of a double click on Resume.
+Where the brief was silent: one mouth closes in a month at most, since its water may save the next, and the last mouth never closes, since the river would have nowhere to go. Any press on the map forks, even the start of a swipe or the second half of a double click on Resume.
 
 ## The code
 

@@ -84,7 +84,11 @@ fn port_report() -> Text {
     .with_noun("year", "years")
   draft = session.game.coast().draft
   if not session.game.is_port_open() { return "The port has closed." }
-  if session.game.is_over() { return "The port stayed open." }
+  if session.game.is_over() {
+    if session.game.is_navigable() { return "The port stayed open." }
+    return "No mouth had {draft} units at the end."
+  }
+
   if session.game.is_navigable() { return "Ships need one mouth of {draft} units." }
   "No mouth has {draft}. Ships leave in {left}!"
 }

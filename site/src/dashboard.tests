@@ -33,7 +33,7 @@ test "the player is warned before stopping the ships, and the port closes ten ye
   expect tab.texts(css(".logbook li"))[0] == "Year 13 The ships gave up, and the port has closed."
 }
 
-test "a port that lasts the game isn't shown as in trouble, even if ships were waiting" {
+test "a port that lasts the game is shown as in trouble if ships were waiting at the end" {
   set_time_limit(5m)
   tab = open_tab("/")
   tab.click("Ochre Gulf")
@@ -50,8 +50,8 @@ test "a port that lasts the game isn't shown as in trouble, even if ships were w
 
   expect tab.texts(css(".trouble")) == ["No mouth has 30. Ships leave in 10 years!"]
   wait(2s)
-  expect tab.has_text(css(".goal-port.won"), "The port stayed open.")
-  expect tab.texts(css(".trouble")) == []
+  expect tab.count(css(".goal-port.won")) == 0
+  expect tab.texts(css(".trouble")) == ["No mouth had 30 units at the end."]
 }
 
 // Plays Ochre Gulf, whose ships need 30 units, up to the last of these forks.

@@ -274,7 +274,7 @@ pub fn Game.meets(self, goal: Goal) -> Bool {
 
   match goal {
     :islands => @delta.waters.unreached.is_empty()
-    :port => @is_port_open()
+    :port => @is_port_open() and @is_navigable()
     :land => @square_km() >= @coast().land_goal
   }
 }
@@ -283,7 +283,7 @@ pub fn Game.meets(self, goal: Goal) -> Bool {
 pub fn Game.is_port_in_trouble(self) -> Bool {
   claim result == not @deserves(:port)
 
-  not @is_port_open() or not (@is_navigable() or @is_over())
+  not @meets(:port)
 }
 
 pub fn Game.stars(self) -> Int {

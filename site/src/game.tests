@@ -56,9 +56,9 @@ test "ships wait while no mouth is deep enough, and ten years of that closes the
   expect not game.would_stop_ships(Split { left: 49, right: 51 })
   _ = game.fork()
   expect run(edit game, 119 * ticks_per_month) == [:ships(:stopped)]
-  expect game.meets(:port)
+  expect game.is_port_open() and not game.meets(:port)
   expect run(edit game, ticks_per_month) == [:ships(:gave_up)]
-  expect not game.meets(:port)
+  expect not game.is_port_open() and not game.meets(:port)
 }
 
 test "ships sail again when a choked branch gives its water back" {
@@ -181,7 +181,9 @@ test "a crowded game's news and figures agree with its map" (seed: u16, place: u
   expect game.reached_count() == reached
   expect news.count(item => item is :choked(_))
     == game.delta.river.forks.size + 1 - game.mouths().size
-  expect news.count(item => item == :ships(:gave_up)) == Int(not game.meets(:port))
+  expect news.count(item => item == :ships(:gave_up)) == Int(not game.is_port_open())
+  expect game.meets(:port)
+    == (not news.has(:ships(:gave_up)) and flows(game).any(flow => flow >= coast.draft))
 }
 
 // Whether two straight pieces of line meet, other than at their ends.

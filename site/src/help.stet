@@ -26,8 +26,9 @@ pub view Help(children: view(), on.close) {
       <dt>"Win"</dt>
       <dd>
         "You have {years} years. Join every island to the shore, build enough land, and keep one "
-        "mouth strong enough for ships. They'll wait {patience_years} years in all, and then the "
-        "port closes. Each of those earns a star."
+        "mouth strong enough for ships. Each of those earns a star. Ships will wait "
+        "{patience_years} years in all, and then the port closes. Its star takes a port that "
+        "hasn't closed, and a strong enough mouth at the end."
       </dd>
     </dl>
     children()
