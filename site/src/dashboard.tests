@@ -48,7 +48,7 @@ test "a port that lasts the game is shown as in trouble if ships were waiting at
     tab.press("space")
   }
 
-  expect tab.texts(css(".trouble")) == ["No mouth has 30. Ships leave in 10 years!"]
+  expect tab.texts(css(".trouble")) == ["No mouth has 30. The star needs one by year 100!"]
   wait(2s)
   expect tab.count(css(".goal-port.won")) == 0
   expect tab.texts(css(".trouble")) == ["No mouth had 30 units at the end."]
@@ -77,6 +77,7 @@ test "a delta that ends with no ship channel loses the port's star, and is told 
   set_time_limit(5m)
   tab = forked_at([6963, 7038, 7113])
   expect water(tab) == ["25", "25", "25", "25"]
+  expect trouble(tab) == ["No mouth has 30. The star needs one by year 100!"]
 
   run_between(tab, 7113, 7200)
   expect tab.has_text(css("hgroup"), "0 of 3 stars") and tab.count(css(".won")) == 0
