@@ -5,7 +5,6 @@ import ./controls { Moves }
 import ./game { Goal, years }
 import ./river { river_flow }
 import ./session
-import ./shipping { patience_years }
 
 pub view Dashboard() {
   <Calendar/>
@@ -80,8 +79,6 @@ view GoalRow(goal: Goal, title: Str, figure: Str, children: view()) {
 }
 
 fn port_report() -> Text {
-  left = (patience_years * 12 - session.game.shipping.months_waited).ceil_div(12)
-    .with_noun("year", "years")
   draft = session.game.coast().draft
   if not session.game.is_port_open() { return "The port has closed." }
   if session.game.is_over() {
@@ -90,7 +87,11 @@ fn port_report() -> Text {
   }
 
   if session.game.is_navigable() { return "Ships need one mouth of {draft} units." }
-  "No mouth has {draft}. Ships leave in {left}!"
+  match session.game.months_until_ships_leave() {
+    some(months) =>
+      "No mouth has {draft}. Ships leave in {months.ceil_div(12).with_noun("year", "years")}!"
+    none => "No mouth has {draft}. The star needs one by year {years}!"
+  }
 }
 
 // The whole river as one bar, which is divided among its mouths from left to right.

@@ -4,7 +4,7 @@ import ./coast { Coast, Island }
 import ./delta { Delta, has_forked, is_a_month_later, is_reached }
 import ./pulse { Pulse, has_ticked, left_share, sweep_ticks }
 import ./river { Mouth }
-import ./shipping { Change, Shipping, has_waited }
+import ./shipping { Change, Shipping, has_waited, patience_years }
 
 pub const ticks_per_second = 60
 pub const ticks_per_month = 6
@@ -218,6 +218,19 @@ pub fn Game.is_navigable(self) -> Bool {
 }
 
 pub fn Game.is_port_open(self) -> Bool { @shipping.is_port_open() }
+
+// How many more months of waiting would close the port. It's none if the game would end first.
+pub fn Game.months_until_ships_leave(self) -> Int? {
+  // The player is never promised time that the game doesn't have, or that the ships won't give.
+  claim if result is some(months) {
+    @ticks / 6 + months <= 1200 and @shipping.months_waited + months == 120
+  }
+
+  // It's left unsaid only if ships could wait out the whole game, and the port would still be open.
+  claim if result is none { @shipping.months_waited + (1200 - @ticks / 6) < 120 }
+
+  patience_years * 12 - @shipping.months_waited
+}
 
 // Whether this split of the visited mouth would take away the last channel that ships can use.
 pub fn Game.would_stop_ships(self, split: Split) -> Bool {
