@@ -34,7 +34,7 @@ These are **proved**, for every game. The page can change a game only by a tick,
 | **Land** forms only where sediment has been delivered. The seabed starts with none, and a cell is new land once it has as many loads as it's deep. In a month only cells within 2 km of an open mouth, along each axis, gain any. No part of the map gains more than 20 loads for each unit of water in the mouths that are that near to it. | These are upper limits. That mouths do deliver is tested, as are the seabed's shape and which cell a point is in. | seabed, delta |
 | **A press** forks just when the pulse is at a mouth of two units or more, and by just the split on offer. Each branch gets at least a unit, and every split has an equal part of the sweep, to within a tick. No other mouth changes. | Which keys and buttons press is tested. A sweep has 96 ticks, so a mouth of 98 units or more skips up to three splits. | game, pulse |
 | **The pulse** is always at an open mouth, or on its way to one. It takes 27 ticks to arrive and 96 to sweep, and then makes for the next. A sweep never jumps to another mouth, and the clock cuts it short only if its own mouth closes. | Its timing isn't proved for a tick in which a mouth closes. | game, pulse |
-| **The port.** Ships wait in just the months that end with no mouth deep enough, and the 120th closes the port for good. The warning on a split is given just when it would stop them, and so never once the port has closed. A finished game's port counts as in trouble just if its star is lost. | What the dashboard says is tested. | shipping, game |
+| **The port.** Ships wait in just the months that end with no mouth deep enough, and the 120th closes the port for good. The warning on a split is given just when it would stop them, and so never once the port has closed. The port counts as in trouble just if it has closed or no mouth is deep enough. The time until ships leave is given just when it would run out by the game's last month. | What the dashboard says is tested. It rounds that time up to whole years. | shipping, game |
 | **Stars.** An island counts as reached only if its middle can be walked to from the old shore, by the cells' sides. A game ends with a star for each of these that's true, and no other: every island can be walked to; the port never closed and some mouth ends deep enough for ships; and there's enough new land. | The islands' count and news, and the score that the page saves, are tested. | seabed, delta, game |
 | **Bests.** A result is kept just when it's the coast's first, or has more stars, or as many and more land. Recording it changes no other coast, and no setting. | The browser's storage is tested, and so is that changing a setting keeps the bests. | progress |
 | **Badges.** Each open mouth but the needle's is given a badge for its own tip, which writes its units of water. The ring is given the share of its strength that its length and silt take up. The needle writes the two shares that are on offer, each in its branch's color. | It stops at the calls of the pen. Tests read back the ring's sweep and colors, and the number's width, but not its digits. | marks, river |

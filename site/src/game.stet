@@ -229,7 +229,8 @@ pub fn Game.months_until_ships_leave(self) -> Int? {
   // It's left unsaid only if ships could wait out the whole game, and the port would still be open.
   claim if result is none { @shipping.months_waited + (1200 - @ticks / 6) < 120 }
 
-  patience_years * 12 - @shipping.months_waited
+  patience = patience_years * 12 - @shipping.months_waited
+  if patience > @months_left() { none } else { patience }
 }
 
 // Whether this split of the visited mouth would take away the last channel that ships can use.

@@ -78,6 +78,16 @@ test "once the port has closed, no split is said to stop the ships" {
   expect not game.would_stop_ships(Split { left: 50, right: 50 })
 }
 
+test "ships that stop with ten years to go leave in the last month, and any later they don't" {
+  (press, months) = each((6485, some(120)), (6486, none))
+  var game = game_with(100)
+  _ = run(edit game, press)
+  _ = game.fork()
+  expect game.months_until_ships_leave() == months
+  _ = run(edit game, last_tick - press)
+  expect game.is_port_open() == (months is none) and not game.meets(:port)
+}
+
 test "the port's star takes an open port, and a deep mouth at the end" {
   set_time_limit(120s)
   (presses, mouths, months_waited, stars) = each(
