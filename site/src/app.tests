@@ -1,6 +1,6 @@
 import test_tabs { BrowserTab, becomes_true, css, open_tab, role, wait }
 
-import ./helpers { water }
+import ./helpers { run_between, water }
 
 with test_tabs
 
@@ -142,4 +142,54 @@ test "a long press on the button forks as it goes down, and not again as it's le
   wait(900ms)
   tab.pointer_up()
   expect water(tab) == ["28", "72"]
+}
+
+const live_map = css(".map")
+
+// Heron Bay at tick 75, where 50 and 50 are on offer.
+fn paused_at_half() -> BrowserTab {
+  tab = begun()
+  run_between(tab, 0, 75)
+  tab.press("p")
+  tab.set_frame_rate(10)
+  expect offered(tab) == ["50", "50"]
+  tab
+}
+
+test "a double click on Resume forks nothing, and a later press on the map does" {
+  tab = paused_at_half()
+  tab.double_click("Resume")
+  expect not tab.is_visible("Paused") and water(tab) == ["100"]
+  wait(600ms)
+  shown = offered(tab)
+  tab.click(live_map)
+  expect shown.size == 2 and water(tab) == shown
+}
+
+test "a second click on Start over forks nothing at the brisk pace" {
+  tab = paused_at_half()
+  tab.click("Brisk")
+  tab.click("Start over")
+
+  // The 36th tick is due at just 300 ms, where rounding could leave it out.
+  tab.set_frame_rate(1000)
+  wait(301ms)
+  expect offered(tab) == ["10", "90"]
+  tab.pointer_down()
+  tab.pointer_up()
+  expect water(tab) == ["100"]
+}
+
+test "Space and the Fork button work at once after Resume is clicked" {
+  tab = paused_at_half()
+  tab.click("Resume")
+  if each(true, false) { tab.press("space") } else { tab.click("Fork") }
+  expect water(tab) == ["50", "50"]
+}
+
+test "the map works at once after resuming with a key" {
+  tab = paused_at_half()
+  tab.press(each("p", "enter"))
+  tab.click(live_map)
+  expect water(tab) == ["50", "50"]
 }
