@@ -180,6 +180,32 @@ test "a second click on Start over forks nothing at the brisk pace" {
   expect water(tab) == ["100"]
 }
 
+fn press_with(tab: BrowserTab, is_finger: Bool, target: Str) {
+  if is_finger { tab.tap(target) } else { tab.click(target) }
+}
+
+test "the map ignores presses for just half a second after a button that lay over it" {
+  set_time_limit(5m)
+  tab = paused_at_half()
+  tab.click(each("Gentle", "Steady", "Brisk"))
+  is_finger = each(false, true)
+  press_with(tab, is_finger, each("Resume", "Start over"))
+
+  // The presses that are ignored don't make the wait any longer.
+  tab.set_frame_rate(100)
+  for gap in [0ms, 250ms, 240ms] {
+    wait(gap)
+    press_with(tab, is_finger, live_map)
+    expect water(tab) == ["100"]
+  }
+
+  // At some paces the pulse is still on its way, and then there's nothing to fork.
+  wait(20ms)
+  shown = offered(tab)
+  press_with(tab, is_finger, live_map)
+  expect water(tab) == if shown.is_empty() { ["100"] } else { shown }
+}
+
 test "Space and the Fork button work at once after Resume is clicked" {
   tab = paused_at_half()
   tab.click("Resume")
