@@ -215,6 +215,12 @@ test "Space and the Fork button work at once after Resume is clicked" {
 
 test "the map works at once after resuming with a key" {
   tab = paused_at_half()
+  if each(false, true) {
+    // The half second doesn't outlast another pause.
+    tab.click("Resume")
+    tab.press("p")
+  }
+
   tab.press(each("p", "enter"))
   tab.click(live_map)
   expect water(tab) == ["50", "50"]

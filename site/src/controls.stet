@@ -77,10 +77,20 @@ pub view Toolbar(on.help) {
 }
 
 pub view PauseMenu() {
+  fn resume(click: PointerEvent) {
+    session.ignore_map_after(click)
+    session.resume()
+  }
+
+  fn start_over(click: PointerEvent) {
+    session.ignore_map_after(click)
+    session.begin(session.game.coast())
+  }
+
   <div class="veil">
     <h2>"Paused"</h2>
-    <button class="primary" autofocus on.click={session.resume()}>"Resume"</button>
-    <button on.click={session.begin(session.game.coast())}>"Start over"</button>
+    <button class="primary" autofocus on.click={resume(event)}>"Resume"</button>
+    <button on.click={start_over(event)}>"Start over"</button>
     <button on.click={session.show_menu(session.game.coast())}>"Choose a coast"</button>
   </div>
 }

@@ -73,7 +73,7 @@ pub view LiveMap() {
     class="map"
     role="img"
     aria-label="Map of the delta"
-    on.pointerdown={if event.button == 0 { session.fork() }}
+    on.pointerdown={if event.button == 0 { session.press_map(event) }}
     on.mount={await follow_game(element)}
   ></canvas>
 }

@@ -24,6 +24,10 @@ pub var round = 0
 // Whether the game that has just ended was the player's best on its coast.
 pub var is_new_best = false
 
+// The map ignores presses before this time, in the milliseconds of an event's `time_stamp`.
+var map_wakes_at = 0.0
+const double_click_ms = 500.0
+
 fn open(coast: Coast, next: Screen) {
   @game = Game(coast)
   @pilot = Pilot()
@@ -44,6 +48,17 @@ pub fn fork() {
   if @game.fork() is some(split) { report(:forked(split, position)) }
 }
 
+// This goes by when the press was made, since a busy page may hear of it much later.
+pub fn press_map(press: PointerEvent) {
+  if press.time_stamp >= @map_wakes_at { fork() }
+}
+
+// A button that lies over the map goes at its first click, so a second would land on the map. A
+// click with no count is a keyboard's.
+pub fn ignore_map_after(click: PointerEvent) {
+  if click.click_count > 0 { @map_wakes_at = click.time_stamp + double_click_ms }
+}
+
 fn report(take news: News) {
   if @saved.value.has_sound { chimes.ring(news) }
   @entries.push(Entry { id: @entries.size, ticks: @game.ticks, news })
@@ -54,7 +69,9 @@ pub fn pass() {
 }
 
 pub fn pause() {
-  if @screen == :playing { @screen = :paused }
+  if @screen != :playing { return }
+  @screen = :paused
+  @map_wakes_at = 0.0
 }
 
 pub fn resume() {
