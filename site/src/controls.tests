@@ -21,12 +21,12 @@ fn play(tab: BrowserTab) {
 
 // Slides a finger up from near an element's bottom left corner, and says whether that scrolled the
 // page or the panel. The toolbar moves with either.
-fn slide_scrolls(tab: BrowserTab, target: Str) -> Bool {
+fn slide_scrolls(tab: BrowserTab, target: Str, pixels: F64 = 240.0) -> Bool {
   top = tab.bounding_box(css(".toolbar")).y
   y = tab.bounding_box(target).height - 20.0
   tab.finger_down(target, 20.0, y)
   wait(250ms)
-  tab.finger_move(target, 20.0, y - 240.0)
+  tab.finger_move(target, 20.0, y - pixels)
   tab.finger_up()
   tab.bounding_box(css(".toolbar")).y != top
 }
@@ -43,4 +43,35 @@ test "a finger that slides on the goals scrolls the page, and forks nothing" {
   play(tab)
   expect slide_scrolls(tab, css(".goal-islands"))
   expect water(tab) == ["100"]
+}
+
+test "a slide scrolls unless it starts on something that forks, while the game is running" {
+  set_time_limit(5m)
+  tab = phone(390, 664)
+  play(tab)
+  is_paused = each(false, true)
+  if is_paused { tab.press("p") }
+
+  // While it's paused, a veil lies over the map.
+  (target, is_for_forking) = each(
+    (css(if is_paused { ".veil" } else { ".map" }), true),
+    (css("#fork"), true),
+    (css(".pass"), false),
+    (css(".calendar"), false),
+  )
+
+  forks = is_for_forking and not is_paused
+  expect slide_scrolls(tab, target) == not forks
+  expect water(tab) == if forks { ["50", "50"] } else { ["100"] }
+}
+
+test "on a phone that's on its side, the panel scrolls from the goals but not from Fork" {
+  tab = phone(740, 360)
+  play(tab)
+  expect not slide_scrolls(tab, "Fork", pixels: 80.0) and water(tab) == ["50", "50"]
+  expect slide_scrolls(tab, css(".goal-islands"), pixels: 80.0)
+}
+
+test "the map behind the menu scrolls the page" {
+  expect slide_scrolls(phone(390, 664), css(".map"))
 }
