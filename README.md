@@ -16,7 +16,7 @@ A pulse of floodwater visits each mouth in turn, and a needle sweeps across it.
 - **Fork** with Space, or by pressing the map or the button. The water splits where the needle is, and the smaller branch turns further. Dotted lines forecast each branch's next thirty years, with a cross where it would choke.
 - **Pass** with →, to send the pulse on at once. **Pause** with P.
 
-For half a second after Resume or Start over is clicked or tapped, a press on the map does nothing, so that a double click can't fork. Space and the Fork button work at once, and so does the map after resuming from the keyboard.
+For half a second after Resume or Start over is clicked or tapped, a press on the map does nothing, so that a double click can't fork. Space and the Fork button work at once, and so does the map after resuming from the keyboard. A touch forks as it goes down. While a game is running, one that starts on the map or the Fork button doesn't scroll or zoom the page.
 
 There are three stars: for joining every island to the shore by land, for building enough land, and for keeping a ship channel. Ships need one mouth with enough water. They'll wait ten years in all, and then the port closes, though the game goes on. The port's star takes both a port that hasn't closed and a mouth that's deep enough when the last month ends.
 
@@ -54,7 +54,7 @@ These are **only tested** too:
 
 Where the needle's numbers go, the map's ships and ripples, and the portrait's lettering were only looked at. Nobody has listened to the sound.
 
-Where the brief was silent: one mouth closes in a month at most, since its water may save the next, and the last mouth never closes, since the river would have nowhere to go. Any other press on the map forks, even the start of a swipe.
+Where the brief was silent: one mouth closes in a month at most, since its water may save the next, and the last mouth never closes, since the river would have nowhere to go.
 
 ## The code
 

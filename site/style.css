@@ -36,6 +36,9 @@ button.primary { color: var(--night); background: var(--gold); font-weight: 650 
 .map { display: block; width: 100%; height: 100%; touch-action: manipulation; user-select: none }
 .on-playing .map { cursor: pointer }
 
+/* A finger that slides as it forks mustn't scroll the map away while the clock runs. */
+.on-playing .map, .on-playing #fork { touch-action: none }
+
 .veil {
   position: absolute;
   inset: 0;
