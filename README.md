@@ -40,6 +40,7 @@ These are **proved**, for every game. The page can change a game only by a tick,
 | **Stars.** An island counts as reached only if its middle can be walked to from the old shore, by the cells' sides. A game ends with a star for each of these that's true, and no other: every island can be walked to; the port never closed and some mouth ends deep enough for ships; and there's enough new land. | The islands' count and news, and the score that the page saves, are tested. | seabed, delta, game |
 | **Bests.** A result is kept just when it's the coast's first, or has more stars, or as many and more land. Recording it changes no other coast, and no setting. | The browser's storage is tested, and so is that changing a setting keeps the bests. | progress |
 | **Badges.** Each open mouth but the needle's is given a badge for its own tip, which writes its units of water. The ring is given the share of its strength that its length and silt take up. The needle writes the two shares that are on offer, each in its branch's color. | It stops at the calls of the pen. Tests read back the ring's sweep and colors, and the number's width, but not its digits. | marks, river |
+| **Crosses and ticks.** A forecast is given a cross's two red strokes just when it chokes. An island is given a gold tick if it counts as reached and a ring if it doesn't, and nothing else is given either. | It stops at the calls of the pen. | marks |
 | **No panics** in a tick, a fork, a pass, a forecast, the pilot's moves or the count of stars. Every open mouth has a course, and a closed channel's water always has somewhere to go. | Making a coast, painting, the sound and the views could still panic, and are tested. Nothing proves that a call ends. | game, delta, pilot |
 
 The code's `require` lines are also checked at run time, wherever they aren't proved. No rule above rests on such a check alone.

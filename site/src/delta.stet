@@ -20,7 +20,7 @@ const point_spacing = 3.0
 pub data Course { points: List<Point>, tip: Tip } where points.size > 0
 
 // Where a branch would go if nothing else changed, and whether it would choke there.
-pub data Forecast { flow: Int, points: List<Point>, chokes: Bool }
+pub data Forecast { flow: Int, points: List<Point>, chokes: Bool } where points.size > 0
 
 // The courses are in the order of their reaches' numbers.
 pub type Delta {

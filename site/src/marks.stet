@@ -17,6 +17,28 @@ const forecast_months = 30 * 12
 const needle_swing = 1.35
 
 pub fn draw_islands(ink: Ink, game: Game) {
+  // An island gets a gold tick if it counts as reached, and otherwise a ring.
+  claim every island in game.coast().islands {
+    if game.has_reached(island) {
+      Ink.write(words: "✓ {island.name}", at: island.center, color: gold) called
+    } else {
+      Ink.ring(center: island.center) called
+    }
+  }
+
+  // Nothing else gets either.
+  claim before Ink.write(_, _, at, color) {
+    color != gold or any island in game.coast().islands {
+      game.has_reached(island) and identical(at, island.center)
+    }
+  }
+
+  claim before Ink.ring(_, center) {
+    any island in game.coast().islands {
+      not game.has_reached(island) and identical(center, island.center)
+    }
+  }
+
   for island in game.coast().islands {
     radius = island.radius * 1.35 + 8.0
     above = island.center - point(0.0, radius + ink.size(12.0))
@@ -145,12 +167,17 @@ fn draw_forecasts(ink: Ink, game: Game, split: Split) {
 
 // A dotted line shows where a branch would run, and a cross shows where it would choke.
 fn draw_forecast(ink: Ink, forecast: Forecast, color: Str) {
+  proved require color != alarm
+
+  // The cross's two strokes are drawn just when the branch is forecast to choke.
+  claim Ink.line(color: alarm).calls.size == if forecast.chokes { 2 } else { 0 }
+
   ink.dash(0.1, 8.0)
   ink.line(forecast.points, night, 5.5)
   ink.line(forecast.points, color, 3.2)
   ink.solid()
   if not forecast.chokes { return }
-  end = forecast.points.last() else return
+  end = forecast.points[forecast.points.size - 1]
   for arm in [point(5.0, 5.0), point(5.0, -5.0)] {
     ink.line([end - arm * ink.size(1.0), end + arm * ink.size(1.0)], alarm, 3.0)
   }
