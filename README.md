@@ -39,8 +39,8 @@ These are **proved**, for every game. The page can change a game only by a tick,
 | **The port.** Ships wait in just the months that end with no mouth deep enough, and the 120th closes the port for good. The warning on a split is given just when it would stop them, and so never once the port has closed. The port counts as in trouble just if it has closed or no mouth is deep enough. The time until ships leave is given just when it would run out by the game's last month. | What the dashboard says is tested. It rounds that time up to whole years. | shipping, game |
 | **Stars.** An island counts as reached only if its middle can be walked to from the old shore, by the cells' sides. A game ends with a star for each of these that's true, and no other: every island can be walked to; the port never closed and some mouth ends deep enough for ships; and there's enough new land. | The islands' count and news, and the score that the page saves, are tested. | seabed, delta, game |
 | **Bests.** A result is kept just when it's the coast's first, or has more stars, or as many and more land. Recording it changes no other coast, and no setting. | The browser's storage is tested, and so is that changing a setting keeps the bests. | progress |
-| **Badges.** Each open mouth but the needle's is given a badge for its own tip, which writes its units of water. The ring is given the share of its strength that its length and silt take up. The needle writes the two shares that are on offer, each in its branch's color. | It stops at the calls of the pen. Tests read back the ring's sweep and colors, and the number's width, but not its digits. | marks, river |
-| **Crosses and ticks.** A forecast is given a cross's two red strokes just when it chokes. An island is given a gold tick if it counts as reached and a ring if it doesn't, and nothing else is given either. | It stops at the calls of the pen. | marks |
+| **Badges.** Each open mouth but the needle's is given a badge for its own tip, which writes its units of water. The ring is given the share of its strength that its length and silt take up. The needle writes the two shares that are on offer, each in its branch's color. | It stops at the calls of the pen. Tests read back the ring's sweep and colors, and the number's width, but not its digits. That each share is on its own branch's side is tested. | marks, river |
+| **Crosses and ticks.** A forecast is given a cross's two red strokes just when it chokes. An island is given a gold tick if it counts as reached and a ring if it doesn't, and never the wrong one. | It stops at the calls of the pen. Tests read back the cross at the line's end, the tick and the ring's dots. | marks |
 | **No panics** in a tick, a fork, a pass, a forecast, the pilot's moves or the count of stars. Every open mouth has a course, and a closed channel's water always has somewhere to go. | Making a coast, painting, the sound and the views could still panic, and are tested. Nothing proves that a call ends. | game, delta, pilot |
 
 The code's `require` lines are also checked at run time, wherever they aren't proved. No rule above rests on such a check alone.
@@ -53,7 +53,7 @@ These are **only tested** too:
 - That each of the five coasts can be won. The pilot who plays behind the menu earns all three stars on them. A day's coast has no such test, only one that its islands are land and start out cut off.
 - What the page shows and draws, and its controls. A held key forks once: the page sees to that for Space, and Stet for Enter. Painted land keeps to within two cells of the real land, whose outline it roughens. Plumes, ponds, creeks and fields are only for show.
 
-Where the needle's numbers go, the map's ships and ripples, and the portrait's lettering were only looked at. Nobody has listened to the sound.
+The map's ships and ripples, and the portrait's lettering, were only looked at. Nobody has listened to the sound.
 
 Where the brief was silent: one mouth closes in a month at most, since its water may save the next, and the last mouth never closes, since the river would have nowhere to go.
 

@@ -1,6 +1,6 @@
 import test_tabs { BrowserTab, becomes_true, css, open_tab, role, wait }
 
-import ./helpers { run_between, water }
+import ./helpers { offered, run_between, water }
 
 with test_tabs
 
@@ -10,8 +10,6 @@ fn begun() -> BrowserTab {
   tab.click("Play Heron Bay")
   tab
 }
-
-fn offered(tab: BrowserTab) -> List<Text> { tab.texts(css(".ready .share")) }
 
 // The pulse takes 0.45 seconds to arrive, and 1.6 to offer each share from 1 unit up.
 test "the split on offer sweeps from left to right once the pulse has arrived" {

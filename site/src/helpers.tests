@@ -19,4 +19,5 @@ pub fn run_between(tab: BrowserTab, from: Int, to: Int) {
   tab.set_frame_rate(4)
 }
 
+pub fn offered(tab: BrowserTab) -> List<Text> { tab.texts(css(".ready .share")) }
 pub fn water(tab: BrowserTab) -> List<Text> { tab.texts(css(".water li")) }

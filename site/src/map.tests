@@ -2,8 +2,9 @@ import math { tau }
 import test_tabs { BrowserTab, TestColor, css, open_tab, wait }
 
 import ./chart { Point, point }
-import ./coast { coasts }
+import ./coast { Island, coasts }
 import ./game { Game }
+import ./helpers { offered, run_between }
 
 with test_tabs
 
@@ -51,6 +52,88 @@ test "each dotted line runs where its branch is forecast to" {
     colors = forecast.points[320..350].map(point => color(tab, point))
     expect colors.has(own) and not colors.has(other)
   }
+}
+
+test "a red cross ends a branch's dotted line just when it's forecast to choke" {
+  set_time_limit(120s)
+  (ticks, share, left_chokes, right_chokes) =
+    each((273, 1, true, false), (75, 50, false, false), (983, 98, false, true))
+  tab = playing()
+  run_between(tab, 0, ticks)
+  expect offered(tab) == ["{share}", "{100 - share}"]
+
+  (left, right) = game_at(ticks).delta.forecast_fork(0, share, 360)
+  for (forecast, chokes) in [(left, left_chokes), (right, right_chokes)] {
+    expect forecast.chokes == chokes
+    end = forecast.points[forecast.points.size - 1]
+    for (x, y) in [(0.0, 0.0), (3.0, 3.0), (3.0, -3.0), (-3.0, 3.0), (-3.0, -3.0)] {
+      expect is_inked(color(tab, end + point(x, y)), alarm) == chokes
+    }
+  }
+}
+
+// The pixels just outside the dial, at one side of a mouth that faces this way.
+fn beside(tab: BrowserTab, mouth: Point, facing: F64, side: F64) -> List<TestColor> {
+  List.filled_by(81, i => {
+    (turn, reach) = (1.55 + F64(i / 9) * 0.05, 38.0 + F64(i % 9) * 1.5)
+    color(tab, mouth + chart.direction(facing + side * turn) * reach)
+  })
+}
+
+// The claims say which number is blue, and which is gold.
+fn check_shares(tab: BrowserTab, mouth: Point, facing: F64) {
+  (left, right) = (beside(tab, mouth, facing, -1.0), beside(tab, mouth, facing, 1.0))
+  expect left.has(aqua) and not left.has(gold)
+  expect right.has(gold) and not right.has(aqua)
+}
+
+test "the needle writes each share on its own branch's side, whichever way the mouth faces" {
+  set_time_limit(120s)
+  tab = playing()
+  var game = game_at(45)
+  run_between(tab, 0, 45)
+  expect offered(tab) == ["19", "81"]
+  check_shares(tab, game.delta.tip_of(game.visited()).position, 0.0)
+
+  tab.press("space")
+  _ = game.fork()
+  run_between(tab, 45, 120)
+  for _ in 45..120 { _ = game.tick() }
+  tip = game.delta.tip_of(game.visited())
+  expect offered(tab) == ["10", "9"] and tip.bearing < -0.5
+  check_shares(tab, tip.position, tip.bearing)
+}
+
+// The tick comes just before the island's name, and the two are centered on it.
+fn has_tick(tab: BrowserTab, island: Island) -> Bool {
+  List
+    .filled_by(60, i => color(tab, island.center + point(F64(i % 20 - 30), F64(i / 20 - 1))))
+    .any(pixel => is_inked(pixel, gold))
+}
+
+// Along the top of an island's ring, there are dots with gaps between them.
+fn has_ring(tab: BrowserTab, island: Island) -> Bool {
+  radius = island.radius * 1.35 + 8.0
+  inked = List
+    .filled_by(40, i => color(tab, island.center + chart.direction(F64(i - 20) / radius) * radius))
+    .count(pixel => is_inked(pixel, paper))
+  expect inked < 20
+  inked > 0
+}
+
+test "an island has a dotted ring until it's reached, and then a gold tick" {
+  set_time_limit(180s)
+  tab = playing()
+  islands = coasts[0].islands
+  run_between(tab, 0, 75)
+  expect islands.map(island => has_ring(tab, island)) == [true, true, true]
+  expect islands.map(island => has_tick(tab, island)) == [false, false, false]
+
+  // This is late in year 45, when the needle has moved off Egret's tick.
+  run_between(tab, 75, 3300)
+  expect tab.texts(css(".reached")) == ["Egret"]
+  expect islands.map(island => has_ring(tab, island)) == [true, false, true]
+  expect islands.map(island => has_tick(tab, island)) == [false, true, false]
 }
 
 // A thin stroke is blended with what's under it, but a badge's three colors are still told apart.
