@@ -20,6 +20,8 @@ For half a second after Resume or Start over is clicked or tapped, a press on th
 
 There are three stars: for joining every island to the shore by land, for building enough land, and for keeping a ship channel. Ships need one mouth with enough water. They'll wait ten years in all, and then the port closes, though the game goes on. The port's star takes both a port that hasn't closed and a mouth that's deep enough when the last month ends.
 
+The painted shore is roughened. Where it leaves in doubt whether an island is joined, the island's gold tick settles it.
+
 There are five coasts, and a new one each day (UTC). The browser keeps your best result on each, along with the pace and the sound setting. A game in progress isn't kept.
 
 ## Its rules
@@ -51,7 +53,7 @@ These are **only tested** too:
 - That the lines of open channels never cross.
 - How channels steer, and how near a forecast comes. It's an estimate, which doesn't know what the other channels will do, and sees only their beds.
 - That each of the five coasts can be won. The pilot who plays behind the menu earns all three stars on them. A day's coast has no such test, only one that its islands are land and start out cut off.
-- What the page shows and draws, and its controls. A held key forks once: the page sees to that for Space, and Stet for Enter. Painted land keeps to within two cells of the real land, whose outline it roughens. Plumes, ponds, creeks and fields are only for show.
+- What the page shows and draws, and its controls. A held key forks once: the page sees to that for Space, and Stet for Enter. The map's half second and a touch's scrolling are tested on Chromium's simulated touch screen, and not on a real phone. Painted land keeps to within two cells of the real land, whose outline it roughens. Plumes, ponds, creeks and fields are only for show.
 
 The map's ships and ripples, and the portrait's lettering, were only looked at. Nobody has listened to the sound.
 
@@ -59,7 +61,7 @@ Where the brief was silent: one mouth closes in a month at most, since its water
 
 ## The code
 
-It's all in site/src, with each file's tests beside it.
+It's all in site/src, with each file's tests beside it. What the page's tests share is in helpers.tests.
 
 | Part | Files |
 |-|-|
