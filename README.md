@@ -16,7 +16,7 @@ A pulse of floodwater visits each mouth in turn, and a needle sweeps across it.
 - **Fork** with Space, or by pressing the map or the button. The water splits where the needle is, and the smaller branch turns further. Dotted lines forecast each branch's next thirty years, with a cross where it would choke.
 - **Pass** with →, to send the pulse on at once. **Pause** with P.
 
-For half a second after Resume or Start over is clicked or tapped, a press on the map does nothing, so that a double click can't fork. Space and the Fork button work at once, and so does the map after resuming from the keyboard. A touch forks as it goes down. While a game is running, one that starts on the map or the Fork button doesn't scroll or zoom the page.
+For half a second after Resume or Start over is clicked or tapped, a press on the map does nothing, so that a double click can't fork. Space and the Fork button work at once, and so does the map after resuming from the keyboard. A touch forks as it goes down. While a game is running, one that starts on the map or the Fork button doesn't scroll or zoom the page. Play, Next and Play again have no such half second, so on a phone at Brisk, a second tap can land on the map or the Fork button and fork.
 
 There are three stars: for joining every island to the shore by land, for building enough land, and for keeping a ship channel. Ships need one mouth with enough water. They'll wait ten years in all, and then the port closes, though the game goes on. The port's star takes both a port that hasn't closed and a mouth that's deep enough when the last month ends.
 
