@@ -15,14 +15,21 @@ A pulse of floodwater visits each mouth in turn, and a needle sweeps across it.
 
 - **Fork** with Space, or by pressing the map or the button. The water splits where the needle is, and the smaller branch turns further. Dotted lines forecast each branch's next thirty years, with a cross where it would choke.
 - **Pass** with →, to send the pulse on at once. **Pause** with P.
+- **Take back** the last fork with Z or the button, while playing or paused. The game pauses at the tick when the pulse set out for that fork's sweep. A move that sent the pulse there stays, and all later ones go.
 
-For half a second after Resume or Start over is clicked or tapped, a press on the map does nothing, so that a double click can't fork. Space and the Fork button work at once, and so does the map after resuming from the keyboard. A touch forks as it goes down. While a game is running, one that starts on the map or the Fork button doesn't scroll or zoom the page. Play, Next and Play again have no such half second, so on a phone at Brisk, a second tap can land on the map or the Fork button and fork.
+For half a second after Resume, Start over, Play, Next, Play again or "Play from year" is clicked or tapped, a press on the map does nothing, so that a double click can't fork. After the last four, nor does a pointer on the Fork button. After Resume and Start over that button works at once, except at the spot that was just clicked, where scrolling may have brought it. Space always works at once, and there's no half second after a button is pressed from the keyboard. A touch forks as it goes down. While a game is running, one that starts on the map or the Fork button doesn't scroll or zoom the page.
 
 There are three stars: for joining every island to the shore by land, for building enough land, and for keeping a ship channel. Ships need one mouth with enough water. They'll wait ten years in all, and then the port closes, though the game goes on. The port's star takes both a port that hasn't closed and a mouth that's deep enough when the last month ends.
 
 The painted shore is roughened. Where it leaves in doubt whether an island is joined, the island's gold tick settles it.
 
-There are five coasts, and a new one each day (UTC). The browser keeps your best result on each, along with the pace and the sound setting. A game in progress isn't kept.
+There are five coasts, and a new one each day (UTC). The browser keeps your best result on each, along with the pace and the sound setting.
+
+### A game's history
+
+- **The timeline.** While paused, and on the results screen, the Year slider stops at the start of each year so far, before any move on that tick, and last at the present. If the present is the very start of a year, with no move made on it, the two are one stop. Looking changes nothing: Resume, P and Take back go by the present, and the portrait is of year 100. "Play from year 39" drops every move from then on, and runs the clock. "Watch it grow" runs a finished game's timeline in ten seconds, silently, until the slider is moved.
+- **Continue.** The browser keeps one unfinished game, which the menu offers first and opens paused. It's saved at each move, each new year and each pause. Starting any other game replaces it, and finishing it clears it. With two tabs, it's the game that was last played. One that can't be read isn't offered, and one that can't be replayed is dropped when it's tried. Neither costs a best or a setting.
+- **Bests.** Only playing a game to its end changes a best, whether or not it went back. A new best keeps its moves, and "See your best" opens its results. Playing from one of its years starts another game. A best from before there were histories has no such button. If a best's moves are damaged, or don't give its stars and land, it stays but doesn't open.
 
 ## Its rules
 
