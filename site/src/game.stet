@@ -8,8 +8,9 @@ import ./shipping { Change, Shipping, has_waited, patience_years }
 
 pub const ticks_per_second = 60
 pub const ticks_per_month = 6
+pub const ticks_per_year = 12 * ticks_per_month
 pub const years = 100
-const last_tick = years * 12 * ticks_per_month
+pub const last_tick = years * ticks_per_year
 
 // A way to divide a mouth's water.
 pub data Split { left: Int, right: Int }
