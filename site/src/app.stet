@@ -11,15 +11,18 @@ import ./menu { Menu }
 import ./portrait { Portrait, Results }
 import ./session
 
-type Action = fork | pass | pause | resume
+type Action = fork | pass | take_back | pause | resume
+
+const take_back_key = Command { id: Action.take_back, label: "Take back the last fork", keys: "z" }
 
 const play_keys: List<Command<Action>> = [
   Command { id: :fork, label: "Fork the mouth that the pulse is at", keys: "space" },
   Command { id: :pass, label: "Pass, and send the pulse on at once", keys: "right" },
+  take_back_key,
   Command { id: :pause, label: "Pause or resume", keys: "p" },
 ]
 
-const pause_keys: List<Command<Action>> = [Command { id: :resume, label: "Resume", keys: "p" }]
+const pause_keys: List<Command<Action>> = [take_back_key, Command { id: :resume, label: "Resume", keys: "p" }]
 
 var listener = shortcuts.Listener()
 var is_help_open = false
@@ -37,6 +40,7 @@ fn press(key: KeyEvent) {
   match action {
     :fork => session.fork()
     :pass => session.pass()
+    :take_back => session.take_back()
     :pause => session.pause()
     :resume => session.resume()
   }

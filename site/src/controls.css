@@ -32,6 +32,8 @@
 
 .pass { flex-direction: column; gap: 0.2rem; padding: 0; border-radius: 0.6rem; font-size: 0.8rem }
 
+.take-back { flex: none; align-self: end; touch-action: manipulation }
+
 .toolbar { display: flex; align-items: center; gap: 0.1rem }
 .toolbar .segmented { margin-right: auto }
 

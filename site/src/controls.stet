@@ -40,6 +40,12 @@ pub view Moves() {
   </div>
 }
 
+pub view TakeBack() {
+  <button class="small take-back" disabled={session.played.last_fork() is none} on.click={session.take_back()}>
+    <Icon name={icons.undo_2}/>"Take back"
+  </button>
+}
+
 fn advice(is_risky: Bool) -> Str {
   if is_risky { return "would stop the ships" }
   if session.game.split() is not none { return "now, to split like this" }

@@ -1,5 +1,5 @@
 // What the page's tests share.
-import test_tabs { BrowserTab, css, wait }
+import test_tabs { BrowserTab, css, open_tab, wait }
 
 // The first whole millisecond after this many ticks, at the Steady pace.
 fn ms_after(ticks: Int) -> Int {
@@ -21,3 +21,29 @@ pub fn run_between(tab: BrowserTab, from: Int, to: Int) {
 
 pub fn offered(tab: BrowserTab) -> List<Text> { tab.texts(css(".ready .share")) }
 pub fn water(tab: BrowserTab) -> List<Text> { tab.texts(css(".water li")) }
+pub fn logbook(tab: BrowserTab) -> List<Text> { tab.texts(css(".logbook li")) }
+pub fn figures(tab: BrowserTab) -> List<Text> { tab.texts(css(".goals b")) }
+
+// Forks at each of these ticks of a game that has just begun, and runs it on to another.
+pub fn fork_at(tab: BrowserTab, presses: [Int], until: Int) {
+  var now = 0
+  for press in presses {
+    run_between(tab, now, press)
+    tab.press("space")
+    now = press
+  }
+
+  run_between(tab, now, until)
+}
+
+pub fn played_to(coast: Str, presses: [Int], until: Int) -> BrowserTab {
+  tab = open_tab("/")
+  tab.set_frame_rate(4)
+  tab.click(coast)
+  tab.click("Play {coast}")
+  fork_at(tab, presses, until)
+  tab
+}
+
+// Lets this many ticks pass in a game whose clock has just been started.
+pub fn run_for(tab: BrowserTab, ticks: Int) { run_between(tab, 0, ticks) }

@@ -10,11 +10,16 @@ import ./palette
 import ./scene { Scene }
 import ./session
 
-// A frame repaints no more of the land than this, and leaves the rest for the next.
+// A frame repaints no more of the land than this, and leaves the rest for the next. It can take
+// longer over a jump in time, when there's no needle to keep moving.
 const pixels_per_frame = 20_000
+const pixels_after_jump = 80_000
 
 // The water changes slowly, so it's worked out only once in this many milliseconds.
 const water_interval = 120.0
+
+// After a jump, the old plumes are thrown away, and new ones build up over this many frames.
+const fresh_stirs = 6
 
 // Gives the canvas a pixel for each of the screen's, up to two for each point. Returns whether
 // that changed it.
@@ -30,26 +35,31 @@ fn follow_game(canvas: HTMLCanvasElement) {
   pen = canvas.get_context("2d") else return
   _ = fit(canvas)
   detail = if canvas.width > 1200 { 2 } else { 1 }
-  tiles_per_frame = pixels_per_frame / (ground.tile_size * detail).pow(2)
+  tile_pixels = (ground.tile_size * detail).pow(2)
   var scene = Scene(palette.natural, detail, 4.0)
   _ = scene.update_land(session.game.delta, ground.tile_count)
 
   var drawn_ticks = -1, is_land_fresh = true, now = 0.0, watered_at = -water_interval
+  var drawn_pulse = session.game.pulse, seen_jumps = session.jumps, stirs = fresh_stirs
   loop {
-    has_moved = session.game.ticks != drawn_ticks
-    if fit(canvas) or has_moved or not is_land_fresh {
+    if session.jumps != seen_jumps { (seen_jumps, is_land_fresh, stirs) = (session.jumps, false, 0) }
+
+    // A move shows in the pulse, even if the game is paused before its next tick.
+    has_moved = session.game.ticks != drawn_ticks or session.game.pulse != drawn_pulse
+    if fit(canvas) or has_moved or not is_land_fresh or stirs < fresh_stirs {
       if not is_land_fresh or session.game.month() != drawn_ticks / ticks_per_month {
-        is_land_fresh = scene.update_land(session.game.delta, tiles_per_frame)
+        pixels = if stirs < fresh_stirs { pixels_after_jump } else { pixels_per_frame }
+        is_land_fresh = scene.update_land(session.game.delta, pixels / tile_pixels)
       }
 
-      if now - watered_at >= water_interval {
-        scene.stir_water(session.game.delta, 0.12)
+      if stirs < fresh_stirs or now - watered_at >= water_interval {
+        scene.stir_water(session.game.delta, if stirs < fresh_stirs { 1.0 / F64(stirs + 1) } else { 0.12 })
         scene.update_water(session.game.delta)
-        watered_at = now
+        (watered_at, stirs) = (now, stirs + 1)
       }
 
       draw(canvas, pen, scene)
-      drawn_ticks = session.game.ticks
+      (drawn_ticks, drawn_pulse) = (session.game.ticks, session.game.pulse)
     }
 
     now = await Window.next_frame()

@@ -4,7 +4,7 @@ import test_tabs { BrowserTab, TestColor, css, open_tab, wait }
 import ./chart { Point, point }
 import ./coast { Island, coasts }
 import ./game { Game }
-import ./helpers { offered, run_between }
+import ./helpers { fork_at, offered, run_between }
 
 with test_tabs
 
@@ -236,6 +236,23 @@ test "the sea turns to land where the river has been, and starting over gives it
   tab.press("p")
   tab.click("Start over")
   expect is_sea(color(tab, bank))
+}
+
+test "the land and the mud that came after a fork go when it's taken back" {
+  set_time_limit(120s)
+  tab = playing()
+  var game = game_at(75)
+  _ = game.fork()
+  for _ in 75..1500 { _ = game.tick() }
+  course = game.delta.courses[1]
+  bank = course.points[25] + point(-16.0, 12.0)
+  off_mouth = course.tip.position + chart.direction(course.tip.heading) * 35.0
+  fork_at(tab, [75], 1500)
+  expect not is_sea(color(tab, bank)) and color(tab, off_mouth).r > 70
+
+  tab.press("z")
+  wait(250ms)
+  expect is_sea(color(tab, bank)) and color(tab, off_mouth).r < 40
 }
 
 test "on a phone, the map and the Fork button are both in view when a game begins" {

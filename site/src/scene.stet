@@ -37,7 +37,7 @@ pub fn Scene.update_land(edit self, delta: Delta, most: Int) -> Bool {
   stale = List
     .filled_by(tile_count, tile => tile)
     .filter(tile => stamps[tile] != @stamps[tile])
-    .sorted_by(tile => @stamps[tile] - stamps[tile])
+    .sorted_by(tile => -(stamps[tile] - @stamps[tile]).abs())
 
   for tile in stale[..min(most, stale.size)] {
     (left, top) = ground.tile_corner(tile)

@@ -3,8 +3,8 @@ import storage
 
 import ./chimes
 import ./coast { Coast, coasts }
-import ./game { Game, News, ticks_per_second }
-import ./logbook { Entry }
+import ./game { Game, ticks_per_second }
+import ./history { History, Move }
 import ./pilot { Pilot }
 import ./progress { Pace, Progress, Score }
 
@@ -13,13 +13,20 @@ pub type Screen = menu | playing | paused | portrait
 pub var screen = Screen.menu
 pub live saved = storage.slot("progress", Progress {})
 
-// Behind the menu this is the pilot's game, and on the other screens it's the player's.
-pub var game = Game(coasts[0])
+// The player's game, and the pilot's, which is played behind the menu.
+pub var played = History(coasts[0])
+var demonstration = @played.now.game
 var pilot = Pilot()
-pub var entries = List<Entry>()
+
+// What the map and the panel show.
+pub live game = if @screen == :menu { @demonstration } else { @played.now.game }
+pub live entries = @played.now.entries
 
 // This counts the games, so that whatever draws one can tell when to start afresh.
 pub var round = 0
+
+// This counts the times that the game on show has moved other than by its clock.
+pub var jumps = 0
 
 // Whether the game that has just ended was the player's best on its coast.
 pub var is_new_best = false
@@ -28,24 +35,40 @@ pub var is_new_best = false
 var map_wakes_at = 0.0
 const double_click_ms = 500.0
 
-fn open(coast: Coast, next: Screen) {
-  @game = Game(coast)
-  @pilot = Pilot()
-  @entries.clear()
+fn open(next: Screen) {
   @round += 1
   @screen = next
 }
 
-pub fn show_menu(coast: Coast) { open(coast, :menu) }
-pub fn begin(coast: Coast) { open(coast, :playing) }
+pub fn show_menu(coast: Coast) {
+  @demonstration = Game(coast)
+  @pilot = Pilot()
+  open(:menu)
+}
+
+pub fn begin(coast: Coast) {
+  @played = History(coast)
+  open(:playing)
+}
 
 pub fn set_pace(pace: Pace) { @saved.change(it => it.pace = pace) }
 pub fn set_sound(is_on: Bool) { @saved.change(it => it.has_sound = is_on) }
 
-pub fn fork() {
+fn make(move: Move) {
   if @screen != :playing { return }
-  position = @game.delta.tip_of(@game.visited()).position
-  if @game.fork() is some(split) { report(:forked(split, position)) }
+  heard = @played.now.entries.size
+  @played.make(move)
+  ring_from(heard)
+}
+
+pub fn fork() { make(:fork) }
+pub fn pass() { make(:pass) }
+
+pub fn take_back() {
+  if @played.last_fork() is none { return }
+  @played.take_back()
+  @jumps += 1
+  pause()
 }
 
 // This goes by when the press was made, since a busy page may hear of it much later.
@@ -59,13 +82,9 @@ pub fn ignore_map_after(click: PointerEvent) {
   if click.click_count > 0 { @map_wakes_at = click.time_stamp + double_click_ms }
 }
 
-fn report(take news: News) {
-  if @saved.value.has_sound { chimes.ring(news) }
-  @entries.push(Entry { id: @entries.size, ticks: @game.ticks, news })
-}
-
-pub fn pass() {
-  if @screen == :playing { @game.pass() }
+fn ring_from(first_entry: Int) {
+  if not @saved.value.has_sound { return }
+  for entry in @played.now.entries[first_entry..] { chimes.ring(entry.news) }
 }
 
 pub fn pause() {
@@ -120,8 +139,13 @@ fn speed() -> F64 {
 }
 
 fn tick() {
-  if @screen == :menu { @pilot.act(edit @game) }
-  for news in @game.tick() {
-    if @screen == :playing { report(news) }
+  if @screen == :menu {
+    @pilot.act(edit @demonstration)
+    _ = @demonstration.tick()
+    return
   }
+
+  heard = @played.now.entries.size
+  @played.tick()
+  ring_from(heard)
 }
