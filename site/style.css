@@ -39,18 +39,6 @@ button.primary { color: var(--night); background: var(--gold); font-weight: 650 
 /* A finger that slides as it forks mustn't scroll the map away while the clock runs. */
 .on-playing .map, .on-playing #fork { touch-action: none }
 
-.veil {
-  position: absolute;
-  inset: 0;
-  display: grid;
-  place-content: center;
-  gap: 0.6rem;
-  background: rgb(5 18 28 / 0.6);
-}
-
-.veil h2 { font-size: 2.2rem; text-align: center }
-.veil button { min-width: 12rem }
-
 .panel {
   display: flex;
   flex-direction: column;

@@ -3,7 +3,7 @@ import widgets/shortcuts { Command }
 import widgets/toasts { ToastList }
 import widgets/tooltips { Tooltips }
 
-import ./controls { Hint, PauseMenu, Toolbar }
+import ./controls { Hint, Toolbar }
 import ./dashboard { Dashboard }
 import ./help { Help }
 import ./map { LiveMap }
@@ -22,7 +22,10 @@ const play_keys: List<Command<Action>> = [
   Command { id: :pause, label: "Pause or resume", keys: "p" },
 ]
 
-const pause_keys: List<Command<Action>> = [take_back_key, Command { id: :resume, label: "Resume", keys: "p" }]
+const pause_keys: List<Command<Action>> = [
+  take_back_key,
+  Command { id: :resume, label: "Resume", keys: "p" },
+]
 
 var listener = shortcuts.Listener()
 var is_help_open = false
@@ -65,7 +68,6 @@ view Page() {
       <div class="frame">
         <LiveMap/>
         if session.screen == :playing and session.game.delta.river.forks.is_empty() { <Hint/> }
-        if session.screen == :paused { <PauseMenu/> }
         if session.screen == :portrait { <Portrait/> }
       </div>
     </div>

@@ -32,7 +32,12 @@
 
 .pass { flex-direction: column; gap: 0.2rem; padding: 0; border-radius: 0.6rem; font-size: 0.8rem }
 
-.take-back { flex: none; align-self: end; touch-action: manipulation }
+.breaks { display: grid; gap: 0.4rem }
+.breaks header { display: flex; align-items: center }
+.breaks h2 { font-size: 1.3rem; line-height: 1 }
+.breaks header button { margin-left: auto; touch-action: manipulation }
+.pause-menu { display: grid; grid-template-columns: 1fr 1fr; gap: 0.5rem }
+.pause-menu .alone { grid-column: 1 / -1 }
 
 .toolbar { display: flex; align-items: center; gap: 0.1rem }
 .toolbar .segmented { margin-right: auto }

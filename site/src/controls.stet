@@ -1,9 +1,10 @@
-// The player's two moves, as buttons. The big one also shows the split that's on offer.
+// The player's buttons. The big one, which forks, also shows the split that's on offer.
 import icons { Icon }
 
 import ./progress { Pace }
 import ./pulse { sweep_ticks }
 import ./session
+import ./timeline { PlayFromYear, Timeline }
 
 pub view Moves() {
   live split = session.game.split()
@@ -40,10 +41,21 @@ pub view Moves() {
   </div>
 }
 
-pub view TakeBack() {
-  <button class="small take-back" disabled={session.played.last_fork() is none} on.click={session.take_back()}>
-    <Icon name={icons.undo_2}/>"Take back"
-  </button>
+// Take back stays where it is as it pauses the game, so that it can be pressed again.
+pub view Breaks() {
+  <div class="breaks">
+    <header>
+      if session.screen == :paused { <h2>"Paused"</h2> }
+      <button
+        class="small"
+        disabled={session.played.last_fork() is none}
+        on.click={session.take_back()}
+      >
+        <Icon name={icons.undo_2}/>"Take back"
+      </button>
+    </header>
+    if session.screen == :paused { <PauseMenu/> }
+  </div>
 }
 
 fn advice(is_risky: Bool) -> Str {
@@ -82,7 +94,7 @@ pub view Toolbar(on.help) {
   </footer>
 }
 
-pub view PauseMenu() {
+view PauseMenu() {
   fn resume(click: PointerEvent) {
     session.ignore_map_after(click)
     session.resume()
@@ -93,9 +105,17 @@ pub view PauseMenu() {
     session.begin(session.game.coast())
   }
 
-  <div class="veil">
-    <h2>"Paused"</h2>
-    <button class="primary" autofocus on.click={resume(event)}>"Resume"</button>
+  <div class="pause-menu">
+    <Timeline/>
+    <button
+      class="primary"
+      class.alone={session.earlier_year is none}
+      autofocus
+      on.click={resume(event)}
+    >
+      "Resume"
+    </button>
+    <PlayFromYear/>
     <button on.click={start_over(event)}>"Start over"</button>
     <button on.click={session.show_menu(session.game.coast())}>"Choose a coast"</button>
   </div>

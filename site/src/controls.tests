@@ -52,9 +52,8 @@ test "a slide scrolls unless it starts on something that forks, while the game i
   is_paused = each(false, true)
   if is_paused { tab.press("p") }
 
-  // While it's paused, a veil lies over the map.
   (target, is_for_forking) = each(
-    (css(if is_paused { ".veil" } else { ".map" }), true),
+    (css(".map"), true),
     (css("#fork"), true),
     (css(".pass"), false),
     (css(".calendar"), false),

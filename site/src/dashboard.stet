@@ -1,7 +1,7 @@
 // The figures beside the map: the year, the three goals, where the water is, and the logbook.
 import icons { Icon }
 
-import ./controls { Moves, TakeBack }
+import ./controls { Breaks, Moves }
 import ./game { Goal, years }
 import ./river { river_flow }
 import ./session
@@ -9,7 +9,7 @@ import ./session
 pub view Dashboard() {
   <Calendar/>
   <Moves/>
-  <TakeBack/>
+  <Breaks/>
   <Water/>
   <Goals/>
   <Logbook/>

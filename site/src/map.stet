@@ -42,7 +42,9 @@ fn follow_game(canvas: HTMLCanvasElement) {
   var drawn_ticks = -1, is_land_fresh = true, now = 0.0, watered_at = -water_interval
   var drawn_pulse = session.game.pulse, seen_jumps = session.jumps, stirs = fresh_stirs
   loop {
-    if session.jumps != seen_jumps { (seen_jumps, is_land_fresh, stirs) = (session.jumps, false, 0) }
+    if session.jumps != seen_jumps {
+      (seen_jumps, is_land_fresh, stirs) = (session.jumps, false, 0)
+    }
 
     // A move shows in the pulse, even if the game is paused before its next tick.
     has_moved = session.game.ticks != drawn_ticks or session.game.pulse != drawn_pulse
@@ -53,7 +55,10 @@ fn follow_game(canvas: HTMLCanvasElement) {
       }
 
       if stirs < fresh_stirs or now - watered_at >= water_interval {
-        scene.stir_water(session.game.delta, if stirs < fresh_stirs { 1.0 / F64(stirs + 1) } else { 0.12 })
+        scene.stir_water(
+          session.game.delta,
+          if stirs < fresh_stirs { 1.0 / F64(stirs + 1) } else { 0.12 },
+        )
         scene.update_water(session.game.delta)
         (watered_at, stirs) = (now, stirs + 1)
       }

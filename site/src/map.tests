@@ -238,6 +238,25 @@ test "the sea turns to land where the river has been, and starting over gives it
   expect is_sea(color(tab, bank))
 }
 
+test "the map shows the year that the slider is at, and then the present again" {
+  set_time_limit(180s)
+  tab = playing()
+  egret = coasts[0].islands[1]
+  bank = game_at(3000).delta.courses[0].points[100] + point(16.0, 0.0)
+  run_between(tab, 0, 3300)
+  tab.press("p")
+  for (year, is_reached, is_land) in [(39, false, true), (40, true, true), (5, false, false)] {
+    tab.type("Year", "{year}")
+    wait(500ms)
+    expect has_ring(tab, egret) == not is_reached and has_tick(tab, egret) == is_reached
+    expect is_sea(color(tab, bank)) == not is_land
+  }
+
+  tab.press_in("Year", "end")
+  wait(500ms)
+  expect has_tick(tab, egret) and not is_sea(color(tab, bank))
+}
+
 test "the land and the mud that came after a fork go when it's taken back" {
   set_time_limit(120s)
   tab = playing()

@@ -18,9 +18,20 @@ pub var played = History(coasts[0])
 var demonstration = @played.now.game
 var pilot = Pilot()
 
+// The year whose start is being looked at. It's none at the present.
+pub var earlier_year: Int? = none
+
 // What the map and the panel show.
-pub live game = if @screen == :menu { @demonstration } else { @played.now.game }
-pub live entries = @played.now.entries
+pub live game = match (@screen, @earlier_year) {
+  (:menu, _) => @demonstration
+  (_, some(year)) => @played.start_of(year).game
+  (_, none) => @played.now.game
+}
+
+pub live entries = match @earlier_year {
+  some(year) => @played.start_of(year).entries
+  none => @played.now.entries
+}
 
 // This counts the games, so that whatever draws one can tell when to start afresh.
 pub var round = 0
@@ -36,6 +47,7 @@ var map_wakes_at = 0.0
 const double_click_ms = 500.0
 
 fn open(next: Screen) {
+  @earlier_year = none
   @round += 1
   @screen = next
 }
@@ -66,9 +78,23 @@ pub fn pass() { make(:pass) }
 
 pub fn take_back() {
   if @played.last_fork() is none { return }
+  @earlier_year = none
   @played.take_back()
   @jumps += 1
   pause()
+}
+
+pub fn look_at(stop: Int) {
+  year: Int? = if stop < @played.present_stop() { stop } else { none }
+  if year == @earlier_year { return }
+  @earlier_year = year
+  @jumps += 1
+}
+
+pub fn play_from(year: Int) {
+  @earlier_year = none
+  @played.go_back_to_year(year)
+  @screen = :playing
 }
 
 // This goes by when the press was made, since a busy page may hear of it much later.
@@ -94,7 +120,9 @@ pub fn pause() {
 }
 
 pub fn resume() {
-  if @screen == :paused { @screen = :playing }
+  if @screen != :paused { return }
+  look_at(@played.present_stop())
+  @screen = :playing
 }
 
 task pause_when_left {

@@ -1,0 +1,32 @@
+// The slider that looks back through a game's years, and the button that plays on from one.
+import ./game { years }
+import ./session
+
+pub view Timeline() {
+  live present = session.played.present_stop()
+  live stop: Int = session.earlier_year else @present
+  live words = match session.earlier_year {
+    some(year) => "{year}"
+    none => if session.played.now.game.is_over() { "{years}" } else { "now" }
+  }
+
+  <div class="timeline">
+    <label for="year">"Year"</label>
+    <input
+      id="year"
+      type="range"
+      min="0"
+      max={@present}
+      value={@stop}
+      aria-valuetext={@words}
+      on.input={session.look_at(value)}
+    />
+    <b aria-hidden="true">{@words}</b>
+  </div>
+}
+
+pub view PlayFromYear() {
+  if session.earlier_year is some(year) {
+    <button on.click={session.play_from(year)}>"Play from year {year}"</button>
+  }
+}

@@ -1,0 +1,107 @@
+import test_tabs { BrowserTab, css, open_blank_tab, wait }
+
+import ./helpers { figures, fork_at, logbook, offered, played_to, run_between, run_for, water }
+
+with test_tabs
+
+fn paused_at(presses: [Int], ticks: Int) -> BrowserTab {
+  tab = played_to("Heron Bay", presses, ticks)
+  tab.press("p")
+  tab
+}
+
+test "looking back changes nothing, and playing from a year grows the same delta again" {
+  set_time_limit(3m)
+  tab = paused_at([], 3250)
+  expect tab.attribute("Year", "max") == "46" and tab.value("Year") == "46"
+  expect not tab.has_text(css(".pause-menu"), "Play from")
+  present = offered(tab)
+  tab.type("Year", "40")
+  expect figures(tab) == ["1 of 3", "100 units", "27 km²"]
+  tab.press_in("Year", "left")
+  expect figures(tab) == ["0 of 3", "100 units", "26 km²"] and tab.is_visible("Year 39 of 100")
+  expect logbook(tab) == ["Year 0 The river meets the sea."]
+
+  tab.click("Resume")
+  expect tab.is_visible("Year 45 of 100") and offered(tab) == present and present.size == 2
+  tab.press("p")
+  tab.type("Year", "39")
+  tab.click("Play from year 39")
+  run_for(tab, 2843 - 2808)
+  expect figures(tab)[0] == "0 of 3"
+  run_between(tab, 2843 - 2808, 2844 - 2808)
+  expect logbook(tab) == ["Year 39 The delta reached Egret."]
+}
+
+test "a year is shown as it was before a fork on its first tick, which playing from it drops" {
+  tab = paused_at([72], 200)
+  tab.press_in("Year", "left")
+  expect tab.is_visible("Year 2 of 100") and water(tab) == ["47", "53"]
+  tab.press("left")
+  expect tab.is_visible("Year 1 of 100") and water(tab) == ["100"]
+  tab.click("Play from year 1")
+  run_for(tab, 100)
+  expect water(tab) == ["100"] and tab.is_disabled("Take back") and tab.is_focused("Fork")
+}
+
+test "with the focus on the slider, P and Z go by the present" {
+  tab = paused_at([75, 150], 300)
+  tab.press_in("Year", "home")
+  tab.press("right")
+  expect tab.is_visible("Year 1 of 100") and water(tab) == ["100"]
+  tab.press("p")
+  expect tab.is_visible("Year 4 of 100") and water(tab) == ["25", "25", "50"]
+
+  tab.press("p")
+  tab.press_in("Year", "home")
+  tab.press("z")
+  expect water(tab) == ["50", "50"] and tab.value("Year") == "2"
+  expect tab.texts(css(".timeline b")) == ["now"]
+}
+
+test "the mouse drags the slider, and the pause menu is clear of the map" {
+  tab = paused_at([75], 300)
+  slider = tab.bounding_box("Year")
+  for part in [css(".pause-menu"), css(".breaks h2")] {
+    expect not tab.bounding_box(part).overlaps(tab.bounding_box(css(".map")))
+  }
+
+  tab.point_at("Year", slider.width - 8.0, 16.0)
+  tab.pointer_down()
+  tab.point_at("Year", slider.width * 0.4, 16.0)
+  expect tab.is_visible("Year 2 of 100")
+  tab.point_at("Year", 2.0, 16.0)
+  tab.pointer_up()
+  expect tab.is_visible("Year 0 of 100") and water(tab) == ["100"]
+}
+
+test "on a phone the slider is in view with the whole map, and a finger drags it without scrolling" {
+  set_time_limit(2m)
+  (width, height) = each((390, 664), (740, 360))
+  tab = open_blank_tab()
+  tab.add_touch_screen()
+  tab.resize(width, height)
+  tab.visit("/")
+  tab.set_frame_rate(4)
+  tab.tap("Play Heron Bay")
+  fork_at(tab, [75], 300)
+  tab.tap("Pause")
+  for part in [css(".map"), "Year", "Resume"] {
+    box = tab.bounding_box(part)
+    expect box.y >= 0.0 and box.y + box.height <= F64(height) + 1.0
+  }
+
+  // It sets out upward, as a scroll would.
+  slider = tab.bounding_box("Year")
+  tab.finger_down("Year", slider.width - 8.0, 16.0)
+  wait(250ms)
+  tab.finger_move("Year", slider.width - 20.0, -80.0)
+  expect tab.bounding_box("Year") == slider
+  tab.finger_up()
+
+  tab.finger_down("Year", slider.width - 8.0, 16.0)
+  tab.finger_move("Year", 2.0, -60.0)
+  tab.finger_up()
+  expect tab.bounding_box("Year") == slider and tab.is_visible("Year 0 of 100")
+  expect not tab.overflows_horizontally(css("html"))
+}
