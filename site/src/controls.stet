@@ -25,7 +25,7 @@ pub view Moves() {
       class.risky={@is_risky}
       aria-label="Fork"
       autofocus={session.screen == :playing}
-      on.pointerdown={if event.button == 0 { session.fork() }}
+      on.pointerdown={if event.button == 0 { session.press_fork_button(event) }}
       on.click={if event.click_count == 0 { session.fork() }}
     >
       <span class="sweep" style.width="{@swept}%"></span>
@@ -96,12 +96,12 @@ pub view Toolbar(on.help) {
 
 view PauseMenu() {
   fn resume(click: PointerEvent) {
-    session.ignore_map_after(click)
+    session.lull_after(click, covers_fork_button: false)
     session.resume()
   }
 
   fn start_over(click: PointerEvent) {
-    session.ignore_map_after(click)
+    session.lull_after(click, covers_fork_button: false)
     session.begin(session.game.coast())
   }
 

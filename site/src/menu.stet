@@ -33,7 +33,7 @@ pub view Menu() {
       "the small streams silt up."
     </p>
   </hgroup>
-  <button class="primary begin" autofocus on.click={session.begin(session.game.coast())}>
+  <button class="primary begin" autofocus on.click={session.lull_after(event); session.begin(session.game.coast())}>
     <Icon name={icons.play}/>"Play {@chosen}"
   </button>
   <ul class="coasts" aria-label="Coasts">

@@ -6,7 +6,7 @@ import widgets/toasts
 
 import ./caption
 import ./chart
-import ./coast { coasts }
+import ./coast { Coast, coasts }
 import ./dashboard { Goals }
 import ./palette { Bands }
 import ./scene { Scene }
@@ -79,6 +79,11 @@ pub view Results() {
   live coast = session.game.coast()
   live next = coasts.find(@coast).map(index => coasts[(index + 1) % coasts.size]) else coasts[0]
 
+  fn begin(click: PointerEvent, chosen: Coast) {
+    session.lull_after(click)
+    session.begin(chosen)
+  }
+
   // The heading takes the focus, so that a last press of Space can't start another game.
   <hgroup>
     <h2 tabindex="-1" autofocus on.keydown.space.prevent={}>{verdict(session.game.stars())}</h2>
@@ -99,8 +104,8 @@ pub view Results() {
     </button>
   </div>
   <div class="onward">
-    <button class="primary" on.click={session.begin(@next)}>"Next: {@next.name}"</button>
-    <button on.click={session.begin(@coast)}>"Play again"</button>
+    <button class="primary" on.click={begin(event, @next)}>"Next: {@next.name}"</button>
+    <button on.click={begin(event, @coast)}>"Play again"</button>
     <button on.click={session.show_menu(@coast)}>"Choose a coast"</button>
   </div>
 }

@@ -1,6 +1,7 @@
 // The page's state: which screen is showing, the game on it, and the clock that drives that.
 import storage
 
+import ./chart
 import ./chimes
 import ./coast { Coast, coasts }
 import ./game { Game, ticks_per_second }
@@ -42,9 +43,13 @@ pub var jumps = 0
 // Whether the game that has just ended was the player's best on its coast.
 pub var is_new_best = false
 
-// The map ignores presses before this time, in the milliseconds of an event's `time_stamp`.
-var map_wakes_at = 0.0
+// The half second after a click on a `spot` of the window, in which a press doesn't fork. It ends
+// at a time in the milliseconds of an event's `time_stamp`.
+data Lull { ends_at: F64, spot: chart.Point, covers_fork_button: Bool }
+
+var lull: Lull? = none
 const double_click_ms = 500.0
+const double_click_pixels = 40.0
 
 fn open(next: Screen) {
   @earlier_year = none
@@ -97,16 +102,29 @@ pub fn play_from(year: Int) {
   @screen = :playing
 }
 
-// This goes by when the press was made, since a busy page may hear of it much later.
+// These go by when the press was made, since a busy page may hear of it much later.
 pub fn press_map(press: PointerEvent) {
-  if press.time_stamp >= @map_wakes_at { fork() }
+  if @lull is some(lull) and press.time_stamp < lull.ends_at { return }
+  fork()
 }
 
-// A button that lies over the map goes at its first click, so a second would land on the map. A
-// click with no count is a keyboard's.
-pub fn ignore_map_after(click: PointerEvent) {
-  if click.click_count > 0 { @map_wakes_at = click.time_stamp + double_click_ms }
+// Scrolling can bring the Fork button to where any button was, so that spot is always covered.
+pub fn press_fork_button(press: PointerEvent) {
+  if @lull is some(lull) and press.time_stamp < lull.ends_at {
+    if lull.covers_fork_button or chart.distance(spot_of(press), lull.spot) < double_click_pixels { return }
+  }
+
+  fork()
 }
+
+// A button that starts the clock goes at its first click, so a second could land on something that
+// forks. A click with no count is a keyboard's.
+pub fn lull_after(click: PointerEvent, covers_fork_button: Bool = true) {
+  if click.click_count == 0 { return }
+  @lull = Lull { ends_at: click.time_stamp + double_click_ms, spot: spot_of(click), covers_fork_button }
+}
+
+fn spot_of(event: PointerEvent) -> chart.Point { chart.point(event.client_x, event.client_y) }
 
 fn ring_from(first_entry: Int) {
   if not @saved.value.has_sound { return }
@@ -116,7 +134,7 @@ fn ring_from(first_entry: Int) {
 pub fn pause() {
   if @screen != :playing { return }
   @screen = :paused
-  @map_wakes_at = 0.0
+  @lull = none
 }
 
 pub fn resume() {
