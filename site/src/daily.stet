@@ -3,7 +3,7 @@ import random
 import time
 
 import ./chart
-import ./coast { Coast, Island }
+import ./coast { Coast, Island, coasts }
 
 const island_names: List<Text> = [
   "Alder", "Bittern", "Cockle", "Dunlin", "Eider", "Fathom", "Godwit", "Heather", "Ibis", "Juniper",
@@ -35,6 +35,19 @@ pub fn coast_of(day: time.Date) -> Coast {
     current: chance.float() - 0.5,
   }
 }
+
+// One of the five coasts, or any day's.
+pub fn coast_named(name: Str) -> Coast? {
+  if coasts.first_where(coast => coast.name == name) is some(coast) { return coast }
+  coast_of(try time.Date.parse(try name.strip_prefix("Uncharted ")))
+}
+
+test "a day's coast is found again by its name" (day: time.Date) {
+  expect coast_named(coast_of(day).name) == coast_of(day)
+}
+
+expect coast_named("Longshore") == coasts[2]
+expect coast_named("Atlantis") is none and coast_named("Uncharted 2027-02-30") is none
 
 test "a day's islands are on the map, apart from each other and clear of the shore" (
   day: time.Date,

@@ -47,3 +47,18 @@ pub fn played_to(coast: Str, presses: [Int], until: Int) -> BrowserTab {
 
 // Lets this many ticks pass in a game whose clock has just been started.
 pub fn run_for(tab: BrowserTab, ticks: Int) { run_between(tab, 0, ticks) }
+
+// What the page saves of a game that has only forks.
+pub fn forks_json(presses: [Int]) -> Text {
+  "[{presses.map(tick => "[{tick},\"fork\"]").join(",")}]"
+}
+
+pub fn unfinished_json(coast: Str, presses: [Int], ticks: Int) -> Text {
+  "\{\"coast\":\"{coast}\",\"moves\":{forks_json(presses)},\"ticks\":{ticks}}"
+}
+
+// Clicks a button that opens a game, and waits while that grows again.
+pub fn reopen(tab: BrowserTab, button: Str) {
+  tab.click(button)
+  wait(250ms)
+}

@@ -1,10 +1,13 @@
 // A game with its past: the moves that were made, and how it stood as each year began.
+import json { Json }
+
 import ./coast { Coast }
-import ./game { Game, News, ticks_per_year }
+import ./game { Game, News, last_tick, ticks_per_year }
 import ./logbook { Entry }
 import ./pulse { travel_ticks }
 
 pub type Move = fork | pass
+Move is Json
 
 // Each move is under the tick that it was made at. It sends the pulse away, so a tick has just one.
 pub type Moves = Map<Int, Move>
@@ -58,6 +61,17 @@ pub fn History.make(edit self, move: Move) {
   if not @now.allows(move) { return }
   @moves[@ticks()] = move
   @now = moved(@now, move)
+}
+
+// Plays on to a tick, with each of these moves as its time comes, if it can be made then.
+pub fn History.follow(edit self, moves: Moves, until: Int) {
+  require until <= last_tick
+
+  loop {
+    if moves.get(@ticks()) is some(move) { @make(move) }
+    if @ticks() >= until { return }
+    @tick()
+  }
 }
 
 // The timeline's stops are numbered by their years, and the present comes after the last of those.

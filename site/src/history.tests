@@ -1,7 +1,6 @@
 import random
 
 import ./coast { coasts }
-import ./game { last_tick }
 
 const heron_bay = coasts[0]
 const ochre_gulf = coasts[3]
@@ -115,6 +114,16 @@ test "an island that's reached again after going back is logged once" {
     == [(2844, "The delta reached Egret.")]
 }
 
+test "a game that's grown again from its moves has waited just as long for its ships" {
+  moves = forked_at(ochre_gulf, [75, 150, 234, 1495], 1700).moves
+  var history = History(ochre_gulf)
+  for until in [0, 75, 75, 1000, 1700] { history.follow(moves, until) }
+  expect history.moves == moves and history.ticks() == 1700
+  expect flows(history.now) == [25, 25, 2, 28, 20] and history.now.game.shipping.months_waited == 34
+  run_to(edit history, last_tick)
+  expect flows(history.now) == [25, 25, 30, 20] and history.now.game.shipping.months_waited == 61
+}
+
 // The slow model keeps only the presses that did something, and plays them all from the start. It
 // finds when the pulse set out by watching it.
 data Press { tick: Int, is_fork: Bool }
@@ -180,4 +189,9 @@ test "however a game goes back, it's what its remaining moves grow from the star
     check(history.now, play_plainly(fresh, presses, now))
     expect history.moves.keys() == presses.map(press => press.tick)
   }
+
+  var regrown = History(coast)
+  regrown.follow(history.moves, now)
+  check(regrown.now, play_plainly(fresh, presses, now))
+  expect regrown.moves == history.moves
 }

@@ -40,7 +40,8 @@ fn follow_game(canvas: HTMLCanvasElement) {
   _ = scene.update_land(session.game.delta, ground.tile_count)
 
   var drawn_ticks = -1, is_land_fresh = true, now = 0.0, watered_at = -water_interval
-  var drawn_pulse = session.game.pulse, seen_jumps = session.jumps, stirs = fresh_stirs
+  var drawn_pulse = session.game.pulse, seen_jumps = session.jumps
+  var stirs = if session.game.ticks == 0 { fresh_stirs } else { 0 }
   loop {
     if session.jumps != seen_jumps {
       (seen_jumps, is_land_fresh, stirs) = (session.jumps, false, 0)

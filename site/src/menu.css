@@ -1,7 +1,8 @@
 h1 { font-size: 2.15rem; line-height: 1.1 }
 hgroup p { margin: 0.7rem 0 0; color: var(--dim); font-size: 0.98rem }
 
-.begin { flex: none; height: 3.1rem; border-radius: 0.6rem; font-size: 1.05rem }
+.begin { display: grid; gap: 0.5rem }
+.begin button { min-height: 3.1rem; height: auto; border-radius: 0.6rem; font-size: 1.05rem; white-space: normal }
 
 .coasts { display: grid; flex: 1; align-content: start; gap: 0.15rem; margin: 0; padding: 0; list-style: none }
 .coasts li { margin: 0; border-radius: 0.6rem }

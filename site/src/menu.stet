@@ -4,12 +4,18 @@ import time
 
 import ./coast { Coast, coasts }
 import ./daily
+import ./game { ticks_per_year }
 import ./session
 
 pub view Menu() {
   var today = time.date(Clock.now())
   live offered = coasts + [daily.coast_of(@today)]
   live chosen = session.game.coast().name
+  live kept_coast = if session.unfinished.value is some(kept) {
+    daily.coast_named(kept.coast)
+  } else {
+    none
+  }
 
   // An earlier day's coast stays on the list for as long as it's the chosen one.
   live choices = if @offered.any(coast => coast.name == @chosen) {
@@ -33,9 +39,23 @@ pub view Menu() {
       "the small streams silt up."
     </p>
   </hgroup>
-  <button class="primary begin" autofocus on.click={session.lull_after(event); session.begin(session.game.coast())}>
-    <Icon name={icons.play}/>"Play {@chosen}"
-  </button>
+  <div class="begin">
+    if session.unfinished.value is some(kept) and @kept_coast is some(coast) {
+      <button class="primary" autofocus on.click={await session.continue_game(coast, kept)}>
+        <Icon name={icons.history}/>"Continue {coast.name}, year {kept.ticks / ticks_per_year}"
+      </button>
+    }
+    <button
+      class.primary={@kept_coast is none}
+      autofocus={@kept_coast is none}
+      on.click={
+        session.lull_after(event)
+        session.begin(session.game.coast())
+      }
+    >
+      <Icon name={icons.play}/>"Play {@chosen}"
+    </button>
+  </div>
   <ul class="coasts" aria-label="Coasts">
     for coast in @choices key coast.name {
       <CoastRow coast={coast} is_chosen={coast.name == @chosen}/>

@@ -64,7 +64,7 @@ test "reading the rules pauses the game, from where it can be started over or le
   expect tab.is_visible(css(".hint"))
   tab.click("Pause")
   tab.click("Choose a coast")
-  expect tab.is_focused("Play Heron Bay")
+  expect tab.is_focused("Continue Heron Bay, year 0")
 }
 
 test "two tabs share their settings, and neither undoes the other's" {

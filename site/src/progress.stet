@@ -1,5 +1,9 @@
-// What the page remembers between visits: the best result on each coast, and the settings.
+// What the page remembers between visits: the best result on each coast, the settings, and a game
+// to continue.
 import json { Json }
+
+import ./game { last_tick }
+import ./history { Moves }
 
 pub table Pace | title: Str | speed: F64 {
   gentle       | "Gentle"   | 0.6
@@ -11,6 +15,10 @@ pub type Stars = Int where 0 <= it <= 3
 pub data Score { stars: Stars, square_km: Int }
 pub data Progress { bests: Map<Text, Score> = Map(), pace: Pace = :steady, has_sound: Bool = true }
 
+// This is saved apart from the Progress, so that damage to it can't cost a best or a setting.
+pub data Unfinished { coast: Text, moves: Moves, ticks: Int } where 0 <= ticks < last_tick
+
+pub Unfinished is Json
 Pace is Json
 Score is Json
 pub Progress is Json

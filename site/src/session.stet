@@ -1,18 +1,20 @@
 // The page's state: which screen is showing, the game on it, and the clock that drives that.
 import storage
+import widgets/toasts
 
 import ./chart
 import ./chimes
 import ./coast { Coast, coasts }
-import ./game { Game, ticks_per_second }
-import ./history { History, Move }
+import ./game { Game, ticks_per_second, ticks_per_year }
+import ./history { History, Move, Moves }
 import ./pilot { Pilot }
-import ./progress { Pace, Progress, Score }
+import ./progress { Pace, Progress, Score, Unfinished }
 
 pub type Screen = menu | playing | paused | portrait
 
 pub var screen = Screen.menu
 pub live saved = storage.slot("progress", Progress {})
+pub live unfinished = storage.slot<Unfinished?>("unfinished", none)
 
 // The player's game, and the pilot's, which is played behind the menu.
 pub var played = History(coasts[0])
@@ -66,6 +68,44 @@ pub fn show_menu(coast: Coast) {
 pub fn begin(coast: Coast) {
   @played = History(coast)
   open(:playing)
+  keep()
+}
+
+fn keep() {
+  if @played.now.game.is_over() { return }
+  @unfinished.set(Unfinished {
+    coast: @played.now.game.coast().name,
+    moves: @played.moves,
+    ticks: @played.ticks(),
+  })
+}
+
+// A whole game takes a second or so to grow, so the page gets a turn after each few years. It's
+// none if one of the moves can't be made.
+fn replay(coast: Coast, moves: Moves, ticks: Int) -> History? {
+  var regrown = History(coast)
+  loop {
+    regrown.follow(moves, min(regrown.ticks() + 5 * ticks_per_year, ticks))
+    if regrown.ticks() == ticks { break }
+    await sleep(1ms)
+  }
+
+  if regrown.moves == moves { regrown } else { none }
+}
+
+pub fn continue_game(coast: Coast, kept: Unfinished) {
+  asked_in = @round
+  found = await replay(coast, kept.moves, kept.ticks)
+
+  // The player may have chosen something else meanwhile.
+  if @round != asked_in { return }
+  @played = found else {
+    @unfinished.set(none)
+    toasts.show("That game was damaged, and can't be continued.", kind: :error)
+    return
+  }
+
+  open(:paused)
 }
 
 pub fn set_pace(pace: Pace) { @saved.change(it => it.pace = pace) }
@@ -76,6 +116,7 @@ fn make(move: Move) {
   heard = @played.now.entries.size
   @played.make(move)
   ring_from(heard)
+  keep()
 }
 
 pub fn fork() { make(:fork) }
@@ -87,6 +128,7 @@ pub fn take_back() {
   @played.take_back()
   @jumps += 1
   pause()
+  keep()
 }
 
 pub fn look_at(stop: Int) {
@@ -100,6 +142,7 @@ pub fn play_from(year: Int) {
   @earlier_year = none
   @played.go_back_to_year(year)
   @screen = :playing
+  keep()
 }
 
 // These go by when the press was made, since a busy page may hear of it much later.
@@ -111,7 +154,9 @@ pub fn press_map(press: PointerEvent) {
 // Scrolling can bring the Fork button to where any button was, so that spot is always covered.
 pub fn press_fork_button(press: PointerEvent) {
   if @lull is some(lull) and press.time_stamp < lull.ends_at {
-    if lull.covers_fork_button or chart.distance(spot_of(press), lull.spot) < double_click_pixels { return }
+    if lull.covers_fork_button or chart.distance(spot_of(press), lull.spot) < double_click_pixels {
+      return
+    }
   }
 
   fork()
@@ -121,7 +166,11 @@ pub fn press_fork_button(press: PointerEvent) {
 // forks. A click with no count is a keyboard's.
 pub fn lull_after(click: PointerEvent, covers_fork_button: Bool = true) {
   if click.click_count == 0 { return }
-  @lull = Lull { ends_at: click.time_stamp + double_click_ms, spot: spot_of(click), covers_fork_button }
+  @lull = Lull {
+    ends_at: click.time_stamp + double_click_ms,
+    spot: spot_of(click),
+    covers_fork_button,
+  }
 }
 
 fn spot_of(event: PointerEvent) -> chart.Point { chart.point(event.client_x, event.client_y) }
@@ -135,12 +184,16 @@ pub fn pause() {
   if @screen != :playing { return }
   @screen = :paused
   @lull = none
+  keep()
 }
 
 pub fn resume() {
   if @screen != :paused { return }
   look_at(@played.present_stop())
   @screen = :playing
+
+  // Another tab's game may have taken this one's place.
+  keep()
 }
 
 task pause_when_left {
@@ -175,6 +228,7 @@ fn finish() {
   name = @game.coast().name
   score = Score { stars: @game.stars(), square_km: @game.square_km() }
   @is_new_best = @saved.change(it => it.record(name, score))
+  @unfinished.set(none)
   @screen = :portrait
 }
 
@@ -194,4 +248,5 @@ fn tick() {
   heard = @played.now.entries.size
   @played.tick()
   ring_from(heard)
+  if @played.ticks() % ticks_per_year == 0 { keep() }
 }

@@ -1,6 +1,8 @@
-import test_tabs { css, wait }
+import test_tabs { BrowserTab, css, open_blank_tab, open_tab, wait }
 
-import ./helpers { figures, logbook, offered, played_to, run_between, run_for, water }
+import ./helpers {
+  figures, logbook, offered, played_to, reopen, run_between, run_for, unfinished_json, water,
+}
 
 with test_tabs
 
@@ -65,4 +67,150 @@ test "taking back the fork that lost the port gives back the port, and takes bac
   expect tab.texts(css(".goal-port small")) == ["Ships need one mouth of 30 units."]
   expect logbook(tab)
     == ["Year 2 50 units forked into 25 and 25.", "Year 1 100 units forked into 50 and 50."]
+}
+
+fn kept(tab: BrowserTab) -> Text? { tab.stored(:local, "unfinished") }
+fn offers(tab: BrowserTab) -> List<Text> { tab.texts(css(".begin button")) }
+
+fn reloaded(tab: BrowserTab) {
+  tab.reload()
+  tab.set_frame_rate(4)
+}
+
+const gulf_forks = [75, 150, 234, 1495]
+
+test "a paused game is continued after a reload from just its tick, and finishing it clears it" {
+  set_time_limit(5m)
+  tab = played_to("Ochre Gulf", gulf_forks, 1700)
+  tab.press("p")
+  (log, goals) = (logbook(tab), tab.texts(css(".goals li")))
+  reloaded(tab)
+  expect kept(tab) == unfinished_json("Ochre Gulf", gulf_forks, 1700)
+  expect offers(tab) == ["Continue Ochre Gulf, year 23", "Play Heron Bay"]
+  reopen(tab, "Continue Ochre Gulf, year 23")
+  expect tab.is_visible("Paused") and water(tab) == ["25", "25", "2", "28", "20"]
+  expect logbook(tab) == log and tab.texts(css(".goals li")) == goals
+  tab.type("Year", "2")
+  expect water(tab) == ["50", "50"]
+
+  tab.click("Brisk")
+  tab.click("Resume")
+  wait(46s)
+  expect figures(tab) == ["3 of 5", "30 units", "90 km²"]
+  tab.click("Choose a coast")
+  expect offers(tab) == ["Play Ochre Gulf"] and tab.is_focused("Play Ochre Gulf")
+}
+
+// A page that's killed has no chance to pause, so this reads what's saved before the reload.
+test "a running game is saved at each move and each new year" {
+  set_time_limit(3m)
+  tab = played_to("Ochre Gulf", gulf_forks[..3], 1494)
+  expect kept(tab) == unfinished_json("Ochre Gulf", gulf_forks[..3], 1440)
+  run_between(tab, 1494, 1495)
+  tab.press("space")
+  run_between(tab, 1495, 1500)
+  expect kept(tab) == unfinished_json("Ochre Gulf", gulf_forks, 1495)
+  reloaded(tab)
+  reopen(tab, "Continue Ochre Gulf, year 20")
+  expect water(tab) == ["25", "25", "2", "28", "20"]
+}
+
+test "what's saved follows a pass, a take back, playing from a year and starting over" {
+  tab = played_to("Heron Bay", [75, 150], 200)
+  tab.press("right")
+  expect kept(tab)
+    == `{"coast":"Heron Bay","moves":[[75,"fork"],[150,"fork"],[200,"pass"]],"ticks":200}`
+  tab.press("p")
+  tab.press("z")
+  tab.type("Year", "0")
+  expect kept(tab) == unfinished_json("Heron Bay", [75], 75)
+  tab.type("Year", "1")
+  tab.click("Play from year 1")
+  expect kept(tab) == unfinished_json("Heron Bay", [], 72)
+  tab.press("p")
+  tab.click("Start over")
+  expect kept(tab) == unfinished_json("Heron Bay", [], 0)
+}
+
+test "choosing a coast keeps the game, with its history, until another is started" {
+  tab = played_to("Heron Bay", [75, 150], 200)
+  tab.press("p")
+  tab.type("Year", "0")
+  tab.click("Choose a coast")
+  tab.click("Longshore")
+  wait(1s)
+  reopen(tab, "Continue Heron Bay, year 2")
+  expect water(tab) == ["25", "25", "50"]
+  tab.press("z")
+  expect water(tab) == ["50", "50"]
+
+  tab.click("Choose a coast")
+  tab.click("Longshore")
+  tab.click("Play Longshore")
+  reloaded(tab)
+  expect offers(tab) == ["Continue Longshore, year 0", "Play Heron Bay"]
+}
+
+const progress_json =
+  `{"bests":{"Longshore":{"stars":2,"square_km":97}},"pace":"gentle","has_sound":false}`
+
+fn with_kept(text: Str) -> BrowserTab {
+  tab = open_blank_tab()
+  tab.store(:local, "progress", progress_json)
+  tab.store(:local, "unfinished", text)
+  tab.visit("/")
+  tab.set_frame_rate(4)
+  tab
+}
+
+test "a day's coast can be continued after its day" {
+  tab = with_kept(unfinished_json("Uncharted 2027-01-09", [75], 750))
+  reopen(tab, "Continue Uncharted 2027-01-09, year 10")
+  expect water(tab) == ["50", "50"] and figures(tab)[2] == "8 km²"
+  expect tab.texts(css(".island")) == ["Limpet", "Plover", "Juniper", "Bittern", "Merlin"]
+}
+
+test "a kept game that can't be read or replayed is dropped, and costs no best or setting" {
+  set_time_limit(3m)
+  day = "Uncharted 2027-01-09"
+  (text, is_offered) = each(
+    (unfinished_json(day, [75], 750).first_bytes(45).text(), false),
+    (unfinished_json("Atlantis", [75], 750), false),
+    (unfinished_json(day, [75], 7200), false),
+    (unfinished_json(day, [10], 750), true),
+    (unfinished_json(day, [75, 751], 750), true),
+  )
+
+  tab = with_kept(text)
+  if is_offered {
+    reopen(tab, "Continue {day}, year 10")
+    expect tab.is_visible("That game was damaged, and can't be continued.")
+  }
+
+  expect offers(tab) == ["Play Heron Bay"] and tab.stored(:local, "progress") == progress_json
+  expect tab.texts(css(".best")) == ["97 km²"] and tab.attribute("Gentle", "aria-pressed") == "true"
+}
+
+test "a game that's started while the kept one is still growing isn't replaced by it" {
+  tab = with_kept(unfinished_json("Ochre Gulf", gulf_forks, 3000))
+  tab.click("Continue Ochre Gulf, year 41")
+  tab.click("Play Heron Bay")
+  wait(500ms)
+  expect tab.texts(css(".calendar")) == ["Heron Bay Year 0 of 100"] and not tab.is_visible("Paused")
+}
+
+test "of two tabs' games, the one that was last played is kept" {
+  first = played_to("Heron Bay", [75], 100)
+  first.press("p")
+  second = open_tab("/")
+  second.set_frame_rate(4)
+  expect offers(second)[0] == "Continue Heron Bay, year 1"
+  second.click("Longshore")
+  second.click("Play Longshore")
+  second.press("p")
+  second.click("Choose a coast")
+  expect offers(second)[0] == "Continue Longshore, year 0"
+  first.click("Resume")
+  wait(250ms)
+  expect offers(second)[0] == "Continue Heron Bay, year 1"
 }
