@@ -96,7 +96,7 @@ fn port_report() -> Text {
 }
 
 // The whole river as one bar, which is divided among its mouths from left to right.
-view Water() {
+pub view Water() {
   live mouths = session.game.mouths().map(mouth => (mouth.reach, mouth.flow))
 
   <section class="water">
@@ -115,7 +115,7 @@ view Water() {
   </section>
 }
 
-view Logbook() {
+pub view Logbook() {
   <ol class="logbook" role="log" aria-label="Logbook">
     if session.entries.is_empty() {
       <li><small>"Year 0"</small> " " <span>"The river meets the sea."</span></li>

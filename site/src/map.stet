@@ -78,7 +78,7 @@ fn draw(canvas: HTMLCanvasElement, pen: CanvasRenderingContext2D, scene: Scene) 
   scene.draw(pen, session.game.delta)
   ink = Ink { pen, pixel: chart.width / F64(max(canvas.client_width, 240)) }
   marks.draw_islands(ink, session.game)
-  if session.screen == :menu or session.game.is_over() { return }
+  if session.screen == :menu or session.watch.running or session.game.is_over() { return }
   marks.draw_ripples(ink, session.game, session.entries)
   marks.draw_play(ink, session.game)
 }

@@ -1,6 +1,7 @@
 /* The portrait is scanned in from the top, over the live map. */
 .portrait { position: absolute; inset: 0; clip-path: inset(0 0 100% 0) }
 .developed { clip-path: inset(0); transition: clip-path 1.6s ease-in-out }
+.away { visibility: hidden }
 canvas { display: block; width: 100%; height: auto }
 
 @media (prefers-reduced-motion: reduce) {
@@ -21,6 +22,8 @@ canvas { display: block; width: 100%; height: auto }
 
 h2 { font-size: 2.15rem; line-height: 1.1; outline: none }
 hgroup p { margin: 0.6rem 0 0; color: var(--dim) }
+
+.past { display: grid; grid-template-columns: 1fr 1fr; gap: 0.5rem }
 
 .picture, .onward { display: grid; gap: 0.5rem; padding-top: 1.1rem; border-top: 1px solid var(--line) }
 .picture .segmented { display: flex; width: auto }

@@ -7,10 +7,11 @@ import widgets/toasts
 import ./caption
 import ./chart
 import ./coast { Coast, coasts }
-import ./dashboard { Goals }
+import ./dashboard { Goals, Logbook, Water }
 import ./palette { Bands }
 import ./scene { Scene }
 import ./session
+import ./timeline { PlayFromYear, Timeline }
 
 const detail = 2
 const tiles_per_frame = 24
@@ -19,28 +20,31 @@ const water_passes = 24
 var bands = Bands.natural
 var is_developed = false
 
+// This is always year 100, wherever the timeline is.
+live finished = session.played.now.game
+
 // This takes a second or so, which it spreads over frames to keep the page responsive.
 fn develop(canvas: HTMLCanvasElement) {
   @is_developed = false
   pen = canvas.get_context("2d") else return
   var scene = Scene(@bands.colors(), detail, 1.25)
-  while not scene.update_land(session.game.delta, tiles_per_frame) { _ = await Window.next_frame() }
+  while not scene.update_land(@finished.delta, tiles_per_frame) { _ = await Window.next_frame() }
   for pass in 1..=water_passes {
-    scene.stir_water(session.game.delta, 1.0 / F64(pass))
+    scene.stir_water(@finished.delta, 1.0 / F64(pass))
     if pass % 8 == 0 { _ = await Window.next_frame() }
   }
 
-  scene.update_water(session.game.delta)
+  scene.update_water(@finished.delta)
   pen.scale(detail, detail)
-  scene.draw(pen, session.game.delta)
-  caption.draw(pen, session.game, @bands.title)
+  scene.draw(pen, @finished.delta)
+  caption.draw(pen, @finished, @bands.title)
   @is_developed = true
 }
 
 action save() {
   skip if running
 
-  name = "{session.game.coast().name.lower_ascii().replace(" ", "-")}-delta.png"
+  name = "{@finished.coast().name.lower_ascii().replace(" ", "-")}-delta.png"
   canvas = document.element("canvas#portrait")
   if await canvas.blob("image/png") is some(picture) {
     Files.download(File([picture], name, type: "image/png"))
@@ -50,7 +54,13 @@ action save() {
 }
 
 pub view Portrait() {
-  <div class="portrait" class.developed={@is_developed}>
+  live is_present = session.earlier_year is none
+
+  <div
+    class="portrait"
+    class.developed={@is_developed and @is_present}
+    class.away={not @is_present}
+  >
     <Zoomable label="Portrait of the delta" most={4.0}>
       <canvas
         key={@bands}
@@ -58,12 +68,12 @@ pub view Portrait() {
         width={chart.width * F64(detail)}
         height={chart.height * F64(detail)}
         role="img"
-        aria-label={caption.summary(session.game)}
+        aria-label={caption.summary(@finished)}
         on.mount={await develop(element)}
       ></canvas>
     </Zoomable>
   </div>
-  if not @is_developed {
+  if @is_present and not @is_developed {
     <p class="passing" role="status">"A satellite is passing over…"</p>
   }
 }
@@ -76,7 +86,7 @@ table verdict(stars: Int) -> Str {
 }
 
 pub view Results() {
-  live coast = session.game.coast()
+  live coast = @finished.coast()
   live next = coasts.find(@coast).map(index => coasts[(index + 1) % coasts.size]) else coasts[0]
 
   fn begin(click: PointerEvent, chosen: Coast) {
@@ -86,13 +96,20 @@ pub view Results() {
 
   // The heading takes the focus, so that a last press of Space can't start another game.
   <hgroup>
-    <h2 tabindex="-1" autofocus on.keydown.space.prevent={}>{verdict(session.game.stars())}</h2>
+    <h2 tabindex="-1" autofocus on.keydown.space.prevent={}>{verdict(@finished.stars())}</h2>
     <p>
-      "{session.game.stars()} of 3 stars, with {session.game.most_mouths.with_noun("mouth", "mouths")} at its height."
+      "{@finished.stars()} of 3 stars, with {@finished.most_mouths.with_noun("mouth", "mouths")} at its height."
       if session.is_new_best { " It's your best on {@coast.name}." }
     </p>
   </hgroup>
+  <div class="past">
+    <Timeline/>
+    <button on.click={session.watch()}><Icon name={icons.play}/>"Watch it grow"</button>
+    <PlayFromYear/>
+  </div>
+  if session.earlier_year is not none { <Water/> }
   <Goals/>
+  if session.earlier_year is not none { <Logbook/> }
   <div class="picture">
     <div class="segmented" role="group" aria-label="Colors">
       for choice in Bands.all {

@@ -1,6 +1,7 @@
-import test_tabs { BrowserTab, TestColor, becomes_true, css, open_tab, role, wait }
+import test_tabs { BrowserTab, TestColor, becomes_true, css, open_blank_tab, open_tab, role, wait }
 
 import ./game { Game }
+import ./helpers { figures, logbook, reopen, run_for, unfinished_json, water }
 
 with test_tabs
 
@@ -109,4 +110,83 @@ test "a worse game doesn't replace the best, even one that another tab has just 
   tab.click("Choose a coast")
   wait(1s)
   expect tab.texts(css(".best")) == ["111 km²"]
+}
+
+// Continues a game from its last few ticks, and lets it end.
+fn finish(tab: BrowserTab, coast: Str, presses: [Int]) {
+  tab.store(:local, "unfinished", unfinished_json(coast, presses, 7190))
+  tab.visit("/")
+  tab.set_frame_rate(4)
+  reopen(tab, "Continue {coast}, year 99")
+  tab.click("Resume")
+  wait(250ms)
+}
+
+// It ends with 2 stars and 87 km².
+fn heron_bay_results() -> BrowserTab {
+  tab = open_blank_tab()
+  finish(tab, "Heron Bay", [75, 150])
+  tab
+}
+
+fn saved_picture(tab: BrowserTab) -> List<u8> {
+  count = tab.downloads().size
+  wait_for_portrait(tab)
+  tab.click("Save the portrait")
+  expect becomes_true(10s, () => tab.downloads().size > count)
+  tab.downloads()[count].body
+}
+
+test "an earlier year takes the portrait's place, but the verdict and the portrait are of year 100" {
+  set_time_limit(3m)
+  tab = heron_bay_results()
+  picture = saved_picture(tab)
+  expect tab.attribute("Year", "max") == "100" and tab.is_visible(css("#portrait"))
+  tab.type("Year", "2")
+  expect not tab.is_visible(css("#portrait")) and tab.has_text(css("hgroup"), "2 of 3 stars")
+  expect water(tab) == ["50", "50"] and figures(tab) == ["0 of 3", "50 units", "1 km²"]
+  expect logbook(tab) == ["Year 1 100 units forked into 50 and 50."]
+
+  // Changing the colors makes the portrait afresh.
+  tab.click("Infrared")
+  tab.click("Natural color")
+  expect saved_picture(tab) == picture
+  tab.press_in("Year", "end")
+  expect tab.is_visible(css("#portrait")) and figures(tab) == ["3 of 3", "50 units", "87 km²"]
+  expect not tab.has_text(css(".past"), "Play from")
+}
+
+test "Watch it grow runs from year 0 to the portrait in ten seconds, unless it's interrupted" {
+  set_time_limit(3m)
+  tab = heron_bay_results()
+  tab.click("Watch it grow")
+  expect tab.value("Year") == "0" and water(tab) == ["100"]
+  wait(5s)
+  expect tab.value("Year") == "50" and not tab.is_visible(css("#portrait"))
+  wait(5s)
+  expect tab.value("Year") == "100" and tab.is_visible(css("#portrait"))
+
+  tab.click("Watch it grow")
+  wait(1s)
+  tab.press_in("Year", "right")
+  wait(1s)
+  expect tab.value("Year") == "11"
+
+  tab.click("Watch it grow")
+  wait(250ms)
+  tab.click("Play from year 2")
+  run_for(tab, 72)
+  expect tab.is_visible("Year 3 of 100") and water(tab) == ["50", "50"]
+}
+
+test "just after Next or Play again is clicked, the map and the Fork button fork nothing" {
+  set_time_limit(3m)
+  tab = heron_bay_results()
+  tab.click("Brisk")
+  tab.click(each("Next: The Scatters", "Play again"))
+  wait(250ms)
+  for target in [css(".map"), "Fork"] { tab.click(target) }
+  expect water(tab) == ["100"]
+  tab.press("space")
+  expect water(tab) == ["4", "96"]
 }

@@ -23,6 +23,7 @@ var pilot = Pilot()
 
 // The year whose start is being looked at. It's none at the present.
 pub var earlier_year: Int? = none
+const watched_year_ms = 100.0
 
 // What the map and the panel show.
 pub live game = match (@screen, @earlier_year) {
@@ -54,6 +55,7 @@ const double_click_ms = 500.0
 const double_click_pixels = 40.0
 
 fn open(next: Screen) {
+  watch.stop()
   @earlier_year = none
   @round += 1
   @screen = next
@@ -131,14 +133,34 @@ pub fn take_back() {
   keep()
 }
 
-pub fn look_at(stop: Int) {
+fn show_stop(stop: Int) {
   year: Int? = if stop < @played.present_stop() { stop } else { none }
   if year == @earlier_year { return }
   @earlier_year = year
   @jumps += 1
 }
 
+pub fn look_at(stop: Int) {
+  watch.stop()
+  show_stop(stop)
+}
+
+// Runs a finished game's timeline from its start.
+pub action watch() {
+  restart if running
+
+  show_stop(0)
+  var last_frame = await Window.next_frame(), watched_ms = 0.0
+  while @earlier_year is not none {
+    now = await Window.next_frame()
+    watched_ms += min(now - last_frame, longest_frame_ms)
+    last_frame = now
+    show_stop((watched_ms / watched_year_ms).to_int_clamped())
+  }
+}
+
 pub fn play_from(year: Int) {
+  watch.stop()
   @earlier_year = none
   @played.go_back_to_year(year)
   @screen = :playing
@@ -203,6 +225,9 @@ task pause_when_left {
   }
 }
 
+// A stalled frame counts as a short one, so that the pulse can't slip past unseen.
+const longest_frame_ms = 250.0
+
 task keep_time {
   run while @screen == :menu or @screen == :playing
   restart on @round
@@ -211,9 +236,7 @@ task keep_time {
   var owed_ticks = 0.0
   while not @game.is_over() {
     now = await Window.next_frame()
-
-    // A stalled frame counts as a short one, so that the pulse can't slip past unseen.
-    owed_ticks += min(now - last_frame, 250.0) / 1000.0 * F64(ticks_per_second) * speed()
+    owed_ticks += min(now - last_frame, longest_frame_ms) / 1000.0 * F64(ticks_per_second) * speed()
     last_frame = now
     while owed_ticks >= 1.0 {
       owed_ticks -= 1.0
