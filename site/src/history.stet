@@ -7,7 +7,7 @@ import ./logbook { Entry }
 import ./pulse { travel_ticks }
 
 pub type Move = fork | pass
-Move is Json
+pub Move is Json
 
 // Each move is under the tick that it was made at. It sends the pulse away, so a tick has just one.
 pub type Moves = Map<Int, Move>

@@ -2,7 +2,7 @@ h1 { font-size: 2.15rem; line-height: 1.1 }
 hgroup p { margin: 0.7rem 0 0; color: var(--dim); font-size: 0.98rem }
 
 .begin { display: grid; gap: 0.5rem }
-.begin button { min-height: 3.1rem; height: auto; border-radius: 0.6rem; font-size: 1.05rem; white-space: normal }
+.begin button { min-height: 3.1rem; height: auto; border-radius: 0.6rem; font-size: 1.05rem; white-space: normal; text-wrap: balance }
 
 .coasts { display: grid; flex: 1; align-content: start; gap: 0.15rem; margin: 0; padding: 0; list-style: none }
 .coasts li { margin: 0; border-radius: 0.6rem }
@@ -10,7 +10,9 @@ hgroup p { margin: 0.7rem 0 0; color: var(--dim); font-size: 0.98rem }
 .chosen { box-shadow: inset 0 0 0 1px var(--line) }
 .coasts p { margin: -0.3rem 0 0; padding: 0 0.85rem 0.7rem; color: var(--dim); font-size: 0.85rem }
 
-.coasts button {
+.see-best { margin: 0 0.85rem 0.7rem }
+
+.coasts .plain {
   display: flex;
   align-items: baseline;
   gap: 0.7rem;

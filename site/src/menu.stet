@@ -81,5 +81,10 @@ view CoastRow(coast: Coast, is_chosen: Bool) {
       </span>
     </button>
     if is_chosen { <p>{coast.blurb}</p> }
+    if is_chosen and @best is some(best) and best.moves is not none {
+      <button class="small see-best" on.click={await session.see_best(coast, best)}>
+        "See your best"
+      </button>
+    }
   </li>
 }

@@ -99,7 +99,7 @@ pub view Results() {
     <h2 tabindex="-1" autofocus on.keydown.space.prevent={}>{verdict(@finished.stars())}</h2>
     <p>
       "{@finished.stars()} of 3 stars, with {@finished.most_mouths.with_noun("mouth", "mouths")} at its height."
-      if session.is_new_best { " It's your best on {@coast.name}." }
+      if session.is_best { " It's your best on {@coast.name}." }
     </p>
   </hgroup>
   <div class="past">

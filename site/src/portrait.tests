@@ -1,7 +1,7 @@
 import test_tabs { BrowserTab, TestColor, becomes_true, css, open_blank_tab, open_tab, role, wait }
 
 import ./game { Game }
-import ./helpers { figures, logbook, reopen, run_for, unfinished_json, water }
+import ./helpers { figures, forks_json, logbook, reopen, run_for, unfinished_json, water }
 
 with test_tabs
 
@@ -189,4 +189,68 @@ test "just after Next or Play again is clicked, the map and the Fork button fork
   expect water(tab) == ["100"]
   tab.press("space")
   expect water(tab) == ["4", "96"]
+}
+
+test "a best can be seen again, watched and played from, and stays until it's beaten" {
+  set_time_limit(5m)
+  tab = heron_bay_results()
+  picture = saved_picture(tab)
+  tab.click("Next: The Scatters")
+  tab.reload()
+  tab.set_frame_rate(4)
+  reopen(tab, "See your best")
+  expect tab.texts(css("hgroup p"))
+    == ["2 of 3 stars, with 3 mouths at its height. It's your best on Heron Bay."]
+  expect figures(tab) == ["3 of 3", "50 units", "87 km²"]
+  tab.click("Watch it grow")
+  wait(10s)
+  expect tab.is_visible(css("#portrait")) and saved_picture(tab) == picture
+  tab.click("Choose a coast")
+  expect tab.is_visible("Continue The Scatters, year 0")
+
+  reopen(tab, "See your best")
+  tab.click("Brisk")
+  tab.type("Year", "2")
+  tab.click("Play from year 2")
+  expect tab.stored(:local, "unfinished") == unfinished_json("Heron Bay", [75], 144)
+  expect water(tab) == ["50", "50"]
+  wait(59s)
+  expect tab.texts(css("hgroup p")) == ["1 of 3 stars, with 2 mouths at its height."]
+  expect figures(tab)[2] == "74 km²"
+  tab.click("Choose a coast")
+  reopen(tab, "See your best")
+  expect figures(tab)[2] == "87 km²"
+}
+
+test "a game that went back is a best with the moves that remained, and replaces an old one" {
+  set_time_limit(3m)
+  tab = open_blank_tab()
+  tab.store(:local, "progress", `{"bests":{"Heron Bay":{"stars":1,"square_km":99}}}`)
+  tab.store(:local, "unfinished", unfinished_json("Heron Bay", [75, 150, 7113], 7190))
+  tab.visit("/")
+  tab.set_frame_rate(4)
+  expect tab.texts(css(".best")) == ["99 km²"] and not tab.is_visible("See your best")
+  reopen(tab, "Continue Heron Bay, year 99")
+  tab.press("z")
+  tab.press("p")
+  wait(4s)
+  best = `{"stars":2,"square_km":87,"moves":[[75,"fork"],[150,"fork"]]}`
+  expect (tab.stored(:local, "progress") else "").contains(best)
+  tab.click("Choose a coast")
+  expect tab.is_visible("See your best")
+  tab.click("Longshore")
+  expect not tab.is_visible("See your best")
+}
+
+test "a best whose moves are damaged, or give another score, stays but doesn't open" {
+  set_time_limit(3m)
+  moves = each("42".text(), forks_json([10, 75, 150]), forks_json([75]))
+  saved = `{"bests":{"Heron Bay":{"stars":2,"square_km":87,"moves":` + moves + `}},"pace":"gentle"}`
+  tab = open_blank_tab()
+  tab.store(:local, "progress", saved)
+  tab.visit("/")
+  tab.set_frame_rate(4)
+  reopen(tab, "See your best")
+  expect tab.is_visible("That game was damaged, and can't be shown. It still counts.")
+  expect tab.texts(css(".best")) == ["87 km²"] and tab.stored(:local, "progress") == saved
 }

@@ -2,8 +2,8 @@
 // to continue.
 import json { Json }
 
-import ./game { last_tick }
-import ./history { Moves }
+import ./game { Game, last_tick }
+import ./history { History, Moves }
 
 pub table Pace | title: Str | speed: F64 {
   gentle       | "Gentle"   | 0.6
@@ -12,7 +12,10 @@ pub table Pace | title: Str | speed: F64 {
 }
 
 pub type Stars = Int where 0 <= it <= 3
-pub data Score { stars: Stars, square_km: Int }
+
+// The `moves` are left unread until they're wanted, so that damage to them can't cost any best.
+// Older bests have none.
+pub data Score { stars: Stars, square_km: Int, moves: json.RawJson? = none }
 pub data Progress { bests: Map<Text, Score> = Map(), pace: Pace = :steady, has_sound: Bool = true }
 
 // This is saved apart from the Progress, so that damage to it can't cost a best or a setting.
@@ -22,6 +25,22 @@ pub Unfinished is Json
 Pace is Json
 Score is Json
 pub Progress is Json
+
+pub fn score_of(finished: History) -> Score {
+  require finished.now.game.is_over()
+
+  Score {
+    stars: finished.now.game.stars(),
+    square_km: finished.now.game.square_km(),
+    moves: json.encode_raw(finished.moves),
+  }
+}
+
+pub fn Score.read_moves(self) -> Moves? { json.try_decode<Moves>((try @moves).text()) }
+
+pub fn Score.is_earned_by(self, finished: Game) -> Bool {
+  finished.is_over() and finished.stars() == @stars and finished.square_km() == @square_km
+}
 
 // Stars come first, and land settles a tie.
 fn Score.beats(self, other: Score) -> Bool {

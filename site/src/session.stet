@@ -5,10 +5,10 @@ import widgets/toasts
 import ./chart
 import ./chimes
 import ./coast { Coast, coasts }
-import ./game { Game, ticks_per_second, ticks_per_year }
+import ./game { Game, last_tick, ticks_per_second, ticks_per_year }
 import ./history { History, Move, Moves }
 import ./pilot { Pilot }
-import ./progress { Pace, Progress, Score, Unfinished }
+import ./progress { Pace, Progress, Score, Unfinished, score_of }
 
 pub type Screen = menu | playing | paused | portrait
 
@@ -43,8 +43,8 @@ pub var round = 0
 // This counts the times that the game on show has moved other than by its clock.
 pub var jumps = 0
 
-// Whether the game that has just ended was the player's best on its coast.
-pub var is_new_best = false
+// Whether the game on the results screen is the player's best on its coast.
+pub var is_best = false
 
 // The half second after a click on a `spot` of the window, in which a press doesn't fork. It ends
 // at a time in the milliseconds of an event's `time_stamp`.
@@ -108,6 +108,24 @@ pub fn continue_game(coast: Coast, kept: Unfinished) {
   }
 
   open(:paused)
+}
+
+pub fn see_best(coast: Coast, best: Score) {
+  asked_in = @round
+  found = if best.read_moves() is some(moves) {
+    await replay(coast, moves, last_tick)
+  } else {
+    none
+  }
+
+  if @round != asked_in { return }
+  if take found is some(finished) and best.is_earned_by(finished.now.game) {
+    @played = finished
+    @is_best = true
+    open(:portrait)
+  } else {
+    toasts.show("That game was damaged, and can't be shown. It still counts.", kind: :error)
+  }
 }
 
 pub fn set_pace(pace: Pace) { @saved.change(it => it.pace = pace) }
@@ -249,8 +267,8 @@ task keep_time {
 
 fn finish() {
   name = @game.coast().name
-  score = Score { stars: @game.stars(), square_km: @game.square_km() }
-  @is_new_best = @saved.change(it => it.record(name, score))
+  score = score_of(@played)
+  @is_best = @saved.change(it => it.record(name, score))
   @unfinished.set(none)
   @screen = :portrait
 }

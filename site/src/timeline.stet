@@ -27,6 +27,13 @@ pub view Timeline() {
 
 pub view PlayFromYear() {
   if session.earlier_year is some(year) {
-    <button on.click={session.lull_after(event); session.play_from(year)}>"Play from year {year}"</button>
+    <button
+      on.click={
+        session.lull_after(event)
+        session.play_from(year)
+      }
+    >
+      "Play from year {year}"
+    </button>
   }
 }
