@@ -254,3 +254,40 @@ test "a best whose moves are damaged, or give another score, stays but doesn't o
   expect tab.is_visible("That game was damaged, and can't be shown. It still counts.")
   expect tab.texts(css(".best")) == ["87 km²"] and tab.stored(:local, "progress") == saved
 }
+
+// The strongest of each pixel's three colors, at sixty places along a row of the portrait.
+fn brightness(tab: BrowserTab, y: F64, left: F64, right: F64) -> List<Int> {
+  List.filled_by(60, i => {
+    color = tab.color_at(css("#portrait"), left + (right - left) * F64(i) / 60.0, y)
+    max(color.r, max(color.g, color.b))
+  })
+}
+
+// The ground is pale just above the plate, and dark just below the letters, which are bright.
+fn check_lettering(tab: BrowserTab, rows: [F64], left: F64, right: F64) {
+  expect brightness(tab, 18.0, left, right + 60.0).any(level => level > 140)
+  for y in [66.0, 88.0] {
+    expect brightness(tab, y, left, right).all(level => level < 70)
+  }
+
+  for y in rows {
+    expect brightness(tab, y, left, right).count(level => level > 180) >= 3
+  }
+}
+
+test "the portrait's title, figures and scale are bright on a dark plate, even over a plume" {
+  set_time_limit(3m)
+  (forks, rows, left, right) =
+    each(([95][..], [48.0, 76.5], 30.0, 275.0), ([75, 150][..], [44.0, 77.0], 770.0, 890.0))
+  tab = open_blank_tab()
+
+  // In this window a pixel is a point of the chart.
+  tab.resize(1400, 800)
+  finish(tab, "Heron Bay", forks)
+  for bands in ["Natural color", "Infrared"] {
+    tab.click(bands)
+    wait_for_portrait(tab)
+    wait(2s)
+    check_lettering(tab, rows, left, right)
+  }
+}
