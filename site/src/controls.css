@@ -2,11 +2,12 @@
 .moves button { height: 4.4rem; touch-action: manipulation; user-select: none }
 
 .fork {
+  --strip: 0.6rem;
   position: relative;
   display: grid;
   grid-template-columns: 2.9rem 1fr 2.9rem;
   align-items: center;
-  padding: 0;
+  padding: 0 0 var(--strip);
   overflow: hidden;
   border: 1px solid var(--line);
   border-radius: 0.6rem;
@@ -20,10 +21,11 @@
 .fork.risky { border-color: var(--alarm) }
 .fork.risky small { color: #ffb4a8; font-weight: 650 }
 
-.sweep { position: absolute; inset: 0 auto 0 0; background: #14465a }
-.ready .sweep { border-right: 2px solid rgb(255 255 255 / 0.7) }
+/* The sweep runs in a strip along the bottom, clear of the words. */
+.sweep { position: absolute; inset: auto auto 0 0; height: var(--strip); background: var(--aqua) }
+.ready .sweep { border-right: 3px solid white }
+.fork.ready { box-shadow: inset 0 calc(-1 * var(--strip)) var(--gold) }
 
-.share, .verb { position: relative }
 .share { font-size: 1.5rem; font-variant-numeric: tabular-nums }
 .left { color: var(--aqua) }
 .right { color: var(--gold) }

@@ -130,3 +130,13 @@ test "a second click forks nothing where scrolling brings the Fork button under 
   tab.pointer_up()
   expect water(tab) == ["100"]
 }
+
+test "the Fork button's sweep shows the split, clear of its words and numbers" {
+  set_time_limit(2m)
+  (width, height) = each((390, 664), (1280, 800))
+  tab = phone(width, height)
+  play(tab)
+  (button, sweep) = (tab.bounding_box("Fork"), tab.bounding_box(css(".sweep")))
+  expect sweep.width.is_near(button.width / 2.0, 3.0) and sweep.height >= 8.0
+  for words in tab.bounding_boxes(css(".verb, .share")) { expect words.y + words.height <= sweep.y }
+}
