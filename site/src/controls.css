@@ -17,14 +17,14 @@
   cursor: pointer;
 }
 
-.fork.ready { border-color: var(--gold); color: var(--paper); background: #3a3520 }
+.fork.ready { border-color: var(--gold); color: var(--paper) }
 .fork.risky { border-color: var(--alarm) }
 .fork.risky small { color: #ffb4a8; font-weight: 650 }
 
 /* The sweep runs in a strip along the bottom, clear of the words. */
 .sweep { position: absolute; inset: auto auto 0 0; height: var(--strip); background: var(--aqua) }
 .ready .sweep { border-right: 3px solid white }
-.fork.ready { box-shadow: inset 0 calc(-1 * var(--strip)) var(--gold) }
+.fork.ready { background: linear-gradient(to top, var(--gold) var(--strip), #3a3520 0) }
 
 .share { font-size: 1.5rem; font-variant-numeric: tabular-nums }
 .left { color: var(--aqua) }

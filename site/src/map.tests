@@ -4,6 +4,7 @@ import test_tabs { BrowserTab, TestColor, css, open_tab, wait }
 import ./chart { Point, point }
 import ./coast { Island, coasts }
 import ./game { Game }
+import ./marks
 import ./helpers { fork_at, offered, run_between }
 
 with test_tabs
@@ -202,6 +203,32 @@ test "a badge shows three digits for 100 units, and two for 96" {
   for _ in 0..600 { _ = game.tick() }
   expect game.mouths().map(mouth => mouth.flow) == [4, 96] and game.pulse.at == 0
   expect 10 <= number_width(tab, badge_center(game, 1)) <= 13
+}
+
+test "on a phone, the badges of mouths that are side by side are each drawn whole" {
+  set_time_limit(120s)
+  presses = [75, 150, 225, 300]
+  var game = Game(coasts[0])
+  while game.ticks < 303 {
+    _ = game.tick()
+    if presses.has(game.ticks) { _ = game.fork() }
+  }
+
+  tab = open_tab("/")
+  tab.resize(390, 664, pixel_ratio: 3.0)
+  tab.set_frame_rate(4)
+  tab.click("Play Heron Bay")
+  fork_at(tab, presses, 303)
+  pixel = 960.0 / 390.0
+  centers = marks.badge_centers(game, pixel.pow(0.65))
+  expect chart.distance(badge_center(game, 0), badge_center(game, 1)) < 30.0 and centers.size == 5
+
+  // Each has its bright number in the middle, with its own dark disc above and below that.
+  for center in centers {
+    across = List.filled_by(21, x => color(tab, (center + point(F64(x - 10), 0.0)) / pixel))
+    expect across.any(shade => is_inked(shade, paper))
+    for y in [-14.0, 14.0] { expect color(tab, (center + point(0.0, y)) / pixel).r < 70 }
+  }
 }
 
 // No proof covers the painting, and a panic there fails the test.

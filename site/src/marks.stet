@@ -9,12 +9,16 @@ import ./logbook { Entry }
 import ./pulse { sweep_ticks, travel_ticks }
 import ./river { Mouth }
 import ./scene
+import ./spacing { Label, eased_apart }
 import ./waters
 
 const forecast_months = 30 * 12
 
 // The needle swings this far to each side of the mouth.
 const needle_swing = 1.35
+
+const badge_pixels = 10.5
+const dial_pixels = 30.0
 
 pub fn draw_islands(ink: Ink, game: Game) {
   // An island gets a gold tick if it counts as reached, and otherwise a ring.
@@ -55,9 +59,11 @@ pub fn draw_islands(ink: Ink, game: Game) {
 }
 
 pub fn draw_play(ink: Ink, game: Game) {
-  // Every open mouth has a badge at its own tip, except the one that has the needle.
-  claim before draw_badge(_, tip, mouth) {
-    game.mouths().has(mouth) and identical(tip, game.delta.tip_of(mouth))
+  // Every open mouth has a badge in its own place, except the one that has the needle.
+  claim before draw_badge(_, mouth, center) {
+    any at, open in game.mouths() {
+      open == mouth and identical(center, badge_centers(game, ink.size(1.0))[at])
+    }
   }
 
   claim every at, mouth in game.mouths() {
@@ -69,6 +75,8 @@ pub fn draw_play(ink: Ink, game: Game) {
   if game.is_navigable() and game.is_port_open() { draw_shipping(ink, game) }
   split = game.split()
   if split is some(offered) { draw_forecasts(ink, game, offered) }
+  centers = badge_centers(game, ink.size(1.0))
+  draw_threads(ink, game, centers)
   for at, mouth in game.mouths() {
     if split is not none and at == game.pulse.at { continue }
 
@@ -76,11 +84,60 @@ pub fn draw_play(ink: Ink, game: Game) {
     tip = game.delta.tip_of(mouth)
     gap = chart.distance(tip.position, game.delta.tip_of(game.visited()).position)
     ink.set_opacity(if split is not none and gap < ink.size(60.0) { 0.35 } else { 1.0 })
-    draw_badge(ink, tip, mouth)
+    draw_badge(ink, mouth, centers[at])
   }
 
   ink.set_opacity(1.0)
   if split is some(offered) { draw_needle(ink, game, offered) } else { draw_pulse(ink, game) }
+}
+
+// A badge goes just off its tip, unless another is there, or one of the needle's numbers. Each of
+// its pixels takes up `scale` points.
+pub fn badge_centers(game: Game, scale: F64) -> List<Point> {
+  claim result.size == game.mouths().size
+  claim before eased_apart(labels) {
+    every at, mouth in game.mouths() {
+      at < labels.size and identical(labels[at].center, off_tip(game.delta.tip_of(mouth), scale))
+    }
+  }
+
+  var labels = game.mouths().map(mouth => Label {
+    center: off_tip(game.delta.tip_of(mouth), scale),
+    radius: (badge_pixels + 1.0) * scale,
+  })
+
+  if game.split() is not none {
+    for side in [-1.0, 1.0] {
+      center = share_spot(game.delta.tip_of(game.visited()), side, scale)
+      labels.push(Label { center, radius: 16.0 * scale, is_fixed: true })
+    }
+  }
+
+  eased_apart(labels)[..game.mouths().size]
+}
+
+fn off_tip(tip: waters.Tip, scale: F64) -> Point {
+  tip.position + direction(tip.heading) * (badge_pixels * scale + 4.0)
+}
+
+// The `side` is -1 for the left branch's share, and 1 for the right's.
+fn share_spot(tip: waters.Tip, side: F64, scale: F64) -> Point {
+  tip.position + direction(tip.bearing + side * 1.75) * (dial_pixels * scale) * 1.45
+}
+
+// A badge that has been eased away keeps a thread to its mouth, which passes under the others.
+fn draw_threads(ink: Ink, game: Game, centers: [Point]) {
+  radius = ink.size(badge_pixels)
+  for at, mouth in game.mouths() {
+    if game.split() is not none and at == game.pulse.at { continue }
+    way = game.delta.tip_of(mouth).position - centers[at]
+    if way.length() < radius * 1.5 + 4.0 { continue }
+    ink.line(
+      [centers[at] + way * (radius / way.length()), centers[at] + way],
+      "rgb(244 239 224 / 0.6)",
+      1.0,
+    )
+  }
 }
 
 // The way from the edge of the map down to a mouth.
@@ -101,15 +158,14 @@ fn draw_shipping(ink: Ink, game: Game) {
 }
 
 // A mouth's units of water, in a ring that fills as it gets nearer to choking.
-fn draw_badge(ink: Ink, tip: waters.Tip, mouth: Mouth) {
+fn draw_badge(ink: Ink, mouth: Mouth, center: Point) {
   claim Ink.write.calls.size == 1 and Ink.arc.calls.size == 1
   claim before Ink.write(_, words) { words == "{mouth.flow}" }
   claim before Ink.arc(_, _, _, from, to) {
     from == -pi / 2.0 and identical(to, from + tau * min(mouth.strain(), 1.0))
   }
 
-  radius = ink.size(10.5)
-  center = tip.position + direction(tip.heading) * (radius + 4.0)
+  radius = ink.size(badge_pixels)
   strain = min(mouth.strain(), 1.0)
   color = if strain > 0.8 { alarm } else if strain > 0.55 { gold } else { paper }
   ink.disc(center, radius, night)
@@ -139,7 +195,7 @@ fn draw_needle(ink: Ink, game: Game, split: Split) {
   claim Ink.write(words: "{split.right}", color: gold) called
 
   tip = game.delta.tip_of(game.visited())
-  (center, radius) = (tip.position, ink.size(30.0))
+  (center, radius) = (tip.position, ink.size(dial_pixels))
   turn = (F64(game.pulse.ticks) / F64(sweep_ticks - 1) * 2.0 - 1.0) * needle_swing
   ahead = tip.bearing - pi / 2.0
   ink.disc(center, ink.size(11.0), "rgb(190 242 255 / 0.35)")
@@ -150,8 +206,8 @@ fn draw_needle(ink: Ink, game: Game, split: Split) {
   needle = [center, center + direction(tip.bearing + turn) * radius * 1.35]
   ink.line(needle, night, 6.0)
   ink.line(needle, if game.would_stop_ships(split) { alarm } else { "white" }, 3.0)
-  ink.write("{split.left}", center + direction(tip.bearing - 1.75) * radius * 1.45, aqua, 18.0)
-  ink.write("{split.right}", center + direction(tip.bearing + 1.75) * radius * 1.45, gold, 18.0)
+  ink.write("{split.left}", share_spot(tip, -1.0, ink.size(1.0)), aqua, 18.0)
+  ink.write("{split.right}", share_spot(tip, 1.0, ink.size(1.0)), gold, 18.0)
 }
 
 // The faint line is where the mouth will go if it's left alone.
