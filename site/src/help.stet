@@ -30,6 +30,17 @@ pub view Help(children: view(), on.close) {
         "{patience_years} years in all, and then the port closes. Its star takes a port that "
         "hasn't closed, and a strong enough mouth at the end."
       </dd>
+      <dt>"Go back"</dt>
+      <dd>
+        "Take back undoes your last fork, and pauses. While you're paused, or once you've finished, "
+        "the Year slider shows any earlier year. Looking changes nothing, but playing from a year "
+        "drops every move from then on. A game that went back counts like any other."
+      </dd>
+      <dt>"Keep"</dt>
+      <dd>
+        "Your unfinished game waits on the menu until you start another. So does your best on each "
+        "coast, which you can see again, watch grow and play from."
+      </dd>
     </dl>
     children()
     <button class="primary" on.click={on.close()}>"Got it"</button>

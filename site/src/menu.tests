@@ -53,6 +53,8 @@ test "reading the rules pauses the game, from where it can be started over or le
   tab.press("space")
   expect not tab.is_visible(css(".hint"))
   tab.click("How to play")
+  expect tab.has_text(css(".rules"), "Year slider") and tab.is_visible("Take back the last fork")
+  tab.press("z")
   tab.press("p")
   wait(3s)
   tab.click("Got it")
