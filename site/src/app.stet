@@ -9,7 +9,11 @@ import ./help { Help }
 import ./map { LiveMap }
 import ./menu { Menu }
 import ./portrait { Portrait, Results }
+import ./progress
 import ./session
+
+// Only playing a game to its end records a best.
+claim never uses progress.Progress.record except [session.finish]
 
 type Action = fork | pass | take_back | pause | resume
 

@@ -29,6 +29,9 @@ pub Progress is Json
 pub fn score_of(finished: History) -> Score {
   require finished.now.game.is_over()
 
+  // A History is always what its moves grow, so the moves that are saved give this score again.
+  claim result.is_earned_by(finished.now.game) and result.read_moves() == finished.moves
+
   Score {
     stars: finished.now.game.stars(),
     square_km: finished.now.game.square_km(),
