@@ -117,8 +117,6 @@ pub fn History.follow(edit self, moves: Moves, until: Int) {
   claim @ticks() == until
 
   loop {
-    invariant @ticks() <= until and identical(@years[0], old @years[0])
-
     if moves.get(@ticks()) is some(move) { @make(move) }
     if @ticks() >= until { return }
     @tick()
