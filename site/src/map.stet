@@ -51,7 +51,8 @@ fn follow_game(canvas: HTMLCanvasElement) {
     has_moved = session.game.ticks != drawn_ticks or session.game.pulse != drawn_pulse
     if fit(canvas) or has_moved or not is_land_fresh or stirs < fresh_stirs {
       if not is_land_fresh or session.game.month() != drawn_ticks / ticks_per_month {
-        pixels = if stirs < fresh_stirs { pixels_after_jump } else { pixels_per_frame }
+        has_time = stirs < fresh_stirs or session.screen is :paused | :portrait
+        pixels = if has_time { pixels_after_jump } else { pixels_per_frame }
         is_land_fresh = scene.update_land(session.game.delta, pixels / tile_pixels)
       }
 

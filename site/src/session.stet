@@ -40,7 +40,7 @@ pub live entries = match @earlier_year {
 // This counts the games, so that whatever draws one can tell when to start afresh.
 pub var round = 0
 
-// This counts the times that the game on show has moved other than by its clock.
+// This counts the times that the game on show has jumped to another time.
 pub var jumps = 0
 
 // Whether the game on the results screen is the player's best on its coast.
@@ -152,15 +152,13 @@ pub fn take_back() {
 }
 
 fn show_stop(stop: Int) {
-  year: Int? = if stop < @played.present_stop() { stop } else { none }
-  if year == @earlier_year { return }
-  @earlier_year = year
-  @jumps += 1
+  @earlier_year = if stop < @played.present_stop() { stop } else { none }
 }
 
 pub fn look_at(stop: Int) {
   watch.stop()
   show_stop(stop)
+  @jumps += 1
 }
 
 // Runs a finished game's timeline from its start.
@@ -168,6 +166,7 @@ pub action watch() {
   restart if running
 
   show_stop(0)
+  @jumps += 1
   var last_frame = await Window.next_frame(), watched_ms = 0.0
   while @earlier_year is not none {
     now = await Window.next_frame()
@@ -229,7 +228,7 @@ pub fn pause() {
 
 pub fn resume() {
   if @screen != :paused { return }
-  look_at(@played.present_stop())
+  if @earlier_year is not none { look_at(@played.present_stop()) }
   @screen = :playing
 
   // Another tab's game may have taken this one's place.
