@@ -27,7 +27,7 @@ main {
 }
 
 h1, h2 { margin: 0; font-family: var(--font-heading); font-weight: 500; letter-spacing: 0 }
-dialog { background: var(--raised) }
+dialog { width: 42rem; max-width: calc(100vw - 2rem); background: var(--raised) }
 button.primary { color: var(--night); background: var(--gold); font-weight: 650 }
 
 /* The map is as large as fits, and keeps the chart's shape. */

@@ -39,7 +39,8 @@
 .breaks h2 { font-size: 1.3rem; line-height: 1 }
 .breaks header button { margin-left: auto; touch-action: manipulation }
 .pause-menu { display: grid; grid-template-columns: 1fr 1fr; gap: 0.5rem }
-.pause-menu .alone { grid-column: 1 / -1 }
+.pause-menu small { color: var(--alarm) }
+.pause-menu .alone, .pause-menu small { grid-column: 1 / -1 }
 
 .toolbar { display: flex; align-items: center; gap: 0.1rem }
 .toolbar .segmented { margin-right: auto }

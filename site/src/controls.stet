@@ -118,6 +118,7 @@ view PauseMenu() {
     <PlayFromYear/>
     <button on.click={start_over(event)}>"Start over"</button>
     <button on.click={session.show_menu(session.game.coast())}>"Choose a coast"</button>
+    if session.unfinished.has_failed { <small role="status">"This browser couldn't save the game."</small> }
   </div>
 }
 

@@ -14,7 +14,9 @@ pub type Screen = menu | playing | paused | portrait
 
 pub var screen = Screen.menu
 pub live saved = storage.slot("progress", Progress {})
-pub live unfinished = storage.slot<Unfinished?>("unfinished", none)
+
+// A notice of each failed save would lie over the running game, so the pause menu tells of them.
+pub live unfinished = storage.slot<Unfinished?>("unfinished", none, shows_notice: false)
 
 // The player's game, and the pilot's, which is played behind the menu.
 pub var played = History(coasts[0])

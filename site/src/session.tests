@@ -214,3 +214,15 @@ test "of two tabs' games, the one that was last played is kept" {
   wait(250ms)
   expect offers(second)[0] == "Continue Heron Bay, year 1"
 }
+
+test "a game that can't be saved is played undisturbed, and the pause menu says so" {
+  tab = played_to("Heron Bay", [], 0)
+  tab.set_storage_full(true)
+  run_for(tab, 150)
+  expect not tab.screen().contains("couldn't")
+  tab.press("p")
+  expect tab.is_visible("This browser couldn't save the game.")
+  tab.set_storage_full(false)
+  for _ in 0..2 { tab.press("p") }
+  expect not tab.screen().contains("couldn't")
+}
