@@ -49,7 +49,7 @@ pub view Breaks() {
       <button
         class="small"
         disabled={session.played.last_fork() is none}
-        on.click={session.take_back()}
+        on.click={session.click_take_back(event)}
       >
         <Icon name={icons.undo_2}/>"Take back"
       </button>
@@ -118,7 +118,9 @@ view PauseMenu() {
     <PlayFromYear/>
     <button on.click={start_over(event)}>"Start over"</button>
     <button on.click={session.show_menu(session.game.coast())}>"Choose a coast"</button>
-    if session.unfinished.has_failed { <small role="status">"This browser couldn't save the game."</small> }
+    if session.unfinished.has_failed {
+      <small role="status">"This browser couldn't save the game."</small>
+    }
   </div>
 }
 

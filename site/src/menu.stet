@@ -41,7 +41,14 @@ pub view Menu() {
   </hgroup>
   <div class="begin">
     if session.unfinished.value is some(kept) and @kept_coast is some(coast) {
-      <button class="primary" autofocus on.click={await session.continue_game(coast, kept)}>
+      <button
+        class="primary"
+        autofocus
+        on.click={
+          session.lull_after(event)
+          await session.continue_game(coast, kept)
+        }
+      >
         <Icon name={icons.history}/>"Continue {coast.name}, year {kept.ticks / ticks_per_year}"
       </button>
     }

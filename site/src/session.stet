@@ -167,6 +167,8 @@ pub fn look_at(stop: Int) {
 pub action watch() {
   restart if running
 
+  claim never uses chimes.ring
+
   show_stop(0)
   @jumps += 1
   var last_frame = await Window.next_frame(), watched_ms = 0.0
@@ -192,19 +194,24 @@ pub fn press_map(press: PointerEvent) {
   fork()
 }
 
-// Scrolling can bring the Fork button to where any button was, so that spot is always covered.
 pub fn press_fork_button(press: PointerEvent) {
-  if @lull is some(lull) and press.time_stamp < lull.ends_at {
-    if lull.covers_fork_button or chart.distance(spot_of(press), lull.spot) < double_click_pixels {
-      return
-    }
-  }
-
-  fork()
+  if @lull is some(lull) and press.time_stamp < lull.ends_at and lull.covers_fork_button { return }
+  if not is_second_click(press) { fork() }
 }
 
-// A button that starts the clock goes at its first click, so a second could land on something that
-// forks. A click with no count is a keyboard's.
+pub fn click_take_back(click: PointerEvent) {
+  if not is_second_click(click) { take_back() }
+}
+
+// The new screen, or its scrolling, can bring either of those buttons to where the click was.
+fn is_second_click(press: PointerEvent) -> Bool {
+  @lull is some(lull)
+    and press.time_stamp < lull.ends_at
+    and chart.distance(spot_of(press), lull.spot) < double_click_pixels
+}
+
+// A button that opens a game or starts its clock goes at its first click, so a second could land on
+// something that changes the game. A click with no count is a keyboard's.
 pub fn lull_after(click: PointerEvent, covers_fork_button: Bool = true) {
   if click.click_count == 0 { return }
   @lull = Lull {

@@ -226,3 +226,28 @@ test "a game that can't be saved is played undisturbed, and the pause menu says 
   for _ in 0..2 { tab.press("p") }
   expect not tab.screen().contains("couldn't")
 }
+
+test "a double click on Continue doesn't take back a fork, though that button comes under it" {
+  set_time_limit(2m)
+  (ticks, year) = each((200, 2), (1000, 13))
+  text = unfinished_json("Heron Bay", [75, 150], ticks)
+  tab = with_kept(text)
+  button = "Continue Heron Bay, year {year}"
+  box = tab.bounding_box(button)
+  tab.point_at(button, box.width - 40.0, box.height / 2.0)
+  if each(true, false) {
+    tab.double_click(button)
+  } else {
+    for _ in 0..2 {
+      tab.pointer_down()
+      tab.pointer_up()
+      wait(200ms)
+    }
+  }
+
+  wait(500ms)
+  expect tab.bounding_box("Take back").overlaps(box)
+  expect water(tab) == ["25", "25", "50"] and kept(tab) == text
+  tab.click("Take back")
+  expect water(tab) == ["50", "50"]
+}
