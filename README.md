@@ -17,7 +17,7 @@ A pulse of floodwater visits each mouth in turn, and a needle sweeps across it.
 - **Pass** with →, to send the pulse on at once. **Pause** with P.
 - **Take back** the last fork with Z or the button, while playing or paused. The game pauses at the tick when the pulse set out for that fork's sweep. A move that sent the pulse there stays, and all later ones go.
 
-For half a second after Resume, Start over, Play, Next, Play again or "Play from year" is clicked or tapped, a press on the map does nothing, so that a double click can't fork. After the last four, nor does a pointer on the Fork button. After Resume and Start over that button works at once, except at the spot that was just clicked, where scrolling may have brought it. Space always works at once, and there's no half second after a button is pressed from the keyboard. A touch forks as it goes down. While a game is running, one that starts on the map or the Fork button doesn't scroll or zoom the page.
+For half a second after Resume, Start over, Play, Next, Play again or "Play from year" is clicked or tapped, a press on the map does nothing, so that a double click can't fork. After the last four, nor does a pointer on the Fork button. After Resume and Start over that button works at once, except at the spot that was just clicked, where scrolling may have brought it. Take back ignores that spot too, after any of these or Continue. Space always works at once, and there's no half second after a button is pressed from the keyboard. A touch forks as it goes down. While a game is running, one that starts on the map or the Fork button doesn't scroll or zoom the page.
 
 There are three stars: for joining every island to the shore by land, for building enough land, and for keeping a ship channel. Ships need one mouth with enough water. They'll wait ten years in all, and then the port closes, though the game goes on. The port's star takes both a port that hasn't closed and a mouth that's deep enough when the last month ends.
 
@@ -28,12 +28,12 @@ There are five coasts, and a new one each day (UTC). The browser keeps your best
 ### A game's history
 
 - **The timeline.** While paused, and on the results screen, the Year slider stops at the start of each year so far, before any move on that tick, and last at the present. If the present is the very start of a year, with no move made on it, the two are one stop. Looking changes nothing: Resume, P and Take back go by the present, and the portrait is of year 100. "Play from year 39" drops every move from then on, and runs the clock. "Watch it grow" runs a finished game's timeline in ten seconds, silently, until the slider is moved.
-- **Continue.** The browser keeps one unfinished game, which the menu offers first and opens paused. It's saved at each move, each new year and each pause. Starting any other game replaces it, and finishing it clears it. With two tabs, it's the game that was last played. One that can't be read isn't offered, and one that can't be replayed is dropped when it's tried. Neither costs a best or a setting.
+- **Continue.** The browser keeps one unfinished game, which the menu offers first and opens paused. It's saved at each move, each new year and each pause. Starting any other game replaces it, and finishing it clears it. With two tabs, it's the game that was last played. One that can't be read isn't offered, and one that can't be replayed is dropped when it's tried. Neither costs a best or a setting. If the browser refuses to save it, the pause menu says so.
 - **Bests.** Only playing a game to its end changes a best, whether or not it went back. A new best keeps its moves, and "See your best" opens its results. Playing from one of its years starts another game. A best from before there were histories has no such button. If a best's moves are damaged, or don't give its stars and land, it stays but doesn't open.
 
 ## Its rules
 
-These are **proved**, for every game. The page can change a game only by a tick, a fork or a pass, and the claims in game.stet carry the rules up to those three. Any method that's added to Game may move only the pulse, until it's given claims of its own.
+These are **proved**, for every game. The page can change a game only by a tick, a fork or a pass, or by going back to how it stood earlier, and the claims in game.stet carry the rules up to those three. Any method that's added to Game may move only the pulse, until it's given claims of its own.
 
 | Rule | Where the proof stops | Files |
 |-|-|-|
@@ -46,11 +46,13 @@ These are **proved**, for every game. The page can change a game only by a tick,
 | **A press** forks just when the pulse is at a mouth of two units or more, and by just the split on offer. Each branch gets at least a unit, and every split has an equal part of the sweep, to within a tick. No other mouth changes. | Which keys and buttons press is tested. A sweep has 96 ticks, so a mouth of 98 units or more skips up to three splits. | game, pulse |
 | **The pulse** is always at an open mouth, or on its way to one. It takes 27 ticks to arrive and 96 to sweep, and then makes for the next. A sweep never jumps to another mouth, and the clock cuts it short only if its own mouth closes. | Its timing isn't proved for a tick in which a mouth closes. | game, pulse |
 | **The port.** Ships wait in just the months that end with no mouth deep enough, and the 120th closes the port for good. The warning on a split is given just when it would stop them, and so never once the port has closed. The port counts as in trouble just if it has closed or no mouth is deep enough. The time until ships leave is given just when it would run out by the game's last month. | What the dashboard says is tested. It rounds that time up to whole years. | shipping, game |
-| **Stars.** An island counts as reached only if its middle can be walked to from the old shore, by the cells' sides. A game ends with a star for each of these that's true, and no other: every island can be walked to; the port never closed and some mouth ends deep enough for ships; and there's enough new land. | The islands' count and news, and the score that the page saves, are tested. | seabed, delta, game |
-| **Bests.** A result is kept just when it's the coast's first, or has more stars, or as many and more land. Recording it changes no other coast, and no setting. | The browser's storage is tested, and so is that changing a setting keeps the bests. | progress |
-| **Badges.** Each open mouth but the needle's is given a badge for its own tip, which writes its units of water. The ring is given the share of its strength that its length and silt take up. The needle writes the two shares that are on offer, each in its branch's color. | It stops at the calls of the pen. Tests read back the ring's sweep and colors, and the number's width, but not its digits. That each share is on its own branch's side is tested. | marks, river |
+| **Stars.** An island counts as reached only if its middle can be walked to from the old shore, by the cells' sides. A game ends with a star for each of these that's true, and no other: every island can be walked to; the port never closed and some mouth ends deep enough for ships; and there's enough new land. | The islands' count and news are tested. | seabed, delta, game |
+| **History.** However a game has gone back, its present and each year's start are exactly what its remaining moves grow from its own start, logbook and all. Every move in it was allowed when it was made, and every press that's allowed is in it. The timeline has a year's stop just when that year's start is past. | It assumes that ticks and moves return. Which stop the page shows is tested, as are what goes in the logbook, and saving a game and growing it again. | history |
+| **Going back.** Playing from a year goes on from just what its stop showed, with every earlier move and no other. Taking back goes to 27 to 122 ticks before the last fork, with every move up to then and no other. With no fork, it changes nothing. | That this is just the tick when the pulse set out, and so that no move before the fork is lost, is tested against a slow model. | history |
+| **Bests.** A result is kept just when it's the coast's first, or has more stars, or as many and more land. Recording it changes no other coast, and no setting. A finished game's score has its stars, its land and just its moves, and only the code that ends a game records one. | The browser's storage is tested, and so is that changing a setting keeps the bests. That a reopened best gives its stars and land is checked each time. | progress, app |
+| **Badges.** Each open mouth but the needle's is given a badge, whose place starts from its own tip. It writes its units of water. The ring is given the share of its strength that its length and silt take up. The needle writes the two shares that are on offer, each in its branch's color. | It stops at the calls of the pen. Tests read back the ring's sweep and colors, and the number's width, but not its digits. That each share is on its own branch's side is tested, and so is that badges are eased apart and stay near their mouths. | marks, river |
 | **Crosses and ticks.** A forecast is given a cross's two red strokes just when it chokes. An island is given a gold tick if it counts as reached and a ring if it doesn't, and never the wrong one. | It stops at the calls of the pen. Tests read back the cross at the line's end, the tick and the ring's dots. | marks |
-| **No panics** in a tick, a fork, a pass, a forecast, the pilot's moves or the count of stars. Every open mouth has a course, and a closed channel's water always has somewhere to go. | Making a coast, painting, the sound and the views could still panic, and are tested. Nothing proves that a call ends. | game, delta, pilot |
+| **No panics** in a tick, a fork, a pass, a forecast, the pilot's moves or the count of stars. Every open mouth has a course, and a closed channel's water always has somewhere to go. | Making a coast, keeping and going back through a history, painting, the sound and the views could still panic, and are tested. Nothing proves that a call ends. | game, delta, pilot |
 
 The code's `require` lines are also checked at run time, wherever they aren't proved. No rule above rests on such a check alone.
 
@@ -60,9 +62,9 @@ These are **only tested** too:
 - That the lines of open channels never cross.
 - How channels steer, and how near a forecast comes. It's an estimate, which doesn't know what the other channels will do, and sees only their beds.
 - That each of the five coasts can be won. The pilot who plays behind the menu earns all three stars on them. A day's coast has no such test, only one that its islands are land and start out cut off.
-- What the page shows and draws, and its controls. A held key forks once: the page sees to that for Space, and Stet for Enter. The map's half second and a touch's scrolling are tested on Chromium's simulated touch screen, and not on a real phone. Painted land keeps to within two cells of the real land, whose outline it roughens. Plumes, ponds, creeks and fields are only for show.
+- What the page shows and draws, and its controls. A held key counts once: the page sees to that for Space and Z, and Stet for Enter. That the portrait's title, figures and scale are there, bright on dark, is read back, but not their words. The half second, the slider and a touch's scrolling are tested on Chromium's simulated touch screen, and not on a real phone. Painted land keeps to within two cells of the real land, whose outline it roughens. Plumes, ponds, creeks and fields are only for show.
 
-The map's ships and ripples, and the portrait's lettering, were only looked at. Nobody has listened to the sound.
+The map's ships and ripples, the threads from badges to their mouths, and the islands' names on the portrait were only looked at. Nobody has listened to the sound.
 
 Where the brief was silent: one mouth closes in a month at most, since its water may save the next, and the last mouth never closes, since the river would have nowhere to go.
 
@@ -72,10 +74,12 @@ It's all in site/src, with each file's tests beside it. What the page's tests sh
 
 | Part | Files |
 |-|-|
-| Rules, with no page in them | river, seabed, waters, delta, pulse, shipping, game, coast, daily, chart, progress, logbook, pilot |
-| Pictures | texture, palette, ground, sea, scene, ink, marks, caption |
-| The page | app, session, map, menu, dashboard, controls, help, portrait, chimes |
+| Rules, with no page in them | river, seabed, waters, delta, pulse, shipping, game, coast, daily, chart, history, progress, logbook, pilot |
+| Pictures | texture, palette, ground, sea, scene, ink, marks, spacing, caption |
+| The page | app, session, map, menu, dashboard, controls, timeline, help, portrait, chimes |
 
-The river is sensitive to its constants, so after changing one, the pilot may need another seed to win all five coasts. The claims spell out the rules' numbers, so that a slip in a constant is caught, and have to be changed with them.
+The river is sensitive to its constants, so after changing one, the pilot may need another seed to win all five coasts. The claims spell out the rules' numbers, so that a slip in a constant is caught, and have to be changed with them. A saved game is only its moves, so such a change also alters or spoils the games that people have kept.
 
-The page uses Stet's look, icons, dialog, shortcuts, toasts, tooltips and extra/zoomable. The live map isn't in extra/zoomable, since a press on it has to fork at once. extra/perlin shapes the seabed, but pixels use a noise of our own, which was ten times as fast in a page.
+A history holds a copy of the game for each year, about 40 MB by the end, so that the slider never has to grow anything. Opening a saved game grows it from the start, which took 1.5 s for a crowded century.
+
+The page uses Stet's look, icons, dialog, shortcuts, toasts, tooltips and extra/zoomable. The live map isn't in extra/zoomable, since a press on it has to fork at once. extra/undo isn't used, since it steps back through whole copies, and a history has to go back to any tick and be saved as its moves. The Year slider has one thumb, so it's the browser's own and not widgets/range_slider. extra/perlin shapes the seabed, but pixels use a noise of our own, which was ten times as fast in a page.
