@@ -23,7 +23,8 @@ canvas { display: block; width: 100%; height: auto }
 h2 { font-size: 2.15rem; line-height: 1.1; outline: none }
 hgroup p { margin: 0.6rem 0 0; color: var(--dim) }
 
-.past { display: grid; grid-template-columns: 1fr 1fr; gap: 0.5rem }
+.past { display: grid; grid-template-columns: repeat(2, minmax(0, 1fr)); gap: 0.5rem }
+.past :global(button) { padding-inline: 0 }
 
 .picture, .onward { display: grid; gap: 0.5rem; padding-top: 1.1rem; border-top: 1px solid var(--line) }
 .picture .segmented { display: flex; width: auto }

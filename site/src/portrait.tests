@@ -291,3 +291,17 @@ test "the portrait's title, figures and scale are bright on a dark plate, even o
     check_lettering(tab, rows, left, right)
   }
 }
+
+test "on a phone, the results' slider is in view with the map, and keeps its size as it's moved" {
+  set_time_limit(3m)
+  (width, height) = each((390, 664), (740, 360))
+  tab = open_blank_tab()
+  tab.add_touch_screen()
+  tab.resize(width, height)
+  finish(tab, "Heron Bay", [75, 150])
+  slider = tab.bounding_box("Year")
+  expect tab.bounding_box(css(".map")).y >= 0.0 and slider.y + slider.height <= F64(height)
+  tab.type("Year", "88")
+  expect tab.bounding_box("Year") == slider
+    and not tab.overflows_horizontally(css(".past, .past button"))
+}
