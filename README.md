@@ -14,8 +14,16 @@ It's a web page written in Stet, whose pages are experimental. It has only been 
 A pulse of floodwater visits each mouth in turn, and a needle sweeps across it.
 
 - **Fork** with Space, or by pressing the map or the button. The water splits where the needle is, and the smaller branch turns further. Dotted lines forecast each branch's next thirty years, with a cross where it would choke.
-- **Pass** with →, to send the pulse on at once. **Pause** with P.
+- **A late press** still forks. When a sweep runs to its end, its last split stays on the Fork button, though not on the map, for 12 ticks at any pace. A press then forks the mouth that the pulse has just left, at its present tip, and is a fork like any other. There's no such slack after a fork, a pass or a mouth of one unit.
+- **Pass** with →, to send the pulse on at once. It does nothing while the pulse is on its way, and doesn't end the slack.
+- **Pause** with P. Fork and Pass are then disabled, and Fork says "paused" in place of any advice or warning, with any split's numbers.
 - **Take back** the last fork with Z or the button, while playing or paused. The game pauses at the tick when the pulse set out for that fork's sweep. A move that sent the pulse there stays, and all later ones go.
+
+A mouth can choke during the slack, which the ticket for it didn't cover, so these are for the owner to confirm:
+
+- If the mouth that was just swept gains water, its old two numbers no longer add up, and a fork has to keep every unit. So the button shows, and a press gives, a sweep's last split of the water that it has now. A mouth that had one unit at the end of its sweep still gets no slack.
+- If that mouth itself closes, the slack ends.
+- If the mouth that the pulse is making for closes, the pulse sets out afresh as ever, and the slack still ends 12 ticks after the sweep did.
 
 For half a second after Resume, Start over, Play, Next, Play again or "Play from year" is clicked or tapped, a press on the map does nothing, so that a double click can't fork. After the last four, nor does a pointer on the Fork button. After Resume and Start over that button works at once, except at the spot that was just clicked, where scrolling may have brought it. Take back ignores that spot too, after any of these or Continue. Space always works at once, and there's no half second after a button is pressed from the keyboard. A touch forks as it goes down. While a game is running, one that starts on the map or the Fork button doesn't scroll or zoom the page.
 
