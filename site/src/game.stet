@@ -28,6 +28,8 @@ pub type Game {
 }
   // The pulse is always at an open mouth, or on its way to one.
   claim @pulse.at < @delta.river.mouths.size
+  // There's slack only early in a trip, and only for an open mouth that can be split.
+  claim has_sound_slack(@pulse, @delta.river.mouths)
   // Nothing grows faster than the months allow.
   claim @ticks <= last_tick and @delta.could_grow_in(@ticks / ticks_per_month)
   // The land that's counted is never more than there is. At each quarter, and so at the end, it's
@@ -36,6 +38,15 @@ pub type Game {
   claim if @ticks >= 6 and @ticks / 6 % 3 == 0 { is_surveyed(@delta, @hectares) }
   // Only a fork or the clock changes anything but the pulse.
   claim every pub method except [fork, tick] { identical(self, Game { ..old self, pulse: @pulse }) }
+
+spec fn has_sound_slack(pulse: Pulse, mouths: [Mouth]) -> Bool {
+  if pulse.slack is some(slack) {
+    pulse.phase == :traveling
+      and pulse.ticks <= slack.ticks
+      and slack.at < mouths.size
+      and mouths[slack.at].flow >= 2
+  }
+}
 
 spec fn is_surveyed(delta: Delta, hectares: Int) -> Bool {
   hectares == delta.waters.seabed.filled_cells()
@@ -60,7 +71,10 @@ pub fn Game.is_over(self) -> Bool { @ticks >= last_tick }
 // The mouth that the pulse is at, or is on its way to.
 pub fn Game.visited(self) -> read Mouth { @delta.river.mouths[@pulse.at] }
 
-// What a press would do right now.
+// The mouth that a press is for. During the slack, it's the one that the pulse has just left.
+pub fn Game.target(self) -> read Mouth { @delta.river.mouths[@pulse.target()] }
+
+// The split that the needle is at.
 pub fn Game.split(self) -> Split? {
   claim never panics
   claim (result is not none)
@@ -70,18 +84,34 @@ pub fn Game.split(self) -> Split? {
       and split.right == @visited().flow - split.left
   }
 
-  flow = @visited().flow
-  if @is_over() or @pulse.phase != :sweeping or flow < 2 { return none }
-  left = left_share(flow, @pulse.ticks)
+  if @pulse.phase == :sweeping { @offer() } else { none }
+}
+
+// What a press would do right now. It divides the water that the mouth has now, since a neighbor
+// that chokes during the slack can give it more.
+pub fn Game.offer(self) -> Split? {
+  claim never panics
+  claim if @pulse.slack is none {
+    result == @split()
+  } else {
+    (result is none) == @is_over()
+      and if result is some(split) {
+        split.left == left_share(@target().flow, 95) and split.right == @target().flow - split.left
+      }
+  }
+
+  (flow, moment) = (@target().flow, try @pulse.moment())
+  if @is_over() or flow < 2 { return none }
+  left = left_share(flow, moment)
   Split { left, right: flow - left }
 }
 
-// Forks the mouth that the pulse is at, if there is one, and sends the pulse on past both branches.
+// Makes the split that's on offer, if there is one, and sends the pulse on past both branches.
 pub fn Game.fork(edit self) -> Split? {
   claim never panics
 
   // The player gets just the split that was on offer, and nothing else changes the river.
-  claim result == old @split()
+  claim result == old @offer()
   claim if result is none { identical(self, old self) }
   claim identical(self, Game {
     ..old self,
@@ -91,16 +121,17 @@ pub fn Game.fork(edit self) -> Split? {
   })
 
   claim if result is some(split) {
-    old @pulse.phase == :sweeping
-      and split.left + split.right == old @visited().flow
-      and has_forked(old @delta, @delta, old @pulse.at, split.left)
-      and @pulse == Pulse { at: (old @pulse.at + 2) % @mouths().size }
+    at = if old @pulse.slack is some(slack) { slack.at } else { old @pulse.at }
+    (old @pulse.phase == :sweeping or old @pulse.slack is not none)
+      and split.left + split.right == (old @mouths())[at].flow
+      and has_forked(old @delta, @delta, at, split.left)
+      and @pulse == Pulse { at: (at + 2) % @mouths().size }
       and @most_mouths == max(old @most_mouths, @mouths().size)
   }
 
-  split = try @split()
-  @delta.fork(@pulse.at, split.left)
-  @pulse = Pulse { at: (@pulse.at + 2) % @mouths().size }
+  (split, at) = (try @offer(), @pulse.target())
+  @delta.fork(at, split.left)
+  @pulse = Pulse { at: (at + 2) % @mouths().size }
   @most_mouths = max(@most_mouths, @mouths().size)
   split
 }
@@ -154,7 +185,7 @@ pub fn Game.tick(edit self) -> List<News> {
   }
 
   if @is_over() { return [] }
-  @pulse.tick(@mouths().size)
+  @pulse.tick(@mouths().size, has_split: @split() is not none)
   @ticks += 1
   if @ticks % ticks_per_month != 0 { return [] }
 
@@ -190,7 +221,7 @@ fn grow(edit delta: Delta, edit pulse: Pulse) -> Mouth? {
     pulse.phase == :traveling
   } else {
     delta.river.mouths[pulse.at].reach == visited.reach
-      and pulse == Pulse { ..old pulse, at: pulse.at }
+      and pulse == Pulse { ..old pulse, at: pulse.at, slack: pulse.slack }
   }
 
   reaches = delta.river.mouths.map(mouth => mouth.reach)
@@ -234,22 +265,22 @@ pub fn Game.months_until_ships_leave(self) -> Int? {
   if patience > @months_left() { none } else { patience }
 }
 
-// Whether this split of the visited mouth would take away the last channel that ships can use.
+// Whether this split of the target would take away the last channel that ships can use.
 pub fn Game.would_stop_ships(self, split: Split) -> Bool {
   spec stays_deep = max(split.left, split.right) >= @coast().draft
-    or any at, mouth in @mouths() { at != @pulse.at and mouth.flow >= @coast().draft }
+    or any at, mouth in @mouths() { at != @pulse.target() and mouth.flow >= @coast().draft }
   claim result == (@is_port_open() and @is_navigable() and not stays_deep)
 
   if not @is_port_open() { return false }
   draft = @coast().draft
   deep_mouths = @mouths().count(mouth => mouth.flow >= draft)
-  deep_mouths == 1 and @visited().flow >= draft and max(split.left, split.right) < draft
+  deep_mouths == 1 and @target().flow >= draft and max(split.left, split.right) < draft
 }
 
 // The warning is given just when a fork makes a difference to the ships: they'd sail next month
 // with the mouths as they are, and wouldn't with the mouths as the fork leaves them.
 pub proof fn the_warning_is_true(game: Game, split: Split, forked: Delta) {
-  require game.split() == split and has_forked(game.delta, forked, game.pulse.at, split.left)
+  require game.offer() == split and has_forked(game.delta, forked, game.pulse.target(), split.left)
   claim every left_alone: Shipping {
     every after_fork: Shipping {
       if has_waited(game.shipping, left_alone, has_ship_channel(game.delta))
@@ -261,7 +292,8 @@ pub proof fn the_warning_is_true(game: Game, split: Split, forked: Delta) {
 
   // Each mouth but the two branches is one that was there before.
   prove every i, mouth in forked.river.mouths {
-    0 <= i - game.pulse.at <= 1 or mouth == game.mouths()[if i < game.pulse.at { i } else { i - 1 }]
+    at = game.pulse.target()
+    0 <= i - at <= 1 or mouth == game.mouths()[if i < at { i } else { i - 1 }]
   }
 }
 

@@ -49,6 +49,183 @@ test "a mouth with one unit can't be forked" {
   expect game.visited().flow == 1 and game.fork() is none
 }
 
+const heron_bay = coasts[0]
+const ochre_gulf = coasts[3]
+
+fn run_to(edit game: Game, ticks: Int) { _ = run(edit game, ticks - game.ticks) }
+fn offered(game: Game) -> (Int, Int)? { game.offer().map(split => (split.left, split.right)) }
+
+fn forked_at(coast: Coast, presses: [Int], until: Int) -> Game {
+  var game = Game(coast)
+  for press in presses {
+    run_to(edit game, press)
+    expect game.fork() is not none
+  }
+
+  run_to(edit game, until)
+  game
+}
+
+test "a sweep's last split stays on offer for 12 ticks, with no needle, and delays nothing" {
+  var game = forked_at(heron_bay, [], 122)
+  for tick in 122..150 {
+    expect offered(game) == if tick <= 134 { (98, 2) } else { none }
+    expect (game.split() is none) == (tick > 122)
+    if tick >= 135 { expect game.fork() is none }
+    _ = game.tick()
+  }
+
+  expect offered(game) == (1, 99)
+}
+
+test "after a late fork the pulse sets out afresh" {
+  (press, arrival) = each((123, 150), (134, 161))
+  var game = forked_at(heron_bay, [press], arrival - 1)
+  expect flows(game) == [98, 2] and offered(game) is none
+  _ = game.tick()
+  expect offered(game) == (1, 97)
+}
+
+test "a late fork splits the mouth that the pulse has left, and the pulse goes past both branches" {
+  set_time_limit(2m)
+  (press, forked, arrival, at, ending, square_km) =
+    each((205, [49, 1, 50], 232, 2, some([50, 50]), 73), (330, [50, 49, 1], 357, 0, none, 76))
+
+  var game = forked_at(heron_bay, [75, press], arrival - 1)
+  expect flows(game) == forked and offered(game) is none
+  _ = game.tick()
+  expect offered(game) == (1, 49) and game.pulse.at == at
+  run_to(edit game, last_tick)
+  expect game.square_km() == square_km
+  if ending is some(mouths) { expect flows(game) == mouths }
+}
+
+test "there's no slack after a pass, a fork or a late fork" {
+  (press, is_fork, mouths) = each(
+    (120, false, [100][..]),
+    (120, true, [96, 4][..]),
+    (122, false, [100][..]),
+    (123, true, [98, 2][..]),
+  )
+  var game = forked_at(heron_bay, [], press)
+  if is_fork { _ = game.fork() } else { game.pass() }
+  run_to(edit game, 125)
+  expect game.fork() is none and flows(game) == mouths
+}
+
+test "there's no slack after a mouth of one unit, even if it gains water just then" {
+  var game = forked_at(heron_bay, [27], 155)
+  expect game.fork() is none and flows(game) == [1, 99]
+  run_to(edit game, 177)
+  expect offered(game) == (1, 98)
+
+  game = forked_at(ochre_gulf, [150, 395, 669], 1529)
+  expect flows(game) == [1, 97, 1, 1] and game.pulse.at == 2 and game.pulse.ticks == 95
+  _ = game.tick()
+  expect flows(game) == [1, 97, 2] and game.fork() is none
+}
+
+test "a pass during the slack does nothing, and doesn't end it" {
+  var game = forked_at(heron_bay, [], 125)
+  before = game.pulse
+  game.pass()
+  expect game.pulse == before
+  run_to(edit game, 130)
+  expect game.fork() == Split { left: 98, right: 2 }
+}
+
+test "a late split's warning is about the mouth that it would fork" {
+  set_time_limit(2m)
+  var game = forked_at(ochre_gulf, [75, 150, 234], 610)
+  expect flows(game) == [25, 25, 30, 20] and offered(game) == (29, 1)
+  expect game.would_stop_ships(Split { left: 29, right: 1 })
+  _ = game.fork()
+  expect flows(game) == [25, 25, 29, 1, 20]
+  run_to(edit game, 1325)
+  expect game.is_port_open()
+  expect game.tick() == [:ships(:gave_up)]
+  run_to(edit game, last_tick)
+  expect game.square_km() == 95 and game.stars() == 0
+
+  // Here the pulse is making for the only deep mouth, which a press would leave alone.
+  earlier = forked_at(ochre_gulf, [75, 150, 234], 858 + 123)
+  expect earlier.visited().flow == 30 and offered(earlier) == (24, 1)
+  expect not earlier.would_stop_ships(Split { left: 24, right: 1 })
+}
+
+test "the slack ends if its own mouth chokes, and doesn't pass to another" {
+  var game = forked_at(ochre_gulf, [each(1110, 1116)], 2099)
+  expect flows(game) == [98, 2] and offered(game) == (1, 1)
+  _ = game.tick()
+  expect flows(game) == [100] and game.fork() is none
+}
+
+// In the first game the mouth gains the water, in the second the pulse was making for the one that
+// chokes, and in the third that one is to the mouth's left.
+test "when another mouth chokes, the slack keeps its mouth and its 12 ticks, and loses no water" {
+  (presses, choke, last_chance, before, after, forked) = each(
+    ([521, 587][..], 1332, 1336, (1, 1), (2, 1), [2, 1, 97][..]),
+    ([490, 612, 641][..], 1260, 1267, (96, 1), (96, 1), [96, 1, 3][..]),
+    ([519, 917, 1069][..], 1194, 1203, (95, 1), (95, 1), [1, 3, 95, 1][..]),
+  )
+
+  var game = forked_at(ochre_gulf, presses, choke - 1)
+  expect offered(game) == before and game.tick().any(news => news is :choked(_))
+  expect offered(game) == after
+  run_to(edit game, last_chance)
+  var missed = copy game
+  _ = missed.tick()
+  expect missed.fork() is none
+  expect game.fork() is not none and flows(game) == forked
+}
+
+test "the slack ends with the game" {
+  var game = forked_at(heron_bay, [], 60)
+  game.pass()
+  run_to(edit game, last_tick - 1)
+  expect game.split() is none and offered(game) == (98, 2)
+  _ = game.tick()
+  expect game.fork() is none
+}
+
+// The slow model watches the needle, and remembers the last mouth that it saw swept to the end.
+data Swept { reach: Int, tick: Int }
+
+test "a press forks the needle's mouth, or else one whose sweep has just ended" (seed: u16) {
+  set_time_limit(3m)
+  var game = Game(ochre_gulf), chance = random.new(seed), swept: Swept? = none
+  while game.year() < 50 {
+    (mouths, needle) = (game.mouths().list(), game.split())
+    var at = game.pulse.at, expected = needle
+    if swept is some(last)
+        and game.ticks <= last.tick + 12
+        and mouths.find_where(mouth => mouth.reach == last.reach) is some(found) {
+      // Only from 98 units up does a sweep skip the split that sends one unit right.
+      right = if mouths[found].flow >= 98 { 2 } else { 1 }
+      (at, expected) = (found, Split { left: mouths[found].flow - right, right })
+    }
+
+    expect game.offer() == expected
+    if needle is not none and game.pulse.ticks == 95 {
+      swept = Swept { reach: game.visited().reach, tick: game.ticks }
+    }
+
+    if chance.below(150) == 0 {
+      if game.pulse.phase == :sweeping { swept = none }
+      game.pass()
+    } else if chance.below(if needle is none { 20 } else { 150 }) == 0 {
+      expect game.fork() == expected
+      if expected is some(split) {
+        (were, branches) = (mouths.map(mouth => mouth.flow), [split.left, split.right])
+        expect flows(game) == were[..at] + branches + were[at + 1..]
+        swept = none
+      }
+    }
+
+    _ = game.tick()
+  }
+}
+
 test "ships wait while no mouth is deep enough, and ten years of that closes the port" {
   var game = game_with(51)
   _ = run(edit game, travel_ticks + 48)

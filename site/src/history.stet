@@ -4,12 +4,12 @@ import json { Json }
 import ./coast { Coast }
 import ./game { Game, News, last_tick, ticks_per_year }
 import ./logbook { Entry }
-import ./pulse { travel_ticks }
 
 pub type Move = fork | pass
 pub Move is Json
 
-// Each move is under the tick that it was made at. It sends the pulse away, so a tick has just one.
+// Each move is under the tick that it was made at. It leaves nothing on offer, so a tick has just
+// one.
 pub type Moves = Map<Int, Move>
 
 // A game as it stood at one moment, and its logbook up to then.
@@ -21,7 +21,7 @@ fn Stage.log(edit self, take news: News) {
 
 fn Stage.allows(self, move: Move) -> Bool {
   match move {
-    :fork => @game.split() is not none
+    :fork => @game.offer() is not none
     :pass => @game.pulse.phase == :sweeping and not @game.is_over()
   }
 }
@@ -32,7 +32,7 @@ fn ticked(take stage: Stage) -> Stage {
 }
 
 fn moved(take stage: Stage, move: Move?) -> Stage {
-  position = stage.game.delta.tip_of(stage.game.visited()).position
+  position = stage.game.delta.tip_of(stage.game.target()).position
   if move == :pass { stage.game.pass() }
   if move == :fork and stage.game.fork() is some(split) { stage.log(:forked(split, position)) }
   stage
@@ -65,11 +65,13 @@ pub type History { pub readonly moves: Moves = Map(), pub readonly now: Stage, y
   claim every year, stage in @years {
     stage.game.ticks == year * 72 and identical(stage, grown(@years[0], @moves, year * 72))
   }
-  // Every move was one that the game allowed then, and it sent the pulse on.
+  // Every move was one that the game allowed then, and it sent the pulse on with no slack.
   claim every tick, move in @moves {
     0 <= tick <= @now.game.ticks and grown(@years[0], @moves, tick).allows(move)
   }
-  claim if @moves.has(@now.game.ticks) { @now.game.pulse.phase == :traveling }
+  claim if @moves.has(@now.game.ticks) {
+    @now.game.pulse.phase == :traveling and @now.game.pulse.slack is none
+  }
   // It's always the same coast that they grow from.
   claim every method { identical(@years[0], old @years[0]) }
 
@@ -188,13 +190,15 @@ pub fn History.last_fork(self) -> Int? {
 // Undoes the last fork, back to when the pulse set out for its sweep.
 pub fn History.take_back(edit self) {
   claim if old @last_fork() is some(last) {
-    last - 123 < @ticks() <= last - 27 and keeps_before(old @moves, @moves, @ticks() + 1)
+    was_late = grown(@years[0], old @moves, last).game.pulse.slack is not none
+    (if was_late { 123 <= last - @ticks() <= 134 } else { 27 <= last - @ticks() <= 122 })
+      and keeps_before(old @moves, @moves, @ticks() + 1)
   } else {
     identical(self, old self)
   }
 
   fork = @last_fork() else return
   @go_back(fork, fork)
-  set_out = fork - @now.game.pulse.ticks - travel_ticks
+  set_out = fork - @now.game.pulse.ticks_since_setting_out()
   @go_back(set_out, set_out + 1)
 }

@@ -1,6 +1,7 @@
 import random
 
 import ./coast { coasts }
+import ./pulse { travel_ticks }
 
 const heron_bay = coasts[0]
 const ochre_gulf = coasts[3]
@@ -24,7 +25,7 @@ fn flows(stage: Stage) -> List<Int> { stage.game.mouths().map(mouth => mouth.flo
 fn log(stage: Stage) -> List<Text> { stage.entries.map(entry => entry.words()) }
 
 fn offer(history: History) -> (Int, Int)? {
-  history.now.game.split().map(split => (split.left, split.right))
+  history.now.game.offer().map(split => (split.left, split.right))
 }
 
 test "each take back undoes one more fork, to when the pulse set out for it" {
@@ -85,6 +86,36 @@ test "a fork whose pulse set out when a mouth choked under it is taken back to t
   expect history.ticks() == choked_at and flows(history.now) == [100]
 }
 
+test "a late fork is logged at its own mouth's tip, and taken back to before that mouth's sweep" {
+  (press, set_out, at) = each((198, 75, 0), (209, 75, 0), (330, 198, 1))
+  var history = forked_at(heron_bay, [75], press)
+  tip = history.now.game.delta.tip_of(history.now.game.mouths()[at]).position
+  history.make(:fork)
+  expect history.now.entries[1].news == :forked(game.Split { left: 49, right: 1 }, tip)
+  history.take_back()
+  expect history.ticks() == set_out and flows(history.now) == [50, 50]
+}
+
+test "a late fork is taken back just as far when a choke has made the pulse set out again" {
+  var history = forked_at(ochre_gulf, [490, 612, 641, 1267], 1267)
+  expect flows(history.now) == [96, 1, 3]
+  run_to(edit history, 1300)
+  expect history.now.entries.last()?.news is some(:choked(_)) and flows(history.now) == [97, 3]
+  history.take_back()
+  expect history.ticks() == 1133 and history.now.game.pulse.ticks == 0
+}
+
+test "a game with a late fork is grown again from its moves, and goes back through them" {
+  moves = forked_at(heron_bay, [75, 205, 280], 300).moves
+  var history = History(heron_bay)
+  history.follow(moves, 300)
+  expect history.moves == moves and flows(history.now) == [49, 1, 25, 25]
+  history.take_back()
+  expect history.ticks() == 205 and flows(history.now) == [49, 1, 50] and offer(history) is none
+  history.take_back()
+  expect history.ticks() == 75 and flows(history.now) == [50, 50]
+}
+
 test "the timeline has a stop for each year so far, and then the present" {
   (forks, ticks, present) = each(
     (List<Int>(), 0, 0),
@@ -125,23 +156,25 @@ test "a game that's grown again from its moves has waited just as long for its s
 }
 
 // The slow model keeps only the presses that did something, and plays them all from the start. It
-// finds when the pulse set out by watching it.
+// finds when the pulse set out for its latest sweep by watching it.
 data Press { tick: Int, is_fork: Bool }
 data Model { game: Game, news: List<(Int, News)> = [], set_out: Int = 0 }
 
 fn play_plainly(fresh: Game, presses: [Press], until: Int) -> Model {
-  var model = Model { game: fresh }
+  var model = Model { game: fresh }, trip_began = 0
   for tick in 0..=until {
     for press in presses {
       if press.tick != tick { continue }
-      position = model.game.delta.tip_of(model.game.visited()).position
       if not press.is_fork { model.game.pass() }
       if press.is_fork and model.game.fork() is some(split) {
+        fork = model.game.delta.river.forks.last() else panic("the fork wasn't recorded")
+        position = model.game.delta.courses[fork.arriving].tip.position
         model.news.push((tick, :forked(split, position)))
       }
     }
 
-    if model.game.pulse.phase == :traveling and model.game.pulse.ticks == 0 { model.set_out = tick }
+    if model.game.pulse.phase == :traveling and model.game.pulse.ticks == 0 { trip_began = tick }
+    if model.game.pulse.phase == :sweeping { model.set_out = trip_began }
     if tick == until { break }
     for news in model.game.tick() { model.news.push((tick + 1, news)) }
   }
@@ -165,7 +198,8 @@ test "however a game goes back, it's what its remaining moves grow from the star
   var chance = random.new(seed), history = History(coast), presses = List<Press>(), now = 0
   for _ in 0..4 {
     for _ in 0..chance.below(12) {
-      now += [0, 1, 72 - now % 72, chance.below(130)][chance.below(4)]
+      // After a move, the last of these gaps ends in the next sweep's slack, or just either side.
+      now += [0, 1, 72 - now % 72, chance.below(130), 122 + chance.below(14)][chance.below(5)]
       run_to(edit history, now)
       (is_fork, pulse) = (chance.below(3) > 0, history.now.game.pulse)
       history.make(if is_fork { :fork } else { :pass })

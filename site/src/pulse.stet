@@ -4,22 +4,45 @@
 pub const travel_ticks = 27
 pub const sweep_ticks = 96
 
+// A press can be this late for a sweep, and still get its last split.
+const slack_ticks = 12
+
 pub type Phase = traveling | sweeping
 pub type Moment = Int where 0 <= it < sweep_ticks
 
+// The mouth whose sweep has just run to its end, and how long ago. It has its own clock, since the
+// pulse's starts again if the mouth that it's making for closes.
+pub data Slack { at: Size, ticks: Size = 0 } where ticks < slack_ticks
+
 // `at` is a position among the open mouths.
-pub data Pulse { at: Size = 0, phase: Phase = :traveling, ticks: Moment = 0 }
+pub data Pulse { at: Size = 0, phase: Phase = :traveling, ticks: Moment = 0, slack: Slack? = none }
+
+// The position of the mouth that a press is for.
+pub fn Pulse.target(self) -> Size { @slack?.at else @at }
+
+// The moment of that mouth's sweep that a press counts as made at, if it counts at all.
+pub fn Pulse.moment(self) -> Moment? {
+  if @slack is not none { return sweep_ticks - 1 }
+  if @phase == :sweeping { @ticks } else { none }
+}
+
+// How long ago the pulse set out for that mouth.
+pub fn Pulse.ticks_since_setting_out(self) -> Int {
+  if @slack is some(slack) { return travel_ticks + sweep_ticks + slack.ticks }
+  if @phase == :sweeping { travel_ticks + @ticks } else { @ticks }
+}
 
 // It takes 27 ticks to reach a mouth and 96 to sweep it, and then it makes for the next.
 pub spec fn has_ticked(before: Pulse, after: Pulse, mouths: Int) -> Bool {
-  after == match (before.phase, before.ticks) {
+  Pulse { ..after, slack: none } == match (before.phase, before.ticks) {
     (:traveling, ticks) if ticks >= 26 => Pulse { at: before.at, phase: :sweeping, ticks: 0 }
     (:sweeping, 95) => Pulse { at: (before.at + 1) % max(mouths, 1), phase: :traveling, ticks: 0 }
-    (_, ticks) => Pulse { ..before, ticks: ticks + 1 }
+    (_, ticks) => Pulse { ..before, ticks: ticks + 1, slack: none }
   }
 }
 
-pub fn Pulse.tick(edit self, mouths: Size) {
+// Only a sweep that `has_split` on offer leaves any slack.
+pub fn Pulse.tick(edit self, mouths: Size, has_split: Bool) {
   require @at < mouths
   claim @at == old @at or (@at == (old @at + 1) % mouths and @phase == :traveling)
 
@@ -27,9 +50,20 @@ pub fn Pulse.tick(edit self, mouths: Size) {
 
   match @phase {
     :traveling if @ticks + 1 >= travel_ticks => self = Pulse { at: @at, phase: :sweeping }
-    :sweeping if @ticks + 1 == sweep_ticks => @move_on(mouths)
-    else => @ticks += 1
+    :sweeping if @ticks + 1 == sweep_ticks => {
+      swept = @at
+      @move_on(mouths)
+      if has_split { @slack = Slack { at: swept } }
+    }
+    else => {
+      @ticks += 1
+      if @slack is some(slack) { @slack = slack.a_tick_later() }
+    }
   }
+}
+
+fn Slack.a_tick_later(self) -> Slack? {
+  if @ticks + 1 < slack_ticks { Slack { at: @at, ticks: @ticks + 1 } } else { none }
 }
 
 pub fn Pulse.move_on(edit self, mouths: Size) {
@@ -45,7 +79,18 @@ pub fn Pulse.skip_closed(edit self, closed: Size, mouths: Int) {
   claim @at < mouths
   claim if closed == old @at { @phase == :traveling }
 
-  if closed == @at { self = Pulse { at: @at % mouths } } else if closed < @at { @at -= 1 }
+  if @slack is some(slack) { @slack = slack.after_closing(closed) }
+  if closed == @at {
+    self = Pulse { at: @at % mouths, slack: @slack }
+  } else if closed < @at {
+    @at -= 1
+  }
+}
+
+// The slack stays with its mouth too, and ends if that closes.
+fn Slack.after_closing(self, closed: Size) -> Slack? {
+  if closed == @at { return none }
+  Slack { at: if closed < @at { @at - 1 } else { @at }, ticks: @ticks }
 }
 
 // The units that go left if a mouth is forked at this moment of the sweep.

@@ -2,7 +2,7 @@ test "the pulse sweeps each mouth in turn, and then starts again" {
   var pulse = Pulse {}, swept = List<Int>()
   for _ in 0..4 * (travel_ticks + sweep_ticks) {
     if pulse.phase == :sweeping { swept.push(pulse.at) }
-    pulse.tick(3)
+    pulse.tick(3, has_split: true)
   }
 
   expect swept == [0, 1, 2, 0].flat_map(at => List.filled(sweep_ticks, at))
