@@ -1,6 +1,6 @@
 import test_tabs { BrowserTab, becomes_true, css, open_tab, role, wait }
 
-import ./helpers { offered, run_between, water }
+import ./helpers { logbook, offered, played_to, run_between, water }
 
 with test_tabs
 
@@ -48,6 +48,58 @@ test "Space, the map, the button and Enter each fork once, by just the split tha
   expect tab.is_visible("100 units of water in 2 mouths")
   expect tab.texts(css(".logbook li")) == ["Year 0 100 units forked into 28 and 72."]
   expect tab.texts(css(".goal-port b")) == ["72 units"]
+}
+
+test "the Fork button shows a sweep's last split for 12 more ticks, and then a press is too late" {
+  set_time_limit(2m)
+  tab = played_to("Heron Bay", [], 122)
+  full = tab.bounding_box(css(".sweep"))
+  for tick in 122..135 {
+    expect offered(tab) == ["98", "2"] and tab.is_visible("now, to split like this")
+    expect tab.bounding_box(css(".sweep")) == full
+    run_between(tab, tick, tick + 1)
+  }
+
+  expect offered(tab) == [] and tab.is_visible("the pulse is coming")
+  tab.press("space")
+  run_between(tab, 135, 150)
+  expect water(tab) == ["100"] and offered(tab) == ["1", "99"]
+}
+
+test "Space, the map and the button each make a late fork, and just one" {
+  set_time_limit(2m)
+  (press, arrival) = each((123, 150), (134, 161))
+  tab = played_to("Heron Bay", [], press)
+  way = each("space", css(".map"), "Fork")
+  for _ in 0..2 {
+    if way == "space" { tab.press(way) } else { tab.click(way) }
+  }
+
+  expect water(tab) == ["98", "2"] and logbook(tab) == ["Year 1 100 units forked into 98 and 2."]
+  run_between(tab, press, arrival)
+  expect offered(tab) == ["1", "97"]
+}
+
+test "a pass in the slack does nothing, and leaves the split on offer" {
+  tab = played_to("Heron Bay", [], 125)
+  tab.press("right")
+  run_between(tab, 125, 130)
+  tab.press("space")
+  expect water(tab) == ["98", "2"]
+}
+
+test "the Fork button warns that a late split would stop the ships" {
+  tab = played_to("Ochre Gulf", [75, 150, 234], 610)
+  expect offered(tab) == ["29", "1"] and tab.is_visible("would stop the ships")
+  tab.press("space")
+  expect water(tab) == ["25", "25", "29", "1", "20"]
+}
+
+test "a late split is offered even when the next mouth has one unit" {
+  tab = played_to("Heron Bay", [27], 275)
+  expect offered(tab) == ["97", "2"] and tab.is_visible("now, to split like this")
+  run_between(tab, 275, 285)
+  expect offered(tab) == [] and tab.is_visible("one unit can't be split")
 }
 
 test "a press that's early, repeated, held down or made while paused forks nothing" {

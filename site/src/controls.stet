@@ -7,12 +7,12 @@ import ./session
 import ./timeline { PlayFromYear, Timeline }
 
 pub view Moves() {
-  live split = session.game.split()
+  live split = session.game.offer()
   live is_risky = @split is some(offered) and session.game.would_stop_ships(offered)
-  live swept = if @split is none {
-    0.0
+  live swept = if @split is not none and session.game.pulse.moment() is some(moment) {
+    F64(moment) * 100.0 / F64(sweep_ticks - 1)
   } else {
-    F64(session.game.pulse.ticks) * 100.0 / F64(sweep_ticks - 1)
+    0.0
   }
 
   <div class="moves">
@@ -60,7 +60,7 @@ pub view Breaks() {
 
 fn advice(is_risky: Bool) -> Str {
   if is_risky { return "would stop the ships" }
-  if session.game.split() is not none { return "now, to split like this" }
+  if session.game.offer() is not none { return "now, to split like this" }
   if session.game.visited().flow < 2 { "one unit can't be split" } else { "the pulse is coming" }
 }
 

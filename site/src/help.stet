@@ -15,7 +15,8 @@ pub view Help(children: view(), on.close) {
       <dd>
         "A pulse of floodwater visits each mouth in turn, and a needle crosses it. Press then, and "
         "the mouth splits where the needle is. The smaller branch turns further. Dotted lines show "
-        "where each would go, and a red cross where it would choke."
+        "where each would go, and a red cross where it would choke. If you're just too late, you "
+        "still get the needle's last split, for as long as the Fork button shows it."
       </dd>
       <dt>"Choke"</dt>
       <dd>

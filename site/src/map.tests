@@ -205,6 +205,27 @@ test "a badge shows three digits for 100 units, and two for 96" {
   expect 10 <= number_width(tab, badge_center(game, 1)) <= 13
 }
 
+// The pulse is at the start of a trip both before and after this fork.
+test "the slack has no needle, and a late fork is drawn though the game is paused on its tick" {
+  tab = playing()
+  var game = game_at(123)
+  dial = game.delta.courses[0].tip.position + chart.direction(-1.15) * 30.0
+  run_between(tab, 0, 122)
+  expect color(tab, dial) == aqua
+  run_between(tab, 122, 123)
+  expect color(tab, dial) != aqua
+
+  // Two digits take 10 to 13 pixels, so this is the badge for 100.
+  expect number_width(tab, badge_center(game, 0)) > 13
+
+  tab.press("space")
+  tab.press("p")
+  wait(250ms)
+  _ = game.fork()
+  widths = marks.badge_centers(game, 1.0).map(center => number_width(tab, center))
+  expect 10 <= widths[0] <= 13 and 1 <= widths[1] < 10
+}
+
 test "on a phone, the badges of mouths that are side by side are each drawn whole" {
   set_time_limit(120s)
   presses = [75, 150, 225, 300]

@@ -54,6 +54,7 @@ test "reading the rules pauses the game, from where it can be started over or le
   expect not tab.is_visible(css(".hint"))
   tab.click("How to play")
   expect tab.has_text(css(".rules"), "Year slider") and tab.is_visible("Take back the last fork")
+  expect tab.has_text(css(".rules"), "just too late")
   tab.press("z")
   tab.press("p")
   wait(3s)

@@ -242,6 +242,30 @@ test "a game that went back is a best with the moves that remained, and replaces
   expect not tab.is_visible("See your best")
 }
 
+test "a best keeps a late fork" {
+  set_time_limit(3m)
+  tab = open_blank_tab()
+  finish(tab, "Heron Bay", [75, 205, 280])
+  tab.reload()
+  tab.set_frame_rate(4)
+  reopen(tab, "See your best")
+  expect tab.has_text(css("hgroup p"), "1 of 3 stars")
+  expect figures(tab)[0] == "2 of 3" and figures(tab)[2] == "84 km²"
+  tab.type("Year", "3")
+  expect water(tab) == ["49", "1", "50"]
+}
+
+test "a best that was saved before there were late forks still opens" {
+  set_time_limit(3m)
+  best = `{"stars":2,"square_km":87,"moves":[[75,"fork"],[150,"fork"]]}`
+  tab = open_blank_tab()
+  tab.store(:local, "progress", `{"bests":{"Heron Bay":` + best + `},"pace":"steady"}`)
+  tab.visit("/")
+  tab.set_frame_rate(4)
+  reopen(tab, "See your best")
+  expect tab.has_text(css("hgroup p"), "2 of 3 stars") and figures(tab)[2] == "87 km²"
+}
+
 test "a best whose moves are damaged, or give another score, stays but doesn't open" {
   set_time_limit(3m)
   moves = each("42".text(), forks_json([10, 75, 150]), forks_json([75]))

@@ -101,6 +101,36 @@ test "a paused game is continued after a reload from just its tick, and finishin
   expect offers(tab) == ["Play Ochre Gulf"] and tab.is_focused("Play Ochre Gulf")
 }
 
+test "a game with a late fork is continued, looked at and taken back" {
+  set_time_limit(2m)
+  tab = played_to("Heron Bay", [75, 205, 280], 300)
+  tab.press("p")
+  reloaded(tab)
+  reopen(tab, "Continue Heron Bay, year 4")
+  expect water(tab) == ["49", "1", "25", "25"]
+  tab.type("Year", "2")
+  expect water(tab) == ["50", "50"]
+  tab.type("Year", "3")
+  expect water(tab) == ["49", "1", "50"]
+  tab.press("z")
+  expect water(tab) == ["49", "1", "50"]
+  expect kept(tab) == unfinished_json("Heron Bay", [75, 205], 205)
+  tab.press("z")
+  expect water(tab) == ["50", "50"] and kept(tab) == unfinished_json("Heron Bay", [75], 75)
+}
+
+test "a game that's left during the slack is continued with the rest of it" {
+  tab = played_to("Heron Bay", [], 130)
+  tab.press("p")
+  reloaded(tab)
+  reopen(tab, "Continue Heron Bay, year 1")
+  tab.press("p")
+  run_for(tab, 4)
+  expect offered(tab) == ["98", "2"]
+  run_between(tab, 4, 5)
+  expect offered(tab) == []
+}
+
 // A page that's killed has no chance to pause, so this reads what's saved before the reload.
 test "a running game is saved at each move and each new year" {
   set_time_limit(3m)
