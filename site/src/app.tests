@@ -117,9 +117,40 @@ test "a press that's early, repeated, held down or made while paused forks nothi
   expect water(tab) == ["28", "72"] and offered(tab) == ["8", "20"]
 
   tab.press("p")
-  tab.click("Fork")
-  tab.click("Pass")
+  for button in ["Fork", "Pass"] {
+    tab.hover(button)
+    tab.pointer_down()
+    tab.pointer_up()
+  }
+
   expect water(tab) == ["28", "72"] and offered(tab) == ["8", "20"]
+
+  // Pressing a disabled button hasn't cost the page its keys.
+  tab.press("p")
+  expect tab.is_focused("Fork")
+}
+
+test "while paused, Fork and Pass are disabled, and they work on the very tick of resuming" {
+  tab = played_to("Heron Bay", [75], 150)
+  tab.press("p")
+  expect tab.is_disabled("Fork") and tab.is_disabled("Pass") and tab.is_focused("Resume")
+  expect tab.texts(css("#fork")) == ["25 Fork paused 25"]
+  tab.press("p")
+  expect tab.is_enabled("Fork") and tab.is_enabled("Pass")
+  expect tab.texts(css("#fork")) == ["25 Fork now, to split like this 25"]
+  tab.press("space")
+  expect water(tab) == ["25", "25", "50"]
+}
+
+test "a paused Fork button says just that, with the numbers of whatever split is on show" {
+  set_time_limit(2m)
+  tab = played_to("Ochre Gulf", [75, 150, 234], 610)
+  tab.press("p")
+  expect tab.texts(css("#fork")) == ["29 Fork paused 1"] and tab.count(css(".risky")) == 0
+  tab.type("Year", "0")
+  expect tab.texts(css("#fork")) == ["Fork paused"] and tab.is_disabled("Fork")
+  tab.press("p")
+  expect tab.texts(css("#fork.risky")) == ["29 Fork would stop the ships 1"]
 }
 
 // Lets Enter repeat for longer than the pulse takes to arrive at a mouth and sweep it.

@@ -26,6 +26,11 @@
 .ready .sweep { border-right: 3px solid white }
 .fork.ready { background: linear-gradient(to top, var(--gold) var(--strip), #3a3520 0) }
 
+/* While paused it mustn't look ready, but its numbers still have to be read. */
+.fork:disabled { border-color: var(--line); color: var(--dim); background: none; opacity: 1; cursor: not-allowed }
+.fork:disabled .sweep { border-color: var(--dim); background: var(--line) }
+.fork:disabled .share { color: var(--dim) }
+
 .share { font-size: 1.5rem; font-variant-numeric: tabular-nums }
 .left { color: var(--aqua) }
 .right { color: var(--gold) }

@@ -8,7 +8,9 @@ import ./timeline { PlayFromYear, Timeline }
 
 pub view Moves() {
   live split = session.game.offer()
-  live is_risky = @split is some(offered) and session.game.would_stop_ships(offered)
+  live is_paused = session.screen == :paused
+  live is_risky =
+    not @is_paused and @split is some(offered) and session.game.would_stop_ships(offered)
   live swept = if @split is not none and session.game.pulse.moment() is some(moment) {
     F64(moment) * 100.0 / F64(sweep_ticks - 1)
   } else {
@@ -24,6 +26,7 @@ pub view Moves() {
       class.ready={@split is not none}
       class.risky={@is_risky}
       aria-label="Fork"
+      disabled={@is_paused}
       autofocus={session.screen == :playing}
       on.pointerdown={if event.button == 0 { session.press_fork_button(event) }}
       on.click={if event.click_count == 0 { session.fork() }}
@@ -37,7 +40,9 @@ pub view Moves() {
         if @split is some(offered) { "{offered.right}" }
       </b>
     </button>
-    <button class="pass" on.click={session.pass()}><Icon name={icons.skip_forward}/>"Pass"</button>
+    <button class="pass" disabled={@is_paused} on.click={session.pass()}>
+      <Icon name={icons.skip_forward}/>"Pass"
+    </button>
   </div>
 }
 
@@ -59,6 +64,7 @@ pub view Breaks() {
 }
 
 fn advice(is_risky: Bool) -> Str {
+  if session.screen == :paused { return "paused" }
   if is_risky { return "would stop the ships" }
   if session.game.offer() is not none { return "now, to split like this" }
   if session.game.visited().flow < 2 { "one unit can't be split" } else { "the pulse is coming" }

@@ -23,10 +23,13 @@ fn play(tab: BrowserTab) {
 // page or the panel. The toolbar moves with either.
 fn slide_scrolls(tab: BrowserTab, target: Str, pixels: F64 = 240.0) -> Bool {
   top = tab.bounding_box(css(".toolbar")).y
-  y = tab.bounding_box(target).height - 20.0
-  tab.finger_down(target, 20.0, y)
+
+  // A step can't name a disabled button, so the spot is measured from the page's corner.
+  (box, page) = (tab.bounding_box(target), tab.bounding_box(css("main")))
+  (x, y) = (box.x - page.x + 20.0, box.y - page.y + box.height - 20.0)
+  tab.finger_down(css("main"), x, y)
   wait(250ms)
-  tab.finger_move(target, 20.0, y - pixels)
+  tab.finger_move(css("main"), x, y - pixels)
   tab.finger_up()
   tab.bounding_box(css(".toolbar")).y != top
 }

@@ -33,9 +33,10 @@ pub view Help(children: view(), on.close) {
       </dd>
       <dt>"Go back"</dt>
       <dd>
-        "Take back undoes your last fork, and pauses. While you're paused, or once you've finished, "
-        "the Year slider shows any earlier year. Looking changes nothing, but playing from a year "
-        "drops every move from then on. A game that went back counts like any other."
+        "Take back undoes your last fork, and pauses. Fork and Pass are off until you resume. While "
+        "you're paused, or once you've finished, the Year slider shows any earlier year. Looking "
+        "changes nothing, but playing from a year drops every move from then on. A game that went "
+        "back counts like any other."
       </dd>
       <dt>"Keep"</dt>
       <dd>
