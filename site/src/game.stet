@@ -91,13 +91,18 @@ pub fn Game.split(self) -> Split? {
 // that chokes during the slack can give it more.
 pub fn Game.offer(self) -> Split? {
   claim never panics
-  claim if @pulse.slack is none {
-    result == @split()
-  } else {
-    (result is none) == @is_over()
-      and if result is some(split) {
-        split.left == left_share(@target().flow, 95) and split.right == @target().flow - split.left
-      }
+  claim (result is not none)
+    == (not @is_over()
+      and (@pulse.slack is not none or (@pulse.phase == :sweeping and @visited().flow >= 2)))
+  claim if result is some(split) {
+    (at, pressed) = if @pulse.slack is some(slack) {
+      (slack.at, 95)
+    } else {
+      (@pulse.at, @pulse.ticks)
+    }
+
+    split.left == left_share(@mouths()[at].flow, pressed)
+      and split.right == @mouths()[at].flow - split.left
   }
 
   (flow, moment) = (@target().flow, try @pulse.moment())
@@ -131,7 +136,7 @@ pub fn Game.fork(edit self) -> Split? {
 
   (split, at) = (try @offer(), @pulse.target())
   @delta.fork(at, split.left)
-  @pulse = Pulse { at: (at + 2) % @mouths().size }
+  @pulse = Pulse { at: (at + 2) % @delta.river.mouths.size }
   @most_mouths = max(@most_mouths, @mouths().size)
   split
 }
@@ -151,6 +156,23 @@ pub fn Game.pass(edit self) {
 
 spec fn choked_in(news: [News]) -> [Mouth] {
   news.filter_map(item => if item is :choked(mouth) { mouth } else { none })
+}
+
+// The mouth that should have slack a tick from now, and how many ticks of it will have gone.
+spec fn slack_due(pulse: Pulse, mouths: [Mouth]) -> (Mouth, Int)? {
+  if pulse.phase == :sweeping {
+    swept = try mouths.get(pulse.at)
+    return if pulse.ticks == 95 and swept.flow >= 2 { (swept, 0) } else { none }
+  }
+
+  slack = try pulse.slack
+  if slack.ticks < 11 { (try mouths.get(slack.at), slack.ticks + 1) } else { none }
+}
+
+spec fn has_slack_left(due: (Mouth, Int)?, pulse: Pulse, mouths: [Mouth], closed: Mouth?) -> Bool {
+  (swept, ticks) = due else return pulse.slack is none
+  if closed == swept { return pulse.slack is none }
+  pulse.slack is some(slack) and slack.ticks == ticks and mouths.get(slack.at)?.reach == swept.reach
 }
 
 pub fn Game.tick(edit self) -> List<News> {
@@ -184,6 +206,22 @@ pub fn Game.tick(edit self) -> List<News> {
       or (@pulse.phase == :sweeping and @pulse.ticks == old @pulse.ticks + 1)
   }
 
+  // A sweep that ends with a split on offer leaves 12 ticks of slack, and nothing else leaves any.
+  // It stays with its own mouth, and only that mouth's closing cuts it short.
+  claim if not old @is_over() {
+    has_slack_left(
+      slack_due(old @pulse, old @mouths()),
+      @pulse,
+      @mouths(),
+      choked_in(result).first(),
+    )
+  }
+
+  // A player who's a moment late gets the very numbers that they saw, unless a mouth has choked.
+  claim if @pulse.slack is not none and not @is_over() and choked_in(result).is_empty() {
+    @offer() is not none and @offer() == old @offer()
+  }
+
   if @is_over() { return [] }
   @pulse.tick(@mouths().size, has_split: @split() is not none)
   @ticks += 1
@@ -213,6 +251,7 @@ fn news_of(closed: Mouth?, change: Change?, reached: [Island]) -> List<News> {
 fn grow(edit delta: Delta, edit pulse: Pulse) -> Mouth? {
   spec visited = (old delta).river.mouths[old pulse.at]
   proved require pulse.at < delta.river.mouths.size and delta.could_grow_in(years * 12)
+  proved require has_sound_slack(pulse, delta.river.mouths)
   claim never panics
   claim is_a_month_later(old delta, delta, result) and pulse.at < delta.river.mouths.size
   claim delta.waters.seabed.filled_cells() >= (old delta).waters.seabed.filled_cells()
@@ -222,6 +261,14 @@ fn grow(edit delta: Delta, edit pulse: Pulse) -> Mouth? {
   } else {
     delta.river.mouths[pulse.at].reach == visited.reach
       and pulse == Pulse { ..old pulse, at: pulse.at, slack: pulse.slack }
+  }
+
+  claim has_sound_slack(pulse, delta.river.mouths)
+  claim if old pulse.slack is some(slack) {
+    swept = (old delta).river.mouths[slack.at]
+    has_slack_left((swept, slack.ticks), pulse, delta.river.mouths, result)
+  } else {
+    pulse.slack is none
   }
 
   reaches = delta.river.mouths.map(mouth => mouth.reach)

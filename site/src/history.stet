@@ -198,7 +198,10 @@ pub fn History.take_back(edit self) {
   }
 
   fork = @last_fork() else return
+  spec before = @moves
   @go_back(fork, fork)
+  proof the_past_stays(@years[0], before, @moves, fork)
+  prove identical(@now, grown(@years[0], before, fork))
   set_out = fork - @now.game.pulse.ticks_since_setting_out()
   @go_back(set_out, set_out + 1)
 }
