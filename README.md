@@ -51,12 +51,13 @@ These are **proved**, for every game. The page can change a game only by a tick,
 | **Length.** In a month a channel gets longer by the step that its tip takes, to the nearest meter, and by 28 m at most. A branch starts at its parent's tip, with its parent's length. | The step's speed and direction are tested, and so is that the drawn line is as long as the channel, to within 1%. | waters, delta |
 | **Silt.** In a month a channel gains the coast's muddiness for each unit that it's short of one in 900 m, and loses as much for each to spare. It gains 450 more only if its tip stays put: with the map's edge, the old land or another open channel's bed just ahead, or because its step would cross an open channel. A fork divides the silt as it does the water. | Where beds are marked is tested, as are whether two lines cross and that a tip does stop. A bed can have gaps where a neighbor has closed. | river, waters, delta |
 | **Land** forms only where sediment has been delivered. The seabed starts with none, and a cell is new land once it has as many loads as it's deep. In a month only cells within 2 km of an open mouth, along each axis, gain any. No part of the map gains more than 20 loads for each unit of water in the mouths that are that near to it. | These are upper limits. That mouths do deliver is tested, as are the seabed's shape and which cell a point is in. | seabed, delta |
-| **A press** forks just when the pulse is at a mouth of two units or more, and by just the split on offer. Each branch gets at least a unit, and every split has an equal part of the sweep, to within a tick. No other mouth changes. | Which keys and buttons press is tested. A sweep has 96 ticks, so a mouth of 98 units or more skips up to three splits. | game, pulse |
+| **A press** forks just when the pulse is at a mouth of two units or more, or there's slack, and by just the split on offer. Each branch gets at least a unit, and every split has an equal part of the sweep, to within a tick. No other mouth changes. | Which keys and buttons press is tested. A sweep has 96 ticks, so a mouth of 98 units or more skips up to three splits. | game, pulse |
+| **The slack** comes just after a sweep that ran to its end with a split on offer, and lasts 12 ticks. It stays with that sweep's mouth, and only a fork, that mouth's closing or the game's end cuts it short. It offers a sweep's last split of that mouth's water, whose numbers don't change unless a mouth chokes. | What the Fork button shows is tested. | game, pulse |
 | **The pulse** is always at an open mouth, or on its way to one. It takes 27 ticks to arrive and 96 to sweep, and then makes for the next. A sweep never jumps to another mouth, and the clock cuts it short only if its own mouth closes. | Its timing isn't proved for a tick in which a mouth closes. | game, pulse |
 | **The port.** Ships wait in just the months that end with no mouth deep enough, and the 120th closes the port for good. The warning on a split is given just when it would stop them, and so never once the port has closed. The port counts as in trouble just if it has closed or no mouth is deep enough. The time until ships leave is given just when it would run out by the game's last month. | What the dashboard says is tested. It rounds that time up to whole years. | shipping, game |
 | **Stars.** An island counts as reached only if its middle can be walked to from the old shore, by the cells' sides. A game ends with a star for each of these that's true, and no other: every island can be walked to; the port never closed and some mouth ends deep enough for ships; and there's enough new land. | The islands' count and news are tested. | seabed, delta, game |
 | **History.** However a game has gone back, its present and each year's start are exactly what its remaining moves grow from its own start, logbook and all. Every move in it was allowed when it was made, and every press that's allowed is in it. The timeline has a year's stop just when that year's start is past. | It assumes that ticks and moves return. Which stop the page shows is tested, as are what goes in the logbook, and saving a game and growing it again. | history |
-| **Going back.** Playing from a year goes on from just what its stop showed, with every earlier move and no other. Taking back goes to 27 to 122 ticks before the last fork, with every move up to then and no other. With no fork, it changes nothing. | That this is just the tick when the pulse set out, and so that no move before the fork is lost, is tested against a slow model. | history |
+| **Going back.** Playing from a year goes on from just what its stop showed, with every earlier move and no other. Taking back goes to 27 to 122 ticks before the last fork, or 123 to 134 before a late one, with every move up to then and no other. With no fork, it changes nothing. | That this is just the tick when the pulse set out, and so that no move before the fork is lost, is tested against a slow model. | history |
 | **Bests.** A result is kept just when it's the coast's first, or has more stars, or as many and more land. Recording it changes no other coast, and no setting. A finished game's score has its stars, its land and just its moves, and only the code that ends a game records one. | The browser's storage is tested, and so is that changing a setting keeps the bests. That a reopened best gives its stars and land is checked each time. | progress, app |
 | **Badges.** Each open mouth but the needle's is given a badge, whose place starts from its own tip. It writes its units of water. The ring is given the share of its strength that its length and silt take up. The needle writes the two shares that are on offer, each in its branch's color. | It stops at the calls of the pen. Tests read back the ring's sweep and colors, and the number's width, but not its digits. That each share is on its own branch's side is tested, and so is that badges are eased apart and stay near their mouths. | marks, river |
 | **Crosses and ticks.** A forecast is given a cross's two red strokes just when it chokes. An island is given a gold tick if it counts as reached and a ring if it doesn't, and never the wrong one. | It stops at the calls of the pen. Tests read back the cross at the line's end, the tick and the ring's dots. | marks |
@@ -68,6 +69,7 @@ These are **only tested** too:
 
 - That several small mouths build more land than one large one.
 - That the lines of open channels never cross.
+- That a game with no late fork grows as it did before there was any slack, and that a best from then still opens.
 - How channels steer, and how near a forecast comes. It's an estimate, which doesn't know what the other channels will do, and sees only their beds.
 - That each of the five coasts can be won. The pilot who plays behind the menu earns all three stars on them. A day's coast has no such test, only one that its islands are land and start out cut off.
 - What the page shows and draws, and its controls. A held key counts once: the page sees to that for Space and Z, and Stet for Enter. That the portrait's title, figures and scale are there, bright on dark, is read back, but not their words. The half second, the slider and a touch's scrolling are tested on Chromium's simulated touch screen, and not on a real phone. Painted land keeps to within two cells of the real land, whose outline it roughens. Plumes, ponds, creeks and fields are only for show.
