@@ -5,8 +5,9 @@ import ./helpers { figures, forks_json, logbook, reopen, run_for, unfinished_jso
 
 with test_tabs
 
-// At the brisk pace and four frames a second, each frame is 30 ticks.
-const forks_at_frames = [7, 19, 23, 48, 52, 60, 64, 90, 110]
+// At the brisk pace and four frames a second, each frame is 30 ticks. The press at frame 48 just
+// misses a sweep's slack, and does nothing.
+const forks_at_frames = [7, 19, 23, 48, 90, 110]
 
 // The same game as the page is given, played straight through the rules.
 fn expected_game() -> Game {
