@@ -224,6 +224,7 @@ pub fn Game.tick(edit self) -> List<News> {
 
   if @is_over() { return [] }
   @pulse.tick(@mouths().size, has_split: @split() is not none)
+  prove has_slack_left(slack_due(old @pulse, old @mouths()), @pulse, old @mouths(), none)
   @ticks += 1
   if @ticks % ticks_per_month != 0 { return [] }
 
