@@ -41,36 +41,39 @@ There are five coasts, and a new one each day (UTC). The browser keeps your best
 
 ## Its rules
 
-These are **proved**, for every game. The page can change a game only by a tick, a fork or a pass, or by going back to how it stood earlier, and the claims in game.stet carry the rules up to those three. Any method that's added to Game may move only the pulse, until it's given claims of its own.
+The rules in this table are **proved**, for every game. A tick is a sixtieth of a second at Steady, and a month is six ticks. A cell is a square of the map, 100 m across.
 
-| Rule | Where the proof stops | Files |
+The proofs stop short of the screen. That a key or a button makes the right move is only tested, as are the words and numbers in the panel and the logbook. For the map's marks, what the page asks to have drawn is proved, and the picture is tested. The middle column has each rule's other gaps.
+
+| Rule | What isn't proved | Files |
 |-|-|-|
 | **Water.** At every fork, the whole units leaving equal those arriving. The mouths always carry 100 units between them, and each has at least one. | | river |
-| **Closing.** A channel closes only when its length and silt come to more than 4.5 km for each unit of its water. If any is that weak as a month ends, just one such closes, unless it's the last, and the tick reports it. | The logbook's words for it are tested. | river, game |
+| **Closing.** A channel closes only when its length and silt come to more than 4.5 km for each unit of its water. Each month, if any are that weak, just one of them closes. The last mouth never does. | | river, game |
 | **Giving back.** A closed channel's water all goes to the mouths on the nearest other branch, evenly to within a unit. No other mouth's water changes. | | river |
-| **Length.** In a month a channel gets longer by the step that its tip takes, to the nearest meter, and by 28 m at most. A branch starts at its parent's tip, with its parent's length. | The step's speed and direction are tested, and so is that the drawn line is as long as the channel, to within 1%. | waters, delta |
-| **Silt.** In a month a channel gains the coast's muddiness for each unit that it's short of one in 900 m, and loses as much for each to spare. It gains 450 more only if its tip stays put: with the map's edge, the old land or another open channel's bed just ahead, or because its step would cross an open channel. A fork divides the silt as it does the water. | Where beds are marked is tested, as are whether two lines cross and that a tip does stop. A bed can have gaps where a neighbor has closed. | river, waters, delta |
-| **Land** forms only where sediment has been delivered. The seabed starts with none, and a cell is new land once it has as many loads as it's deep. In a month only cells within 2 km of an open mouth, along each axis, gain any. No part of the map gains more than 20 loads for each unit of water in the mouths that are that near to it. | These are upper limits. That mouths do deliver is tested, as are the seabed's shape and which cell a point is in. | seabed, delta |
-| **A press** forks just when the pulse is at a mouth of two units or more, or there's slack, and by just the split on offer. Each branch gets at least a unit, and every split has an equal part of the sweep, to within a tick. No other mouth changes. | Which keys and buttons press is tested. A sweep has 96 ticks, so a mouth of 98 units or more skips up to three splits. | game, pulse |
-| **The slack** comes just after a sweep that ran to its end with a split on offer, and lasts 12 ticks. It stays with that sweep's mouth, and only a fork, that mouth's closing or the game's end cuts it short. It offers a sweep's last split of that mouth's water, whose numbers don't change unless a mouth chokes. | What the Fork button shows is tested. | game, pulse |
-| **The pulse** is always at an open mouth, or on its way to one. It takes 27 ticks to arrive and 96 to sweep, and then makes for the next. A sweep never jumps to another mouth, and the clock cuts it short only if its own mouth closes. | Its timing isn't proved for a tick in which a mouth closes. | game, pulse |
-| **The port.** Ships wait in just the months that end with no mouth deep enough, and the 120th closes the port for good. The warning on a split is given just when it would stop them, and so never once the port has closed. The port counts as in trouble just if it has closed or no mouth is deep enough. The time until ships leave is given just when it would run out by the game's last month. | What the dashboard says is tested. It rounds that time up to whole years. | shipping, game |
-| **Stars.** An island counts as reached only if its middle can be walked to from the old shore, by the cells' sides. A game ends with a star for each of these that's true, and no other: every island can be walked to; the port never closed and some mouth ends deep enough for ships; and there's enough new land. | The islands' count and news are tested. | seabed, delta, game |
-| **History.** However a game has gone back, its present and each year's start are exactly what its remaining moves grow from its own start, logbook and all. Every move in it was allowed when it was made, and every press that's allowed is in it. The timeline has a year's stop just when that year's start is past. | It assumes that ticks and moves return. Which stop the page shows is tested, as are what goes in the logbook, and saving a game and growing it again. | history |
-| **Going back.** Playing from a year goes on from just what its stop showed, with every earlier move and no other. Taking back goes to 27 to 122 ticks before the last fork, or 123 to 134 before a late one, with every move up to then and no other. With no fork, it changes nothing. | That this is just the tick when the pulse set out, and so that no move before the fork is lost, is tested against a slow model. | history |
-| **Bests.** A result is kept just when it's the coast's first, or has more stars, or as many and more land. Recording it changes no other coast, and no setting. A finished game's score has its stars, its land and just its moves, and only the code that ends a game records one. | The browser's storage is tested, and so is that changing a setting keeps the bests. That a reopened best gives its stars and land is checked each time. | progress, app |
-| **Badges.** Each open mouth but the needle's is given a badge, whose place starts from its own tip. It writes its units of water. The ring is given the share of its strength that its length and silt take up. The needle writes the two shares that are on offer, each in its branch's color. | It stops at the calls of the pen. Tests read back the ring's sweep and colors, and the number's width, but not its digits. That each share is on its own branch's side is tested, and so is that badges are eased apart and stay near their mouths. | marks, river |
-| **Crosses and ticks.** A forecast is given a cross's two red strokes just when it chokes. An island is given a gold tick if it counts as reached and a ring if it doesn't, and never the wrong one. | It stops at the calls of the pen. Tests read back the cross at the line's end, the tick and the ring's dots. | marks |
-| **No panics** in a tick, a fork, a pass, a forecast, the pilot's moves or the count of stars. Every open mouth has a course, and a closed channel's water always has somewhere to go. | Making a coast, keeping and going back through a history, painting, the sound and the views could still panic, and are tested. Nothing proves that a call ends. | game, delta, pilot |
+| **Length.** Each month a channel gets longer by as far as its tip moves, to the nearest meter, and by 28 m at most. A branch starts at its parent's tip, with its parent's length. | A tip's speed and direction are tested. The drawn line is tested to be as long as the channel, to within 1%, but only in five games. A small channel's can be further out. | waters, delta |
+| **Silt** counts as extra length. A channel needs a unit of water for each 900 m to stay clean. Each month it gains silt for each unit that it lacks, and loses as much for each to spare, at its coast's rate. It gains 450 m more only if its tip is stopped by the map's edge, the old land or another open channel. A fork divides the silt as it does the water. | Telling when another channel is in the way is tested, and so is that a tip does stop there. | river, waters, delta |
+| **Land** forms only where sediment has been delivered. The seabed starts with none, and a cell becomes land once it has as many loads as it's deep. Sediment settles only within 2 km of an open mouth, both across the map and up it. In a month, no area gains more than 20 loads for each unit of water in the mouths that are that near. | These are upper limits. That mouths do deliver is tested, as are the seabed's shape and which cell a point is in. | seabed, delta |
+| **A fork** can be made just when the pulse is at a mouth of two units or more, or during the slack. It gives the split on offer, with at least a unit for each branch, and changes no other mouth. Every split gets an equal part of the sweep, to within a tick. With 98 units or more, up to three splits get no tick at all. | | game, pulse |
+| **The slack,** which is the time for a late press, lasts 12 ticks. It follows each sweep that runs to its end with a split on offer, and offers that mouth's last split. Its numbers change only if a mouth chokes. Only a fork, that mouth's closing or the game's end cuts it short. | | game, pulse |
+| **The pulse** is always at an open mouth, or on its way to one. It takes 27 ticks to arrive and 96 to sweep, and then makes for the next. A sweep never jumps to another mouth. Only a fork, a pass, its own mouth's closing or the game's end cuts it short. | When a mouth closes, how that affects the pulse's trip is tested. | game, pulse |
+| **The port.** Ships wait in each month that ends with no mouth deep enough, and in no other. The 120th such month closes the port for good. The port is in trouble just when it has closed or no mouth is deep enough. The months until ships leave are right, and are given unless the game would end first. | The dashboard rounds those months up to whole years. | shipping, game |
+| **The ships' warning** is given just when the port is open and a split would take away its last deep enough mouth. | It doesn't look ahead to chokes. A tiny branch may choke at once and give its water back, so that the ships never stop. | game |
+| **Stars.** An island counts as reached only if you could walk to its middle from the old shore, by cells that share a side. A game ends with one star for each of these that's true: every island can be walked to; the port never closed, and a mouth is deep enough at the end; and there's enough new land. | The count of islands reached is tested. | seabed, delta, game |
+| **History.** However you go back, the present and each earlier year are exactly what your remaining moves would grow from the start, logbook and all. The timeline has a stop for each year whose start is past. | That each fork and pass you make is played and recorded is tested. So are which year the page shows, and saving a game and opening it again. | history |
+| **Going back.** Playing from a year goes on from what the timeline had for it, with every earlier move and no other. Take back goes to between 27 and 122 ticks before the last fork, or 123 and 134 before a late one. It keeps the moves up to then, and no others. With no fork, it changes nothing. | That it lands on the very tick when the pulse set out, and so loses no move before the fork, is tested. | history |
+| **Bests.** A result becomes the best just when it's the coast's first, or has more stars, or as many and more land. That changes no other coast, and no setting. A result has its game's stars, land and moves, and only finishing a game records one. | That finishing does record it, under the right coast, is tested. So are the browser's storage, and that changing a setting keeps the bests. A best's stars and land are checked each time it's reopened. | progress, app |
+| **Badges.** Each open mouth but the needle's has a badge with its units of water. Its ring shows how near the mouth is to choking. The needle shows the two shares on offer, each in its branch's color. | That badges end up near their mouths and apart is tested, and so is that each share is on its branch's side. Tests of the picture check a number's width, but not its digits. | marks, river |
+| **Crosses and ticks.** A forecast has a red cross just when it predicts a choke. An island has a gold tick if it counts as reached, and a ring if it doesn't. | The prediction itself can be wrong, either way. | marks |
+| **No crashes** as time passes, or in a fork, a pass, a forecast, the menu's demonstration moves or the count of stars. | Making a coast, keeping a history, going back, painting, the sound and the rest of the page could still crash, and are tested. Nothing proves that the game can't hang. | game, delta, pilot |
 
-The code's `require` lines are also checked at run time, wherever they aren't proved. No rule above rests on such a check alone.
+The page can change a game only by a tick, a fork or a pass, or by going back to how it stood earlier, so it has no way round these rules. The code's `require` lines are also checked at run time, wherever they aren't proved. No rule above rests on such a check alone.
 
 These are **only tested** too:
 
 - That several small mouths build more land than one large one.
 - That the lines of open channels never cross.
 - That a game with no late fork grows as it did before there was any slack, and that a best from then still opens.
-- How channels steer, and how near a forecast comes. It's an estimate, which doesn't know what the other channels will do, and sees only their beds.
+- How channels steer, and how near a forecast comes. It's an estimate, which sees where the other channels have been, but not what they'll do. It can miss part of one where a neighbor has closed.
 - That each of the five coasts can be won. The pilot who plays behind the menu earns all three stars on them. A day's coast has no such test, only one that its islands are land and start out cut off.
 - What the page shows and draws, and its controls. A held key counts once: the page sees to that for Space and Z, and Stet for Enter. That the portrait's title, figures and scale are there, bright on dark, is read back, but not their words. The half second, the slider and a touch's scrolling are tested on Chromium's simulated touch screen, and not on a real phone. Painted land keeps to within two cells of the real land, whose outline it roughens. Plumes, ponds, creeks and fields are only for show.
 
@@ -89,6 +92,8 @@ It's all in site/src, with each file's tests beside it. What the page's tests sh
 | The page | app, session, map, menu, dashboard, controls, timeline, help, portrait, chimes |
 
 The river is sensitive to its constants, so after changing one, the pilot may need another seed to win all five coasts. The claims spell out the rules' numbers, so that a slip in a constant is caught, and have to be changed with them. A saved game is only its moves, so such a change also alters or spoils the games that people have kept.
+
+Any method that's added to Game may move only the pulse, until it's given claims of its own.
 
 A history holds a copy of the game for each year, about 40 MB by the end, so that the slider never has to grow anything. Opening a saved game grows it from the start, which took 1.5 s for a crowded century.
 
