@@ -1,0 +1,77 @@
+#!/usr/bin/env -S python3 -B
+"""A double tap mustn't cost the kept game. This takes real time to go wrong, on a slow phone."""
+
+import time
+
+from lib.chromium import KEPT, run_cases
+
+CONTINUE = "Continue Heron Bay, year 41"
+
+
+def tap(tab, spot, times):
+    """Taps at each of these times, whether or not the page has caught up."""
+    for when in times:
+        time.sleep(max(when - time.time(), 0))
+        finger = {"x": spot[0], "y": spot[1]}
+        tab.send("Input.dispatchTouchEvent", type="touchStart", touchPoints=[finger], timestamp=when - 0.03)
+        tab.send("Input.dispatchTouchEvent", type="touchEnd", touchPoints=[], timestamp=when)
+
+    # A touch can be answered before the click that comes of it.
+    for _ in range(2):
+        time.sleep(0.2)
+        tab.settle()
+
+
+def double_tap(tab, spot, gap, slowed=1):
+    tab.call("Emulation.setCPUThrottlingRate", rate=slowed)
+    now = time.time()
+    tap(tab, spot, [now, now + gap])
+    tab.call("Emulation.setCPUThrottlingRate", rate=1)
+
+
+def scroll_to(tab, name):
+    """Scrolls just far enough to see a button, and gives its middle."""
+    tab.wait_for(name)
+    tab.run(f"button({name!r}).scrollIntoView({{block: 'nearest'}})")
+    tab.settle()
+    box = tab.run(f"button({name!r}).getBoundingClientRect().toJSON()")
+    return box["x"] + box["width"] / 2, box["y"] + box["height"] / 2
+
+
+def button_at(tab, spot):
+    return tab.run(f"document.elementFromPoint{spot}.closest('button')?.innerText.trim()")
+
+
+def choose_a_coast(tab):
+    tab.visit(375, 553, is_phone=True, unfinished=KEPT)
+    tab.press(CONTINUE)
+    spot = scroll_to(tab, "Choose a coast")
+    double_tap(tab, spot, 0.2, slowed=4)
+    assert tab.kept() == KEPT, tab.kept()
+    assert button_at(tab, spot) == "Play Heron Bay"
+    tab.press(CONTINUE)
+    tab.wait_for("Resume")
+    assert tab.texts(".water li") == ["25", "25", "50"]
+
+
+def a_coasts_name(tab):
+    for gap, slowed in [(0.3, 4), (0.6, 1)]:
+        tab.visit(375, 553, is_phone=True, unfinished=KEPT)
+        spot = scroll_to(tab, "Longshore")
+        double_tap(tab, spot, gap, slowed)
+        assert tab.kept() == KEPT, (gap, tab.kept())
+        assert tab.has(CONTINUE) and button_at(tab, spot) == "Play Longshore"
+
+
+def got_it(tab):
+    tab.visit(412, 732, is_phone=True, unfinished=KEPT)
+    for name in [CONTINUE, "Resume", "How to play"]:
+        tab.press(name)
+    scroll_to(tab, "Got it")
+    assert button_at(tab, (120, 678)) == "Got it"
+    double_tap(tab, (120, 678), 0.6)
+    assert tab.texts(".water li") == ["25", "25", "50"], tab.kept()
+    assert button_at(tab, (120, 678)) == "Start over"
+
+
+run_cases([choose_a_coast, a_coasts_name, got_it])
