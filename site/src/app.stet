@@ -6,6 +6,7 @@ import widgets/tooltips { Tooltips }
 import ./controls { Hint, Toolbar }
 import ./dashboard { Dashboard }
 import ./help { Help }
+import ./history
 import ./map { LiveMap }
 import ./menu { Menu }
 import ./portrait { Portrait, Results }
@@ -14,6 +15,10 @@ import ./session
 
 // Only playing a game to its end records a best.
 claim never uses progress.Progress.record except [session.finish]
+
+// Going back takes a key or a `FirstClick`.
+claim never uses history.History.go_back_to_year except [session.play_from]
+claim never uses history.History.take_back except [session.click_take_back, press]
 
 type Action = fork | pass | take_back | pause | resume
 

@@ -1,9 +1,11 @@
 // The page's state: which screen is showing, the game on it, and the clock that drives that.
+import browser
 import storage
 import widgets/toasts
 
 import ./chart
 import ./chimes
+import ./clicks { Click, Clicks }
 import ./coast { Coast, coasts }
 import ./game { Game, last_tick, ticks_per_second, ticks_per_year }
 import ./history { History, Move, Moves }
@@ -56,6 +58,11 @@ var lull: Lull? = none
 const double_click_ms = 500.0
 const double_click_pixels = 40.0
 
+var recent_clicks = Clicks()
+
+// A press that isn't the second half of a double click. It takes one to give up any of the kept game.
+pub check FirstClick {}
+
 fn open(next: Screen) {
   watch.stop()
   @earlier_year = none
@@ -69,7 +76,7 @@ pub fn show_menu(coast: Coast) {
   open(:menu)
 }
 
-pub fn begin(coast: Coast) {
+pub fn begin(coast: Coast, _: FirstClick) {
   @played = History(coast)
   open(:playing)
   keep()
@@ -180,7 +187,7 @@ pub action watch() {
   }
 }
 
-pub fn play_from(year: Int) {
+pub fn play_from(year: Int, _: FirstClick) {
   watch.stop()
   @earlier_year = none
   @played.go_back_to_year(year)
@@ -199,9 +206,7 @@ pub fn press_fork_button(press: PointerEvent) {
   if not is_second_click(press) { fork() }
 }
 
-pub fn click_take_back(click: PointerEvent) {
-  if not is_second_click(click) { take_back() }
-}
+pub fn click_take_back(_: FirstClick) { take_back() }
 
 // The new screen, or its scrolling, can bring either of those buttons to where the click was.
 fn is_second_click(press: PointerEvent) -> Bool {
@@ -222,6 +227,30 @@ pub fn lull_after(click: PointerEvent, covers_fork_button: Bool = true) {
 }
 
 fn spot_of(event: PointerEvent) -> chart.Point { chart.point(event.client_x, event.client_y) }
+
+// A click that's refused goes no further, so that it doesn't start a second of its own.
+pub fn first_click(event: PointerEvent) -> FirstClick? {
+  is_second = browser.event_of(event.handle) is some(raw)
+    and click_of(raw) is some(click)
+    and @recent_clicks.is_second(click)
+  if not is_second { return FirstClick {} }
+  event.stop_propagation()
+  none
+}
+
+// It's none for a keyboard's click, and for one that's not on a button or a dialog, which a click
+// outside closes. Its place is on the screen, since the window can move as the page scrolls.
+fn click_of(event: Event) -> Click? {
+  click = try event.as<MouseEvent>()
+  pressed = try (try event.target_element).closest("button, dialog")
+  if click.detail == 0 { return none }
+  Click {
+    ms: click.time_stamp.to_int_clamped(),
+    x: click.screen_x.to_int_clamped(),
+    y: click.screen_y.to_int_clamped(),
+    is_on_take_back: pressed.id == "take-back",
+  }
+}
 
 fn ring_from(first_entry: Int) {
   if not @saved.value.has_sound { return }
