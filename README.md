@@ -7,6 +7,7 @@ It's a web page written in Stet, whose pages are experimental. It has only been 
     stet run --watch    # serves it at http://127.0.0.1:8080, and needs Node 22.15 or later
     stet prove          # proves the claims
     stet test           # runs the tests, of which those of the page need Chromium
+    stet test --scripts # also runs the scripts in test/, which need Python 3
     stet release        # writes the site to site/dist
 
 ## How to play
@@ -25,7 +26,9 @@ A mouth can choke during the slack, which the ticket for it didn't cover, so the
 - If that mouth itself closes, the slack ends.
 - If the mouth that the pulse is making for closes, the pulse sets out afresh as ever, and the slack still ends 12 ticks after the sweep did.
 
-For half a second after Resume, Start over, Play, Next, Play again or "Play from year" is clicked or tapped, a press on the map does nothing, so that a double click can't fork. After the last four, nor does a pointer on the Fork button. After Resume and Start over that button works at once, except at the spot that was just clicked, where scrolling may have brought it. Take back ignores that spot too, after any of these or Continue. Space always works at once, and there's no half second after a button is pressed from the keyboard. A touch forks as it goes down. While a game is running, one that starts on the map or the Fork button doesn't scroll or zoom the page.
+For half a second after Resume, Start over, Play, Next, Play again or "Play from year" is clicked or tapped, a press on the map does nothing, so that a double click can't fork. After the last four, nor does a pointer on the Fork button. After Resume and Start over that button works at once, except at the spot that was just clicked, where scrolling may have brought it. Space always works at once, and there's no half second after a button is pressed from the keyboard. A touch forks as it goes down. While a game is running, one that starts on the map or the Fork button doesn't scroll or zoom the page.
+
+For one second after any button is clicked or tapped, a click or tap less than 40 pixels from that spot of the screen doesn't press Play, Start over, Next, Play again or "Play from year", so that a double click can't cost the kept game. The second goes by when the clicks were made, and an ignored click doesn't prolong it. The keyboard, and a press further away, work at once. Two more cases could cost the game, so they follow the same rule: a click that closes How to play from outside it counts as a button's, and Take back ignores a second click too, unless the first was on Take back.
 
 There are three stars: for joining every island to the shore by land, for building enough land, and for keeping a ship channel. Ships need one mouth with enough water. They'll wait ten years in all, and then the port closes, though the game goes on. The port's star takes both a port that hasn't closed and a mouth that's deep enough when the last month ends.
 
@@ -62,6 +65,7 @@ The proofs stop short of the screen. That a key or a button makes the right move
 | **History.** However you go back, the present and each earlier year are exactly what your remaining moves would grow from the start, logbook and all. The timeline has a stop for each year whose start is past. | That each fork and pass you make is played and recorded is tested. So are which year the page shows, and saving a game and opening it again. | history |
 | **Going back.** Playing from a year goes on from what the timeline had for it, with every earlier move and no other. Take back goes to between 27 and 122 ticks before the last fork, or 123 and 134 before a late one. It keeps the moves up to then, and no others. With no fork, it changes nothing. | That it lands on the very tick when the pulse set out, and so loses no move before the fork, is tested. | history |
 | **Bests.** A result becomes the best just when it's the coast's first, or has more stars, or as many and more land. That changes no other coast, and no setting. A result has its game's stars, land and moves, and only finishing a game records one. | That finishing does record it, under the right coast, is tested. So are the browser's storage, and that changing a setting keeps the bests. A best's stars and land are checked each time it's reopened. | progress, app |
+| **Double clicks.** A click counts as a second one just when it's within a second and 40 pixels of one that's remembered, unless both are on Take back. Clicks in between don't make one forgotten. No button can begin a game, play from a year or take back without asking. | That the page remembers each click, with its true time and place, and goes by the answer, is tested. | clicks, session, app |
 | **Badges.** Each open mouth but the needle's has a badge with its units of water. Its ring shows how near the mouth is to choking. The needle shows the two shares on offer, each in its branch's color. | That badges end up near their mouths and apart is tested, and so is that each share is on its branch's side. Tests of the picture check a number's width, but not its digits. | marks, river |
 | **Crosses and ticks.** A forecast has a red cross just when it predicts a choke. An island has a gold tick if it counts as reached, and a ring if it doesn't. | The prediction itself can be wrong, either way. | marks |
 | **No crashes** as time passes, or in a fork, a pass, a forecast, the menu's demonstration moves or the count of stars. | Making a coast, keeping a history, going back, painting, the sound and the rest of the page could still crash, and are tested. Nothing proves that the game can't hang. | game, delta, pilot |
@@ -83,11 +87,11 @@ Where the brief was silent: one mouth closes in a month at most, since its water
 
 ## The code
 
-It's all in site/src, with each file's tests beside it. What the page's tests share is in helpers.tests.
+It's all in site/src, with each file's tests beside it. What the page's tests share is in helpers.tests. The scripts in test/ drive the built site in Chromium, for what a page test can't do.
 
 | Part | Files |
 |-|-|
-| Rules, with no page in them | river, seabed, waters, delta, pulse, shipping, game, coast, daily, chart, history, progress, logbook, pilot |
+| Rules, with no page in them | river, seabed, waters, delta, pulse, shipping, game, coast, daily, chart, history, clicks, progress, logbook, pilot |
 | Pictures | texture, palette, ground, sea, scene, ink, marks, spacing, caption |
 | The page | app, session, map, menu, dashboard, controls, timeline, help, portrait, chimes |
 

@@ -26,6 +26,8 @@ main {
   background: var(--night);
 }
 
+.parts { display: contents }
+
 h1, h2 { margin: 0; font-family: var(--font-heading); font-weight: 500; letter-spacing: 0 }
 dialog { width: 42rem; max-width: calc(100vw - 2rem); background: var(--raised) }
 button.primary { color: var(--night); background: var(--gold); font-weight: 650 }

@@ -39,7 +39,7 @@ def scroll_to(tab, name):
 
 
 def button_at(tab, spot):
-    return tab.run(f"document.elementFromPoint{spot}.closest('button')?.innerText.trim()")
+    return tab.run(f"name_of(document.elementFromPoint{spot}.closest('button'))")
 
 
 def choose_a_coast(tab):
@@ -74,4 +74,46 @@ def got_it(tab):
     assert button_at(tab, (120, 678)) == "Start over"
 
 
-run_cases([choose_a_coast, a_coasts_name, got_it])
+def a_notices_button(tab):
+    damaged = {"bests": {"Heron Bay": {"stars": 2, "square_km": 87, "moves": 42}}}
+    tab.visit(375, 553, is_phone=True, unfinished=KEPT, progress=damaged)
+    tab.press("See your best")
+    tab.wait_for("Dismiss")
+    tab.run("Promise.all(document.getAnimations().map(it => it.finished)).then(() => {})")
+    spot = scroll_to(tab, "Dismiss")
+    tab.run(f"scrollBy(0, button('Play Heron Bay').getBoundingClientRect().y + 20 - {spot[1]})")
+    tab.settle()
+    assert button_at(tab, spot) == "Dismiss"
+    double_tap(tab, spot, 0.6)
+    assert tab.kept() == KEPT, tab.kept()
+    assert button_at(tab, spot) == "Play Heron Bay"
+
+
+def play_works_once_the_second_is_up(tab):
+    for gaps in [[0.3, 1.2], [0.6, 1.2], [0.3, 0.9, 1.05]]:
+        tab.visit(375, 553, is_phone=True, unfinished=KEPT)
+        spot = scroll_to(tab, "Longshore")
+        tab.call("Emulation.setCPUThrottlingRate", rate=4)
+        first = time.time()
+        tap(tab, spot, [first])
+        tap(tab, spot, [first + gap for gap in gaps])
+        tab.call("Emulation.setCPUThrottlingRate", rate=1)
+        assert tab.kept()["coast"] == "Longshore", gaps
+
+
+def a_tap_counts_from_when_it_was_made(tab):
+    tab.visit(375, 553, is_phone=True, unfinished=KEPT)
+    spot = scroll_to(tab, "Longshore")
+    first = time.time()
+    tap(tab, spot, [first])
+    time.sleep(1.5)
+    tap(tab, spot, [first + 0.9])
+    assert tab.kept() == KEPT and button_at(tab, spot) == "Play Longshore"
+    tab.press("Play Longshore")
+    assert tab.kept()["coast"] == "Longshore"
+
+
+run_cases([
+    choose_a_coast, a_coasts_name, got_it, a_notices_button, play_works_once_the_second_is_up,
+    a_tap_counts_from_when_it_was_made,
+])

@@ -73,25 +73,28 @@ task show_map {
 
 view Page() {
   <main class="dark on-{session.screen.name}" on.keydown={press(event)}>
-    <div id="stage" class="stage">
-      <div class="frame">
-        <LiveMap/>
-        if session.screen == :playing and session.game.delta.river.forks.is_empty() { <Hint/> }
-        if session.screen == :portrait { <Portrait/> }
+    <div class="parts" role="presentation" on.click={session.remember_click(event)}>
+      <div id="stage" class="stage">
+        <div class="frame">
+          <LiveMap/>
+          if session.screen == :playing and session.game.delta.river.forks.is_empty() { <Hint/> }
+          if session.screen == :portrait { <Portrait/> }
+        </div>
       </div>
+      <aside class="panel">
+        match session.screen {
+          :menu => <Menu/>
+          :playing | :paused => <Dashboard/>
+          :portrait => <Results/>
+        }
+        <Toolbar on.help={open_help()}/>
+      </aside>
     </div>
-    <aside class="panel">
-      match session.screen {
-        :menu => <Menu/>
-        :playing | :paused => <Dashboard/>
-        :portrait => <Results/>
-      }
-      <Toolbar on.help={open_help()}/>
-    </aside>
     if @is_help_open {
       <Help on.close={@is_help_open = false}><shortcuts.Sheet commands={play_keys}/></Help>
     }
     <Tooltips/>
-    <ToastList/>
+    // The click that dismisses a toast doesn't reach the list.
+    <ToastList on.mouseup={session.remember_click(event)}/>
   </main>
 }

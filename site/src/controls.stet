@@ -52,9 +52,10 @@ pub view Breaks() {
     <header>
       if session.screen == :paused { <h2>"Paused"</h2> }
       <button
+        id="take-back"
         class="small"
         disabled={session.played.last_fork() is none}
-        on.click={session.click_take_back(event)}
+        on.click={session.click_take_back(session.first_click(event) else return)}
       >
         <Icon name={icons.undo_2}/>"Take back"
       </button>
@@ -107,8 +108,9 @@ view PauseMenu() {
   }
 
   fn start_over(click: PointerEvent) {
+    first = session.first_click(click) else return
     session.lull_after(click, covers_fork_button: false)
-    session.begin(session.game.coast())
+    session.begin(session.game.coast(), first)
   }
 
   <div class="pause-menu">

@@ -56,8 +56,9 @@ pub view Menu() {
       class.primary={@kept_coast is none}
       autofocus={@kept_coast is none}
       on.click={
+        first = session.first_click(event) else return
         session.lull_after(event)
-        session.begin(session.game.coast())
+        session.begin(session.game.coast(), first)
       }
     >
       <Icon name={icons.play}/>"Play {@chosen}"

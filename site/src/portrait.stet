@@ -90,8 +90,9 @@ pub view Results() {
   live next = coasts.find(@coast).map(index => coasts[(index + 1) % coasts.size]) else coasts[0]
 
   fn begin(click: PointerEvent, chosen: Coast) {
+    first = session.first_click(click) else return
     session.lull_after(click)
-    session.begin(chosen)
+    session.begin(chosen, first)
   }
 
   // The heading takes the focus, so that a last press of Space can't start another game.

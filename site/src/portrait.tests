@@ -192,6 +192,39 @@ test "just after Next or Play again is clicked, the map and the Fork button fork
   expect water(tab) == ["4", "96"]
 }
 
+test "Next and Play again keep the kept game for a second after a click at their spot" {
+  set_time_limit(5m)
+  best = `{"stars":2,"square_km":87,"moves":[[75,"fork"],[150,"fork"]]}`
+  kept = unfinished_json("Longshore", [75], 200)
+  tab = open_blank_tab()
+  tab.store(:local, "progress", `{"bests":{"Heron Bay":` + best + `}}`)
+  tab.store(:local, "unfinished", kept)
+  tab.visit("/")
+  tab.set_frame_rate(4)
+  reopen(tab, "See your best")
+  wait(1s)
+
+  // Both buttons are next to this corner, and the keyboard brings them back.
+  (button, right) = each(("Play again", 0.95), ("Next: The Scatters", 0.55))
+  tab.point_at("Choose a coast", 4.0, 4.0)
+  tab.pointer_down()
+  tab.pointer_up()
+  tab.press_in("See your best", "enter")
+  wait(750ms)
+  box = tab.bounding_box(button)
+  tab.point_at(
+    button,
+    box.width * right,
+    if button == "Play again" { 4.0 } else { box.height - 4.0 },
+  )
+  for is_kept in [true, false] {
+    tab.pointer_down()
+    tab.pointer_up()
+    expect (tab.stored(:local, "unfinished") == kept) == is_kept
+    wait(500ms)
+  }
+}
+
 test "a best can be seen again, watched and played from, and stays until it's beaten" {
   set_time_limit(5m)
   tab = heron_bay_results()

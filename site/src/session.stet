@@ -60,7 +60,8 @@ const double_click_pixels = 40.0
 
 var recent_clicks = Clicks()
 
-// A press that isn't the second half of a double click. It takes one to give up any of the kept game.
+// A press that isn't the second half of a double click. It takes one to give up any of the kept
+// game.
 pub check FirstClick {}
 
 fn open(next: Screen) {
@@ -208,7 +209,7 @@ pub fn press_fork_button(press: PointerEvent) {
 
 pub fn click_take_back(_: FirstClick) { take_back() }
 
-// The new screen, or its scrolling, can bring either of those buttons to where the click was.
+// The new screen, or its scrolling, can bring the Fork button to where the click was.
 fn is_second_click(press: PointerEvent) -> Bool {
   @lull is some(lull)
     and press.time_stamp < lull.ends_at
@@ -228,24 +229,30 @@ pub fn lull_after(click: PointerEvent, covers_fork_button: Bool = true) {
 
 fn spot_of(event: PointerEvent) -> chart.Point { chart.point(event.client_x, event.client_y) }
 
-// A click that's refused goes no further, so that it doesn't start a second of its own.
+// This hears each click after its button has. A dialog or a toast keeps its clicks from what's
+// round it, so each has to call this itself.
+pub fn remember_click(event: PointerEvent) {
+  if click_of(event) is some(click) { @recent_clicks.add(click) }
+}
+
+// A click that's refused goes no further, so that it doesn't prolong the second.
 pub fn first_click(event: PointerEvent) -> FirstClick? {
-  is_second = browser.event_of(event.handle) is some(raw)
-    and click_of(raw) is some(click)
-    and @recent_clicks.is_second(click)
-  if not is_second { return FirstClick {} }
-  event.stop_propagation()
-  none
+  if click_of(event) is some(click) and @recent_clicks.is_second(click) {
+    event.stop_propagation()
+    return none
+  }
+
+  FirstClick {}
 }
 
 // It's none for a keyboard's click, and for one that's not on a button or a dialog, which a click
 // outside closes. Its place is on the screen, since the window can move as the page scrolls.
-fn click_of(event: Event) -> Click? {
-  click = try event.as<MouseEvent>()
-  pressed = try (try event.target_element).closest("button, dialog")
-  if click.detail == 0 { return none }
+fn click_of(event: PointerEvent) -> Click? {
+  if event.click_count == 0 { return none }
+  click = try browser.event_of(event.handle)?.as<MouseEvent>()
+  pressed = try click.target_element?.closest("button, dialog")
   Click {
-    ms: click.time_stamp.to_int_clamped(),
+    ms: event.time_stamp.to_int_clamped(),
     x: click.screen_x.to_int_clamped(),
     y: click.screen_y.to_int_clamped(),
     is_on_take_back: pressed.id == "take-back",

@@ -279,5 +279,73 @@ test "a double click on Continue doesn't take back a fork, though that button co
   expect tab.bounding_box("Take back").overlaps(box)
   expect water(tab) == ["25", "25", "50"] and kept(tab) == text
   tab.click("Take back")
+  expect kept(tab) == text
+  wait(500ms)
+  tab.click("Take back")
   expect water(tab) == ["50", "50"]
+}
+
+const kept_game = unfinished_json("Heron Bay", [75, 150], 200)
+
+// Clicks near the top of a button, at its middle or to the `right` of that.
+fn click_top(tab: BrowserTab, button: Str, right: F64 = 0.0, down: F64 = 2.0) {
+  (box, page) = (tab.bounding_box(button), tab.bounding_box(css("main")))
+  tab.point_at(css("main"), box.x - page.x + box.width / 2.0 + right, box.y - page.y + down)
+  tab.pointer_down()
+  tab.pointer_up()
+}
+
+// Heron Bay's row is about 22 pixels below the foot of Play.
+fn click_foot_of_play(tab: BrowserTab, right: F64 = 0.0) {
+  play = css(".begin button:last-child")
+  click_top(tab, play, right: right, down: tab.bounding_box(play).height - 2.0)
+}
+
+test "Play ignores a click near another for just a second, which ignored clicks don't prolong" {
+  set_time_limit(2m)
+  tab = with_kept(kept_game)
+  click_top(tab, "Heron Bay")
+
+  // Nor does a click elsewhere cut it short.
+  tab.click("Sound")
+  for gap in [0ms, 600ms, 390ms] {
+    wait(gap)
+    click_foot_of_play(tab)
+    expect kept(tab) == kept_game
+  }
+
+  wait(20ms)
+  click_foot_of_play(tab)
+  expect kept(tab) == unfinished_json("Heron Bay", [], 0)
+}
+
+test "Play works at once from the keyboard, from elsewhere, and after a click that just missed it" {
+  set_time_limit(2m)
+  tab = with_kept(kept_game)
+  way = each("keyboard", "elsewhere", "missed")
+  click_top(tab, "Heron Bay", down: if way == "missed" { -8.0 } else { 2.0 })
+  match way {
+    "keyboard" => tab.press_in("Play Heron Bay", "enter")
+    "elsewhere" => click_foot_of_play(tab, right: 40.0)
+    else => click_foot_of_play(tab)
+  }
+
+  expect kept(tab) == unfinished_json("Heron Bay", [], 0)
+}
+
+test "a double click that closes How to play from outside it presses nothing that costs the game" {
+  set_time_limit(2m)
+  tab = with_kept(kept_game)
+  reopen(tab, "Continue Heron Bay, year 2")
+  tab.type("Year", "1")
+  button = each("Start over", "Play from year 1", "Take back")
+  tab.point_at(button, tab.bounding_box(button).width - 8.0, 8.0)
+  tab.press_in("How to play", "enter")
+  expect tab.is_visible("Got it")
+  for is_kept in [true, true, false] {
+    tab.pointer_down()
+    tab.pointer_up()
+    expect not tab.is_visible("Got it") and (kept(tab) == kept_game) == is_kept
+    wait(600ms)
+  }
 }

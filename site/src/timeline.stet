@@ -29,8 +29,9 @@ pub view PlayFromYear() {
   if session.earlier_year is some(year) {
     <button
       on.click={
+        first = session.first_click(event) else return
         session.lull_after(event)
-        session.play_from(year)
+        session.play_from(year, first)
       }
     >
       "Play from year {year}"

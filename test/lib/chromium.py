@@ -21,7 +21,8 @@ KEPT = {"coast": "Heron Bay", "moves": [[75, "fork"], [150, "fork"]], "ticks": 3
 PAGE_HELPERS = """
   window.all = selector => [...document.querySelectorAll(selector)];
   window.words = element => element.innerText.trim().replace(/\\s+/g, " ");
-  window.button = name => all("button").find(it => (it.ariaLabel ?? words(it)) == name);
+  window.name_of = element => element && (element.ariaLabel ?? words(element));
+  window.button = name => all("button").find(it => name_of(it) == name);
 """
 
 
