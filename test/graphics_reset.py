@@ -1,0 +1,102 @@
+#!/usr/bin/env -S python3 -B
+"""The map and the portrait have to outlast a reset of the browser's graphics."""
+
+import base64
+import pathlib
+import tempfile
+import time
+
+from lib.chromium import KEPT, run_cases, until
+
+# Only a canvas that the GPU draws is lost with it.
+GPU = """--enable-gpu --use-gl=angle --use-angle=swiftshader --enable-unsafe-swiftshader
+  --ignore-gpu-blocklist --enable-gpu-rasterization --disable-gpu-process-crash-limit""".split()
+
+SAVE = "Save the portrait"
+BEST = {"bests": {"Heron Bay": {"stars": 2, "square_km": 87, "moves": KEPT["moves"]}}}
+
+# A picture's size, and its colors in 48 by 40 squares.
+SKETCH = """(picture => {
+  const pen = new OffscreenCanvas(48, 40).getContext("2d", {willReadFrequently: true});
+  pen.imageSmoothingQuality = "high";
+  pen.drawImage(picture, 0, 0, 48, 40);
+  return [picture.width, picture.height, [...pen.getImageData(0, 0, 48, 40).data]];
+})"""
+
+
+def sketch(tab, canvas):
+    return tab.run(f"{SKETCH}(all({canvas!r})[0])")
+
+
+def is_like(picture, other):
+    """The plumes are drawn afresh, so a few squares may differ, though fewer than an island has."""
+    (size, colors), (other_size, other_colors) = (picture[:2], picture[2]), (other[:2], other[2])
+    gaps = [abs(a - b) for a, b in zip(colors, other_colors)]
+    unlike = sum(max(gaps[at:at + 4]) > 40 for at in range(0, len(gaps), 4))
+    return size == other_size and min(colors[3::4]) == 255 and unlike <= 2
+
+
+def reset(tab):
+    """Resets the graphics, and waits until a canvas of our own has been through it."""
+    tab.run("""{
+      const canvas = window.witness = new OffscreenCanvas(400, 400);
+      canvas.getContext("2d").fillRect(0, 0, 400, 400);
+      canvas.oncontextrestored = () => canvas.is_restored = true;
+      canvas.transferToImageBitmap().close();
+      canvas.getContext("2d").fillRect(0, 0, 400, 400);
+    }""")
+    tab.call("Browser.crashGpuProcess")
+    until("the graphics are back", lambda: tab.run("witness.is_restored"))
+
+
+def comes_back(tab, canvas):
+    before = sketch(tab, canvas)
+    reset(tab)
+    until(f"{canvas} is as it was", lambda: is_like(sketch(tab, canvas), before), seconds=30)
+
+
+def saved(tab, save):
+    """Gives a sketch of the file that's saved, or None if the page says that it couldn't."""
+    with tempfile.TemporaryDirectory() as folder:
+        tab.call("Browser.setDownloadBehavior", behavior="allow", downloadPath=folder)
+        file = pathlib.Path(folder, "heron-bay-delta.png")
+        save()
+        until("the save ends", lambda: file.exists() or "couldn't" in " ".join(tab.texts(".toast")))
+        if not file.exists():
+            return None
+        data = base64.b64encode(file.read_bytes()).decode()
+    return tab.run(f"createImageBitmap(new Blob([Uint8Array.from(atob('{data}'), it => it.charCodeAt())])).then({SKETCH})")
+
+
+def open_kept_game(tab):
+    tab.visit(1366, 768, unfinished=KEPT)
+    tab.press("Continue Heron Bay, year 41")
+    tab.wait_for("Resume")
+    let_paint(tab)
+
+
+def open_portrait(tab):
+    tab.visit(1366, 768, progress=BEST)
+    tab.press("See your best")
+    tab.wait_for(SAVE)
+
+
+def let_paint(tab):
+    for _ in range(4):
+        tab.settle()
+
+
+def paused_map(tab):
+    open_kept_game(tab)
+    comes_back(tab, ".map")
+
+
+def portrait_and_its_save(tab):
+    open_portrait(tab)
+    before = sketch(tab, "#portrait")
+    comes_back(tab, "#portrait")
+    picture = saved(tab, lambda: tab.press(SAVE))
+    assert picture and picture[:2] == [1920, 1600] and is_like(picture, before)
+
+
+run_cases([paused_map, portrait_and_its_save], GPU)
