@@ -52,7 +52,7 @@ def reset(tab):
 def comes_back(tab, canvas):
     before = sketch(tab, canvas)
     reset(tab)
-    until(f"{canvas} is as it was", lambda: is_like(sketch(tab, canvas), before), seconds=30)
+    until(f"{canvas} is as it was", lambda: is_like(sketch(tab, canvas), before))
 
 
 def saved(tab, save):
@@ -68,9 +68,9 @@ def saved(tab, save):
     return tab.run(f"createImageBitmap(new Blob([Uint8Array.from(atob('{data}'), it => it.charCodeAt())])).then({SKETCH})")
 
 
-def open_kept_game(tab):
-    tab.visit(1366, 768, unfinished=KEPT)
-    tab.press("Continue Heron Bay, year 41")
+def open_kept_game(tab, kept=KEPT):
+    tab.visit(1366, 768, unfinished=kept)
+    tab.press(f"Continue Heron Bay, year {kept['ticks'] // 72}")
     tab.wait_for("Resume")
     let_paint(tab)
 
@@ -86,17 +86,77 @@ def let_paint(tab):
         tab.settle()
 
 
-def paused_map(tab):
+def look_at_year(tab, year):
+    tab.run(f"year.value = {year}; year.dispatchEvent(new Event('input', {{bubbles: true}}))")
+    assert tab.texts(".timeline b") == [str(year)]
+    let_paint(tab)
+
+
+def paused_map_at_any_year(tab):
     open_kept_game(tab)
     comes_back(tab, ".map")
+    look_at_year(tab, 20)
+    comes_back(tab, ".map")
+    assert tab.texts(".timeline b") == ["20"] and tab.kept() == KEPT
+
+
+def running_map(tab):
+    open_kept_game(tab)
+    tab.press("Resume")
+    reset(tab)
+    tab.press("Pause")
+    let_paint(tab)
+    after = sketch(tab, ".map")
+    open_kept_game(tab, tab.kept())
+    assert is_like(after, sketch(tab, ".map"))
+
+
+def map_behind_the_menu(tab):
+    def old_land():
+        *size, colors = sketch(tab, ".map")
+        return [*size, colors[-48 * 4:]]
+
+    tab.visit(1366, 768)
+    before = old_land()
+    reset(tab)
+    until("the old land is back", lambda: is_like(old_land(), before))
 
 
 def portrait_and_its_save(tab):
     open_portrait(tab)
+    for colors in ["Natural color", "Infrared"]:
+        tab.press(colors)
+        tab.wait_for(SAVE)
+        before = sketch(tab, "#portrait")
+
+        # This save comes before the page has heard of the reset.
+        def save_at_the_reset():
+            tab.send("Runtime.evaluate", expression=f"""
+              for (const start = Date.now(); Date.now() < start + 500;);
+              button({SAVE!r}).click()""")
+            time.sleep(0.1)
+            tab.call("Browser.crashGpuProcess")
+
+        early = saved(tab, save_at_the_reset)
+        assert early is None or is_like(early, before)
+        if early is None:
+            tab.press("Dismiss")
+        until("the portrait is back", lambda: tab.has(SAVE) and is_like(sketch(tab, "#portrait"), before))
+        picture = saved(tab, lambda: tab.press(SAVE))
+        assert picture and picture[:2] == [1920, 1600] and is_like(picture, before)
+
+
+def portrait_that_is_being_made_or_is_hidden(tab):
+    open_portrait(tab)
     before = sketch(tab, "#portrait")
-    comes_back(tab, "#portrait")
-    picture = saved(tab, lambda: tab.press(SAVE))
-    assert picture and picture[:2] == [1920, 1600] and is_like(picture, before)
+    look_at_year(tab, 20)
+    comes_back(tab, ".map")
+    reset(tab)
+    tab.wait_for(SAVE)
+    assert is_like(sketch(tab, "#portrait"), before)
 
 
-run_cases([paused_map, portrait_and_its_save], GPU)
+run_cases([
+    paused_map_at_any_year, running_map, map_behind_the_menu, portrait_and_its_save,
+    portrait_that_is_being_made_or_is_hidden,
+], GPU)
