@@ -36,6 +36,8 @@ The painted shore is roughened. Where it leaves in doubt whether an island is jo
 
 There are five coasts, and a new one each day (UTC). The browser keeps your best result on each, along with the pace and the sound setting.
 
+If the browser's graphics are reset, the map and the portrait are painted again by themselves. A save gives the whole portrait, or says that it couldn't.
+
 ### A game's history
 
 - **The timeline.** While paused, and on the results screen, the Year slider stops at the start of each year so far, before any move on that tick, and last at the present. If the present is the very start of a year, with no move made on it, the two are one stop. Looking changes nothing: Resume, P and Take back go by the present, and the portrait is of year 100. "Play from year 39" drops every move from then on, and runs the clock. "Watch it grow" runs a finished game's timeline in ten seconds, silently, until the slider is moved.
@@ -80,6 +82,7 @@ These are **only tested** too:
 - How channels steer, and how near a forecast comes. It's an estimate, which sees where the other channels have been, but not what they'll do. It can miss part of one where a neighbor has closed.
 - That each of the five coasts can be won. The pilot who plays behind the menu earns all three stars on them. A day's coast has no such test, only one that its islands are land and start out cut off.
 - What the page shows and draws, and its controls. A held key counts once: the page sees to that for Space and Z, and Stet for Enter. That the portrait's title, figures and scale are there, bright on dark, is read back, but not their words. The half second, the slider and a touch's scrolling are tested on Chromium's simulated touch screen, and not on a real phone. Painted land keeps to within two cells of the real land, whose outline it roughens. Plumes, ponds, creeks and fields are only for show.
+- That the pictures come back after a graphics reset, which a script forces in Chromium on each screen.
 
 The map's ships and ripples, the threads from badges to their mouths, and the islands' names on the portrait were only looked at. Nobody has listened to the sound.
 
@@ -92,7 +95,7 @@ It's all in site/src, with each file's tests beside it. What the page's tests sh
 | Part | Files |
 |-|-|
 | Rules, with no page in them | river, seabed, waters, delta, pulse, shipping, game, coast, daily, chart, history, clicks, progress, logbook, pilot |
-| Pictures | texture, palette, ground, sea, scene, ink, marks, spacing, caption |
+| Pictures | texture, palette, ground, sea, scene, graphics, ink, marks, spacing, caption |
 | The page | app, session, map, menu, dashboard, controls, timeline, help, portrait, chimes |
 
 The river is sensitive to its constants, so after changing one, the pilot may need another seed to win all five coasts. The claims spell out the rules' numbers, so that a slip in a constant is caught, and have to be changed with them. A saved game is only its moves, so such a change also alters or spoils the games that people have kept.

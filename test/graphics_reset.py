@@ -29,10 +29,10 @@ def sketch(tab, canvas):
 
 
 def is_like(picture, other):
-    """The plumes are drawn afresh, so a few squares may differ, though fewer than an island has."""
+    """Plumes are drawn afresh, which changes a square by up to 50. Land differs from sea by more."""
     (size, colors), (other_size, other_colors) = (picture[:2], picture[2]), (other[:2], other[2])
     gaps = [abs(a - b) for a, b in zip(colors, other_colors)]
-    unlike = sum(max(gaps[at:at + 4]) > 40 for at in range(0, len(gaps), 4))
+    unlike = sum(max(gaps[at:at + 4]) > 64 for at in range(0, len(gaps), 4))
     return size == other_size and min(colors[3::4]) == 255 and unlike <= 2
 
 
@@ -42,8 +42,6 @@ def reset(tab):
       const canvas = window.witness = new OffscreenCanvas(400, 400);
       canvas.getContext("2d").fillRect(0, 0, 400, 400);
       canvas.oncontextrestored = () => canvas.is_restored = true;
-      canvas.transferToImageBitmap().close();
-      canvas.getContext("2d").fillRect(0, 0, 400, 400);
     }""")
     tab.call("Browser.crashGpuProcess")
     until("the graphics are back", lambda: tab.run("witness.is_restored"))

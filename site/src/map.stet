@@ -3,6 +3,7 @@ import browser
 
 import ./chart
 import ./game { ticks_per_month }
+import ./graphics
 import ./ground
 import ./ink { Ink }
 import ./marks
@@ -32,6 +33,7 @@ fn fit(canvas: HTMLCanvasElement) -> Bool {
 }
 
 fn follow_game(canvas: HTMLCanvasElement) {
+  graphics.watch(canvas)
   pen = canvas.get_context("2d") else return
   _ = fit(canvas)
   detail = if canvas.width > 1200 { 2 } else { 1 }
@@ -86,7 +88,7 @@ fn draw(canvas: HTMLCanvasElement, pen: CanvasRenderingContext2D, scene: Scene) 
 
 pub view LiveMap() {
   <canvas
-    key={session.round}
+    key={(session.round, graphics.losses)}
     class="map"
     role="img"
     aria-label="Map of the delta"

@@ -8,6 +8,7 @@ import ./caption
 import ./chart
 import ./coast { Coast, coasts }
 import ./dashboard { Goals, Logbook, Water }
+import ./graphics
 import ./palette { Bands }
 import ./scene { Scene }
 import ./session
@@ -26,6 +27,7 @@ live finished = session.played.now.game
 // This takes a second or so, which it spreads over frames to keep the page responsive.
 fn develop(canvas: HTMLCanvasElement) {
   @is_developed = false
+  graphics.watch(canvas)
   pen = canvas.get_context("2d") else return
   var scene = Scene(@bands.colors(), detail, 1.25)
   while not scene.update_land(@finished.delta, tiles_per_frame) { _ = await Window.next_frame() }
@@ -46,7 +48,7 @@ action save() {
 
   name = "{@finished.coast().name.lower_ascii().replace(" ", "-")}-delta.png"
   canvas = document.element("canvas#portrait")
-  if await canvas.blob("image/png") is some(picture) {
+  if await graphics.whole_png(canvas) is some(picture) {
     Files.download(File([picture], name, type: "image/png"))
   } else {
     toasts.show("This browser couldn't make the picture.", kind: :error)
@@ -63,7 +65,7 @@ pub view Portrait() {
   >
     <Zoomable label="Portrait of the delta" most={4.0}>
       <canvas
-        key={@bands}
+        key={(@bands, graphics.losses)}
         id="portrait"
         width={chart.width * F64(detail)}
         height={chart.height * F64(detail)}

@@ -3,6 +3,7 @@ import browser
 
 import ./chart { Point, point }
 import ./delta { Course, Delta }
+import ./graphics
 import ./ground { tile_count, tile_size }
 import ./palette { Palette }
 import ./sea { Plumes }
@@ -23,9 +24,9 @@ pub fn Scene.new(colors: Palette, detail: Int, water_spacing: F64) -> Scene {
   Scene {
     colors,
     detail,
-    land: OffscreenCanvas(chart.width * F64(detail), chart.height * F64(detail)),
+    land: graphics.hidden_canvas(chart.width * F64(detail), chart.height * F64(detail)),
     stamps: List.filled(tile_count, 0),
-    water: OffscreenCanvas(plumes.across, plumes.down),
+    water: graphics.hidden_canvas(F64(plumes.across), F64(plumes.down)),
     plumes,
   }
 }
