@@ -342,6 +342,53 @@ test "on a phone, the map and the Fork button are both in view when a game begin
   expect tab.texts(css(".water li")) == ["19", "81"]
 }
 
+// The whole map is in view, in its own shape, with the old land at its foot and the hint well above
+// the river's mouth. Returns its width.
+fn check_new_map(tab: BrowserTab, width: Int, height: Int) -> F64 {
+  (box, hint) = (tab.bounding_box(css(".map")), tab.bounding_box(css(".hint")))
+  expect box.x >= 0.0 and box.x + box.width <= F64(width) + 0.5
+  expect box.y >= -0.5 and box.y + box.height <= F64(height) + 0.5
+  expect box.width * 3.0 >= F64(min(width, height)) * 2.0 - 0.5
+  expect box.height.is_near(box.width * 5.0 / 6.0, 0.5)
+
+  scale = box.width / chart.width
+  shore = color(tab, point(100.0, 785.0) * scale)
+  expect shore.r > shore.b and is_sea(color(tab, point(100.0, 600.0) * scale))
+  expect hint.y + hint.height < box.y + (chart.source.y - 100.0) * scale
+  box.width
+}
+
+test "a game starts with its whole map in view in a small window" {
+  set_time_limit(3m)
+  (width, height, least) = each(
+    (412, 400, 267.0),
+    (360, 330, 220.0),
+    (320, 256, 171.0),
+    (604, 390, 260.0),
+    (652, 600, 400.0),
+  )
+
+  tab = open_tab("/")
+  tab.resize(width, height)
+  tab.set_frame_rate(4)
+  tab.click("Play Heron Bay")
+  wait(250ms)
+  expect check_new_map(tab, width, height) >= least
+  fork = tab.bounding_box("Fork")
+  if width == 412 { expect fork.y + fork.height <= F64(height) }
+}
+
+test "a map that's just as wide as a new canvas is whole, and one that was right keeps its size" {
+  set_time_limit(3m)
+  (width, height, map_width) = each((604, 390, 300.0), (1366, 768, 922.0), (740, 360, 432.0))
+  tab = open_tab("/")
+  tab.resize(width, height)
+  tab.set_frame_rate(4)
+  tab.click("Play Heron Bay")
+  wait(250ms)
+  expect check_new_map(tab, width, height).round() == map_width
+}
+
 test "nothing that a person might press breaks the page" {
   set_time_limit(5m)
   tab = playing()
