@@ -389,6 +389,38 @@ test "a map that's just as wide as a new canvas is whole, and one that was right
   expect check_new_map(tab, width, height).round() == map_width
 }
 
+test "in a window of any shape a game starts with its whole map, beside the panel if there's room" {
+  set_time_limit(10m)
+  height = each(256, 330, 480, 481, 720, 1100)
+  tab = playing()
+
+  // The widths are about a square window, about the least that has room, and up to a very wide one.
+  panel = if height <= 480 { 304 } else { 352 }
+  roomy = panel + (height * 2).ceil_div(3)
+  for width in [
+    320,
+    height,
+    height + 1,
+    roomy - 1,
+    roomy,
+    roomy + 30,
+    roomy + 70,
+    panel + 300,
+    2000,
+  ] {
+    if width < 320 { continue }
+    tab.press("p")
+    tab.resize(width, height)
+    tab.press_in("Start over", "enter")
+    wait(250ms)
+    map_width = check_new_map(tab, width, height)
+    expect not tab.overflows_horizontally(css("html"))
+    if width > height and width >= roomy {
+      expect map_width.is_near(min(F64(width - panel), F64(height) * 1.2), 0.5)
+    }
+  }
+}
+
 test "nothing that a person might press breaks the page" {
   set_time_limit(5m)
   tab = playing()
