@@ -36,6 +36,8 @@ The painted shore is roughened. Where it leaves in doubt whether an island is jo
 
 There are five coasts, and a new one each day (UTC). The browser keeps your best result on each, along with the pace and the sound setting.
 
+In a window of at least 320 × 256, a game starts with the whole map in view, at least two thirds as wide as the window's shorter side. The panel goes below the map if there's no room for it beside. On a map under 200 pixels wide, the hint has only its first sentence.
+
 If the browser's graphics are reset, the map and the portrait are painted again by themselves. A save gives the whole portrait, or says that it couldn't.
 
 ### A game's history

@@ -34,7 +34,7 @@ button.primary { color: var(--night); background: var(--gold); font-weight: 650 
 
 /* The map is as large as fits, and keeps the chart's shape. */
 .stage { align-self: center; width: min(100vw - var(--panel-width), 120dvh) }
-.frame { position: relative; aspect-ratio: 6 / 5; overflow: hidden }
+.frame { position: relative; aspect-ratio: 6 / 5; overflow: hidden; container-type: inline-size }
 .map { display: block; width: 100%; height: 100%; touch-action: manipulation; user-select: none }
 .on-playing .map { cursor: pointer }
 
@@ -49,7 +49,11 @@ button.primary { color: var(--night); background: var(--gold); font-weight: 650 
   overflow-y: auto;
 }
 
-@media (max-aspect-ratio: 1 / 1) {
+/* The panel goes below the map in a tall window, and in one where it would leave the map less than
+   two thirds of the height. These widths are the panel's two. */
+@media (max-aspect-ratio: 1 / 1),
+  (width < calc(19rem + 200vh / 3)),
+  (height > 480px) and (width < calc(22rem + 200vh / 3)) {
   main { display: block; height: auto; min-height: 100dvh }
   .stage { width: min(100%, 72dvh); margin-inline: auto }
   .panel { max-width: 40rem; margin-inline: auto; padding: 0.9rem 1rem 1.5rem; gap: 0.9rem }

@@ -65,3 +65,8 @@
 }
 
 .hint b { display: block }
+
+/* On the smallest maps, the whole hint would reach the needle. */
+@container (width < 200px) {
+  .hint span { display: none }
+}

@@ -136,6 +136,6 @@ view PauseMenu() {
 pub view Hint() {
   <p class="hint">
     <b>"Tap or press Space as the needle crosses the mouth."</b>
-    " Early sends a small branch left, and late sends one right."
+    <span>" Early sends a small branch left, and late sends one right."</span>
   </p>
 }

@@ -26,9 +26,10 @@ const fresh_stirs = 6
 // that changed it.
 fn fit(canvas: HTMLCanvasElement) -> Bool {
   wanted = (F64(canvas.client_width) * window.device_pixel_ratio).to_int_clamped(240, 1920)
-  if canvas.width == wanted { return false }
+  height = (F64(wanted) * chart.height / chart.width).to_int_clamped()
+  if canvas.width == wanted and canvas.height == height { return false }
   canvas.width = wanted
-  canvas.height = F64(wanted) * chart.height / chart.width
+  canvas.height = height
   true
 }
 
