@@ -3,9 +3,7 @@
 
 import time
 
-from lib.chromium import KEPT, run_cases
-
-CONTINUE = "Continue Heron Bay, year 41"
+from lib.chromium import CONTINUE, KEPT, run_cases
 
 
 def tap(tab, spot, times):

@@ -6,14 +6,13 @@ import pathlib
 import tempfile
 import time
 
-from lib.chromium import KEPT, run_cases, until
+from lib.chromium import BEST, KEPT, run_cases, until
 
 # Only a canvas that the GPU draws is lost with it.
 GPU = """--enable-gpu --use-gl=angle --use-angle=swiftshader --enable-unsafe-swiftshader
   --ignore-gpu-blocklist --enable-gpu-rasterization --disable-gpu-process-crash-limit""".split()
 
 SAVE = "Save the portrait"
-BEST = {"bests": {"Heron Bay": {"stars": 2, "square_km": 87, "moves": KEPT["moves"]}}}
 
 # A picture's size, and its colors in 48 by 40 squares.
 SKETCH = """(picture => {

@@ -17,6 +17,8 @@ import traceback
 
 # It has 25, 25 and 50 units in year 41.
 KEPT = {"coast": "Heron Bay", "moves": [[75, "fork"], [150, "fork"]], "ticks": 3000}
+CONTINUE = "Continue Heron Bay, year 41"
+BEST = {"bests": {"Heron Bay": {"stars": 2, "square_km": 87, "moves": KEPT["moves"]}}}
 
 PAGE_HELPERS = """
   window.all = selector => [...document.querySelectorAll(selector)];
