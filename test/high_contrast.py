@@ -31,11 +31,11 @@ def themes(tab):
         features = {"forced-colors": "active", "prefers-color-scheme": scheme}
         tab.call("Emulation.setEmulatedMedia", features=[{"name": k, "value": v} for k, v in features.items()])
         tab.visit(900, 800, unfinished=KEPT, progress=BEST)
-        tab.run(LOOKING)
         yield scheme
 
 
 def look(tab):
+    tab.run(LOOKING)
     tab.run("Promise.all(document.getAnimations().map(it => it.finished)).then(() => {})")
     whole = {"x": 0, "y": 0, "width": 900, "height": 800, "scale": 3}
     tab.run(f"look_at('{tab.call('Page.captureScreenshot', clip=whole, optimizeForSpeed=True)['data']}')")
@@ -74,4 +74,37 @@ def water_bar(tab):
         assert edges == (True, True, True) and fills[0] == fills[2] != fills[1], (scheme, parts)
 
 
-run_cases([names_and_stars, water_bar])
+def faint_words(tab, within):
+    look(tab)
+    return tab.run(f"""all('{within} *')
+      .filter(it => !it.closest(':disabled, .sr-only'))
+      .flatMap(it => [...it.childNodes].filter(node => node.data?.trim() && node.nodeType == Node.TEXT_NODE))
+      .filter(node => {{
+        const range = new Range();
+        range.selectNode(node);
+        const it = range.getBoundingClientRect();
+        return it.width && it.bottom < innerHeight - 40 && contrast(it.x, it.y, it.width, it.height) < 4.5;
+      }})
+      .map(node => node.data)""")
+
+
+def every_word_and_bar_on_every_screen(tab):
+    for scheme in themes(tab):
+        assert faint_words(tab, "main") == [], scheme
+        tab.press("See your best")
+        tab.wait_for("Save the portrait")
+        assert faint_words(tab, "main") == [], scheme
+
+        # At this tick the sweep is part of the way across.
+        tab.visit(900, 800, unfinished={**KEPT, "ticks": 3042})
+        tab.press("Continue Heron Bay, year 42")
+        tab.wait_for("Resume")
+        assert faint_words(tab, "main") == [], scheme
+        bars = tab.run("boxes('progress, .sweep').map(it => contrast(it.x + 20, it.y - 2, 1, it.height / 2 + 2))")
+        assert len(bars) == 2 and min(bars) >= 3, (scheme, bars)
+        tab.press("How to play")
+        tab.wait_for("Got it")
+        assert faint_words(tab, "dialog") == [], scheme
+
+
+run_cases([names_and_stars, water_bar, every_word_and_bar_on_every_screen])
