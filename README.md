@@ -38,6 +38,8 @@ There are five coasts, and a new one each day (UTC). The browser keeps your best
 
 In a window of at least 320 × 256, a game starts with the whole map in view, at least two thirds as wide as the window's shorter side. The panel goes below the map if there's no room for it beside. On a map under 200 pixels wide, the hint has only its first sentence.
 
+In a high-contrast theme, stars that aren't earned are hollow, and the water bar outlines each mouth's share and fills the one that has the pulse.
+
 If the browser's graphics are reset, the map and the portrait are painted again by themselves. A save gives the whole portrait, or says that it couldn't.
 
 ### A game's history
@@ -85,6 +87,7 @@ These are **only tested** too:
 - That each of the five coasts can be won. The pilot who plays behind the menu earns all three stars on them. A day's coast has no such test, only one that its islands are land and start out cut off.
 - What the page shows and draws, and its controls. A held key counts once: the page sees to that for Space and Z, and Stet for Enter. That the portrait's title, figures and scale are there, bright on dark, is read back, but not their words. The half second, the slider and a touch's scrolling are tested on Chromium's simulated touch screen, and not on a real phone. Painted land keeps to within two cells of the real land, whose outline it roughens. Plumes, ponds, creeks and fields are only for show.
 - That the pictures come back after a graphics reset, which a script forces in Chromium on each screen.
+- That the page can be read in a high-contrast theme, by its pixels in Chromium's light and dark ones.
 
 The map's ships and ripples, the threads from badges to their mouths, and the islands' names on the portrait were only looked at. Nobody has listened to the sound.
 

@@ -31,6 +31,11 @@
 .fork:disabled .sweep { border-color: var(--dim); background: var(--line) }
 .fork:disabled .share { color: var(--dim) }
 
+@media (forced-colors: active) {
+  .sweep { background: Highlight }
+  .fork:disabled .sweep { background: GrayText }
+}
+
 .share { font-size: 1.5rem; font-variant-numeric: tabular-nums }
 .left { color: var(--aqua) }
 .right { color: var(--gold) }

@@ -39,3 +39,11 @@ li { margin: 0 }
 .logbook { display: grid; flex: 1; align-content: start; gap: 0.45rem; min-height: 5rem; overflow: hidden; font-size: 0.85rem }
 .logbook li { display: grid; grid-template-columns: 3.6rem 1fr; align-items: baseline }
 .logbook li + li, .logbook small { color: var(--dim) }
+
+/* A high-contrast theme would leave out the bars' fills and shadows. */
+@media (forced-colors: active) {
+  .calendar progress::-webkit-progress-value { background: Highlight }
+  .water ol { border: 1px solid CanvasText; forced-color-adjust: none }
+  .water li, .water .deep { box-shadow: inset -1px 0 CanvasText; color: CanvasText; background: Canvas }
+  .water li[aria-current="true"] { color: HighlightText; background: Highlight }
+}

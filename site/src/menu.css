@@ -28,3 +28,13 @@ hgroup p { margin: 0.7rem 0 0; color: var(--dim); font-size: 0.98rem }
 .best { color: var(--dim) }
 .stars { color: #3a5160; letter-spacing: 0.12em }
 .lit { color: var(--gold) }
+.hollow { display: none }
+
+/* A high-contrast theme has one color for all the stars, so their shapes have to differ. */
+@media (forced-colors: active) {
+  .chosen .plain { background: Highlight }
+  .coasts p { margin-top: 0.2rem }
+  .best, .stars, .lit { color: inherit }
+  .unlit { display: none }
+  .hollow { display: inline }
+}

@@ -85,7 +85,14 @@ view CoastRow(coast: Coast, is_chosen: Bool) {
       <b>{coast.name}</b>
       if @best is some(best) { <small class="best">"{best.square_km} km²"</small> }
       <span class="stars" role="img" aria-label="{@stars} of 3 stars">
-        for star in 0..3 { <span class.lit={star < @stars}>"★"</span> }
+        for star in 0..3 {
+          if star < @stars {
+            <span class="lit">"★"</span>
+          } else {
+            <span class="unlit">"★"</span>
+            <span class="hollow">"☆"</span>
+          }
+        }
       </span>
     </button>
     if is_chosen { <p>{coast.blurb}</p> }
