@@ -103,3 +103,25 @@ test "a port that has closed earns no star, though a deep mouth comes back" {
   expect tab.has_text(css("hgroup"), "0 of 3 stars") and tab.count(css(".won")) == 0
   expect trouble(tab) == ["The port has closed."]
 }
+
+test "the ships' warning gives only the whole years that are left" {
+  set_time_limit(3m)
+  tab = forked_at([75, 150, 234, 610])
+  var now = 610
+  for (tick, time_left) in [
+    (611, "in 10 years"),
+    (612, "in 9 years"),
+    (1182, "in 2 years"),
+    (1248, "in 1 year"),
+    (1254, "in 1 year"),
+    (1260, "within a year"),
+    (1325, "within a year"),
+  ] {
+    run_between(tab, now, tick)
+    now = tick
+    expect trouble(tab) == ["No mouth has 30. Ships leave {time_left}!"]
+  }
+
+  run_between(tab, now, 1326)
+  expect trouble(tab) == ["The port has closed."]
+}
