@@ -5,6 +5,7 @@ import ./controls { Breaks, Moves }
 import ./game { Goal, years }
 import ./river { river_flow }
 import ./session
+import ./shipping
 
 pub view Dashboard() {
   <Calendar/>
@@ -89,8 +90,7 @@ fn port_report() -> Text {
 
   if session.game.is_navigable() { return "Ships need one mouth of {draft} units." }
   match session.game.months_until_ships_leave() {
-    some(months) =>
-      "No mouth has {draft}. Ships leave in {months.ceil_div(12).with_noun("year", "years")}!"
+    some(months) => "No mouth has {draft}. Ships leave in {shipping.years_left(months).with_noun("year", "years")}!"
     none => "No mouth has {draft}. The star needs one by year {years}!"
   }
 }

@@ -41,6 +41,16 @@ pub fn Shipping.pass_month(edit self, is_navigable: Bool) -> Change? {
   if not @is_port_open() { :gave_up } else if was_sailing { :stopped } else { none }
 }
 
+// The years that the player is told of, when ships will wait this many more months.
+pub fn years_left(months: Int) -> Int {
+  require months >= 0
+
+  // The player is never promised time that the ships won't give, nor told of a year too few.
+  claim result * 12 <= months < result * 12 + 12
+
+  months.ceil_div(12)
+}
+
 test "the ten years are counted in all, and the port never opens again" {
   var shipping = Shipping(), changes = List<Change>()
   for (is_navigable, months) in [(false, 70), (true, 200), (false, 49), (true, 1)] {
