@@ -30,7 +30,7 @@ For half a second after Resume, Start over, Play, Next, Play again or "Play from
 
 For one second after any button is clicked or tapped, a click or tap less than 40 pixels from that spot of the screen doesn't press Play, Start over, Next, Play again or "Play from year", so that a double click can't cost the kept game. The second goes by when the clicks were made, and an ignored click doesn't prolong it. The keyboard, and a press further away, work at once. Two more cases could cost the game, so they follow the same rule: a click that closes How to play from outside it counts as a button's, and Take back ignores a second click too, unless the first was on Take back.
 
-There are three stars: for joining every island to the shore by land, for building enough land, and for keeping a ship channel. Ships need one mouth with enough water. They'll wait ten years in all, and then the port closes, though the game goes on. The port's star takes both a port that hasn't closed and a mouth that's deep enough when the last month ends.
+There are three stars: for joining every island to the shore by land, for building enough land, and for keeping a ship channel. Ships need one mouth with enough water. They'll wait ten years in all, and then the port closes, though the game goes on. While they wait, the panel gives the whole years that are left, or says "within a year". The port's star takes both a port that hasn't closed and a mouth that's deep enough when the last month ends.
 
 The painted shore is roughened. Where it leaves in doubt whether an island is joined, the island's gold tick settles it.
 
@@ -65,7 +65,7 @@ The proofs stop short of the screen. That a key or a button makes the right move
 | **A fork** can be made just when the pulse is at a mouth of two units or more, or during the slack. It gives the split on offer, with at least a unit for each branch, and changes no other mouth. Every split gets an equal part of the sweep, to within a tick. With 98 units or more, up to three splits get no tick at all. | | game, pulse |
 | **The slack,** which is the time for a late press, lasts 12 ticks. It follows each sweep that runs to its end with a split on offer, and offers that mouth's last split. Its numbers change only if a mouth chokes. Only a fork, that mouth's closing or the game's end cuts it short. | | game, pulse |
 | **The pulse** is always at an open mouth, or on its way to one. It takes 27 ticks to arrive and 96 to sweep, and then makes for the next. A sweep never jumps to another mouth. Only a fork, a pass, its own mouth's closing or the game's end cuts it short. | When a mouth closes, how that affects the pulse's trip is tested. | game, pulse |
-| **The port.** Ships wait in each month that ends with no mouth deep enough, and in no other. The 120th such month closes the port for good. The port is in trouble just when it has closed or no mouth is deep enough. The months until ships leave are right, and are given unless the game would end first. | The dashboard rounds those months up to whole years. | shipping, game |
+| **The port.** Ships wait in each month that ends with no mouth deep enough, and in no other. The 120th such month closes the port for good. The port is in trouble just when it has closed or no mouth is deep enough. The months until ships leave are right, and are given unless the game would end first. The years that are told are the whole years in those months. | | shipping, game |
 | **The ships' warning** is given just when the port is open and a split would take away its last deep enough mouth. | It doesn't look ahead to chokes. A tiny branch may choke at once and give its water back, so that the ships never stop. | game |
 | **Stars.** An island counts as reached only if you could walk to its middle from the old shore, by cells that share a side. A game ends with one star for each of these that's true: every island can be walked to; the port never closed, and a mouth is deep enough at the end; and there's enough new land. | The count of islands reached is tested. | seabed, delta, game |
 | **History.** However you go back, the present and each earlier year are exactly what your remaining moves would grow from the start, logbook and all. The timeline has a stop for each year whose start is past. | That each fork and pass you make is played and recorded is tested. So are which year the page shows, and saving a game and opening it again. | history |

@@ -89,8 +89,9 @@ fn port_report() -> Text {
   }
 
   if session.game.is_navigable() { return "Ships need one mouth of {draft} units." }
-  match session.game.months_until_ships_leave() {
-    some(months) => "No mouth has {draft}. Ships leave in {shipping.years_left(months).with_noun("year", "years")}!"
+  match session.game.months_until_ships_leave().map(months => shipping.years_left(months)) {
+    some(0) => "No mouth has {draft}. Ships leave within a year!"
+    some(left) => "No mouth has {draft}. Ships leave in {left.with_noun("year", "years")}!"
     none => "No mouth has {draft}. The star needs one by year {years}!"
   }
 }

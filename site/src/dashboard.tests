@@ -24,10 +24,10 @@ test "the player is warned before stopping the ships, and the port closes ten ye
   expect tab.texts(css(".water li")) == ["25", "25", "25", "25"]
 
   wait(2500ms)
-  expect tab.texts(css(".trouble")) == ["No mouth has 30. Ships leave in 8 years!"]
+  expect tab.texts(css(".trouble")) == ["No mouth has 30. Ships leave in 7 years!"]
   expect tab.has_text(css(".logbook"), "The ships are waiting.")
   wait(9250ms)
-  expect tab.texts(css(".trouble")) == ["No mouth has 30. Ships leave in 1 year!"]
+  expect tab.texts(css(".trouble")) == ["No mouth has 30. Ships leave within a year!"]
   wait(250ms)
   expect tab.texts(css(".trouble")) == ["The port has closed."]
   expect tab.texts(css(".logbook li"))[0] == "Year 13 The ships gave up, and the port has closed."

@@ -48,7 +48,7 @@ pub fn years_left(months: Int) -> Int {
   // The player is never promised time that the ships won't give, nor told of a year too few.
   claim result * 12 <= months < result * 12 + 12
 
-  months.ceil_div(12)
+  months / 12
 }
 
 test "the ten years are counted in all, and the port never opens again" {
