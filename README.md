@@ -20,7 +20,7 @@ A pulse of floodwater visits each mouth in turn, and a needle sweeps across it.
 - **Pause** with P. Fork and Pass are then disabled, and Fork says "paused" in place of any advice or warning, with any split's numbers.
 - **Take back** the last fork with Z or the button, while playing or paused. The game pauses at the tick when the pulse set out for that fork's sweep. A move that sent the pulse there stays, and all later ones go.
 
-A mouth can choke during the slack, which the ticket for it didn't cover, so these are for the owner to confirm:
+A mouth can choke during the slack:
 
 - If the mouth that was just swept gains water, its old two numbers no longer add up, and a fork has to keep every unit. So the button shows, and a press gives, a sweep's last split of the water that it has now. A mouth that had one unit at the end of its sweep still gets no slack.
 - If that mouth itself closes, the slack ends.
