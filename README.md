@@ -71,7 +71,7 @@ The proofs stop short of the screen. That a key or a button makes the right move
 | **History.** However you go back, the present and each earlier year are exactly what your remaining moves would grow from the start, logbook and all. The timeline has a stop for each year whose start is past. | That each fork and pass you make is played and recorded is tested. So are which year the page shows, and saving a game and opening it again. | history |
 | **Going back.** Playing from a year goes on from what the timeline had for it, with every earlier move and no other. Take back goes to between 27 and 122 ticks before the last fork, or 123 and 134 before a late one. It keeps the moves up to then, and no others. With no fork, it changes nothing. | That it lands on the very tick when the pulse set out, and so loses no move before the fork, is tested. | history |
 | **Bests.** A result becomes the best just when it's the coast's first, or has more stars, or as many and more land. That changes no other coast, and no setting. A result has its game's stars, land and moves, and only finishing a game records one. | That finishing does record it, under the right coast, is tested. So are the browser's storage, and that changing a setting keeps the bests. A best's stars and land are checked each time it's reopened. | progress, app |
-| **Double clicks.** A click counts as a second one just when it's within a second and 40 pixels of one that's remembered, unless both are on Take back. Clicks in between don't make one forgotten. No button can begin a game, play from a year or take back without asking. | That the page remembers each click, with its true time and place, and goes by the answer, is tested. | clicks, session, app |
+| **Double clicks.** A click counts as a second one just when it's within a second and 40 pixels of one that's remembered, unless both are on Take back. A click is remembered for its whole second, whatever is clicked meanwhile. A button has to pass the page's test for a second click before it can begin a game, play from a year or take back. | That the page hears of each click, with its true time and place, and that its test goes by this rule, are tested. | clicks, session, app |
 | **Badges.** Each open mouth but the needle's has a badge with its units of water. Its ring shows how near the mouth is to choking. The needle shows the two shares on offer, each in its branch's color. | That badges end up near their mouths and apart is tested, and so is that each share is on its branch's side. Tests of the picture check a number's width, but not its digits. | marks, river |
 | **Crosses and ticks.** A forecast has a red cross just when it predicts a choke. An island has a gold tick if it counts as reached, and a ring if it doesn't. | The prediction itself can be wrong, either way. | marks |
 | **No crashes** as time passes, or in a fork, a pass, a forecast, the menu's demonstration moves or the count of stars. | Making a coast, keeping a history, going back, painting, the sound and the rest of the page could still crash, and are tested. Nothing proves that the game can't hang. | game, delta, pilot |

@@ -55,8 +55,8 @@ pub var is_best = false
 data Lull { ends_at: F64, spot: chart.Point, covers_fork_button: Bool }
 
 var lull: Lull? = none
-const double_click_ms = 500.0
-const double_click_pixels = 40.0
+const lull_ms = 500.0
+const lull_pixels = 40.0
 
 var recent_clicks = Clicks()
 
@@ -213,18 +213,14 @@ pub fn click_take_back(_: FirstClick) { take_back() }
 fn is_second_click(press: PointerEvent) -> Bool {
   @lull is some(lull)
     and press.time_stamp < lull.ends_at
-    and chart.distance(spot_of(press), lull.spot) < double_click_pixels
+    and chart.distance(spot_of(press), lull.spot) < lull_pixels
 }
 
 // A button that opens a game or starts its clock goes at its first click, so a second could land on
 // something that changes the game. A click with no count is a keyboard's.
 pub fn lull_after(click: PointerEvent, covers_fork_button: Bool = true) {
   if click.click_count == 0 { return }
-  @lull = Lull {
-    ends_at: click.time_stamp + double_click_ms,
-    spot: spot_of(click),
-    covers_fork_button,
-  }
+  @lull = Lull { ends_at: click.time_stamp + lull_ms, spot: spot_of(click), covers_fork_button }
 }
 
 fn spot_of(event: PointerEvent) -> chart.Point { chart.point(event.client_x, event.client_y) }
