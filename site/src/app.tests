@@ -1,30 +1,21 @@
-import test_tabs { BrowserTab, becomes_true, css, open_tab, role, wait }
+import test_tabs { BrowserTab, becomes_true, css, role, wait }
 
-import ./helpers { logbook, offered, played_to, run_between, water }
+import ./helpers { at_menu, logbook, offered, played_to, press_with, run_between, run_for, water }
 
 with test_tabs
 
-fn begun() -> BrowserTab {
-  tab = open_tab("/")
-  tab.set_frame_rate(10)
-  tab.click("Play Heron Bay")
-  tab
-}
-
-// The pulse takes 0.45 seconds to arrive, and 1.6 to offer each share from 1 unit up.
+// The pulse takes 27 ticks to arrive, and 96 to offer each share from 1 unit up.
 test "the split on offer sweeps from left to right once the pulse has arrived" {
-  tab = begun()
-  wait(300ms)
+  tab = played_to("Heron Bay", [], 18)
   expect offered(tab).is_empty() and tab.is_visible("the pulse is coming")
-  wait(600ms)
+  run_between(tab, 18, 54)
   expect offered(tab) == ["28", "72"]
-  wait(800ms)
+  run_between(tab, 54, 102)
   expect offered(tab) == ["78", "22"]
 }
 
 test "the game stands still while it's paused, and pauses when the tab is left" {
-  tab = begun()
-  wait(900ms)
+  tab = played_to("Heron Bay", [], 54)
   tab.press("p")
   wait(3s)
   expect offered(tab) == ["28", "72"]
@@ -36,8 +27,7 @@ test "the game stands still while it's paused, and pauses when the tab is left" 
 }
 
 test "Space, the map, the button and Enter each fork once, by just the split that's on offer" {
-  tab = begun()
-  wait(900ms)
+  tab = played_to("Heron Bay", [], 54)
   match each("space", "map", "button", "enter") {
     "map" => tab.click(role(:img, "Map of the delta"))
     "button" => tab.click("Fork")
@@ -103,15 +93,15 @@ test "a late split is offered even when the next mouth has one unit" {
 }
 
 test "a press that's early, repeated, held down or made while paused forks nothing" {
-  tab = begun()
+  tab = played_to("Heron Bay", [], 0)
   tab.press("space")
-  wait(900ms)
+  run_for(tab, 54)
   expect water(tab) == ["100"]
 
   key = each("space", "enter")
   tab.key_down(key)
   tab.click("Fork")
-  wait(900ms)
+  run_between(tab, 54, 108)
   tab.key_repeat(key)
   tab.key_up(key)
   expect water(tab) == ["28", "72"] and offered(tab) == ["8", "20"]
@@ -155,8 +145,8 @@ test "a paused Fork button says just that, with the numbers of whatever split is
 
 // Lets Enter repeat for longer than the pulse takes to arrive at a mouth and sweep it.
 fn keep_holding_enter(tab: BrowserTab) {
-  for _ in 0..8 {
-    wait(300ms)
+  for _ in 0..10 {
+    wait(250ms)
     tab.key_repeat("enter")
   }
 
@@ -164,19 +154,17 @@ fn keep_holding_enter(tab: BrowserTab) {
 }
 
 test "Enter forks once however long it's held, and again when it's pressed again" {
-  tab = begun()
-  wait(900ms)
+  tab = played_to("Heron Bay", [], 54)
   tab.key_down("enter")
   keep_holding_enter(tab)
   expect water(tab) == ["28", "72"]
-  wait(600ms)
+  wait(500ms)
   tab.press("enter")
   expect water(tab) == ["28", "23", "49"]
 }
 
 test "an Enter that's still held from Play or Resume forks nothing once Fork has the focus" {
-  tab = open_tab("/")
-  tab.set_frame_rate(10)
+  tab = at_menu()
   button = each("Play Heron Bay", "Resume")
   if button == "Resume" {
     tab.click("Play Heron Bay")
@@ -191,8 +179,7 @@ test "an Enter that's still held from Play or Resume forks nothing once Fork has
 }
 
 test "a pass sends the pulse to the next mouth" {
-  tab = begun()
-  wait(900ms)
+  tab = played_to("Heron Bay", [], 54)
   tab.press("space")
   wait(500ms)
   expect tab.texts(css(".water [aria-current=true]")) == ["28"]
@@ -202,43 +189,33 @@ test "a pass sends the pulse to the next mouth" {
 
 test "a trickle chokes, and its water comes back" {
   set_time_limit(180s)
-  tab = begun()
-  wait(500ms)
+  tab = played_to("Heron Bay", [], 30)
   tab.press("space")
   expect water(tab) == ["4", "96"]
   wait(500ms)
   tab.press("space")
   expect water(tab) == ["1", "3", "96"]
-  tab.set_frame_rate(4)
   expect becomes_true(70s, () => tab.has_text(css(".logbook"), "and gave back 1 unit."))
   expect water(tab) == ["4", "96"]
 }
 
 test "a long press on the button forks as it goes down, and not again as it's let go" {
-  tab = begun()
-  wait(900ms)
+  tab = played_to("Heron Bay", [], 54)
   tab.hover("Fork")
   tab.pointer_down()
   expect water(tab) == ["28", "72"]
-  wait(900ms)
+  run_between(tab, 54, 108)
   tab.pointer_up()
   expect water(tab) == ["28", "72"]
 }
 
 const live_map = css(".map")
 
-// Heron Bay at tick 75, where 50 and 50 are on offer.
-fn paused_at_half() -> BrowserTab {
-  tab = begun()
-  run_between(tab, 0, 75)
-  tab.press("p")
-  tab.set_frame_rate(10)
-  expect offered(tab) == ["50", "50"]
-  tab
-}
-
 test "a double click on Resume forks nothing, and a later press on the map does" {
-  tab = paused_at_half()
+  tab = played_to("Heron Bay", [], 75)
+  tab.press("p")
+  expect offered(tab) == ["50", "50"]
+  tab.set_frame_rate(10)
   tab.double_click("Resume")
   expect not tab.is_visible("Paused") and water(tab) == ["100"]
   wait(600ms)
@@ -248,7 +225,8 @@ test "a double click on Resume forks nothing, and a later press on the map does"
 }
 
 test "a second click on Start over forks nothing at the brisk pace" {
-  tab = paused_at_half()
+  tab = played_to("Heron Bay", [], 75)
+  tab.press("p")
   tab.click("Brisk")
   tab.click("Start over")
 
@@ -261,13 +239,10 @@ test "a second click on Start over forks nothing at the brisk pace" {
   expect water(tab) == ["100"]
 }
 
-fn press_with(tab: BrowserTab, is_finger: Bool, target: Str) {
-  if is_finger { tab.tap(target) } else { tab.click(target) }
-}
-
 test "the map ignores presses for just half a second after a button that lay over it" {
   set_time_limit(5m)
-  tab = paused_at_half()
+  tab = played_to("Heron Bay", [], 75)
+  tab.press("p")
   tab.click(each("Gentle", "Steady", "Brisk"))
   is_finger = each(false, true)
   press_with(tab, is_finger, each("Resume", "Start over"))
@@ -288,14 +263,16 @@ test "the map ignores presses for just half a second after a button that lay ove
 }
 
 test "Space and the Fork button work at once after Resume is clicked" {
-  tab = paused_at_half()
+  tab = played_to("Heron Bay", [], 75)
+  tab.press("p")
   tab.click("Resume")
   if each(true, false) { tab.press("space") } else { tab.click("Fork") }
   expect water(tab) == ["50", "50"]
 }
 
 test "the map works at once after resuming with a key" {
-  tab = paused_at_half()
+  tab = played_to("Heron Bay", [], 75)
+  tab.press("p")
   if each(false, true) {
     // The half second doesn't outlast another pause.
     tab.click("Resume")

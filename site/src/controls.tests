@@ -1,23 +1,8 @@
-import test_tabs { BrowserTab, css, open_blank_tab, wait }
+import test_tabs { BrowserTab, css, wait }
 
-import ./helpers { offered, run_between, water }
+import ./helpers { at_menu, offered, phone, played_to, water }
 
 with test_tabs
-
-fn phone(width: Int, height: Int) -> BrowserTab {
-  tab = open_blank_tab()
-  tab.add_touch_screen()
-  tab.resize(width, height)
-  tab.visit("/")
-  tab.set_frame_rate(4)
-  tab
-}
-
-// Plays Heron Bay up to tick 75, where 50 and 50 are on offer.
-fn play(tab: BrowserTab) {
-  tab.tap("Play Heron Bay")
-  run_between(tab, 0, 75)
-}
 
 // Slides a finger up from near an element's bottom left corner, and says whether that scrolled the
 // page or the panel. The toolbar moves with either.
@@ -35,23 +20,20 @@ fn slide_scrolls(tab: BrowserTab, target: Str, pixels: F64 = 240.0) -> Bool {
 }
 
 test "a finger that slides on the map forks once, as it goes down, and the page stays put" {
-  tab = phone(390, 664)
-  play(tab)
+  tab = played_to("Heron Bay", [], 75, device: phone(390, 664))
   expect not slide_scrolls(tab, css(".map"))
   expect water(tab) == ["50", "50"]
 }
 
 test "a finger that slides on the goals scrolls the page, and forks nothing" {
-  tab = phone(390, 664)
-  play(tab)
+  tab = played_to("Heron Bay", [], 75, device: phone(390, 664))
   expect slide_scrolls(tab, css(".goal-islands"))
   expect water(tab) == ["100"]
 }
 
 test "a slide scrolls unless it starts on something that forks, while the game is running" {
   set_time_limit(5m)
-  tab = phone(390, 664)
-  play(tab)
+  tab = played_to("Heron Bay", [], 75, device: phone(390, 664))
   is_paused = each(false, true)
   if is_paused { tab.press("p") }
 
@@ -68,19 +50,18 @@ test "a slide scrolls unless it starts on something that forks, while the game i
 }
 
 test "on a phone that's on its side, the panel scrolls from the goals but not from Fork" {
-  tab = phone(740, 360)
-  play(tab)
+  tab = played_to("Heron Bay", [], 75, device: phone(740, 360))
   expect not slide_scrolls(tab, "Fork", pixels: 80.0) and water(tab) == ["50", "50"]
   expect slide_scrolls(tab, css(".goal-islands"), pixels: 80.0)
 }
 
 test "the map behind the menu scrolls the page" {
-  expect slide_scrolls(phone(390, 664), css(".map"))
+  expect slide_scrolls(at_menu(device: phone(390, 664)), css(".map"))
 }
 
 test "just after Play is tapped, the map and the Fork button fork nothing, but Space does" {
   set_time_limit(2m)
-  tab = phone(390, 664)
+  tab = at_menu(device: phone(390, 664))
   tab.tap("Brisk")
   tab.set_frame_rate(20)
   tab.tap("Play Heron Bay")
@@ -99,8 +80,7 @@ test "just after Play is tapped, the map and the Fork button fork nothing, but S
 }
 
 test "just after Play from year is tapped, the map and the Fork button fork nothing" {
-  tab = phone(390, 664)
-  play(tab)
+  tab = played_to("Heron Bay", [], 75, device: phone(390, 664))
   tab.press("p")
   tab.type("Year", "1")
   tab.set_frame_rate(20)
@@ -116,8 +96,7 @@ test "just after Play from year is tapped, the map and the Fork button fork noth
 
 test "a second click forks nothing where scrolling brings the Fork button under the first" {
   set_time_limit(2m)
-  tab = phone(390, 664)
-  play(tab)
+  tab = played_to("Heron Bay", [], 75, device: phone(390, 664))
   tab.tap("Brisk")
   tab.press("p")
   button = each("Resume", "Start over")
@@ -137,8 +116,7 @@ test "a second click forks nothing where scrolling brings the Fork button under 
 test "the Fork button's sweep shows the split, clear of its words and numbers" {
   set_time_limit(2m)
   (width, height) = each((390, 664), (1280, 800))
-  tab = phone(width, height)
-  play(tab)
+  tab = played_to("Heron Bay", [], 75, device: phone(width, height))
   (button, sweep) = (tab.bounding_box("Fork"), tab.bounding_box(css(".sweep")))
   expect sweep.width.is_near(button.width / 2.0, 3.0) and sweep.height >= 8.0
   for words in tab.bounding_boxes(css(".verb, .share")) { expect words.y + words.height <= sweep.y }

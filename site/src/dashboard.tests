@@ -1,15 +1,12 @@
-import test_tabs { BrowserTab, css, open_tab, wait }
+import test_tabs { BrowserTab, css, wait }
 
-import ./helpers { run_between, water }
+import ./helpers { played_to, run_between, water }
 
 with test_tabs
 
 test "the player is warned before stopping the ships, and the port closes ten years later" {
   set_time_limit(180s)
-  tab = open_tab("/")
-  tab.click("Ochre Gulf")
-  tab.set_frame_rate(4)
-  tab.click("Play Ochre Gulf")
+  tab = played_to("Ochre Gulf", [], 0)
 
   // Each press comes halfway through a sweep. This coast's ships need 30 units.
   for _ in 0..2 {
@@ -35,11 +32,8 @@ test "the player is warned before stopping the ships, and the port closes ten ye
 
 test "a port that lasts the game is shown as in trouble if ships were waiting at the end" {
   set_time_limit(5m)
-  tab = open_tab("/")
-  tab.click("Ochre Gulf")
+  tab = played_to("Ochre Gulf", [], 0)
   tab.click("Brisk")
-  tab.set_frame_rate(4)
-  tab.click("Play Ochre Gulf")
 
   // In the last seven years, seven presses leave no mouth of 30 units.
   wait(55500ms)
@@ -54,28 +48,12 @@ test "a port that lasts the game is shown as in trouble if ships were waiting at
   expect tab.texts(css(".trouble")) == ["No mouth had 30 units at the end."]
 }
 
-// Plays Ochre Gulf, whose ships need 30 units, up to the last of these forks.
-fn forked_at(presses: [Int]) -> BrowserTab {
-  tab = open_tab("/")
-  tab.click("Ochre Gulf")
-  tab.set_frame_rate(4)
-  tab.click("Play Ochre Gulf")
-  var now = 0
-  for press in presses {
-    run_between(tab, now, press)
-    tab.press("space")
-    now = press
-  }
-
-  tab
-}
-
 fn port_line(tab: BrowserTab) -> List<Text> { tab.texts(css(".goal-port small")) }
 fn trouble(tab: BrowserTab) -> List<Text> { tab.texts(css(".trouble")) }
 
 test "a delta that ends with no ship channel loses the port's star, and is told why" {
   set_time_limit(5m)
-  tab = forked_at([6963, 7038, 7113])
+  tab = played_to("Ochre Gulf", [6963, 7038, 7113], 7113)
   expect water(tab) == ["25", "25", "25", "25"]
   expect trouble(tab) == ["No mouth has 30. The star needs one by year 100!"]
 
@@ -86,7 +64,7 @@ test "a delta that ends with no ship channel loses the port's star, and is told 
 
 test "a port whose ships waited and sailed again earns its star" {
   set_time_limit(5m)
-  tab = forked_at([75, 150, 234, 1495])
+  tab = played_to("Ochre Gulf", [75, 150, 234, 1495], 1495)
   expect water(tab) == ["25", "25", "2", "28", "20"]
   expect trouble(tab) == ["No mouth has 30. Ships leave in 10 years!"]
 
@@ -97,7 +75,7 @@ test "a port whose ships waited and sailed again earns its star" {
 
 test "a port that has closed earns no star, though a deep mouth comes back" {
   set_time_limit(5m)
-  tab = forked_at([75, 150, 234, 1501])
+  tab = played_to("Ochre Gulf", [75, 150, 234, 1501], 1501)
   run_between(tab, 1501, 7200)
   expect tab.texts(css(".goal-port b")) == ["30 units"]
   expect tab.has_text(css("hgroup"), "0 of 3 stars") and tab.count(css(".won")) == 0
@@ -106,7 +84,7 @@ test "a port that has closed earns no star, though a deep mouth comes back" {
 
 test "the ships' warning gives only the whole years that are left" {
   set_time_limit(3m)
-  tab = forked_at([75, 150, 234, 610])
+  tab = played_to("Ochre Gulf", [75, 150, 234, 610], 610)
   var now = 610
   for (tick, time_left) in [
     (611, "in 10 years"),

@@ -1,5 +1,74 @@
-// What the page's tests share.
-import test_tabs { BrowserTab, css, open_tab, wait }
+// What the page's tests share. Each starts from `at_menu`, `played_to` or `played_out`.
+import test_tabs { BrowserTab, css, open_blank_tab, wait }
+
+// A test that names no device gets a desktop's window, of 1280 by 800.
+pub data Device { width: Int, height: Int, pixel_ratio: F64 = 1.0, has_touch: Bool = false }
+
+pub fn phone(width: Int, height: Int) -> Device { Device { width, height, has_touch: true } }
+
+// In this window a pixel of the map is a point of the chart.
+pub const true_scale = Device { width: 1400, height: 800 }
+
+// Opens the page, with these texts in its storage. It gets four frames a second, each of which is
+// 15 ticks at the Steady pace.
+pub fn at_menu(
+  device: Device? = none,
+  progress: Str? = none,
+  unfinished: Str? = none,
+) -> BrowserTab {
+  tab = open_blank_tab()
+  if device is some(chosen) {
+    if chosen.has_touch { tab.add_touch_screen() }
+    tab.resize(chosen.width, chosen.height, pixel_ratio: chosen.pixel_ratio)
+  }
+
+  if progress is not none { tab.store(:local, "progress", progress) }
+  if unfinished is not none { tab.store(:local, "unfinished", unfinished) }
+  tab.visit("/")
+  tab.set_frame_rate(4)
+  tab
+}
+
+// A running game, with a fork at each of these ticks, that has got as far as another.
+pub fn played_to(coast: Str, forks: [Int], until: Int, device: Device? = none) -> BrowserTab {
+  tab = at_menu(device: device)
+  is_finger = device?.has_touch else false
+  if not tab.is_visible("Play {coast}") { press_with(tab, is_finger, coast) }
+  press_with(tab, is_finger, "Play {coast}")
+  var now = 0
+  for tick in forks {
+    run_between(tab, now, tick)
+    tab.press("space")
+    now = tick
+  }
+
+  run_between(tab, now, until)
+  tab
+}
+
+// The results of a game with these forks. To save time, it's continued from its last few ticks.
+pub fn played_out(coast: Str, forks: [Int], device: Device? = none) -> BrowserTab {
+  tab = at_menu(device: device, unfinished: unfinished_json(coast, forks, 7190))
+  reopen(tab, "Continue {coast}, year 99")
+  tab.click("Resume")
+  wait(250ms)
+  tab
+}
+
+// Clicks a button that opens a game, and waits while that grows again.
+pub fn reopen(tab: BrowserTab, button: Str) {
+  tab.click(button)
+  wait(250ms)
+}
+
+pub fn reload(tab: BrowserTab) {
+  tab.reload()
+  tab.set_frame_rate(4)
+}
+
+pub fn press_with(tab: BrowserTab, is_finger: Bool, target: Str) {
+  if is_finger { tab.tap(target) } else { tab.click(target) }
+}
 
 // The first whole millisecond after this many ticks, at the Steady pace.
 fn ms_after(ticks: Int) -> Int {
@@ -19,46 +88,26 @@ pub fn run_between(tab: BrowserTab, from: Int, to: Int) {
   tab.set_frame_rate(4)
 }
 
+// Lets this many ticks pass in a game whose clock has just been started.
+pub fn run_for(tab: BrowserTab, ticks: Int) { run_between(tab, 0, ticks) }
+
 pub fn offered(tab: BrowserTab) -> List<Text> { tab.texts(css(".ready .share")) }
 pub fn water(tab: BrowserTab) -> List<Text> { tab.texts(css(".water li")) }
 pub fn logbook(tab: BrowserTab) -> List<Text> { tab.texts(css(".logbook li")) }
 pub fn figures(tab: BrowserTab) -> List<Text> { tab.texts(css(".goals b")) }
-
-// Forks at each of these ticks of a game that has just begun, and runs it on to another.
-pub fn fork_at(tab: BrowserTab, presses: [Int], until: Int) {
-  var now = 0
-  for press in presses {
-    run_between(tab, now, press)
-    tab.press("space")
-    now = press
-  }
-
-  run_between(tab, now, until)
-}
-
-pub fn played_to(coast: Str, presses: [Int], until: Int) -> BrowserTab {
-  tab = open_tab("/")
-  tab.set_frame_rate(4)
-  tab.click(coast)
-  tab.click("Play {coast}")
-  fork_at(tab, presses, until)
-  tab
-}
-
-// Lets this many ticks pass in a game whose clock has just been started.
-pub fn run_for(tab: BrowserTab, ticks: Int) { run_between(tab, 0, ticks) }
+pub fn stored_game(tab: BrowserTab) -> Text? { tab.stored(:local, "unfinished") }
 
 // What the page saves of a game that has only forks.
-pub fn forks_json(presses: [Int]) -> Text {
-  "[{presses.map(tick => "[{tick},\"fork\"]").join(",")}]"
+pub fn forks_json(forks: [Int]) -> Text { "[{forks.map(tick => "[{tick},\"fork\"]").join(",")}]" }
+
+pub fn unfinished_json(coast: Str, forks: [Int], ticks: Int) -> Text {
+  "\{\"coast\":\"{coast}\",\"moves\":{forks_json(forks)},\"ticks\":{ticks}}"
 }
 
-pub fn unfinished_json(coast: Str, presses: [Int], ticks: Int) -> Text {
-  "\{\"coast\":\"{coast}\",\"moves\":{forks_json(presses)},\"ticks\":{ticks}}"
-}
+// What Heron Bay ends with after forks at ticks 75 and 150, as that's saved.
+pub const heron_bay_best = `{"stars":2,"square_km":87,"moves":[[75,"fork"],[150,"fork"]]}`
 
-// Clicks a button that opens a game, and waits while that grows again.
-pub fn reopen(tab: BrowserTab, button: Str) {
-  tab.click(button)
-  wait(250ms)
+// What the page saves when it has just one best.
+pub fn progress_json(coast: Str, best: Str, pace: Str = "steady") -> Text {
+  "\{\"bests\":\{\"{coast}\":{best}},\"pace\":\"{pace}\"}"
 }

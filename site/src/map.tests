@@ -1,11 +1,11 @@
 import math { tau }
-import test_tabs { BrowserTab, TestColor, css, open_tab, wait }
+import test_tabs { BrowserTab, TestColor, css, wait }
 
 import ./chart { Point, point }
 import ./coast { Island, coasts }
 import ./game { Game }
 import ./marks
-import ./helpers { fork_at, offered, run_between }
+import ./helpers { Device, at_menu, offered, played_to, run_between, true_scale }
 
 with test_tabs
 
@@ -13,15 +13,6 @@ const aqua = TestColor { r: 127, g: 227, b: 255, a: 255 }
 const gold = TestColor { r: 255, g: 209, b: 102, a: 255 }
 const paper = TestColor { r: 244, g: 239, b: 224, a: 255 }
 const alarm = TestColor { r: 255, g: 122, b: 102, a: 255 }
-
-// In this window a pixel of the map is a point of the chart.
-fn playing() -> BrowserTab {
-  tab = open_tab("/")
-  tab.resize(1400, 800)
-  tab.set_frame_rate(4)
-  tab.click("Play Heron Bay")
-  tab
-}
 
 fn color(tab: BrowserTab, at: Point) -> TestColor { tab.color_at(css(".map"), at.x, at.y) }
 
@@ -32,7 +23,7 @@ fn game_at(ticks: Int) -> Game {
 }
 
 test "the dial is divided where the needle is, with the left branch's share on the left" {
-  tab = playing()
+  tab = played_to("Heron Bay", [], 0, device: true_scale)
   tip = game_at(45).delta.courses[0].tip
   wait(750ms)
   expect color(tab, tip.position + chart.direction(-1.15) * 30.0) == aqua
@@ -46,7 +37,7 @@ test "the dial is divided where the needle is, with the left branch's share on t
 
 test "each dotted line runs where its branch is forecast to" {
   set_time_limit(120s)
-  tab = playing()
+  tab = played_to("Heron Bay", [], 0, device: true_scale)
   wait(750ms)
   (left, right) = game_at(45).delta.forecast_fork(0, 19, 360)
   for (forecast, own, other) in [(left, aqua, gold), (right, gold, aqua)] {
@@ -59,8 +50,7 @@ test "a red cross ends a branch's dotted line just when it's forecast to choke" 
   set_time_limit(120s)
   (ticks, share, left_chokes, right_chokes) =
     each((273, 1, true, false), (75, 50, false, false), (983, 98, false, true))
-  tab = playing()
-  run_between(tab, 0, ticks)
+  tab = played_to("Heron Bay", [], ticks, device: true_scale)
   expect offered(tab) == ["{share}", "{100 - share}"]
 
   (left, right) = game_at(ticks).delta.forecast_fork(0, share, 360)
@@ -90,7 +80,7 @@ fn check_shares(tab: BrowserTab, mouth: Point, facing: F64) {
 
 test "the needle writes each share on its own branch's side, whichever way the mouth faces" {
   set_time_limit(120s)
-  tab = playing()
+  tab = played_to("Heron Bay", [], 0, device: true_scale)
   var game = game_at(45)
   run_between(tab, 0, 45)
   expect offered(tab) == ["19", "81"]
@@ -124,7 +114,7 @@ fn has_ring(tab: BrowserTab, island: Island) -> Bool {
 
 test "an island has a dotted ring until it's reached, and then a gold tick" {
   set_time_limit(180s)
-  tab = playing()
+  tab = played_to("Heron Bay", [], 0, device: true_scale)
   islands = coasts[0].islands
   run_between(tab, 0, 75)
   expect islands.map(island => has_ring(tab, island)) == [true, true, true]
@@ -156,11 +146,8 @@ fn number_width(tab: BrowserTab, center: Point) -> Int {
 
 test "a mouth's ring fills clockwise as it silts up, and turns gold and then red" {
   set_time_limit(180s)
-  tab = open_tab("/")
-  tab.resize(1400, 800)
+  tab = played_to("Heron Bay", [], 0, device: true_scale)
   tab.click("Brisk")
-  tab.set_frame_rate(4)
-  tab.click("Play Heron Bay")
 
   // A frame is 30 ticks. The first two presses leave mouths of 1, 3 and 96 units.
   var game = Game(coasts[0])
@@ -192,7 +179,7 @@ test "a mouth's ring fills clockwise as it silts up, and turns gold and then red
 }
 
 test "a badge shows three digits for 100 units, and two for 96" {
-  tab = playing()
+  tab = played_to("Heron Bay", [], 0, device: true_scale)
   wait(250ms)
   expect number_width(tab, badge_center(game_at(15), 0)) >= 15
   wait(250ms)
@@ -207,7 +194,7 @@ test "a badge shows three digits for 100 units, and two for 96" {
 
 // The pulse is at the start of a trip both before and after this fork.
 test "the slack has no needle, and a late fork is drawn though the game is paused on its tick" {
-  tab = playing()
+  tab = played_to("Heron Bay", [], 0, device: true_scale)
   var game = game_at(123)
   dial = game.delta.courses[0].tip.position + chart.direction(-1.15) * 30.0
   run_between(tab, 0, 122)
@@ -235,11 +222,12 @@ test "on a phone, the badges of mouths that are side by side are each drawn whol
     if presses.has(game.ticks) { _ = game.fork() }
   }
 
-  tab = open_tab("/")
-  tab.resize(390, 664, pixel_ratio: 3.0)
-  tab.set_frame_rate(4)
-  tab.click("Play Heron Bay")
-  fork_at(tab, presses, 303)
+  tab = played_to("Heron Bay", presses, 303, device: Device {
+    width: 390,
+    height: 664,
+    pixel_ratio: 3.0,
+  })
+
   pixel = 960.0 / 390.0
   centers = marks.badge_centers(game, pixel.pow(0.65))
   expect chart.distance(badge_center(game, 0), badge_center(game, 1)) < 30.0 and centers.size == 5
@@ -255,7 +243,7 @@ test "on a phone, the badges of mouths that are side by side are each drawn whol
 // No proof covers the painting, and a panic there fails the test.
 test "a crowded delta is drawn, and listed as the rules have it" {
   set_time_limit(5m)
-  tab = playing()
+  tab = played_to("Heron Bay", [], 0, device: true_scale)
   tab.click("Brisk")
   var game = Game(coasts[0])
   while game.mouths().size <= 20 and not game.is_over() {
@@ -273,7 +261,7 @@ fn is_sea(pixel: TestColor) -> Bool { pixel.b > pixel.g or pixel.b > 100 }
 
 test "the sea turns to land where the river has been, and starting over gives it back" {
   set_time_limit(120s)
-  tab = playing()
+  tab = played_to("Heron Bay", [], 0, device: true_scale)
   bank = game_at(900).delta.courses[0].points[25] + point(16.0, 0.0)
   far_off = point(200.0, bank.y)
   expect is_sea(color(tab, bank))
@@ -288,7 +276,7 @@ test "the sea turns to land where the river has been, and starting over gives it
 
 test "the map shows the year that the slider is at, and then the present again" {
   set_time_limit(180s)
-  tab = playing()
+  tab = played_to("Heron Bay", [], 0, device: true_scale)
   egret = coasts[0].islands[1]
   bank = game_at(3000).delta.courses[0].points[100] + point(16.0, 0.0)
   run_between(tab, 0, 3300)
@@ -307,14 +295,13 @@ test "the map shows the year that the slider is at, and then the present again" 
 
 test "the land and the mud that came after a fork go when it's taken back" {
   set_time_limit(120s)
-  tab = playing()
   var game = game_at(75)
   _ = game.fork()
   for _ in 75..1500 { _ = game.tick() }
   course = game.delta.courses[1]
   bank = course.points[25] + point(-16.0, 12.0)
   off_mouth = course.tip.position + chart.direction(course.tip.heading) * 35.0
-  fork_at(tab, [75], 1500)
+  tab = played_to("Heron Bay", [75], 1500, device: true_scale)
   expect not is_sea(color(tab, bank)) and color(tab, off_mouth).r > 70
 
   tab.press("z")
@@ -325,9 +312,7 @@ test "the land and the mud that came after a fork go when it's taken back" {
 test "on a phone, the map and the Fork button are both in view when a game begins" {
   set_time_limit(120s)
   (width, height) = each((360, 640), (740, 360), (820, 1100))
-  tab = open_tab("/")
-  tab.resize(width, height)
-  tab.set_frame_rate(4)
+  tab = at_menu(device: Device { width, height })
   tab.click("Far Skerries")
   tab.scroll_by(css(".panel"), 0.0, 300.0)
   tab.tap("Play Far Skerries")
@@ -368,11 +353,7 @@ test "a game starts with its whole map in view in a small window" {
     (652, 600, 400.0),
   )
 
-  tab = open_tab("/")
-  tab.resize(width, height)
-  tab.set_frame_rate(4)
-  tab.click("Play Heron Bay")
-  wait(250ms)
+  tab = played_to("Heron Bay", [], 15, device: Device { width, height })
   expect check_new_map(tab, width, height) >= least
   fork = tab.bounding_box("Fork")
   if width == 412 { expect fork.y + fork.height <= F64(height) }
@@ -381,18 +362,14 @@ test "a game starts with its whole map in view in a small window" {
 test "a map that's just as wide as a new canvas is whole, and one that was right keeps its size" {
   set_time_limit(3m)
   (width, height, map_width) = each((604, 390, 300.0), (1366, 768, 922.0), (740, 360, 432.0))
-  tab = open_tab("/")
-  tab.resize(width, height)
-  tab.set_frame_rate(4)
-  tab.click("Play Heron Bay")
-  wait(250ms)
+  tab = played_to("Heron Bay", [], 15, device: Device { width, height })
   expect check_new_map(tab, width, height).round() == map_width
 }
 
 test "in a window of any shape a game starts with its whole map, beside the panel if there's room" {
   set_time_limit(10m)
   height = each(256, 330, 480, 481, 720, 1100)
-  tab = playing()
+  tab = played_to("Heron Bay", [], 0, device: true_scale)
 
   // The widths are about a square window, about the least that has room, and up to a very wide one.
   panel = if height <= 480 { 304 } else { 352 }
@@ -423,6 +400,6 @@ test "in a window of any shape a game starts with its whole map, beside the pane
 
 test "nothing that a person might press breaks the page" {
   set_time_limit(5m)
-  tab = playing()
+  tab = played_to("Heron Bay", [], 0, device: true_scale)
   tab.run_random_steps(40)
 }

@@ -1,11 +1,12 @@
-import test_tabs { css, open_blank_tab, open_tab, role, wait }
+import test_tabs { css, role, wait }
 import time
+
+import ./helpers { at_menu, played_to, reload }
 
 with test_tabs
 
 test "choosing a coast describes it, and Play starts it from year 0 with its own goals" {
-  tab = open_tab("/")
-  tab.set_frame_rate(4)
+  tab = at_menu()
   tab.click("Ochre Gulf")
   expect tab.has_text(css(".chosen"), "thick with mud")
   wait(1s)
@@ -19,38 +20,29 @@ test "choosing a coast describes it, and Play starts it from year 0 with its own
 }
 
 test "each coast shows its own best result" {
-  tab = open_blank_tab()
-  tab.store(:local, "progress", `{"bests":{"Longshore":{"stars":2,"square_km":97}}}`)
-  tab.visit("/")
+  tab = at_menu(progress: `{"bests":{"Longshore":{"stars":2,"square_km":97}}}`)
   expect tab.texts(css(".coasts button:has(.best)")) == ["Longshore 97 km² ★★★"]
   expect tab.count(css(".lit")) == 2 and tab.is_visible(role(:img, "2 of 3 stars"))
 }
 
 test "the page still opens if what it saved is damaged" {
-  tab = open_blank_tab()
-  tab.store(:local, "progress", `{"bests":{"Longshore":{"stars":9`)
-  tab.visit("/")
+  tab = at_menu(progress: `{"bests":{"Longshore":{"stars":9`)
   expect tab.is_visible("Play Heron Bay") and tab.count(css(".lit")) == 0
 }
 
 test "the pace sets how fast the years go by, and is remembered" {
   set_time_limit(120s)
   (pace, year) = each(("Gentle", 2), ("Steady", 4), ("Brisk", 8))
-  tab = open_tab("/")
+  tab = at_menu()
   tab.click(pace)
-  tab.reload()
-  tab.set_frame_rate(4)
+  reload(tab)
   tab.click("Play Heron Bay")
   wait(5250ms)
   expect tab.texts(css(".calendar p")) == ["Year {year} of 100"]
 }
 
 test "reading the rules pauses the game, from where it can be started over or left" {
-  tab = open_tab("/")
-  tab.set_frame_rate(4)
-  tab.click("Play Heron Bay")
-  wait(1500ms)
-  tab.press("space")
+  tab = played_to("Heron Bay", [90], 90)
   expect not tab.is_visible(css(".hint"))
   tab.click("How to play")
   expect tab.has_text(css(".rules"), "Year slider") and tab.is_visible("Take back the last fork")
@@ -71,7 +63,7 @@ test "reading the rules pauses the game, from where it can be started over or le
 }
 
 test "two tabs share their settings, and neither undoes the other's" {
-  (first, second) = (open_tab("/"), open_tab("/"))
+  (first, second) = (at_menu(), at_menu())
   expect first.attribute("Sound", "aria-pressed") == "true"
   first.click("Sound")
   second.click("Gentle")
@@ -81,23 +73,19 @@ test "two tabs share their settings, and neither undoes the other's" {
 }
 
 test "changing a setting loses no best result" {
-  tab = open_blank_tab()
-  tab.store(:local, "progress", `{"bests":{"Longshore":{"stars":2,"square_km":97}}}`)
-  tab.visit("/")
+  tab = at_menu(progress: `{"bests":{"Longshore":{"stars":2,"square_km":97}}}`)
   tab.click(each("Sound", "Gentle"))
   tab.reload()
   expect tab.texts(css(".best")) == ["97 km²"]
 }
 
 test "the day's coast can be played" {
-  tab = open_tab("/")
-  tab.click("Uncharted 2027-03-01")
-  tab.click("Play Uncharted 2027-03-01")
+  tab = played_to("Uncharted 2027-03-01", [], 0)
   expect tab.texts(css(".goal-islands b")) == ["0 of 5"]
 }
 
 test "a menu that's left open overnight offers the new day's coast" {
-  tab = open_tab("/")
+  tab = at_menu()
   tab.hide()
   wait(24h)
   tab.show()
@@ -105,9 +93,7 @@ test "a menu that's left open overnight offers the new day's coast" {
 }
 
 test "a day's coast that's played past midnight is still on the menu afterward" {
-  tab = open_tab("/")
-  tab.click("Uncharted 2027-03-01")
-  tab.click("Play Uncharted 2027-03-01")
+  tab = played_to("Uncharted 2027-03-01", [], 0)
   tab.hide()
   wait(24h)
   tab.show()
@@ -117,7 +103,7 @@ test "a day's coast that's played past midnight is still on the menu afterward" 
 
 test "whenever a player comes back, the menu lists today's coast and the one that Play names" {
   set_time_limit(2m)
-  tab = open_tab("/")
+  tab = at_menu()
   name = each("Longshore", "Uncharted 2027-03-01")
   was_playing = each(false, true)
   tab.click(name)

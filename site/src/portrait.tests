@@ -1,7 +1,10 @@
-import test_tabs { BrowserTab, TestColor, becomes_true, css, open_blank_tab, open_tab, role, wait }
+import test_tabs { BrowserTab, TestColor, becomes_true, css, role, wait }
 
 import ./game { Game }
-import ./helpers { figures, forks_json, logbook, reopen, run_for, unfinished_json, water }
+import ./helpers {
+  at_menu, figures, forks_json, heron_bay_best, logbook, phone, played_out, played_to,
+  progress_json, reload, reopen, run_for, stored_game, true_scale, unfinished_json, water,
+}
 
 with test_tabs
 
@@ -54,10 +57,8 @@ test "a whole game ends in a true portrait, which can be saved, and its score is
   (km, stars, mouths) = (game.square_km(), game.stars(), game.mouths().size)
   expect mouths > 3 and game.reached_count() > 0
 
-  tab = open_tab("/")
+  tab = played_to("Heron Bay", [], 0)
   tab.click("Brisk")
-  tab.set_frame_rate(4)
-  tab.click("Play Heron Bay")
   for frame in 1..=240 {
     wait(250ms)
     if forks_at_frames.has(frame) { tab.press("space") }
@@ -93,10 +94,8 @@ test "a whole game ends in a true portrait, which can be saved, and its score is
 
 test "a worse game doesn't replace the best, even one that another tab has just saved" {
   set_time_limit(5m)
-  tab = open_tab("/")
+  tab = played_to("Heron Bay", [], 0)
   tab.click("Brisk")
-  tab.set_frame_rate(4)
-  tab.click("Play Heron Bay")
   wait(59s)
   tab.store(
     :local,
@@ -113,23 +112,6 @@ test "a worse game doesn't replace the best, even one that another tab has just 
   expect tab.texts(css(".best")) == ["111 km²"]
 }
 
-// Continues a game from its last few ticks, and lets it end.
-fn finish(tab: BrowserTab, coast: Str, presses: [Int]) {
-  tab.store(:local, "unfinished", unfinished_json(coast, presses, 7190))
-  tab.visit("/")
-  tab.set_frame_rate(4)
-  reopen(tab, "Continue {coast}, year 99")
-  tab.click("Resume")
-  wait(250ms)
-}
-
-// It ends with 2 stars and 87 km².
-fn heron_bay_results() -> BrowserTab {
-  tab = open_blank_tab()
-  finish(tab, "Heron Bay", [75, 150])
-  tab
-}
-
 fn saved_picture(tab: BrowserTab) -> List<u8> {
   count = tab.downloads().size
   wait_for_portrait(tab)
@@ -140,7 +122,7 @@ fn saved_picture(tab: BrowserTab) -> List<u8> {
 
 test "an earlier year takes the portrait's place, but the verdict and the portrait are of year 100" {
   set_time_limit(3m)
-  tab = heron_bay_results()
+  tab = played_out("Heron Bay", [75, 150])
   picture = saved_picture(tab)
   expect tab.attribute("Year", "max") == "100" and tab.is_visible(css("#portrait"))
   tab.type("Year", "2")
@@ -159,7 +141,7 @@ test "an earlier year takes the portrait's place, but the verdict and the portra
 
 test "Watch it grow runs from year 0 to the portrait in ten seconds, unless it's interrupted" {
   set_time_limit(3m)
-  tab = heron_bay_results()
+  tab = played_out("Heron Bay", [75, 150])
   tab.click("Watch it grow")
   expect tab.value("Year") == "0" and water(tab) == ["100"]
   wait(5s)
@@ -182,7 +164,7 @@ test "Watch it grow runs from year 0 to the portrait in ten seconds, unless it's
 
 test "just after Next or Play again is clicked, the map and the Fork button fork nothing" {
   set_time_limit(3m)
-  tab = heron_bay_results()
+  tab = played_out("Heron Bay", [75, 150])
   tab.click("Brisk")
   tab.click(each("Next: The Scatters", "Play again"))
   wait(250ms)
@@ -194,13 +176,8 @@ test "just after Next or Play again is clicked, the map and the Fork button fork
 
 test "Next and Play again keep the kept game for a second after a click at their spot" {
   set_time_limit(5m)
-  best = `{"stars":2,"square_km":87,"moves":[[75,"fork"],[150,"fork"]]}`
   kept = unfinished_json("Longshore", [75], 200)
-  tab = open_blank_tab()
-  tab.store(:local, "progress", `{"bests":{"Heron Bay":` + best + `}}`)
-  tab.store(:local, "unfinished", kept)
-  tab.visit("/")
-  tab.set_frame_rate(4)
+  tab = at_menu(progress: progress_json("Heron Bay", heron_bay_best), unfinished: kept)
   reopen(tab, "See your best")
   wait(1s)
 
@@ -220,18 +197,17 @@ test "Next and Play again keep the kept game for a second after a click at their
   for is_kept in [true, false] {
     tab.pointer_down()
     tab.pointer_up()
-    expect (tab.stored(:local, "unfinished") == kept) == is_kept
+    expect (stored_game(tab) == kept) == is_kept
     wait(500ms)
   }
 }
 
 test "a best can be seen again, watched and played from, and stays until it's beaten" {
   set_time_limit(5m)
-  tab = heron_bay_results()
+  tab = played_out("Heron Bay", [75, 150])
   picture = saved_picture(tab)
   tab.click("Next: The Scatters")
-  tab.reload()
-  tab.set_frame_rate(4)
+  reload(tab)
   reopen(tab, "See your best")
   expect tab.texts(css("hgroup p"))
     == ["2 of 3 stars, with 3 mouths at its height. It's your best on Heron Bay."]
@@ -246,7 +222,7 @@ test "a best can be seen again, watched and played from, and stays until it's be
   tab.click("Brisk")
   tab.type("Year", "2")
   tab.click("Play from year 2")
-  expect tab.stored(:local, "unfinished") == unfinished_json("Heron Bay", [75], 144)
+  expect stored_game(tab) == unfinished_json("Heron Bay", [75], 144)
   expect water(tab) == ["50", "50"]
   wait(59s)
   expect tab.texts(css("hgroup p")) == ["1 of 3 stars, with 2 mouths at its height."]
@@ -258,18 +234,16 @@ test "a best can be seen again, watched and played from, and stays until it's be
 
 test "a game that went back is a best with the moves that remained, and replaces an old one" {
   set_time_limit(3m)
-  tab = open_blank_tab()
-  tab.store(:local, "progress", `{"bests":{"Heron Bay":{"stars":1,"square_km":99}}}`)
-  tab.store(:local, "unfinished", unfinished_json("Heron Bay", [75, 150, 7113], 7190))
-  tab.visit("/")
-  tab.set_frame_rate(4)
+  tab = at_menu(
+    progress: progress_json("Heron Bay", `{"stars":1,"square_km":99}`),
+    unfinished: unfinished_json("Heron Bay", [75, 150, 7113], 7190),
+  )
   expect tab.texts(css(".best")) == ["99 km²"] and not tab.is_visible("See your best")
   reopen(tab, "Continue Heron Bay, year 99")
   tab.press("z")
   tab.press("p")
   wait(4s)
-  best = `{"stars":2,"square_km":87,"moves":[[75,"fork"],[150,"fork"]]}`
-  expect (tab.stored(:local, "progress") else "").contains(best)
+  expect (tab.stored(:local, "progress") else "").contains(heron_bay_best)
   tab.click("Choose a coast")
   expect tab.is_visible("See your best")
   tab.click("Longshore")
@@ -278,10 +252,8 @@ test "a game that went back is a best with the moves that remained, and replaces
 
 test "a best keeps a late fork" {
   set_time_limit(3m)
-  tab = open_blank_tab()
-  finish(tab, "Heron Bay", [75, 205, 280])
-  tab.reload()
-  tab.set_frame_rate(4)
+  tab = played_out("Heron Bay", [75, 205, 280])
+  reload(tab)
   reopen(tab, "See your best")
   expect tab.has_text(css("hgroup p"), "1 of 3 stars")
   expect figures(tab)[0] == "2 of 3" and figures(tab)[2] == "84 km²"
@@ -291,11 +263,7 @@ test "a best keeps a late fork" {
 
 test "a best that was saved before there were late forks still opens" {
   set_time_limit(3m)
-  best = `{"stars":2,"square_km":87,"moves":[[75,"fork"],[150,"fork"]]}`
-  tab = open_blank_tab()
-  tab.store(:local, "progress", `{"bests":{"Heron Bay":` + best + `},"pace":"steady"}`)
-  tab.visit("/")
-  tab.set_frame_rate(4)
+  tab = at_menu(progress: progress_json("Heron Bay", heron_bay_best))
   reopen(tab, "See your best")
   expect tab.has_text(css("hgroup p"), "2 of 3 stars") and figures(tab)[2] == "87 km²"
 }
@@ -303,11 +271,9 @@ test "a best that was saved before there were late forks still opens" {
 test "a best whose moves are damaged, or give another score, stays but doesn't open" {
   set_time_limit(3m)
   moves = each("42".text(), forks_json([10, 75, 150]), forks_json([75]))
-  saved = `{"bests":{"Heron Bay":{"stars":2,"square_km":87,"moves":` + moves + `}},"pace":"gentle"}`
-  tab = open_blank_tab()
-  tab.store(:local, "progress", saved)
-  tab.visit("/")
-  tab.set_frame_rate(4)
+  saved =
+    progress_json("Heron Bay", heron_bay_best.replace(forks_json([75, 150]), moves), pace: "gentle")
+  tab = at_menu(progress: saved)
   reopen(tab, "See your best")
   expect tab.is_visible("That game was damaged, and can't be shown. It still counts.")
   expect tab.texts(css(".best")) == ["87 km²"] and tab.stored(:local, "progress") == saved
@@ -337,11 +303,7 @@ test "the portrait's title, figures and scale are bright on a dark plate, even o
   set_time_limit(3m)
   (forks, rows, left, right) =
     each(([95][..], [48.0, 76.5], 30.0, 275.0), ([75, 150][..], [44.0, 77.0], 770.0, 890.0))
-  tab = open_blank_tab()
-
-  // In this window a pixel is a point of the chart.
-  tab.resize(1400, 800)
-  finish(tab, "Heron Bay", forks)
+  tab = played_out("Heron Bay", forks, device: true_scale)
   for bands in ["Natural color", "Infrared"] {
     tab.click(bands)
     wait_for_portrait(tab)
@@ -353,10 +315,7 @@ test "the portrait's title, figures and scale are bright on a dark plate, even o
 test "on a phone, the results' slider is in view with the map, and keeps its size as it's moved" {
   set_time_limit(3m)
   (width, height) = each((390, 664), (740, 360))
-  tab = open_blank_tab()
-  tab.add_touch_screen()
-  tab.resize(width, height)
-  finish(tab, "Heron Bay", [75, 150])
+  tab = played_out("Heron Bay", [75, 150], device: phone(width, height))
   slider = tab.bounding_box("Year")
   expect tab.bounding_box(css(".map")).y >= 0.0 and slider.y + slider.height <= F64(height)
   tab.type("Year", "88")

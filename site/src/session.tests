@@ -1,7 +1,8 @@
-import test_tabs { BrowserTab, css, open_blank_tab, open_tab, wait }
+import test_tabs { BrowserTab, css, wait }
 
 import ./helpers {
-  figures, logbook, offered, played_to, reopen, run_between, run_for, unfinished_json, water,
+  at_menu, figures, logbook, offered, played_to, reload, reopen, run_between, run_for, stored_game,
+  unfinished_json, water,
 }
 
 with test_tabs
@@ -69,13 +70,7 @@ test "taking back the fork that lost the port gives back the port, and takes bac
     == ["Year 2 50 units forked into 25 and 25.", "Year 1 100 units forked into 50 and 50."]
 }
 
-fn kept(tab: BrowserTab) -> Text? { tab.stored(:local, "unfinished") }
 fn offers(tab: BrowserTab) -> List<Text> { tab.texts(css(".begin button")) }
-
-fn reloaded(tab: BrowserTab) {
-  tab.reload()
-  tab.set_frame_rate(4)
-}
 
 const gulf_forks = [75, 150, 234, 1495]
 
@@ -84,8 +79,8 @@ test "a paused game is continued after a reload from just its tick, and finishin
   tab = played_to("Ochre Gulf", gulf_forks, 1700)
   tab.press("p")
   (log, goals) = (logbook(tab), tab.texts(css(".goals li")))
-  reloaded(tab)
-  expect kept(tab) == unfinished_json("Ochre Gulf", gulf_forks, 1700)
+  reload(tab)
+  expect stored_game(tab) == unfinished_json("Ochre Gulf", gulf_forks, 1700)
   expect offers(tab) == ["Continue Ochre Gulf, year 23", "Play Heron Bay"]
   reopen(tab, "Continue Ochre Gulf, year 23")
   expect tab.is_visible("Paused") and water(tab) == ["25", "25", "2", "28", "20"]
@@ -105,7 +100,7 @@ test "a game with a late fork is continued, looked at and taken back" {
   set_time_limit(2m)
   tab = played_to("Heron Bay", [75, 205, 280], 300)
   tab.press("p")
-  reloaded(tab)
+  reload(tab)
   reopen(tab, "Continue Heron Bay, year 4")
   expect water(tab) == ["49", "1", "25", "25"]
   tab.type("Year", "2")
@@ -114,15 +109,15 @@ test "a game with a late fork is continued, looked at and taken back" {
   expect water(tab) == ["49", "1", "50"]
   tab.press("z")
   expect water(tab) == ["49", "1", "50"]
-  expect kept(tab) == unfinished_json("Heron Bay", [75, 205], 205)
+  expect stored_game(tab) == unfinished_json("Heron Bay", [75, 205], 205)
   tab.press("z")
-  expect water(tab) == ["50", "50"] and kept(tab) == unfinished_json("Heron Bay", [75], 75)
+  expect water(tab) == ["50", "50"] and stored_game(tab) == unfinished_json("Heron Bay", [75], 75)
 }
 
 test "a game that's left during the slack is continued with the rest of it" {
   tab = played_to("Heron Bay", [], 130)
   tab.press("p")
-  reloaded(tab)
+  reload(tab)
   reopen(tab, "Continue Heron Bay, year 1")
   tab.press("p")
   run_for(tab, 4)
@@ -135,12 +130,12 @@ test "a game that's left during the slack is continued with the rest of it" {
 test "a running game is saved at each move and each new year" {
   set_time_limit(3m)
   tab = played_to("Ochre Gulf", gulf_forks[..3], 1494)
-  expect kept(tab) == unfinished_json("Ochre Gulf", gulf_forks[..3], 1440)
+  expect stored_game(tab) == unfinished_json("Ochre Gulf", gulf_forks[..3], 1440)
   run_between(tab, 1494, 1495)
   tab.press("space")
   run_between(tab, 1495, 1500)
-  expect kept(tab) == unfinished_json("Ochre Gulf", gulf_forks, 1495)
-  reloaded(tab)
+  expect stored_game(tab) == unfinished_json("Ochre Gulf", gulf_forks, 1495)
+  reload(tab)
   reopen(tab, "Continue Ochre Gulf, year 20")
   expect water(tab) == ["25", "25", "2", "28", "20"]
 }
@@ -148,18 +143,18 @@ test "a running game is saved at each move and each new year" {
 test "what's saved follows a pass, a take back, playing from a year and starting over" {
   tab = played_to("Heron Bay", [75, 150], 200)
   tab.press("right")
-  expect kept(tab)
+  expect stored_game(tab)
     == `{"coast":"Heron Bay","moves":[[75,"fork"],[150,"fork"],[200,"pass"]],"ticks":200}`
   tab.press("p")
   tab.press("z")
   tab.type("Year", "0")
-  expect kept(tab) == unfinished_json("Heron Bay", [75], 75)
+  expect stored_game(tab) == unfinished_json("Heron Bay", [75], 75)
   tab.type("Year", "1")
   tab.click("Play from year 1")
-  expect kept(tab) == unfinished_json("Heron Bay", [], 72)
+  expect stored_game(tab) == unfinished_json("Heron Bay", [], 72)
   tab.press("p")
   tab.click("Start over")
-  expect kept(tab) == unfinished_json("Heron Bay", [], 0)
+  expect stored_game(tab) == unfinished_json("Heron Bay", [], 0)
 }
 
 test "choosing a coast keeps the game, with its history, until another is started" {
@@ -177,24 +172,15 @@ test "choosing a coast keeps the game, with its history, until another is starte
   tab.click("Choose a coast")
   tab.click("Longshore")
   tab.click("Play Longshore")
-  reloaded(tab)
+  reload(tab)
   expect offers(tab) == ["Continue Longshore, year 0", "Play Heron Bay"]
 }
 
-const progress_json =
+const other_progress =
   `{"bests":{"Longshore":{"stars":2,"square_km":97}},"pace":"gentle","has_sound":false}`
 
-fn with_kept(text: Str) -> BrowserTab {
-  tab = open_blank_tab()
-  tab.store(:local, "progress", progress_json)
-  tab.store(:local, "unfinished", text)
-  tab.visit("/")
-  tab.set_frame_rate(4)
-  tab
-}
-
 test "a day's coast can be continued after its day" {
-  tab = with_kept(unfinished_json("Uncharted 2027-01-09", [75], 750))
+  tab = at_menu(unfinished: unfinished_json("Uncharted 2027-01-09", [75], 750))
   reopen(tab, "Continue Uncharted 2027-01-09, year 10")
   expect water(tab) == ["50", "50"] and figures(tab)[2] == "8 km²"
   expect tab.texts(css(".island")) == ["Limpet", "Plover", "Juniper", "Bittern", "Merlin"]
@@ -211,18 +197,18 @@ test "a kept game that can't be read or replayed is dropped, and costs no best o
     (unfinished_json(day, [75, 751], 750), true),
   )
 
-  tab = with_kept(text)
+  tab = at_menu(progress: other_progress, unfinished: text)
   if is_offered {
     reopen(tab, "Continue {day}, year 10")
     expect tab.is_visible("That game was damaged, and can't be continued.")
   }
 
-  expect offers(tab) == ["Play Heron Bay"] and tab.stored(:local, "progress") == progress_json
+  expect offers(tab) == ["Play Heron Bay"] and tab.stored(:local, "progress") == other_progress
   expect tab.texts(css(".best")) == ["97 km²"] and tab.attribute("Gentle", "aria-pressed") == "true"
 }
 
 test "a game that's started while the kept one is still growing isn't replaced by it" {
-  tab = with_kept(unfinished_json("Ochre Gulf", gulf_forks, 3000))
+  tab = at_menu(unfinished: unfinished_json("Ochre Gulf", gulf_forks, 3000))
   tab.click("Continue Ochre Gulf, year 41")
   tab.click("Play Heron Bay")
   wait(500ms)
@@ -232,8 +218,7 @@ test "a game that's started while the kept one is still growing isn't replaced b
 test "of two tabs' games, the one that was last played is kept" {
   first = played_to("Heron Bay", [75], 100)
   first.press("p")
-  second = open_tab("/")
-  second.set_frame_rate(4)
+  second = at_menu()
   expect offers(second)[0] == "Continue Heron Bay, year 1"
   second.click("Longshore")
   second.click("Play Longshore")
@@ -261,7 +246,7 @@ test "a double click on Continue doesn't take back a fork, though that button co
   set_time_limit(2m)
   (ticks, year) = each((200, 2), (1000, 13))
   text = unfinished_json("Heron Bay", [75, 150], ticks)
-  tab = with_kept(text)
+  tab = at_menu(unfinished: text)
   button = "Continue Heron Bay, year {year}"
   box = tab.bounding_box(button)
   tab.point_at(button, box.width - 40.0, box.height / 2.0)
@@ -277,9 +262,9 @@ test "a double click on Continue doesn't take back a fork, though that button co
 
   wait(500ms)
   expect tab.bounding_box("Take back").overlaps(box)
-  expect water(tab) == ["25", "25", "50"] and kept(tab) == text
+  expect water(tab) == ["25", "25", "50"] and stored_game(tab) == text
   tab.click("Take back")
-  expect kept(tab) == text
+  expect stored_game(tab) == text
   wait(500ms)
   tab.click("Take back")
   expect water(tab) == ["50", "50"]
@@ -303,7 +288,7 @@ fn click_foot_of_play(tab: BrowserTab, right: F64 = 0.0) {
 
 test "Play ignores a click near another for just a second, which ignored clicks don't prolong" {
   set_time_limit(2m)
-  tab = with_kept(kept_game)
+  tab = at_menu(unfinished: kept_game)
   click_top(tab, "Heron Bay")
 
   // Nor does a click elsewhere cut it short.
@@ -311,17 +296,17 @@ test "Play ignores a click near another for just a second, which ignored clicks 
   for gap in [0ms, 600ms, 390ms] {
     wait(gap)
     click_foot_of_play(tab)
-    expect kept(tab) == kept_game
+    expect stored_game(tab) == kept_game
   }
 
   wait(20ms)
   click_foot_of_play(tab)
-  expect kept(tab) == unfinished_json("Heron Bay", [], 0)
+  expect stored_game(tab) == unfinished_json("Heron Bay", [], 0)
 }
 
 test "Play works at once from the keyboard, from elsewhere, and after a click that just missed it" {
   set_time_limit(2m)
-  tab = with_kept(kept_game)
+  tab = at_menu(unfinished: kept_game)
   way = each("keyboard", "elsewhere", "missed")
   click_top(tab, "Heron Bay", down: if way == "missed" { -8.0 } else { 2.0 })
   match way {
@@ -330,12 +315,12 @@ test "Play works at once from the keyboard, from elsewhere, and after a click th
     else => click_foot_of_play(tab)
   }
 
-  expect kept(tab) == unfinished_json("Heron Bay", [], 0)
+  expect stored_game(tab) == unfinished_json("Heron Bay", [], 0)
 }
 
 test "a double click that closes How to play from outside it presses nothing that costs the game" {
   set_time_limit(2m)
-  tab = with_kept(kept_game)
+  tab = at_menu(unfinished: kept_game)
   reopen(tab, "Continue Heron Bay, year 2")
   tab.type("Year", "1")
   button = each("Start over", "Play from year 1", "Take back")
@@ -345,7 +330,7 @@ test "a double click that closes How to play from outside it presses nothing tha
   for is_kept in [true, true, false] {
     tab.pointer_down()
     tab.pointer_up()
-    expect not tab.is_visible("Got it") and (kept(tab) == kept_game) == is_kept
+    expect not tab.is_visible("Got it") and (stored_game(tab) == kept_game) == is_kept
     wait(600ms)
   }
 }

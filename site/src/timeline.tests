@@ -1,18 +1,13 @@
-import test_tabs { BrowserTab, css, open_blank_tab, wait }
+import test_tabs { css, wait }
 
-import ./helpers { figures, fork_at, logbook, offered, played_to, run_between, run_for, water }
+import ./helpers { figures, logbook, offered, phone, played_to, run_between, run_for, water }
 
 with test_tabs
 
-fn paused_at(presses: [Int], ticks: Int) -> BrowserTab {
-  tab = played_to("Heron Bay", presses, ticks)
-  tab.press("p")
-  tab
-}
-
 test "looking back changes nothing, and playing from a year grows the same delta again" {
   set_time_limit(3m)
-  tab = paused_at([], 3250)
+  tab = played_to("Heron Bay", [], 3250)
+  tab.press("p")
   expect tab.attribute("Year", "max") == "46" and tab.value("Year") == "46"
   expect not tab.has_text(css(".pause-menu"), "Play from")
   present = offered(tab)
@@ -34,7 +29,8 @@ test "looking back changes nothing, and playing from a year grows the same delta
 }
 
 test "a year is shown as it was before a fork on its first tick, which playing from it drops" {
-  tab = paused_at([72], 200)
+  tab = played_to("Heron Bay", [72], 200)
+  tab.press("p")
   tab.press_in("Year", "left")
   expect tab.is_visible("Year 2 of 100") and water(tab) == ["47", "53"]
   tab.press("left")
@@ -45,7 +41,8 @@ test "a year is shown as it was before a fork on its first tick, which playing f
 }
 
 test "with the focus on the slider, P and Z go by the present" {
-  tab = paused_at([75, 150], 300)
+  tab = played_to("Heron Bay", [75, 150], 300)
+  tab.press("p")
   tab.press_in("Year", "home")
   tab.press("right")
   expect tab.is_visible("Year 1 of 100") and water(tab) == ["100"]
@@ -60,7 +57,8 @@ test "with the focus on the slider, P and Z go by the present" {
 }
 
 test "the mouse drags the slider, and the pause menu is clear of the map" {
-  tab = paused_at([75], 300)
+  tab = played_to("Heron Bay", [75], 300)
+  tab.press("p")
   slider = tab.bounding_box("Year")
   for part in [css(".pause-menu"), css(".breaks h2")] {
     expect not tab.bounding_box(part).overlaps(tab.bounding_box(css(".map")))
@@ -78,13 +76,7 @@ test "the mouse drags the slider, and the pause menu is clear of the map" {
 test "on a phone the slider is in view with the whole map, and a finger drags it without scrolling" {
   set_time_limit(2m)
   (width, height) = each((390, 664), (740, 360))
-  tab = open_blank_tab()
-  tab.add_touch_screen()
-  tab.resize(width, height)
-  tab.visit("/")
-  tab.set_frame_rate(4)
-  tab.tap("Play Heron Bay")
-  fork_at(tab, [75], 300)
+  tab = played_to("Heron Bay", [75], 300, device: phone(width, height))
   tab.tap("Pause")
   for part in [css(".map"), "Year", "Resume"] {
     box = tab.bounding_box(part)
