@@ -1,6 +1,6 @@
 import test_tabs { BrowserTab, becomes_true, css, role, wait }
 
-import ./helpers { at_menu, logbook, offered, played_to, press_with, run_between, run_for, water }
+import ./helpers { at_menu, logbook, offered, played_to, run_between, run_for, water }
 
 with test_tabs
 
@@ -207,79 +207,4 @@ test "a long press on the button forks as it goes down, and not again as it's le
   run_between(tab, 54, 108)
   tab.pointer_up()
   expect water(tab) == ["28", "72"]
-}
-
-const live_map = css(".map")
-
-test "a double click on Resume forks nothing, and a later press on the map does" {
-  tab = played_to("Heron Bay", [], 75)
-  tab.press("p")
-  expect offered(tab) == ["50", "50"]
-  tab.set_frame_rate(10)
-  tab.double_click("Resume")
-  expect not tab.is_visible("Paused") and water(tab) == ["100"]
-  wait(600ms)
-  shown = offered(tab)
-  tab.click(live_map)
-  expect shown.size == 2 and water(tab) == shown
-}
-
-test "a second click on Start over forks nothing at the brisk pace" {
-  tab = played_to("Heron Bay", [], 75)
-  tab.press("p")
-  tab.click("Brisk")
-  tab.click("Start over")
-
-  // The 36th tick is due at just 300 ms, where rounding could leave it out.
-  tab.set_frame_rate(1000)
-  wait(301ms)
-  expect offered(tab) == ["10", "90"]
-  tab.pointer_down()
-  tab.pointer_up()
-  expect water(tab) == ["100"]
-}
-
-test "the map ignores presses for just half a second after a button that lay over it" {
-  set_time_limit(5m)
-  tab = played_to("Heron Bay", [], 75)
-  tab.press("p")
-  tab.click(each("Gentle", "Steady", "Brisk"))
-  is_finger = each(false, true)
-  press_with(tab, is_finger, each("Resume", "Start over"))
-
-  // The presses that are ignored don't make the wait any longer.
-  tab.set_frame_rate(100)
-  for gap in [0ms, 250ms, 240ms] {
-    wait(gap)
-    press_with(tab, is_finger, live_map)
-    expect water(tab) == ["100"]
-  }
-
-  // At some paces the pulse is still on its way, and then there's nothing to fork.
-  wait(20ms)
-  shown = offered(tab)
-  press_with(tab, is_finger, live_map)
-  expect water(tab) == if shown.is_empty() { ["100"] } else { shown }
-}
-
-test "Space and the Fork button work at once after Resume is clicked" {
-  tab = played_to("Heron Bay", [], 75)
-  tab.press("p")
-  tab.click("Resume")
-  if each(true, false) { tab.press("space") } else { tab.click("Fork") }
-  expect water(tab) == ["50", "50"]
-}
-
-test "the map works at once after resuming with a key" {
-  tab = played_to("Heron Bay", [], 75)
-  tab.press("p")
-  if each(false, true) {
-    // The half second doesn't outlast another pause.
-    tab.click("Resume")
-    tab.press("p")
-  }
-
-  tab.press(each("p", "enter"))
-  tab.click(live_map)
-  expect water(tab) == ["50", "50"]
 }

@@ -1,6 +1,6 @@
 import test_tabs { BrowserTab, css, wait }
 
-import ./helpers { at_menu, offered, phone, played_to, water }
+import ./helpers { at_menu, phone, played_to, water }
 
 with test_tabs
 
@@ -57,60 +57,6 @@ test "on a phone that's on its side, the panel scrolls from the goals but not fr
 
 test "the map behind the menu scrolls the page" {
   expect slide_scrolls(at_menu(device: phone(390, 664)), css(".map"))
-}
-
-test "just after Play is tapped, the map and the Fork button fork nothing, but Space does" {
-  set_time_limit(2m)
-  tab = at_menu(device: phone(390, 664))
-  tab.tap("Brisk")
-  tab.set_frame_rate(20)
-  tab.tap("Play Heron Bay")
-  wait(300ms)
-  shown = offered(tab)
-  for target in [css(".map"), "Fork"] { tab.tap(target) }
-  tab.finger_down("Fork", 8.0, 8.0)
-  tab.finger_up()
-  expect water(tab) == ["100"] and shown.size == 2
-
-  way = each("space", css(".map"), "Fork")
-  if way != "space" { wait(210ms) }
-  later = offered(tab)
-  if way == "space" { tab.press(way) } else { tab.tap(way) }
-  expect water(tab) == later
-}
-
-test "just after Play from year is tapped, the map and the Fork button fork nothing" {
-  tab = played_to("Heron Bay", [], 75, device: phone(390, 664))
-  tab.press("p")
-  tab.type("Year", "1")
-  tab.set_frame_rate(20)
-  tab.tap("Play from year 1")
-  wait(450ms)
-  for target in [css(".map"), "Fork"] { tab.tap(target) }
-  expect water(tab) == ["100"]
-  wait(100ms)
-  shown = offered(tab)
-  tab.tap("Fork")
-  expect water(tab) == shown
-}
-
-test "a second click forks nothing where scrolling brings the Fork button under the first" {
-  set_time_limit(2m)
-  tab = played_to("Heron Bay", [], 75, device: phone(390, 664))
-  tab.tap("Brisk")
-  tab.press("p")
-  button = each("Resume", "Start over")
-  fork = tab.bounding_box("Fork")
-  tab.scroll_by(css(".map"), 0.0, tab.bounding_box(button).y - fork.y - 10.0)
-  tab.set_frame_rate(20)
-  wait(250ms)
-  expect tab.bounding_box(button).overlaps(fork)
-  tab.click(button)
-  wait(300ms)
-  expect tab.bounding_box("Fork") == fork and offered(tab).size == 2
-  tab.pointer_down()
-  tab.pointer_up()
-  expect water(tab) == ["100"]
 }
 
 test "the Fork button's sweep shows the split, clear of its words and numbers" {

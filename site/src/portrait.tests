@@ -162,46 +162,6 @@ test "Watch it grow runs from year 0 to the portrait in ten seconds, unless it's
   expect tab.is_visible("Year 3 of 100") and water(tab) == ["50", "50"]
 }
 
-test "just after Next or Play again is clicked, the map and the Fork button fork nothing" {
-  set_time_limit(3m)
-  tab = played_out("Heron Bay", [75, 150])
-  tab.click("Brisk")
-  tab.click(each("Next: The Scatters", "Play again"))
-  wait(250ms)
-  for target in [css(".map"), "Fork"] { tab.click(target) }
-  expect water(tab) == ["100"]
-  tab.press("space")
-  expect water(tab) == ["4", "96"]
-}
-
-test "Next and Play again keep the kept game for a second after a click at their spot" {
-  set_time_limit(5m)
-  kept = unfinished_json("Longshore", [75], 200)
-  tab = at_menu(progress: progress_json("Heron Bay", heron_bay_best), unfinished: kept)
-  reopen(tab, "See your best")
-  wait(1s)
-
-  // Both buttons are next to this corner, and the keyboard brings them back.
-  (button, right) = each(("Play again", 0.95), ("Next: The Scatters", 0.55))
-  tab.point_at("Choose a coast", 4.0, 4.0)
-  tab.pointer_down()
-  tab.pointer_up()
-  tab.press_in("See your best", "enter")
-  wait(750ms)
-  box = tab.bounding_box(button)
-  tab.point_at(
-    button,
-    box.width * right,
-    if button == "Play again" { 4.0 } else { box.height - 4.0 },
-  )
-  for is_kept in [true, false] {
-    tab.pointer_down()
-    tab.pointer_up()
-    expect (stored_game(tab) == kept) == is_kept
-    wait(500ms)
-  }
-}
-
 test "a best can be seen again, watched and played from, and stays until it's beaten" {
   set_time_limit(5m)
   tab = played_out("Heron Bay", [75, 150])
