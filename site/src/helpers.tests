@@ -1,5 +1,7 @@
 // What the page's tests share. Each starts from `at_menu`, `played_to` or `played_out`.
-import test_tabs { BrowserTab, css, open_blank_tab, wait }
+import test_tabs { BrowserTab, TestColor, css, open_blank_tab, wait }
+
+import ./chart { Point }
 
 // A test that names no device gets a desktop's window, of 1280 by 800.
 pub data Device { width: Int, height: Int, pixel_ratio: F64 = 1.0, has_touch: Bool = false }
@@ -96,6 +98,11 @@ pub fn water(tab: BrowserTab) -> List<Text> { tab.texts(css(".water li")) }
 pub fn logbook(tab: BrowserTab) -> List<Text> { tab.texts(css(".logbook li")) }
 pub fn figures(tab: BrowserTab) -> List<Text> { tab.texts(css(".goals b")) }
 pub fn stored_game(tab: BrowserTab) -> Text? { tab.stored(:local, "unfinished") }
+
+pub fn color(tab: BrowserTab, at: Point) -> TestColor { tab.color_at(css(".map"), at.x, at.y) }
+
+// Clear water is blue and muddy water is pale, but whatever grows is a dark green.
+pub fn is_sea(pixel: TestColor) -> Bool { pixel.b > pixel.g or pixel.b > 100 }
 
 // What the page saves of a game that has only forks.
 pub fn forks_json(forks: [Int]) -> Text { "[{forks.map(tick => "[{tick},\"fork\"]").join(",")}]" }

@@ -5,7 +5,7 @@ import ./chart { Point, point }
 import ./coast { Island, coasts }
 import ./game { Game }
 import ./marks
-import ./helpers { Device, at_menu, offered, played_to, run_between, true_scale }
+import ./helpers { Device, color, is_sea, offered, played_to, run_between, true_scale }
 
 with test_tabs
 
@@ -13,8 +13,6 @@ const aqua = TestColor { r: 127, g: 227, b: 255, a: 255 }
 const gold = TestColor { r: 255, g: 209, b: 102, a: 255 }
 const paper = TestColor { r: 244, g: 239, b: 224, a: 255 }
 const alarm = TestColor { r: 255, g: 122, b: 102, a: 255 }
-
-fn color(tab: BrowserTab, at: Point) -> TestColor { tab.color_at(css(".map"), at.x, at.y) }
 
 fn game_at(ticks: Int) -> Game {
   var game = Game(coasts[0])
@@ -256,9 +254,6 @@ test "a crowded delta is drawn, and listed as the rules have it" {
   expect tab.texts(css(".water li")) == game.mouths().map(mouth => "{mouth.flow}")
 }
 
-// Clear water is blue and muddy water is pale, but whatever grows is a dark green.
-fn is_sea(pixel: TestColor) -> Bool { pixel.b > pixel.g or pixel.b > 100 }
-
 test "the sea turns to land where the river has been, and starting over gives it back" {
   set_time_limit(120s)
   tab = played_to("Heron Bay", [], 0, device: true_scale)
@@ -307,95 +302,6 @@ test "the land and the mud that came after a fork go when it's taken back" {
   tab.press("z")
   wait(250ms)
   expect is_sea(color(tab, bank)) and color(tab, off_mouth).r < 40
-}
-
-test "on a phone, the map and the Fork button are both in view when a game begins" {
-  set_time_limit(120s)
-  (width, height) = each((360, 640), (740, 360), (820, 1100))
-  tab = at_menu(device: Device { width, height })
-  tab.click("Far Skerries")
-  tab.scroll_by(css(".panel"), 0.0, 300.0)
-  tab.tap("Play Far Skerries")
-  wait(750ms)
-  expect not tab.overflows_horizontally(css("html"))
-  for part in [css(".map"), "Fork"] {
-    box = tab.bounding_box(part)
-    expect box.y >= 0.0 and box.y + box.height <= F64(height) + 1.0
-  }
-
-  tab.tap(css(".map"))
-  expect tab.texts(css(".water li")) == ["19", "81"]
-}
-
-// The whole map is in view, in its own shape, with the old land at its foot and the hint well above
-// the river's mouth. Returns its width.
-fn check_new_map(tab: BrowserTab, width: Int, height: Int) -> F64 {
-  (box, hint) = (tab.bounding_box(css(".map")), tab.bounding_box(css(".hint")))
-  expect box.x >= 0.0 and box.x + box.width <= F64(width) + 0.5
-  expect box.y >= -0.5 and box.y + box.height <= F64(height) + 0.5
-  expect box.width * 3.0 >= F64(min(width, height)) * 2.0 - 0.5
-  expect box.height.is_near(box.width * 5.0 / 6.0, 0.5)
-
-  scale = box.width / chart.width
-  shore = color(tab, point(100.0, 785.0) * scale)
-  expect shore.r > shore.b and is_sea(color(tab, point(100.0, 600.0) * scale))
-  expect hint.y + hint.height < box.y + (chart.source.y - 100.0) * scale
-  box.width
-}
-
-test "a game starts with its whole map in view in a small window" {
-  set_time_limit(3m)
-  (width, height, least) = each(
-    (412, 400, 267.0),
-    (360, 330, 220.0),
-    (320, 256, 171.0),
-    (604, 390, 260.0),
-    (652, 600, 400.0),
-  )
-
-  tab = played_to("Heron Bay", [], 15, device: Device { width, height })
-  expect check_new_map(tab, width, height) >= least
-  fork = tab.bounding_box("Fork")
-  if width == 412 { expect fork.y + fork.height <= F64(height) }
-}
-
-test "a map that's just as wide as a new canvas is whole, and one that was right keeps its size" {
-  set_time_limit(3m)
-  (width, height, map_width) = each((604, 390, 300.0), (1366, 768, 922.0), (740, 360, 432.0))
-  tab = played_to("Heron Bay", [], 15, device: Device { width, height })
-  expect check_new_map(tab, width, height).round() == map_width
-}
-
-test "in a window of any shape a game starts with its whole map, beside the panel if there's room" {
-  set_time_limit(10m)
-  height = each(256, 330, 480, 481, 720, 1100)
-  tab = played_to("Heron Bay", [], 0, device: true_scale)
-
-  // The widths are about a square window, about the least that has room, and up to a very wide one.
-  panel = if height <= 480 { 304 } else { 352 }
-  roomy = panel + (height * 2).ceil_div(3)
-  for width in [
-    320,
-    height,
-    height + 1,
-    roomy - 1,
-    roomy,
-    roomy + 30,
-    roomy + 70,
-    panel + 300,
-    2000,
-  ] {
-    if width < 320 { continue }
-    tab.press("p")
-    tab.resize(width, height)
-    tab.press_in("Start over", "enter")
-    wait(250ms)
-    map_width = check_new_map(tab, width, height)
-    expect not tab.overflows_horizontally(css("html"))
-    if width > height and width >= roomy {
-      expect map_width.is_near(min(F64(width - panel), F64(height) * 1.2), 0.5)
-    }
-  }
 }
 
 test "nothing that a person might press breaks the page" {

@@ -2,8 +2,8 @@ import test_tabs { BrowserTab, TestColor, becomes_true, css, role, wait }
 
 import ./game { Game }
 import ./helpers {
-  at_menu, figures, forks_json, heron_bay_best, logbook, phone, played_out, played_to,
-  progress_json, reload, reopen, run_for, stored_game, true_scale, unfinished_json, water,
+  at_menu, figures, forks_json, heron_bay_best, logbook, played_out, played_to, progress_json,
+  reload, reopen, run_for, stored_game, true_scale, unfinished_json, water,
 }
 
 with test_tabs
@@ -270,15 +270,4 @@ test "the portrait's title, figures and scale are bright on a dark plate, even o
     wait(2s)
     check_lettering(tab, rows, left, right)
   }
-}
-
-test "on a phone, the results' slider is in view with the map, and keeps its size as it's moved" {
-  set_time_limit(3m)
-  (width, height) = each((390, 664), (740, 360))
-  tab = played_out("Heron Bay", [75, 150], device: phone(width, height))
-  slider = tab.bounding_box("Year")
-  expect tab.bounding_box(css(".map")).y >= 0.0 and slider.y + slider.height <= F64(height)
-  tab.type("Year", "88")
-  expect tab.bounding_box("Year") == slider
-    and not tab.overflows_horizontally(css(".past, .past button"))
 }

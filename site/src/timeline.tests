@@ -1,6 +1,6 @@
-import test_tabs { css, wait }
+import test_tabs { css }
 
-import ./helpers { figures, logbook, offered, phone, played_to, run_between, run_for, water }
+import ./helpers { figures, logbook, offered, played_to, run_between, run_for, water }
 
 with test_tabs
 
@@ -71,29 +71,4 @@ test "the mouse drags the slider, and the pause menu is clear of the map" {
   tab.point_at("Year", 2.0, 16.0)
   tab.pointer_up()
   expect tab.is_visible("Year 0 of 100") and water(tab) == ["100"]
-}
-
-test "on a phone the slider is in view with the whole map, and a finger drags it without scrolling" {
-  set_time_limit(2m)
-  (width, height) = each((390, 664), (740, 360))
-  tab = played_to("Heron Bay", [75], 300, device: phone(width, height))
-  tab.tap("Pause")
-  for part in [css(".map"), "Year", "Resume"] {
-    box = tab.bounding_box(part)
-    expect box.y >= 0.0 and box.y + box.height <= F64(height) + 1.0
-  }
-
-  // It sets out upward, as a scroll would.
-  slider = tab.bounding_box("Year")
-  tab.finger_down("Year", slider.width - 8.0, 16.0)
-  wait(250ms)
-  tab.finger_move("Year", slider.width - 20.0, -80.0)
-  expect tab.bounding_box("Year") == slider
-  tab.finger_up()
-
-  tab.finger_down("Year", slider.width - 8.0, 16.0)
-  tab.finger_move("Year", 2.0, -60.0)
-  tab.finger_up()
-  expect tab.bounding_box("Year") == slider and tab.is_visible("Year 0 of 100")
-  expect not tab.overflows_horizontally(css("html"))
 }

@@ -1,3 +1,4 @@
+// Where a finger that slides scrolls the page, and where it forks.
 import test_tabs { BrowserTab, css, wait }
 
 import ./helpers { at_menu, phone, played_to, water }
@@ -57,13 +58,4 @@ test "on a phone that's on its side, the panel scrolls from the goals but not fr
 
 test "the map behind the menu scrolls the page" {
   expect slide_scrolls(at_menu(device: phone(390, 664)), css(".map"))
-}
-
-test "the Fork button's sweep shows the split, clear of its words and numbers" {
-  set_time_limit(2m)
-  (width, height) = each((390, 664), (1280, 800))
-  tab = played_to("Heron Bay", [], 75, device: phone(width, height))
-  (button, sweep) = (tab.bounding_box("Fork"), tab.bounding_box(css(".sweep")))
-  expect sweep.width.is_near(button.width / 2.0, 3.0) and sweep.height >= 8.0
-  for words in tab.bounding_boxes(css(".verb, .share")) { expect words.y + words.height <= sweep.y }
 }
