@@ -1,4 +1,4 @@
-import test_tabs { BrowserTab, css, wait }
+import test_tabs { BrowserTab, becomes_true, css, wait }
 
 import ./helpers { played_to, run_between, water }
 
@@ -102,4 +102,16 @@ test "the ships' warning gives only the whole years that are left" {
 
   run_between(tab, now, 1326)
   expect trouble(tab) == ["The port has closed."]
+}
+
+test "a trickle chokes, and its water comes back" {
+  set_time_limit(180s)
+  tab = played_to("Heron Bay", [], 30)
+  tab.press("space")
+  expect water(tab) == ["4", "96"]
+  wait(500ms)
+  tab.press("space")
+  expect water(tab) == ["1", "3", "96"]
+  expect becomes_true(70s, () => tab.has_text(css(".logbook"), "and gave back 1 unit."))
+  expect water(tab) == ["4", "96"]
 }

@@ -1,5 +1,5 @@
 // What the page's tests share. Each starts from `at_menu`, `played_to` or `played_out`.
-import test_tabs { BrowserTab, TestColor, css, open_blank_tab, wait }
+import test_tabs { BrowserTab, TestColor, becomes_true, css, open_blank_tab, wait }
 
 import ./chart { Point }
 
@@ -97,6 +97,7 @@ pub fn offered(tab: BrowserTab) -> List<Text> { tab.texts(css(".ready .share")) 
 pub fn water(tab: BrowserTab) -> List<Text> { tab.texts(css(".water li")) }
 pub fn logbook(tab: BrowserTab) -> List<Text> { tab.texts(css(".logbook li")) }
 pub fn figures(tab: BrowserTab) -> List<Text> { tab.texts(css(".goals b")) }
+pub fn ways_to_begin(tab: BrowserTab) -> List<Text> { tab.texts(css(".begin button")) }
 pub fn stored_game(tab: BrowserTab) -> Text? { tab.stored(:local, "unfinished") }
 
 pub fn color(tab: BrowserTab, at: Point) -> TestColor { tab.color_at(css(".map"), at.x, at.y) }
@@ -104,12 +105,27 @@ pub fn color(tab: BrowserTab, at: Point) -> TestColor { tab.color_at(css(".map")
 // Clear water is blue and muddy water is pale, but whatever grows is a dark green.
 pub fn is_sea(pixel: TestColor) -> Bool { pixel.b > pixel.g or pixel.b > 100 }
 
+pub fn wait_for_portrait(tab: BrowserTab) {
+  expect becomes_true(30s, () => tab.is_enabled("Save the portrait"))
+}
+
+pub fn saved_picture(tab: BrowserTab) -> List<u8> {
+  count = tab.downloads().size
+  wait_for_portrait(tab)
+  tab.click("Save the portrait")
+  expect becomes_true(10s, () => tab.downloads().size > count)
+  tab.downloads()[count].body
+}
+
 // What the page saves of a game that has only forks.
 pub fn forks_json(forks: [Int]) -> Text { "[{forks.map(tick => "[{tick},\"fork\"]").join(",")}]" }
 
 pub fn unfinished_json(coast: Str, forks: [Int], ticks: Int) -> Text {
   "\{\"coast\":\"{coast}\",\"moves\":{forks_json(forks)},\"ticks\":{ticks}}"
 }
+
+// On Ochre Gulf these leave 25, 25, 2, 28 and 20, and the ships wait until the 2 chokes.
+pub const gulf_forks = [75, 150, 234, 1495]
 
 // What Heron Bay ends with after forks at ticks 75 and 150, as that's saved.
 pub const heron_bay_best = `{"stars":2,"square_km":87,"moves":[[75,"fork"],[150,"fork"]]}`

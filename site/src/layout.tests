@@ -38,7 +38,7 @@ test "a game starts with its whole map in view in a small window" {
   if width == 412 { expect fork.y + fork.height <= F64(height) }
 }
 
-test "a map that's just as wide as a new canvas is whole, and one that was right keeps its size" {
+test "the map is as large as fits, and is whole even when it's just as wide as a new canvas" {
   set_time_limit(3m)
   (width, height, map_width) = each((604, 390, 300.0), (1366, 768, 922.0), (740, 360, 432.0))
   tab = played_to("Heron Bay", [], 15, device: Device { width, height })

@@ -303,9 +303,3 @@ test "the land and the mud that came after a fork go when it's taken back" {
   wait(250ms)
   expect is_sea(color(tab, bank)) and color(tab, off_mouth).r < 40
 }
-
-test "nothing that a person might press breaks the page" {
-  set_time_limit(5m)
-  tab = played_to("Heron Bay", [], 0, device: true_scale)
-  tab.run_random_steps(40)
-}

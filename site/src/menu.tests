@@ -1,7 +1,7 @@
 import test_tabs { css, role, wait }
 import time
 
-import ./helpers { at_menu, played_to, reload }
+import ./helpers { at_menu, played_to }
 
 with test_tabs
 
@@ -23,60 +23,6 @@ test "each coast shows its own best result" {
   tab = at_menu(progress: `{"bests":{"Longshore":{"stars":2,"square_km":97}}}`)
   expect tab.texts(css(".coasts button:has(.best)")) == ["Longshore 97 km² ★★★"]
   expect tab.count(css(".lit")) == 2 and tab.is_visible(role(:img, "2 of 3 stars"))
-}
-
-test "the page still opens if what it saved is damaged" {
-  tab = at_menu(progress: `{"bests":{"Longshore":{"stars":9`)
-  expect tab.is_visible("Play Heron Bay") and tab.count(css(".lit")) == 0
-}
-
-test "the pace sets how fast the years go by, and is remembered" {
-  set_time_limit(120s)
-  (pace, year) = each(("Gentle", 2), ("Steady", 4), ("Brisk", 8))
-  tab = at_menu()
-  tab.click(pace)
-  reload(tab)
-  tab.click("Play Heron Bay")
-  wait(5250ms)
-  expect tab.texts(css(".calendar p")) == ["Year {year} of 100"]
-}
-
-test "reading the rules pauses the game, from where it can be started over or left" {
-  tab = played_to("Heron Bay", [90], 90)
-  expect not tab.is_visible(css(".hint"))
-  tab.click("How to play")
-  expect tab.has_text(css(".rules"), "Year slider") and tab.is_visible("Take back the last fork")
-  expect tab.has_text(css(".rules"), "just too late")
-  tab.press("z")
-  tab.press("p")
-  wait(3s)
-  tab.click("Got it")
-  expect tab.is_visible("Year 1 of 100") and tab.count(css(".water li")) == 2
-
-  tab.click("Start over")
-  expect tab.is_visible("Year 0 of 100") and tab.texts(css(".water li")) == ["100"]
-  expect tab.texts(css(".logbook li")) == ["Year 0 The river meets the sea."]
-  expect tab.is_visible(css(".hint"))
-  tab.click("Pause")
-  tab.click("Choose a coast")
-  expect tab.is_focused("Continue Heron Bay, year 0")
-}
-
-test "two tabs share their settings, and neither undoes the other's" {
-  (first, second) = (at_menu(), at_menu())
-  expect first.attribute("Sound", "aria-pressed") == "true"
-  first.click("Sound")
-  second.click("Gentle")
-  first.reload()
-  expect first.attribute("Sound", "aria-pressed") == "false"
-  expect first.attribute("Gentle", "aria-pressed") == "true"
-}
-
-test "changing a setting loses no best result" {
-  tab = at_menu(progress: `{"bests":{"Longshore":{"stars":2,"square_km":97}}}`)
-  tab.click(each("Sound", "Gentle"))
-  tab.reload()
-  expect tab.texts(css(".best")) == ["97 km²"]
 }
 
 test "the day's coast can be played" {

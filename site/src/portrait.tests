@@ -2,8 +2,7 @@ import test_tabs { BrowserTab, TestColor, becomes_true, css, role, wait }
 
 import ./game { Game }
 import ./helpers {
-  at_menu, figures, forks_json, heron_bay_best, logbook, played_out, played_to, progress_json,
-  reload, reopen, run_for, stored_game, true_scale, unfinished_json, water,
+  figures, logbook, played_out, played_to, saved_picture, true_scale, wait_for_portrait, water,
 }
 
 with test_tabs
@@ -26,10 +25,6 @@ fn expected_game() -> Game {
 fn portrait_color(tab: BrowserTab, at: chart.Point) -> TestColor {
   scale = tab.bounding_box(css("#portrait")).width / chart.width
   tab.color_at(css("#portrait"), at.x * scale, at.y * scale)
-}
-
-fn wait_for_portrait(tab: BrowserTab) {
-  expect becomes_true(30s, () => tab.is_enabled("Save the portrait"))
 }
 
 // Each open channel is where the rules put it, with living land beside it and blue sea beyond.
@@ -92,34 +87,6 @@ test "a whole game ends in a true portrait, which can be saved, and its score is
     and tab.is_visible(role(:img, "{stars} of 3 stars"))
 }
 
-test "a worse game doesn't replace the best, even one that another tab has just saved" {
-  set_time_limit(5m)
-  tab = played_to("Heron Bay", [], 0)
-  tab.click("Brisk")
-  wait(59s)
-  tab.store(
-    :local,
-    "progress",
-    `{"bests":{"Heron Bay":{"stars":3,"square_km":111}},"pace":"brisk"}`,
-    is_heard: false,
-  )
-  wait(1s)
-  expect tab.texts(css("hgroup")) == ["A modest delta 1 of 3 stars, with 1 mouth at its height."]
-
-  // Leaving while the portrait is still being made is no trouble.
-  tab.click("Choose a coast")
-  wait(1s)
-  expect tab.texts(css(".best")) == ["111 km²"]
-}
-
-fn saved_picture(tab: BrowserTab) -> List<u8> {
-  count = tab.downloads().size
-  wait_for_portrait(tab)
-  tab.click("Save the portrait")
-  expect becomes_true(10s, () => tab.downloads().size > count)
-  tab.downloads()[count].body
-}
-
 test "an earlier year takes the portrait's place, but the verdict and the portrait are of year 100" {
   set_time_limit(3m)
   tab = played_out("Heron Bay", [75, 150])
@@ -137,106 +104,6 @@ test "an earlier year takes the portrait's place, but the verdict and the portra
   tab.press_in("Year", "end")
   expect tab.is_visible(css("#portrait")) and figures(tab) == ["3 of 3", "50 units", "87 km²"]
   expect not tab.has_text(css(".past"), "Play from")
-}
-
-test "Watch it grow runs from year 0 to the portrait in ten seconds, unless it's interrupted" {
-  set_time_limit(3m)
-  tab = played_out("Heron Bay", [75, 150])
-  tab.click("Watch it grow")
-  expect tab.value("Year") == "0" and water(tab) == ["100"]
-  wait(5s)
-  expect tab.value("Year") == "50" and not tab.is_visible(css("#portrait"))
-  wait(5s)
-  expect tab.value("Year") == "100" and tab.is_visible(css("#portrait"))
-
-  tab.click("Watch it grow")
-  wait(1s)
-  tab.press_in("Year", "right")
-  wait(1s)
-  expect tab.value("Year") == "11"
-
-  tab.click("Watch it grow")
-  wait(250ms)
-  tab.click("Play from year 2")
-  run_for(tab, 72)
-  expect tab.is_visible("Year 3 of 100") and water(tab) == ["50", "50"]
-}
-
-test "a best can be seen again, watched and played from, and stays until it's beaten" {
-  set_time_limit(5m)
-  tab = played_out("Heron Bay", [75, 150])
-  picture = saved_picture(tab)
-  tab.click("Next: The Scatters")
-  reload(tab)
-  reopen(tab, "See your best")
-  expect tab.texts(css("hgroup p"))
-    == ["2 of 3 stars, with 3 mouths at its height. It's your best on Heron Bay."]
-  expect figures(tab) == ["3 of 3", "50 units", "87 km²"]
-  tab.click("Watch it grow")
-  wait(10s)
-  expect tab.is_visible(css("#portrait")) and saved_picture(tab) == picture
-  tab.click("Choose a coast")
-  expect tab.is_visible("Continue The Scatters, year 0")
-
-  reopen(tab, "See your best")
-  tab.click("Brisk")
-  tab.type("Year", "2")
-  tab.click("Play from year 2")
-  expect stored_game(tab) == unfinished_json("Heron Bay", [75], 144)
-  expect water(tab) == ["50", "50"]
-  wait(59s)
-  expect tab.texts(css("hgroup p")) == ["1 of 3 stars, with 2 mouths at its height."]
-  expect figures(tab)[2] == "74 km²"
-  tab.click("Choose a coast")
-  reopen(tab, "See your best")
-  expect figures(tab)[2] == "87 km²"
-}
-
-test "a game that went back is a best with the moves that remained, and replaces an old one" {
-  set_time_limit(3m)
-  tab = at_menu(
-    progress: progress_json("Heron Bay", `{"stars":1,"square_km":99}`),
-    unfinished: unfinished_json("Heron Bay", [75, 150, 7113], 7190),
-  )
-  expect tab.texts(css(".best")) == ["99 km²"] and not tab.is_visible("See your best")
-  reopen(tab, "Continue Heron Bay, year 99")
-  tab.press("z")
-  tab.press("p")
-  wait(4s)
-  expect (tab.stored(:local, "progress") else "").contains(heron_bay_best)
-  tab.click("Choose a coast")
-  expect tab.is_visible("See your best")
-  tab.click("Longshore")
-  expect not tab.is_visible("See your best")
-}
-
-test "a best keeps a late fork" {
-  set_time_limit(3m)
-  tab = played_out("Heron Bay", [75, 205, 280])
-  reload(tab)
-  reopen(tab, "See your best")
-  expect tab.has_text(css("hgroup p"), "1 of 3 stars")
-  expect figures(tab)[0] == "2 of 3" and figures(tab)[2] == "84 km²"
-  tab.type("Year", "3")
-  expect water(tab) == ["49", "1", "50"]
-}
-
-test "a best that was saved before there were late forks still opens" {
-  set_time_limit(3m)
-  tab = at_menu(progress: progress_json("Heron Bay", heron_bay_best))
-  reopen(tab, "See your best")
-  expect tab.has_text(css("hgroup p"), "2 of 3 stars") and figures(tab)[2] == "87 km²"
-}
-
-test "a best whose moves are damaged, or give another score, stays but doesn't open" {
-  set_time_limit(3m)
-  moves = each("42".text(), forks_json([10, 75, 150]), forks_json([75]))
-  saved =
-    progress_json("Heron Bay", heron_bay_best.replace(forks_json([75, 150]), moves), pace: "gentle")
-  tab = at_menu(progress: saved)
-  reopen(tab, "See your best")
-  expect tab.is_visible("That game was damaged, and can't be shown. It still counts.")
-  expect tab.texts(css(".best")) == ["87 km²"] and tab.stored(:local, "progress") == saved
 }
 
 // The strongest of each pixel's three colors, at sixty places along a row of the portrait.

@@ -1,6 +1,6 @@
-import test_tabs { css }
+import test_tabs { css, wait }
 
-import ./helpers { figures, logbook, offered, played_to, run_between, run_for, water }
+import ./helpers { figures, logbook, offered, played_out, played_to, run_between, run_for, water }
 
 with test_tabs
 
@@ -71,4 +71,27 @@ test "the mouse drags the slider, and the pause menu is clear of the map" {
   tab.point_at("Year", 2.0, 16.0)
   tab.pointer_up()
   expect tab.is_visible("Year 0 of 100") and water(tab) == ["100"]
+}
+
+test "Watch it grow runs from year 0 to the portrait in ten seconds, unless it's interrupted" {
+  set_time_limit(3m)
+  tab = played_out("Heron Bay", [75, 150])
+  tab.click("Watch it grow")
+  expect tab.value("Year") == "0" and water(tab) == ["100"]
+  wait(5s)
+  expect tab.value("Year") == "50" and not tab.is_visible(css("#portrait"))
+  wait(5s)
+  expect tab.value("Year") == "100" and tab.is_visible(css("#portrait"))
+
+  tab.click("Watch it grow")
+  wait(1s)
+  tab.press_in("Year", "right")
+  wait(1s)
+  expect tab.value("Year") == "11"
+
+  tab.click("Watch it grow")
+  wait(250ms)
+  tab.click("Play from year 2")
+  run_for(tab, 72)
+  expect tab.is_visible("Year 3 of 100") and water(tab) == ["50", "50"]
 }
