@@ -1,8 +1,20 @@
 import test_tabs { css, wait }
 
-import ./helpers { played_to, true_scale }
+import ./helpers { at_menu, figures, played_to, true_scale }
 
 with test_tabs
+
+// README.md gives this as its example.
+test "a first game that's left alone ends in two minutes, with a modest delta" {
+  set_time_limit(5m)
+  tab = at_menu()
+  tab.click("Play Heron Bay")
+  wait(2m)
+  expect tab.texts(css("hgroup h2")) == ["A modest delta"]
+  expect tab.texts(css("hgroup p"))
+    == ["1 of 3 stars, with 1 mouth at its height. It's your best on Heron Bay."]
+  expect figures(tab) == ["1 of 3", "100 units", "54 km²"]
+}
 
 test "reading the rules pauses the game, from where it can be started over or left" {
   tab = played_to("Heron Bay", [90], 90)

@@ -1,6 +1,6 @@
 import test_tabs { css, wait }
 
-import ./helpers { at_menu, offered, played_to, reload }
+import ./helpers { at_menu, offered, played_to, reload, stored_game, unfinished_json }
 
 with test_tabs
 
@@ -25,4 +25,13 @@ test "the game stands still while it's paused, and pauses when the tab is left" 
   tab.hide()
   tab.show()
   expect tab.is_visible("Paused")
+}
+
+test "a frame that takes a whole second counts as a quarter of one" {
+  tab = played_to("Heron Bay", [], 0)
+  tab.set_frame_rate(1)
+  wait(3s)
+  expect offered(tab) == ["19", "81"]
+  tab.press("p")
+  expect stored_game(tab) == unfinished_json("Heron Bay", [], 45)
 }

@@ -28,6 +28,14 @@ test "Space, the map, the button and Enter each fork once, by just the split tha
   expect tab.texts(css(".goal-port b")) == ["72 units"]
 }
 
+test "a right click forks nothing, on the map or on the Fork button" {
+  tab = played_to("Heron Bay", [], 75)
+  for target in [css(".map"), "Fork"] { tab.right_click(target) }
+  expect water(tab) == ["100"]
+  tab.click(css(".map"))
+  expect water(tab) == ["50", "50"]
+}
+
 test "the Fork button shows a sweep's last split for 12 more ticks, and then a press is too late" {
   set_time_limit(2m)
   tab = played_to("Heron Bay", [], 122)

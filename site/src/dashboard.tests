@@ -1,6 +1,8 @@
 import test_tabs { BrowserTab, becomes_true, css, wait }
 
-import ./helpers { played_to, run_between, water }
+import ./helpers {
+  at_menu, gulf_forks, logbook, played_to, reopen, run_between, unfinished_json, water,
+}
 
 with test_tabs
 
@@ -114,4 +116,16 @@ test "a trickle chokes, and its water comes back" {
   expect water(tab) == ["1", "3", "96"]
   expect becomes_true(70s, () => tab.has_text(css(".logbook"), "and gave back 1 unit."))
   expect water(tab) == ["4", "96"]
+}
+
+test "the logbook shows just the last four things that happened, the latest first" {
+  set_time_limit(2m)
+  tab = at_menu(unfinished: unfinished_json("Ochre Gulf", gulf_forks, 3000))
+  reopen(tab, "Continue Ochre Gulf, year 41")
+  expect logbook(tab) == [
+    "Year 40 The delta reached Rust.",
+    "Year 25 The ships are sailing again.",
+    "Year 25 A mouth choked 5.0 km out, and gave back 2 units.",
+    "Year 20 No channel is deep enough. The ships are waiting.",
+  ]
 }

@@ -1,7 +1,9 @@
 // The half second after a click, in which a pointer can't fork.
 import test_tabs { css, wait }
 
-import ./helpers { at_menu, offered, phone, played_out, played_to, press_with, water }
+import ./helpers {
+  at_menu, offered, phone, played_out, played_to, press_with, reopen, unfinished_json, water,
+}
 
 with test_tabs
 
@@ -144,4 +146,36 @@ test "a second click forks nothing where scrolling brings the Fork button under 
   tab.pointer_down()
   tab.pointer_up()
   expect water(tab) == ["100"]
+}
+
+test "just after Start over the Fork button works, and so does the map if Enter pressed it" {
+  set_time_limit(2m)
+  tab = played_to("Heron Bay", [], 75)
+  tab.press("p")
+  tab.click("Brisk")
+  is_clicked = each(true, false)
+  if is_clicked { tab.click("Start over") } else { tab.press_in("Start over", "enter") }
+
+  // The 30th tick is due at just 250 ms, where rounding could leave it out.
+  wait(250ms)
+  shown = offered(tab)
+  expect shown.size == 2
+  tab.click(live_map)
+  if is_clicked {
+    expect water(tab) == ["100"]
+    tab.click("Fork")
+  }
+
+  expect water(tab) == shown
+}
+
+test "the half second after Continue goes on when the game is resumed with P" {
+  tab = at_menu(unfinished: unfinished_json("Heron Bay", [], 75))
+  reopen(tab, "Continue Heron Bay, year 1")
+  tab.press("p")
+  for target in [live_map, "Fork"] { tab.click(target) }
+  expect water(tab) == ["100"] and offered(tab) == ["50", "50"]
+  wait(250ms)
+  tab.click(live_map)
+  expect water(tab) == ["65", "35"]
 }

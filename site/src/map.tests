@@ -3,9 +3,12 @@ import test_tabs { BrowserTab, TestColor, css, wait }
 
 import ./chart { Point, point }
 import ./coast { Island, coasts }
-import ./game { Game }
+import ./game { Game, Split }
 import ./marks
-import ./helpers { Device, color, is_sea, offered, played_to, run_between, true_scale }
+import ./helpers {
+  Device, at_menu, color, is_sea, offered, played_out, played_to, reopen, run_between, true_scale,
+  unfinished_json,
+}
 
 with test_tabs
 
@@ -14,9 +17,14 @@ const gold = TestColor { r: 255, g: 209, b: 102, a: 255 }
 const paper = TestColor { r: 244, g: 239, b: 224, a: 255 }
 const alarm = TestColor { r: 255, g: 122, b: 102, a: 255 }
 
-fn game_at(ticks: Int) -> Game {
+// Heron Bay, played straight through the rules.
+fn game_at(ticks: Int, forks: [Int] = []) -> Game {
   var game = Game(coasts[0])
-  for _ in 0..ticks { _ = game.tick() }
+  while game.ticks < ticks {
+    _ = game.tick()
+    if forks.has(game.ticks) { _ = game.fork() }
+  }
+
   game
 }
 
@@ -142,6 +150,15 @@ fn number_width(tab: BrowserTab, center: Point) -> Int {
   (inked.find_last_where(is_lit => is_lit) else first) - first + 1
 }
 
+// A badge has its bright number in the middle, with its own dark disc above and below that. Each of
+// the map's pixels takes up `pixel` points.
+fn has_badge(tab: BrowserTab, center: Point, pixel: F64) -> Bool {
+  across = List.filled_by(21, x => color(tab, (center + point(F64(x - 10), 0.0)) / pixel))
+  gap = 7.8 * pixel.pow(0.65)
+  across.any(shade => is_inked(shade, paper))
+    and [-gap, gap].all(y => color(tab, (center + point(0.0, y)) / pixel).r < 70)
+}
+
 test "a mouth's ring fills clockwise as it silts up, and turns gold and then red" {
   set_time_limit(180s)
   tab = played_to("Heron Bay", [], 0, device: true_scale)
@@ -214,12 +231,7 @@ test "the slack has no needle, and a late fork is drawn though the game is pause
 test "on a phone, the badges of mouths that are side by side are each drawn whole" {
   set_time_limit(120s)
   presses = [75, 150, 225, 300]
-  var game = Game(coasts[0])
-  while game.ticks < 303 {
-    _ = game.tick()
-    if presses.has(game.ticks) { _ = game.fork() }
-  }
-
+  game = game_at(303, forks: presses)
   tab = played_to("Heron Bay", presses, 303, device: Device {
     width: 390,
     height: 664,
@@ -229,13 +241,7 @@ test "on a phone, the badges of mouths that are side by side are each drawn whol
   pixel = 960.0 / 390.0
   centers = marks.badge_centers(game, pixel.pow(0.65))
   expect chart.distance(badge_center(game, 0), badge_center(game, 1)) < 30.0 and centers.size == 5
-
-  // Each has its bright number in the middle, with its own dark disc above and below that.
-  for center in centers {
-    across = List.filled_by(21, x => color(tab, (center + point(F64(x - 10), 0.0)) / pixel))
-    expect across.any(shade => is_inked(shade, paper))
-    for y in [-14.0, 14.0] { expect color(tab, (center + point(0.0, y)) / pixel).r < 70 }
-  }
+  for center in centers { expect has_badge(tab, center, pixel) }
 }
 
 // No proof covers the painting, and a panic there fails the test.
@@ -290,10 +296,7 @@ test "the map shows the year that the slider is at, and then the present again" 
 
 test "the land and the mud that came after a fork go when it's taken back" {
   set_time_limit(120s)
-  var game = game_at(75)
-  _ = game.fork()
-  for _ in 75..1500 { _ = game.tick() }
-  course = game.delta.courses[1]
+  course = game_at(1500, forks: [75]).delta.courses[1]
   bank = course.points[25] + point(-16.0, 12.0)
   off_mouth = course.tip.position + chart.direction(course.tip.heading) * 35.0
   tab = played_to("Heron Bay", [75], 1500, device: true_scale)
@@ -302,4 +305,72 @@ test "the land and the mud that came after a fork go when it's taken back" {
   tab.press("z")
   wait(250ms)
   expect is_sea(color(tab, bank)) and color(tab, off_mouth).r < 40
+}
+
+test "a paused map is painted again, whole, when its window shrinks" {
+  set_time_limit(2m)
+  game = game_at(3000, forks: [75, 150])
+  tab = at_menu(
+    device: Device { width: 1366, height: 768 },
+    unfinished: unfinished_json("Heron Bay", [75, 150], 3000),
+  )
+
+  // Nothing else is left to paint by the time of the change.
+  reopen(tab, "Continue Heron Bay, year 41")
+  wait(3s)
+  tab.resize(604, 390)
+  wait(250ms)
+  expect tab.bounding_box(css(".map")).width.round() == 300.0
+  expect tab.attribute(css(".map"), "width") == "300"
+    and tab.attribute(css(".map"), "height") == "250"
+
+  pixel = 960.0 / 300.0
+  shore = color(tab, point(100.0, 785.0) / pixel)
+  expect shore.r > shore.b and is_sea(color(tab, point(100.0, 200.0) / pixel))
+  bank = game.delta.courses[game.main_mouth().reach].points[25] + point(12.0, 12.0)
+  expect not is_sea(color(tab, bank / pixel))
+    and color(tab, bank / pixel).g > color(tab, bank / pixel).r
+  for at, center in marks.badge_centers(game, pixel.pow(0.65)) {
+    if game.split() is not none and at == game.pulse.at { continue }
+    expect has_badge(tab, center, pixel)
+  }
+}
+
+// Ships are white dashes on the strongest channel.
+fn has_ships(tab: BrowserTab, game: Game) -> Bool {
+  game.delta.courses[game.main_mouth().reach].points[..40].any(point => color(tab, point).b > 240)
+}
+
+test "a game that's watched as it grows has only its islands marked, until the slider is moved" {
+  set_time_limit(3m)
+  game = game_at(41 * 72, forks: [75, 150])
+  expect game.split() == Split { left: 18, right: 7 }
+  tip = game.delta.tip_of(game.visited())
+  dial = tip.position + chart.direction(tip.bearing - 1.15) * 30.0
+  badged = [0, 1, 2].filter(at => at != game.pulse.at)
+  expect badged.map(at => game.mouths()[at].flow) == [25, 50]
+  centers = badged.map(at => marks.badge_centers(game, 1.0)[at])
+  reached = game.coast().islands.map(island => game.has_reached(island))
+  expect reached.has(true) and reached.has(false)
+
+  tab = played_out("Heron Bay", [75, 150], device: true_scale)
+  tab.set_frame_rate(10)
+  tab.click("Watch it grow")
+  wait(4100ms)
+  expect tab.value("Year") == "41"
+  for at, island in game.coast().islands {
+    expect has_tick(tab, island) == reached[at] and has_ring(tab, island) == not reached[at]
+  }
+
+  expect color(tab, dial) != aqua and not has_ships(tab, game)
+  expect not centers.any(center => has_badge(tab, center, 1.0))
+
+  wait(500ms)
+  tab.type("Year", "41")
+  wait(500ms)
+  expect color(tab, dial) == aqua and has_ships(tab, game)
+  check_shares(tab, tip.position, tip.bearing)
+  for center in centers {
+    expect has_badge(tab, center, 1.0) and 10 <= number_width(tab, center) <= 13
+  }
 }

@@ -138,3 +138,26 @@ test "the portrait's title, figures and scale are bright on a dark plate, even o
     check_lettering(tab, rows, left, right)
   }
 }
+
+test "Heron Bay comes after the last coast and a day's, and a portrait's file is named for its coast" {
+  set_time_limit(3m)
+  (coast, forks, land, file) = each(
+    ("Far Skerries", List<Int>(), "54 km²", "far-skerries-delta.png"),
+    ("Uncharted 2027-01-09", [75].list(), "75 km²", "uncharted-2027-01-09-delta.png"),
+  )
+
+  tab = played_out(coast, forks)
+  if coast == "Far Skerries" { expect tab.texts(css("hgroup h2")) == ["A modest delta"] }
+  expect figures(tab)[2] == land and tab.is_visible("Next: Heron Bay")
+  _ = saved_picture(tab)
+  expect tab.downloads()[0].name == file
+}
+
+test "the results count the mouths at the delta's height, and the portrait those at its end" {
+  set_time_limit(2m)
+  tab = played_out("Ochre Gulf", [75, 150, 234, 610])
+  expect tab.texts(css("hgroup h2")) == ["The sea has won"]
+  expect tab.texts(css("hgroup p"))
+    == ["0 of 3 stars, with 5 mouths at its height. It's your best on Ochre Gulf."]
+  expect tab.name_of(css("#portrait")).contains("· 4 mouths ·")
+}
