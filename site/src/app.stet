@@ -54,7 +54,7 @@ fn press(key: KeyEvent) {
     :pass => session.pass()
     :take_back => session.take_back()
     :pause => session.pause()
-    :resume => session.resume()
+    :resume => session.resume(none)
   }
 }
 

@@ -102,29 +102,20 @@ pub view Toolbar(on.help) {
 }
 
 view PauseMenu() {
-  fn resume(click: PointerEvent) {
-    session.lull_after(click, covers_fork_button: false)
-    session.resume()
-  }
-
-  fn start_over(click: PointerEvent) {
-    first = session.first_click(click) else return
-    session.lull_after(click, covers_fork_button: false)
-    session.begin(session.game.coast(), first)
-  }
-
   <div class="pause-menu">
     <Timeline/>
     <button
       class="primary"
       class.alone={session.earlier_year is none}
       autofocus
-      on.click={resume(event)}
+      on.click={session.resume(event)}
     >
       "Resume"
     </button>
     <PlayFromYear/>
-    <button on.click={start_over(event)}>"Start over"</button>
+    <button on.click={session.start_over(session.first_click(event) else return)}>
+      "Start over"
+    </button>
     <button on.click={session.show_menu(session.game.coast())}>"Choose a coast"</button>
     if session.unfinished.has_failed {
       <small role="status">"This browser couldn't save the game."</small>

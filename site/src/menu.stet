@@ -41,25 +41,14 @@ pub view Menu() {
   </hgroup>
   <div class="begin">
     if session.unfinished.value is some(kept) and @kept_coast is some(coast) {
-      <button
-        class="primary"
-        autofocus
-        on.click={
-          session.lull_after(event)
-          await session.continue_game(coast, kept)
-        }
-      >
+      <button class="primary" autofocus on.click={await session.continue_game(coast, kept, event)}>
         <Icon name={icons.history}/>"Continue {coast.name}, year {kept.ticks / ticks_per_year}"
       </button>
     }
     <button
       class.primary={@kept_coast is none}
       autofocus={@kept_coast is none}
-      on.click={
-        first = session.first_click(event) else return
-        session.lull_after(event)
-        session.begin(session.game.coast(), first)
-      }
+      on.click={session.play(session.game.coast(), session.first_click(event) else return)}
     >
       <Icon name={icons.play}/>"Play {@chosen}"
     </button>

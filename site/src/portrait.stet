@@ -91,12 +91,6 @@ pub view Results() {
   live coast = @finished.coast()
   live next = coasts.find(@coast).map(index => coasts[(index + 1) % coasts.size]) else coasts[0]
 
-  fn begin(click: PointerEvent, chosen: Coast) {
-    first = session.first_click(click) else return
-    session.lull_after(click)
-    session.begin(chosen, first)
-  }
-
   // The heading takes the focus, so that a last press of Space can't start another game.
   <hgroup>
     <h2 tabindex="-1" autofocus on.keydown.space.prevent={}>{verdict(@finished.stars())}</h2>
@@ -124,8 +118,12 @@ pub view Results() {
     </button>
   </div>
   <div class="onward">
-    <button class="primary" on.click={begin(event, @next)}>"Next: {@next.name}"</button>
-    <button on.click={begin(event, @coast)}>"Play again"</button>
+    <button class="primary" on.click={session.play(@next, session.first_click(event) else return)}>
+      "Next: {@next.name}"
+    </button>
+    <button on.click={session.play(@coast, session.first_click(event) else return)}>
+      "Play again"
+    </button>
     <button on.click={session.show_menu(@coast)}>"Choose a coast"</button>
   </div>
 }

@@ -3,12 +3,12 @@ import browser
 import storage
 import widgets/toasts
 
-import ./chart
 import ./chimes
 import ./clicks { Click, Clicks }
 import ./coast { Coast, coasts }
 import ./game { Game, last_tick, ticks_per_second, ticks_per_year }
 import ./history { History, Move, Moves }
+import ./lull
 import ./pilot { Pilot }
 import ./progress { Pace, Progress, Score, Unfinished, score_of }
 
@@ -50,19 +50,11 @@ pub var jumps = 0
 // Whether the game on the results screen is the player's best on its coast.
 pub var is_best = false
 
-// The half second after a click on a `spot` of the window, in which a press doesn't fork. It ends
-// at a time in the milliseconds of an event's `time_stamp`.
-data Lull { ends_at: F64, spot: chart.Point, covers_fork_button: Bool }
-
-var lull: Lull? = none
-const lull_ms = 500.0
-const lull_pixels = 40.0
-
 var recent_clicks = Clicks()
 
 // A press that isn't the second half of a double click. It takes one to give up any of the kept
 // game.
-pub check FirstClick {}
+pub check FirstClick { pub event: PointerEvent }
 
 fn open(next: Screen) {
   watch.stop()
@@ -77,7 +69,11 @@ pub fn show_menu(coast: Coast) {
   open(:menu)
 }
 
-pub fn begin(coast: Coast, _: FirstClick) {
+pub fn play(coast: Coast, click: FirstClick) { begin(coast, :play, click) }
+pub fn start_over(click: FirstClick) { begin(@game.coast(), :start_over, click) }
+
+fn begin(coast: Coast, cause: lull.Cause, click: FirstClick) {
+  lull.begin(cause, click.event)
   @played = History(coast)
   open(:playing)
   keep()
@@ -105,7 +101,8 @@ fn replay(coast: Coast, moves: Moves, ticks: Int) -> History? {
   if regrown.moves == moves { regrown } else { none }
 }
 
-pub fn continue_game(coast: Coast, kept: Unfinished) {
+pub fn continue_game(coast: Coast, kept: Unfinished, click: PointerEvent) {
+  lull.begin(:continue_game, click)
   asked_in = @round
   found = await replay(coast, kept.moves, kept.ticks)
 
@@ -152,6 +149,14 @@ fn make(move: Move) {
 pub fn fork() { make(:fork) }
 pub fn pass() { make(:pass) }
 
+pub fn press_map(press: PointerEvent) {
+  if not lull.covers_map(press) { fork() }
+}
+
+pub fn press_fork_button(press: PointerEvent) {
+  if not lull.covers_fork_button(press) { fork() }
+}
+
 pub fn take_back() {
   if @played.last_fork() is none { return }
   @earlier_year = none
@@ -188,7 +193,8 @@ pub action watch() {
   }
 }
 
-pub fn play_from(year: Int, _: FirstClick) {
+pub fn play_from(year: Int, click: FirstClick) {
+  lull.begin(:play, click.event)
   watch.stop()
   @earlier_year = none
   @played.go_back_to_year(year)
@@ -196,34 +202,7 @@ pub fn play_from(year: Int, _: FirstClick) {
   keep()
 }
 
-// These go by when the press was made, since a busy page may hear of it much later.
-pub fn press_map(press: PointerEvent) {
-  if @lull is some(lull) and press.time_stamp < lull.ends_at { return }
-  fork()
-}
-
-pub fn press_fork_button(press: PointerEvent) {
-  if @lull is some(lull) and press.time_stamp < lull.ends_at and lull.covers_fork_button { return }
-  if not is_second_click(press) { fork() }
-}
-
 pub fn click_take_back(_: FirstClick) { take_back() }
-
-// The new screen, or its scrolling, can bring the Fork button to where the click was.
-fn is_second_click(press: PointerEvent) -> Bool {
-  @lull is some(lull)
-    and press.time_stamp < lull.ends_at
-    and chart.distance(spot_of(press), lull.spot) < lull_pixels
-}
-
-// A button that opens a game or starts its clock goes at its first click, so a second could land on
-// something that changes the game. A click with no count is a keyboard's.
-pub fn lull_after(click: PointerEvent, covers_fork_button: Bool = true) {
-  if click.click_count == 0 { return }
-  @lull = Lull { ends_at: click.time_stamp + lull_ms, spot: spot_of(click), covers_fork_button }
-}
-
-fn spot_of(event: PointerEvent) -> chart.Point { chart.point(event.client_x, event.client_y) }
 
 // This hears each click after its button has. A dialog or a toast keeps its clicks from what's
 // round it, so each has to call this itself.
@@ -238,7 +217,7 @@ pub fn first_click(event: PointerEvent) -> FirstClick? {
     return none
   }
 
-  FirstClick {}
+  FirstClick { event }
 }
 
 // It's none for a keyboard's click, and for one that's not on a button or a dialog, which a click
@@ -263,11 +242,13 @@ fn ring_from(first_entry: Int) {
 pub fn pause() {
   if @screen != :playing { return }
   @screen = :paused
-  @lull = none
+  lull.end()
   keep()
 }
 
-pub fn resume() {
+// The `click` is none when P resumes.
+pub fn resume(click: PointerEvent?) {
+  if click is some(event) { lull.begin(:resume, event) }
   if @screen != :paused { return }
   if @earlier_year is not none { look_at(@played.present_stop()) }
   @screen = :playing

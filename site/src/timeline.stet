@@ -27,13 +27,7 @@ pub view Timeline() {
 
 pub view PlayFromYear() {
   if session.earlier_year is some(year) {
-    <button
-      on.click={
-        first = session.first_click(event) else return
-        session.lull_after(event)
-        session.play_from(year, first)
-      }
-    >
+    <button on.click={session.play_from(year, session.first_click(event) else return)}>
       "Play from year {year}"
     </button>
   }
