@@ -3,6 +3,7 @@ import widgets/shortcuts { Command }
 import widgets/toasts { ToastList }
 import widgets/tooltips { Tooltips }
 
+import ./clicks
 import ./controls { Hint, Toolbar }
 import ./dashboard { Dashboard }
 import ./help { Help }
@@ -73,7 +74,7 @@ task show_map {
 
 view Page() {
   <main class="dark on-{session.screen.name}" on.keydown={press(event)}>
-    <div class="parts" role="presentation" on.click={session.remember_click(event)}>
+    <div class="parts" role="presentation" on.click={clicks.remember(event)}>
       <div id="stage" class="stage">
         <div class="frame">
           <LiveMap/>
@@ -95,6 +96,6 @@ view Page() {
     }
     <Tooltips/>
     // The click that dismisses a toast doesn't reach the list.
-    <ToastList on.mouseup={session.remember_click(event)}/>
+    <ToastList on.mouseup={clicks.remember(event)}/>
   </main>
 }

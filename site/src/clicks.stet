@@ -1,14 +1,55 @@
-// The latest clicks and taps, by which the second half of a double click is told from a first.
+// For a second after any button is clicked, a click at that spot can't cost the unfinished game.
+//
+// The first half of a double click can change the screen, and bring Play, Start over, Next, Play
+// again, "Play from year" or Take back under the second half. So each of their actions takes a
+// `FirstClick`, which only `first_click` can give.
+import browser
 
 const double_click_ms = 1000
 const double_click_pixels = 40
+
+// Take back has to have this id, by which its clicks are told from others.
+pub const take_back_id = "take-back"
+
+// A press that isn't the second half of a double click.
+pub check FirstClick { pub event: PointerEvent }
+
+var remembered = Clicks {}
+
+// The page's frame calls this for each click, after its button has heard it. A dialog or a toast
+// keeps its clicks from what's round it, so each has to call this itself.
+pub fn remember(event: PointerEvent) {
+  if click_of(event) is some(click) { @remembered.add(click) }
+}
+
+// A click that's refused goes no further, so that it doesn't prolong the second.
+pub fn first_click(event: PointerEvent) -> FirstClick? {
+  if click_of(event) is some(click) and @remembered.is_second(click) {
+    event.stop_propagation()
+    return none
+  }
+
+  FirstClick { event }
+}
+
+// It's none for a keyboard's click, and for one that's not on a button or a dialog, which a click
+// outside closes. Its place is on the screen, since the window can move as the page scrolls.
+fn click_of(event: PointerEvent) -> Click? {
+  if event.click_count == 0 { return none }
+  click = try browser.event_of(event.handle)?.as<MouseEvent>()
+  pressed = try click.target_element?.closest("button, dialog")
+  Click {
+    ms: event.time_stamp.to_int_clamped(),
+    x: click.screen_x.to_int_clamped(),
+    y: click.screen_y.to_int_clamped(),
+    is_on_take_back: pressed.id == take_back_id,
+  }
+}
 
 // When a click was made, and where on the screen.
 pub data Click { ms: Size, x: Int, y: Int, is_on_take_back: Bool = false }
 
 pub type Clicks { recent: List<Click> = [] }
-
-pub fn Clicks.new() -> Clicks { Clicks {} }
 
 pub fn Clicks.add(edit self, click: Click) {
   // Other clicks in between don't cut a click's second short, and nothing else starts one.
@@ -53,7 +94,7 @@ pub proof fn catches_a_double_click(before: Clicks, first: Click, other: Click, 
 }
 
 test "a click is a second one for under a second, and under 40 pixels away" {
-  var clicks = Clicks()
+  var clicks = Clicks {}
   clicks.add(Click { ms: 5000, x: 100, y: 200 })
   clicks.add(Click { ms: 5400, x: 300, y: 200 })
   expect clicks.is_second(Click { ms: 5999, x: 76, y: 231 })

@@ -1,6 +1,7 @@
 // The player's buttons. The big one, which forks, also shows the split that's on offer.
 import icons { Icon }
 
+import ./clicks { first_click }
 import ./progress { Pace }
 import ./pulse { sweep_ticks }
 import ./session
@@ -52,10 +53,10 @@ pub view Breaks() {
     <header>
       if session.screen == :paused { <h2>"Paused"</h2> }
       <button
-        id="take-back"
+        id={clicks.take_back_id}
         class="small"
         disabled={session.played.last_fork() is none}
-        on.click={session.click_take_back(session.first_click(event) else return)}
+        on.click={session.click_take_back(first_click(event) else return)}
       >
         <Icon name={icons.undo_2}/>"Take back"
       </button>
@@ -113,9 +114,7 @@ view PauseMenu() {
       "Resume"
     </button>
     <PlayFromYear/>
-    <button on.click={session.start_over(session.first_click(event) else return)}>
-      "Start over"
-    </button>
+    <button on.click={session.start_over(first_click(event) else return)}>"Start over"</button>
     <button on.click={session.show_menu(session.game.coast())}>"Choose a coast"</button>
     if session.unfinished.has_failed {
       <small role="status">"This browser couldn't save the game."</small>

@@ -1,19 +1,15 @@
 // The rules, in a dialog.
 import widgets/dialog
 
+import ./clicks
 import ./game { years }
 import ./river { meters_per_unit, river_flow }
-import ./session
 import ./shipping { patience_years }
 
 pub view Help(children: view(), on.close) {
   live km_per_unit = (F64(meters_per_unit) / 1000.0).to_fixed(1)
 
-  <dialog.Dialog
-    aria-label="How to play"
-    on.close={on.close()}
-    on.click={session.remember_click(event)}
-  >
+  <dialog.Dialog aria-label="How to play" on.close={on.close()} on.click={clicks.remember(event)}>
     <h2 tabindex="-1" autofocus>"How to play"</h2>
     <dl class="rules">
       <dt>"Fork"</dt>

@@ -2,6 +2,7 @@
 import icons { Icon }
 import time
 
+import ./clicks { first_click }
 import ./coast { Coast, coasts }
 import ./daily
 import ./game { ticks_per_year }
@@ -48,7 +49,7 @@ pub view Menu() {
     <button
       class.primary={@kept_coast is none}
       autofocus={@kept_coast is none}
-      on.click={session.play(session.game.coast(), session.first_click(event) else return)}
+      on.click={session.play(session.game.coast(), first_click(event) else return)}
     >
       <Icon name={icons.play}/>"Play {@chosen}"
     </button>

@@ -6,6 +6,7 @@ import widgets/toasts
 
 import ./caption
 import ./chart
+import ./clicks { first_click }
 import ./coast { Coast, coasts }
 import ./dashboard { Goals, Logbook, Water }
 import ./graphics
@@ -118,12 +119,10 @@ pub view Results() {
     </button>
   </div>
   <div class="onward">
-    <button class="primary" on.click={session.play(@next, session.first_click(event) else return)}>
+    <button class="primary" on.click={session.play(@next, first_click(event) else return)}>
       "Next: {@next.name}"
     </button>
-    <button on.click={session.play(@coast, session.first_click(event) else return)}>
-      "Play again"
-    </button>
+    <button on.click={session.play(@coast, first_click(event) else return)}>"Play again"</button>
     <button on.click={session.show_menu(@coast)}>"Choose a coast"</button>
   </div>
 }

@@ -1,10 +1,9 @@
 // The page's state: which screen is showing, the game on it, and the clock that drives that.
-import browser
 import storage
 import widgets/toasts
 
 import ./chimes
-import ./clicks { Click, Clicks }
+import ./clicks { FirstClick }
 import ./coast { Coast, coasts }
 import ./game { Game, last_tick, ticks_per_second, ticks_per_year }
 import ./history { History, Move, Moves }
@@ -49,12 +48,6 @@ pub var jumps = 0
 
 // Whether the game on the results screen is the player's best on its coast.
 pub var is_best = false
-
-var recent_clicks = Clicks()
-
-// A press that isn't the second half of a double click. It takes one to give up any of the kept
-// game.
-pub check FirstClick { pub event: PointerEvent }
 
 fn open(next: Screen) {
   watch.stop()
@@ -166,6 +159,8 @@ pub fn take_back() {
   keep()
 }
 
+pub fn click_take_back(_: FirstClick) { take_back() }
+
 fn show_stop(stop: Int) {
   @earlier_year = if stop < @played.present_stop() { stop } else { none }
 }
@@ -200,38 +195,6 @@ pub fn play_from(year: Int, click: FirstClick) {
   @played.go_back_to_year(year)
   @screen = :playing
   keep()
-}
-
-pub fn click_take_back(_: FirstClick) { take_back() }
-
-// This hears each click after its button has. A dialog or a toast keeps its clicks from what's
-// round it, so each has to call this itself.
-pub fn remember_click(event: PointerEvent) {
-  if click_of(event) is some(click) { @recent_clicks.add(click) }
-}
-
-// A click that's refused goes no further, so that it doesn't prolong the second.
-pub fn first_click(event: PointerEvent) -> FirstClick? {
-  if click_of(event) is some(click) and @recent_clicks.is_second(click) {
-    event.stop_propagation()
-    return none
-  }
-
-  FirstClick { event }
-}
-
-// It's none for a keyboard's click, and for one that's not on a button or a dialog, which a click
-// outside closes. Its place is on the screen, since the window can move as the page scrolls.
-fn click_of(event: PointerEvent) -> Click? {
-  if event.click_count == 0 { return none }
-  click = try browser.event_of(event.handle)?.as<MouseEvent>()
-  pressed = try click.target_element?.closest("button, dialog")
-  Click {
-    ms: event.time_stamp.to_int_clamped(),
-    x: click.screen_x.to_int_clamped(),
-    y: click.screen_y.to_int_clamped(),
-    is_on_take_back: pressed.id == "take-back",
-  }
 }
 
 fn ring_from(first_entry: Int) {

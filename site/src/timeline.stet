@@ -1,4 +1,5 @@
 // The slider that looks back through a game's years, and the button that plays on from one.
+import ./clicks { first_click }
 import ./game { years }
 import ./session
 
@@ -27,7 +28,7 @@ pub view Timeline() {
 
 pub view PlayFromYear() {
   if session.earlier_year is some(year) {
-    <button on.click={session.play_from(year, session.first_click(event) else return)}>
+    <button on.click={session.play_from(year, first_click(event) else return)}>
       "Play from year {year}"
     </button>
   }
