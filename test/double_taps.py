@@ -1,9 +1,9 @@
 #!/usr/bin/env -S python3 -B
-"""A double tap mustn't cost the kept game. This takes real time to go wrong, on a slow phone."""
+"""A double tap mustn't cost the unfinished game. It takes real time and a slow phone to go wrong."""
 
 import time
 
-from lib.chromium import CONTINUE, KEPT, run_cases
+from lib.chromium import CONTINUE, UNFINISHED, run_cases
 
 
 def tap(tab, spot, times):
@@ -41,11 +41,11 @@ def button_at(tab, spot):
 
 
 def choose_a_coast(tab):
-    tab.visit(375, 553, is_phone=True, unfinished=KEPT)
+    tab.visit(375, 553, is_phone=True, unfinished=UNFINISHED)
     tab.press(CONTINUE)
     spot = scroll_to(tab, "Choose a coast")
     double_tap(tab, spot, 0.2, slowed=4)
-    assert tab.kept() == KEPT, tab.kept()
+    assert tab.unfinished() == UNFINISHED, tab.unfinished()
     assert button_at(tab, spot) == "Play Heron Bay"
     tab.press(CONTINUE)
     tab.wait_for("Resume")
@@ -54,27 +54,27 @@ def choose_a_coast(tab):
 
 def a_coasts_name(tab):
     for gap, slowed in [(0.3, 4), (0.6, 1)]:
-        tab.visit(375, 553, is_phone=True, unfinished=KEPT)
+        tab.visit(375, 553, is_phone=True, unfinished=UNFINISHED)
         spot = scroll_to(tab, "Longshore")
         double_tap(tab, spot, gap, slowed)
-        assert tab.kept() == KEPT, (gap, tab.kept())
+        assert tab.unfinished() == UNFINISHED, (gap, tab.unfinished())
         assert tab.has(CONTINUE) and button_at(tab, spot) == "Play Longshore"
 
 
 def got_it(tab):
-    tab.visit(412, 732, is_phone=True, unfinished=KEPT)
+    tab.visit(412, 732, is_phone=True, unfinished=UNFINISHED)
     for name in [CONTINUE, "Resume", "How to play"]:
         tab.press(name)
     scroll_to(tab, "Got it")
     assert button_at(tab, (120, 678)) == "Got it"
     double_tap(tab, (120, 678), 0.6)
-    assert tab.texts(".water li") == ["25", "25", "50"], tab.kept()
+    assert tab.texts(".water li") == ["25", "25", "50"], tab.unfinished()
     assert button_at(tab, (120, 678)) == "Start over"
 
 
 def a_notices_button(tab):
     damaged = {"bests": {"Heron Bay": {"stars": 2, "square_km": 87, "moves": 42}}}
-    tab.visit(375, 553, is_phone=True, unfinished=KEPT, progress=damaged)
+    tab.visit(375, 553, is_phone=True, unfinished=UNFINISHED, progress=damaged)
     tab.press("See your best")
     tab.wait_for("Dismiss")
     tab.run("Promise.all(document.getAnimations().map(it => it.finished)).then(() => {})")
@@ -83,32 +83,32 @@ def a_notices_button(tab):
     tab.settle()
     assert button_at(tab, spot) == "Dismiss"
     double_tap(tab, spot, 0.6)
-    assert tab.kept() == KEPT, tab.kept()
+    assert tab.unfinished() == UNFINISHED, tab.unfinished()
     assert button_at(tab, spot) == "Play Heron Bay"
 
 
 def play_works_once_the_second_is_up(tab):
     for gaps in [[0.3, 1.2], [0.6, 1.2], [0.3, 0.9, 1.05]]:
-        tab.visit(375, 553, is_phone=True, unfinished=KEPT)
+        tab.visit(375, 553, is_phone=True, unfinished=UNFINISHED)
         spot = scroll_to(tab, "Longshore")
         tab.call("Emulation.setCPUThrottlingRate", rate=4)
         first = time.time()
         tap(tab, spot, [first])
         tap(tab, spot, [first + gap for gap in gaps])
         tab.call("Emulation.setCPUThrottlingRate", rate=1)
-        assert tab.kept()["coast"] == "Longshore", gaps
+        assert tab.unfinished()["coast"] == "Longshore", gaps
 
 
 def a_tap_counts_from_when_it_was_made(tab):
-    tab.visit(375, 553, is_phone=True, unfinished=KEPT)
+    tab.visit(375, 553, is_phone=True, unfinished=UNFINISHED)
     spot = scroll_to(tab, "Longshore")
     first = time.time()
     tap(tab, spot, [first])
     time.sleep(1.5)
     tap(tab, spot, [first + 0.9])
-    assert tab.kept() == KEPT and button_at(tab, spot) == "Play Longshore"
+    assert tab.unfinished() == UNFINISHED and button_at(tab, spot) == "Play Longshore"
     tab.press("Play Longshore")
-    assert tab.kept()["coast"] == "Longshore"
+    assert tab.unfinished()["coast"] == "Longshore"
 
 
 run_cases([

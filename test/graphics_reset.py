@@ -6,7 +6,7 @@ import pathlib
 import tempfile
 import time
 
-from lib.chromium import BEST, KEPT, run_cases, until
+from lib.chromium import BEST, UNFINISHED, run_cases, until
 
 # Only a canvas that the GPU draws is lost with it.
 GPU = """--enable-gpu --use-gl=angle --use-angle=swiftshader --enable-unsafe-swiftshader
@@ -65,9 +65,9 @@ def saved(tab, save):
     return tab.run(f"createImageBitmap(new Blob([Uint8Array.from(atob('{data}'), it => it.charCodeAt())])).then({SKETCH})")
 
 
-def open_kept_game(tab, kept=KEPT):
-    tab.visit(1366, 768, unfinished=kept)
-    tab.press(f"Continue Heron Bay, year {kept['ticks'] // 72}")
+def open_unfinished_game(tab, unfinished=UNFINISHED):
+    tab.visit(1366, 768, unfinished=unfinished)
+    tab.press(f"Continue Heron Bay, year {unfinished['ticks'] // 72}")
     tab.wait_for("Resume")
     let_paint(tab)
 
@@ -90,21 +90,21 @@ def look_at_year(tab, year):
 
 
 def paused_map_at_any_year(tab):
-    open_kept_game(tab)
+    open_unfinished_game(tab)
     comes_back(tab, ".map")
     look_at_year(tab, 20)
     comes_back(tab, ".map")
-    assert tab.texts(".timeline b") == ["20"] and tab.kept() == KEPT
+    assert tab.texts(".timeline b") == ["20"] and tab.unfinished() == UNFINISHED
 
 
 def running_map(tab):
-    open_kept_game(tab)
+    open_unfinished_game(tab)
     tab.press("Resume")
     reset(tab)
     tab.press("Pause")
     let_paint(tab)
     after = sketch(tab, ".map")
-    open_kept_game(tab, tab.kept())
+    open_unfinished_game(tab, tab.unfinished())
     assert is_like(after, sketch(tab, ".map"))
 
 

@@ -1,7 +1,7 @@
 #!/usr/bin/env -S python3 -B
 """A high-contrast theme replaces the page's colors, so this reads back the pixels that it shows."""
 
-from lib.chromium import BEST, CONTINUE, KEPT, run_cases
+from lib.chromium import BEST, CONTINUE, UNFINISHED, run_cases
 
 # These look at a screenshot, which has three pixels to each of the page's.
 LOOKING = """
@@ -30,7 +30,7 @@ def themes(tab):
     for scheme in ["light", "dark"]:
         features = {"forced-colors": "active", "prefers-color-scheme": scheme}
         tab.call("Emulation.setEmulatedMedia", features=[{"name": k, "value": v} for k, v in features.items()])
-        tab.visit(900, 800, unfinished=KEPT, progress=BEST)
+        tab.visit(900, 800, unfinished=UNFINISHED, progress=BEST)
         yield scheme
 
 
@@ -96,7 +96,7 @@ def every_word_and_bar_on_every_screen(tab):
         assert faint_words(tab, "main") == [], scheme
 
         # At this tick the sweep is part of the way across.
-        tab.visit(900, 800, unfinished={**KEPT, "ticks": 3042})
+        tab.visit(900, 800, unfinished={**UNFINISHED, "ticks": 3042})
         tab.press("Continue Heron Bay, year 42")
         tab.wait_for("Resume")
         assert faint_words(tab, "main") == [], scheme

@@ -2,12 +2,13 @@
 import test_tabs { BrowserTab, css, wait }
 
 import ./helpers {
-  at_menu, heron_bay_best, played_to, progress_json, reopen, stored_game, unfinished_json, water,
+  at_menu, heron_bay_best, played_to, progress_json, reopen, stored_unfinished, unfinished_json,
+  water,
 }
 
 with test_tabs
 
-const kept_game = unfinished_json("Heron Bay", [75, 150], 200)
+const unfinished_game = unfinished_json("Heron Bay", [75, 150], 200)
 
 // Clicks near the top of a button, at its middle or to the `right` of that.
 fn click_top(tab: BrowserTab, button: Str, right: F64 = 0.0, down: F64 = 2.0) {
@@ -25,7 +26,7 @@ fn click_foot_of_play(tab: BrowserTab, right: F64 = 0.0) {
 
 test "Play ignores a click near another for just a second, which ignored clicks don't prolong" {
   set_time_limit(2m)
-  tab = at_menu(unfinished: kept_game)
+  tab = at_menu(unfinished: unfinished_game)
   click_top(tab, "Heron Bay")
 
   // Nor does a click elsewhere cut it short.
@@ -33,17 +34,17 @@ test "Play ignores a click near another for just a second, which ignored clicks 
   for gap in [0ms, 600ms, 390ms] {
     wait(gap)
     click_foot_of_play(tab)
-    expect stored_game(tab) == kept_game
+    expect stored_unfinished(tab) == unfinished_game
   }
 
   wait(20ms)
   click_foot_of_play(tab)
-  expect stored_game(tab) == unfinished_json("Heron Bay", [], 0)
+  expect stored_unfinished(tab) == unfinished_json("Heron Bay", [], 0)
 }
 
 test "Play works at once from the keyboard, from elsewhere, and after a click that just missed it" {
   set_time_limit(2m)
-  tab = at_menu(unfinished: kept_game)
+  tab = at_menu(unfinished: unfinished_game)
   way = each("keyboard", "elsewhere", "missed")
   click_top(tab, "Heron Bay", down: if way == "missed" { -8.0 } else { 2.0 })
   match way {
@@ -52,13 +53,13 @@ test "Play works at once from the keyboard, from elsewhere, and after a click th
     else => click_foot_of_play(tab)
   }
 
-  expect stored_game(tab) == unfinished_json("Heron Bay", [], 0)
+  expect stored_unfinished(tab) == unfinished_json("Heron Bay", [], 0)
 }
 
 test "Next and Play again spare the unfinished game for a second after a click at their spot" {
   set_time_limit(5m)
-  kept = unfinished_json("Longshore", [75], 200)
-  tab = at_menu(progress: progress_json("Heron Bay", heron_bay_best), unfinished: kept)
+  unfinished = unfinished_json("Longshore", [75], 200)
+  tab = at_menu(progress: progress_json("Heron Bay", heron_bay_best), unfinished: unfinished)
   reopen(tab, "See your best")
   wait(1s)
 
@@ -75,27 +76,27 @@ test "Next and Play again spare the unfinished game for a second after a click a
     box.width * right,
     if button == "Play again" { 4.0 } else { box.height - 4.0 },
   )
-  for is_kept in [true, false] {
+  for is_spared in [true, false] {
     tab.pointer_down()
     tab.pointer_up()
-    expect (stored_game(tab) == kept) == is_kept
+    expect (stored_unfinished(tab) == unfinished) == is_spared
     wait(500ms)
   }
 }
 
 test "a double click that closes How to play from outside it presses nothing that costs the game" {
   set_time_limit(2m)
-  tab = at_menu(unfinished: kept_game)
+  tab = at_menu(unfinished: unfinished_game)
   reopen(tab, "Continue Heron Bay, year 2")
   tab.type("Year", "1")
   button = each("Start over", "Play from year 1", "Take back")
   tab.point_at(button, tab.bounding_box(button).width - 8.0, 8.0)
   tab.press_in("How to play", "enter")
   expect tab.is_visible("Got it")
-  for is_kept in [true, true, false] {
+  for is_spared in [true, true, false] {
     tab.pointer_down()
     tab.pointer_up()
-    expect not tab.is_visible("Got it") and (stored_game(tab) == kept_game) == is_kept
+    expect not tab.is_visible("Got it") and (stored_unfinished(tab) == unfinished_game) == is_spared
     wait(600ms)
   }
 }
@@ -120,9 +121,9 @@ test "a double click on Continue doesn't take back a fork, though that button co
 
   wait(500ms)
   expect tab.bounding_box("Take back").overlaps(box)
-  expect water(tab) == ["25", "25", "50"] and stored_game(tab) == text
+  expect water(tab) == ["25", "25", "50"] and stored_unfinished(tab) == text
   tab.click("Take back")
-  expect stored_game(tab) == text
+  expect stored_unfinished(tab) == text
   wait(500ms)
   tab.click("Take back")
   expect water(tab) == ["50", "50"]

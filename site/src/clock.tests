@@ -1,6 +1,6 @@
 import test_tabs { css, wait }
 
-import ./helpers { at_menu, offered, played_to, reload, stored_game, unfinished_json }
+import ./helpers { at_menu, offered, played_to, reload, stored_unfinished, unfinished_json }
 
 with test_tabs
 
@@ -33,5 +33,5 @@ test "a frame that takes a whole second counts as a quarter of one" {
   wait(3s)
   expect offered(tab) == ["19", "81"]
   tab.press("p")
-  expect stored_game(tab) == unfinished_json("Heron Bay", [], 45)
+  expect stored_unfinished(tab) == unfinished_json("Heron Bay", [], 45)
 }

@@ -5,6 +5,7 @@ import ./clicks { first_click }
 import ./progress { Pace }
 import ./pulse { sweep_ticks }
 import ./session
+import ./stored
 import ./timeline { PlayFromYear, Timeline }
 
 pub view Moves() {
@@ -73,15 +74,15 @@ fn advice(is_risky: Bool) -> Str {
 }
 
 pub view Toolbar(on.help) {
-  live has_sound = session.saved.value.has_sound
+  live has_sound = stored.progress.value.has_sound
 
   <footer class="toolbar">
     <div class="segmented" role="group" aria-label="Pace">
       for pace in Pace.all {
         <button
           class="small"
-          aria-pressed={pace == session.saved.value.pace}
-          on.click={session.set_pace(pace)}
+          aria-pressed={pace == stored.progress.value.pace}
+          on.click={stored.set_pace(pace)}
         >
           {pace.title}
         </button>
@@ -92,7 +93,7 @@ pub view Toolbar(on.help) {
       aria-label="Sound"
       data-tip="Sound"
       aria-pressed={@has_sound}
-      on.click={session.set_sound(not @has_sound)}
+      on.click={stored.set_sound(not @has_sound)}
     >
       <Icon name={if @has_sound { icons.volume_2 } else { icons.volume_x }}/>
     </button>
@@ -116,7 +117,7 @@ view PauseMenu() {
     <PlayFromYear/>
     <button on.click={session.start_over(first_click(event) else return)}>"Start over"</button>
     <button on.click={session.show_menu(session.game.coast())}>"Choose a coast"</button>
-    if session.unfinished.has_failed {
+    if stored.unfinished.has_failed {
       <small role="status">"This browser couldn't save the game."</small>
     }
   </div>

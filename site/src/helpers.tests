@@ -98,7 +98,7 @@ pub fn water(tab: BrowserTab) -> List<Text> { tab.texts(css(".water li")) }
 pub fn logbook(tab: BrowserTab) -> List<Text> { tab.texts(css(".logbook li")) }
 pub fn figures(tab: BrowserTab) -> List<Text> { tab.texts(css(".goals b")) }
 pub fn ways_to_begin(tab: BrowserTab) -> List<Text> { tab.texts(css(".begin button")) }
-pub fn stored_game(tab: BrowserTab) -> Text? { tab.stored(:local, "unfinished") }
+pub fn stored_unfinished(tab: BrowserTab) -> Text? { tab.stored(:local, "unfinished") }
 
 pub fn color(tab: BrowserTab, at: Point) -> TestColor { tab.color_at(css(".map"), at.x, at.y) }
 

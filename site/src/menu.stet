@@ -7,13 +7,14 @@ import ./coast { Coast, coasts }
 import ./daily
 import ./game { ticks_per_year }
 import ./session
+import ./stored
 
 pub view Menu() {
   var today = time.date(Clock.now())
   live offered = coasts + [daily.coast_of(@today)]
   live chosen = session.game.coast().name
-  live kept_coast = if session.unfinished.value is some(kept) {
-    daily.coast_named(kept.coast)
+  live unfinished_coast = if stored.unfinished.value is some(unfinished) {
+    daily.coast_named(unfinished.coast)
   } else {
     none
   }
@@ -41,14 +42,19 @@ pub view Menu() {
     </p>
   </hgroup>
   <div class="begin">
-    if session.unfinished.value is some(kept) and @kept_coast is some(coast) {
-      <button class="primary" autofocus on.click={await session.continue_game(coast, kept, event)}>
-        <Icon name={icons.history}/>"Continue {coast.name}, year {kept.ticks / ticks_per_year}"
+    if stored.unfinished.value is some(unfinished) and @unfinished_coast is some(coast) {
+      <button
+        class="primary"
+        autofocus
+        on.click={await session.continue_game(coast, unfinished, event)}
+      >
+        <Icon name={icons.history}/>
+        "Continue {coast.name}, year {unfinished.ticks / ticks_per_year}"
       </button>
     }
     <button
-      class.primary={@kept_coast is none}
-      autofocus={@kept_coast is none}
+      class.primary={@unfinished_coast is none}
+      autofocus={@unfinished_coast is none}
       on.click={session.play(session.game.coast(), first_click(event) else return)}
     >
       <Icon name={icons.play}/>"Play {@chosen}"
@@ -62,7 +68,7 @@ pub view Menu() {
 }
 
 view CoastRow(coast: Coast, is_chosen: Bool) {
-  live best = session.saved.value.bests.get(coast.name)
+  live best = stored.progress.value.bests.get(coast.name)
   live stars = @best?.stars else 0
 
   <li class.chosen={is_chosen}>

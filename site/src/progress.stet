@@ -14,7 +14,7 @@ pub table Pace | title: Str | speed: F64 {
 pub type Stars = Int where 0 <= it <= 3
 
 // The `moves` are left unread until they're wanted, so that damage to them can't cost any best.
-// Older bests have none.
+// A best that has none still counts, but can't be opened.
 pub data Score { stars: Stars, square_km: Int, moves: json.RawJson? = none }
 pub data Progress { bests: Map<Text, Score> = Map(), pace: Pace = :steady, has_sound: Bool = true }
 

@@ -2,8 +2,8 @@ import test_tabs { css, wait }
 
 import ./helpers {
   at_menu, figures, forks_json, gulf_forks, heron_bay_best, logbook, offered, played_out, played_to,
-  progress_json, reload, reopen, run_between, run_for, saved_picture, stored_game, unfinished_json,
-  water, ways_to_begin,
+  progress_json, reload, reopen, run_between, run_for, saved_picture, stored_unfinished,
+  unfinished_json, water, ways_to_begin,
 }
 
 with test_tabs
@@ -14,7 +14,7 @@ test "a paused game is continued after a reload from just its tick, and finishin
   tab.press("p")
   (log, goals) = (logbook(tab), tab.texts(css(".goals li")))
   reload(tab)
-  expect stored_game(tab) == unfinished_json("Ochre Gulf", gulf_forks, 1700)
+  expect stored_unfinished(tab) == unfinished_json("Ochre Gulf", gulf_forks, 1700)
   expect ways_to_begin(tab) == ["Continue Ochre Gulf, year 23", "Play Heron Bay"]
   reopen(tab, "Continue Ochre Gulf, year 23")
   expect tab.is_visible("Paused") and water(tab) == ["25", "25", "2", "28", "20"]
@@ -43,9 +43,10 @@ test "a game with a late fork is continued, looked at and taken back" {
   expect water(tab) == ["49", "1", "50"]
   tab.press("z")
   expect water(tab) == ["49", "1", "50"]
-  expect stored_game(tab) == unfinished_json("Heron Bay", [75, 205], 205)
+  expect stored_unfinished(tab) == unfinished_json("Heron Bay", [75, 205], 205)
   tab.press("z")
-  expect water(tab) == ["50", "50"] and stored_game(tab) == unfinished_json("Heron Bay", [75], 75)
+  expect water(tab) == ["50", "50"]
+    and stored_unfinished(tab) == unfinished_json("Heron Bay", [75], 75)
 }
 
 test "a game that's left during the slack is continued with the rest of it" {
@@ -138,7 +139,7 @@ test "a best can be seen again, watched and played from, and stays until it's be
   tab.click("Brisk")
   tab.type("Year", "2")
   tab.click("Play from year 2")
-  expect stored_game(tab) == unfinished_json("Heron Bay", [75], 144)
+  expect stored_unfinished(tab) == unfinished_json("Heron Bay", [75], 144)
   expect water(tab) == ["50", "50"]
   wait(59s)
   expect tab.texts(css("hgroup p")) == ["1 of 3 stars, with 2 mouths at its height."]

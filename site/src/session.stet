@@ -1,5 +1,4 @@
 // The page's state: which screen is showing, the game on it, and the clock that drives that.
-import storage
 import widgets/toasts
 
 import ./chimes
@@ -9,15 +8,12 @@ import ./game { Game, last_tick, ticks_per_second, ticks_per_year }
 import ./history { History, Move, Moves }
 import ./lull
 import ./pilot { Pilot }
-import ./progress { Pace, Progress, Score, Unfinished, score_of }
+import ./progress { Score, Unfinished }
+import ./stored
 
 pub type Screen = menu | playing | paused | portrait
 
 pub var screen = Screen.menu
-pub live saved = storage.slot("progress", Progress {})
-
-// A notice of each failed save would lie over the running game, so the pause menu tells of them.
-pub live unfinished = storage.slot<Unfinished?>("unfinished", none, shows_notice: false)
 
 // The player's game, and the pilot's, which is played behind the menu.
 pub var played = History(coasts[0])
@@ -69,16 +65,7 @@ fn begin(coast: Coast, cause: lull.Cause, click: FirstClick) {
   lull.begin(cause, click.event)
   @played = History(coast)
   open(:playing)
-  keep()
-}
-
-fn keep() {
-  if @played.now.game.is_over() { return }
-  @unfinished.set(Unfinished {
-    coast: @played.now.game.coast().name,
-    moves: @played.moves,
-    ticks: @played.ticks(),
-  })
+  stored.save_unfinished(@played)
 }
 
 // A whole game takes a second or so to grow, so the page gets a turn after each few years. It's
@@ -94,15 +81,15 @@ fn replay(coast: Coast, moves: Moves, ticks: Int) -> History? {
   if regrown.moves == moves { regrown } else { none }
 }
 
-pub fn continue_game(coast: Coast, kept: Unfinished, click: PointerEvent) {
+pub fn continue_game(coast: Coast, unfinished: Unfinished, click: PointerEvent) {
   lull.begin(:continue_game, click)
   asked_in = @round
-  found = await replay(coast, kept.moves, kept.ticks)
+  found = await replay(coast, unfinished.moves, unfinished.ticks)
 
   // The player may have chosen something else meanwhile.
   if @round != asked_in { return }
   @played = found else {
-    @unfinished.set(none)
+    stored.drop_unfinished()
     toasts.show("That game was damaged, and can't be continued.", kind: :error)
     return
   }
@@ -128,15 +115,12 @@ pub fn see_best(coast: Coast, best: Score) {
   }
 }
 
-pub fn set_pace(pace: Pace) { @saved.change(it => it.pace = pace) }
-pub fn set_sound(is_on: Bool) { @saved.change(it => it.has_sound = is_on) }
-
 fn make(move: Move) {
   if @screen != :playing { return }
   heard = @played.now.entries.size
   @played.make(move)
   ring_from(heard)
-  keep()
+  stored.save_unfinished(@played)
 }
 
 pub fn fork() { make(:fork) }
@@ -156,7 +140,7 @@ pub fn take_back() {
   @played.take_back()
   @jumps += 1
   pause()
-  keep()
+  stored.save_unfinished(@played)
 }
 
 pub fn click_take_back(_: FirstClick) { take_back() }
@@ -194,11 +178,11 @@ pub fn play_from(year: Int, click: FirstClick) {
   @earlier_year = none
   @played.go_back_to_year(year)
   @screen = :playing
-  keep()
+  stored.save_unfinished(@played)
 }
 
 fn ring_from(first_entry: Int) {
-  if not @saved.value.has_sound { return }
+  if not stored.progress.value.has_sound { return }
   for entry in @played.now.entries[first_entry..] { chimes.ring(entry.news) }
 }
 
@@ -206,7 +190,7 @@ pub fn pause() {
   if @screen != :playing { return }
   @screen = :paused
   lull.end()
-  keep()
+  stored.save_unfinished(@played)
 }
 
 // The `click` is none when P resumes.
@@ -217,7 +201,7 @@ pub fn resume(click: PointerEvent?) {
   @screen = :playing
 
   // Another tab's game may have taken this one's place.
-  keep()
+  stored.save_unfinished(@played)
 }
 
 task pause_when_left {
@@ -250,16 +234,14 @@ task keep_time {
 }
 
 fn finish() {
-  name = @game.coast().name
-  score = score_of(@played)
-  @is_best = @saved.change(it => it.record(name, score))
-  @unfinished.set(none)
+  @is_best = stored.record_score(@played)
+  stored.drop_unfinished()
   @screen = :portrait
 }
 
 // The demonstration is a time-lapse, which hurries through the early years.
 fn speed() -> F64 {
-  if @screen != :menu { return @saved.value.pace.speed }
+  if @screen != :menu { return stored.progress.value.pace.speed }
   if @game.year() < 25 { 9.0 } else { 3.0 }
 }
 
@@ -273,5 +255,5 @@ fn tick() {
   heard = @played.now.entries.size
   @played.tick()
   ring_from(heard)
-  if @played.ticks() % ticks_per_year == 0 { keep() }
+  if @played.ticks() % ticks_per_year == 0 { stored.save_unfinished(@played) }
 }

@@ -2,7 +2,7 @@ import test_tabs { css, wait }
 
 import ./helpers {
   at_menu, gulf_forks, heron_bay_best, played_to, progress_json, reload, reopen, run_between,
-  run_for, stored_game, unfinished_json, water, ways_to_begin,
+  run_for, stored_unfinished, unfinished_json, water, ways_to_begin,
 }
 
 with test_tabs
@@ -11,11 +11,11 @@ with test_tabs
 test "a running game is saved at each move and each new year" {
   set_time_limit(3m)
   tab = played_to("Ochre Gulf", gulf_forks[..3], 1494)
-  expect stored_game(tab) == unfinished_json("Ochre Gulf", gulf_forks[..3], 1440)
+  expect stored_unfinished(tab) == unfinished_json("Ochre Gulf", gulf_forks[..3], 1440)
   run_between(tab, 1494, 1495)
   tab.press("space")
   run_between(tab, 1495, 1500)
-  expect stored_game(tab) == unfinished_json("Ochre Gulf", gulf_forks, 1495)
+  expect stored_unfinished(tab) == unfinished_json("Ochre Gulf", gulf_forks, 1495)
   reload(tab)
   reopen(tab, "Continue Ochre Gulf, year 20")
   expect water(tab) == ["25", "25", "2", "28", "20"]
@@ -24,18 +24,18 @@ test "a running game is saved at each move and each new year" {
 test "what's saved follows a pass, a take back, playing from a year and starting over" {
   tab = played_to("Heron Bay", [75, 150], 200)
   tab.press("right")
-  expect stored_game(tab)
+  expect stored_unfinished(tab)
     == `{"coast":"Heron Bay","moves":[[75,"fork"],[150,"fork"],[200,"pass"]],"ticks":200}`
   tab.press("p")
   tab.press("z")
   tab.type("Year", "0")
-  expect stored_game(tab) == unfinished_json("Heron Bay", [75], 75)
+  expect stored_unfinished(tab) == unfinished_json("Heron Bay", [75], 75)
   tab.type("Year", "1")
   tab.click("Play from year 1")
-  expect stored_game(tab) == unfinished_json("Heron Bay", [], 72)
+  expect stored_unfinished(tab) == unfinished_json("Heron Bay", [], 72)
   tab.press("p")
   tab.click("Start over")
-  expect stored_game(tab) == unfinished_json("Heron Bay", [], 0)
+  expect stored_unfinished(tab) == unfinished_json("Heron Bay", [], 0)
 }
 
 test "choosing a coast keeps the game, with its history, until another is started" {

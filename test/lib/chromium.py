@@ -16,9 +16,9 @@ import time
 import traceback
 
 # It has 25, 25 and 50 units in year 41.
-KEPT = {"coast": "Heron Bay", "moves": [[75, "fork"], [150, "fork"]], "ticks": 3000}
+UNFINISHED = {"coast": "Heron Bay", "moves": [[75, "fork"], [150, "fork"]], "ticks": 3000}
 CONTINUE = "Continue Heron Bay, year 41"
-BEST = {"bests": {"Heron Bay": {"stars": 2, "square_km": 87, "moves": KEPT["moves"]}}}
+BEST = {"bests": {"Heron Bay": {"stars": 2, "square_km": 87, "moves": UNFINISHED["moves"]}}}
 
 PAGE_HELPERS = """
   window.all = selector => [...document.querySelectorAll(selector)];
@@ -114,7 +114,7 @@ class Tab:
     def texts(self, selector):
         return self.run(f"all({selector!r}).map(words)")
 
-    def kept(self):
+    def unfinished(self):
         return json.loads(self.run("localStorage.unfinished ?? 'null'"))
 
     def press(self, name):
