@@ -4,6 +4,7 @@ import widgets/toasts { ToastList }
 import widgets/tooltips { Tooltips }
 
 import ./clicks
+import ./clock
 import ./controls { Hint, Toolbar }
 import ./dashboard { Dashboard }
 import ./help { Help }
@@ -16,6 +17,7 @@ import ./session
 
 // Only playing a game to its end records a best.
 claim never uses progress.Progress.record except [session.finish]
+claim never uses session.finish except [clock.keep_time]
 
 // Going back takes a key or a `FirstClick`.
 claim never uses history.History.go_back_to_year except [session.play_from]

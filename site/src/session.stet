@@ -4,10 +4,11 @@ import widgets/toasts
 import ./chimes
 import ./clicks { FirstClick }
 import ./coast { Coast, coasts }
-import ./game { Game, last_tick, ticks_per_second, ticks_per_year }
+import ./demonstration
+import ./frames
+import ./game { last_tick, ticks_per_year }
 import ./history { History, Move, Moves }
 import ./lull
-import ./pilot { Pilot }
 import ./progress { Score, Unfinished }
 import ./stored
 
@@ -15,10 +16,8 @@ pub type Screen = menu | playing | paused | portrait
 
 pub var screen = Screen.menu
 
-// The player's game, and the pilot's, which is played behind the menu.
+// The player's game.
 pub var played = History(coasts[0])
-var demonstration = @played.now.game
-var pilot = Pilot()
 
 // The year whose start is being looked at. It's none at the present.
 pub var earlier_year: Int? = none
@@ -26,7 +25,7 @@ const watched_year_ms = 100.0
 
 // What the map and the panel show.
 pub live game = match (@screen, @earlier_year) {
-  (:menu, _) => @demonstration
+  (:menu, _) => demonstration.game
   (_, some(year)) => @played.start_of(year).game
   (_, none) => @played.now.game
 }
@@ -53,8 +52,7 @@ fn open(next: Screen) {
 }
 
 pub fn show_menu(coast: Coast) {
-  @demonstration = Game(coast)
-  @pilot = Pilot()
+  demonstration.begin(coast)
   open(:menu)
 }
 
@@ -163,11 +161,9 @@ pub action watch() {
 
   show_stop(0)
   @jumps += 1
-  var last_frame = await Window.next_frame(), watched_ms = 0.0
+  var stopwatch = await frames.start_stopwatch(), watched_ms = 0.0
   while @earlier_year is not none {
-    now = await Window.next_frame()
-    watched_ms += min(now - last_frame, longest_frame_ms)
-    last_frame = now
+    watched_ms += await stopwatch.lap()
     show_stop((watched_ms / watched_year_ms).to_int_clamped())
   }
 }
@@ -204,54 +200,13 @@ pub fn resume(click: PointerEvent?) {
   stored.save_unfinished(@played)
 }
 
-task pause_when_left {
-  loop {
-    await Window.wait_for(["blur", "visibilitychange"])
-    pause()
-  }
-}
-
-// A stalled frame counts as a short one, so that the pulse can't slip past unseen.
-const longest_frame_ms = 250.0
-
-task keep_time {
-  run while @screen == :menu or @screen == :playing
-  restart on @round
-
-  var last_frame = await Window.next_frame()
-  var owed_ticks = 0.0
-  while not @game.is_over() {
-    now = await Window.next_frame()
-    owed_ticks += min(now - last_frame, longest_frame_ms) / 1000.0 * F64(ticks_per_second) * speed()
-    last_frame = now
-    while owed_ticks >= 1.0 {
-      owed_ticks -= 1.0
-      tick()
-    }
-  }
-
-  if @screen == :playing { finish() }
-}
-
-fn finish() {
+pub fn finish() {
   @is_best = stored.record_score(@played)
   stored.drop_unfinished()
   @screen = :portrait
 }
 
-// The demonstration is a time-lapse, which hurries through the early years.
-fn speed() -> F64 {
-  if @screen != :menu { return stored.progress.value.pace.speed }
-  if @game.year() < 25 { 9.0 } else { 3.0 }
-}
-
-fn tick() {
-  if @screen == :menu {
-    @pilot.act(edit @demonstration)
-    _ = @demonstration.tick()
-    return
-  }
-
+pub fn tick() {
   heard = @played.now.entries.size
   @played.tick()
   ring_from(heard)
