@@ -2,6 +2,7 @@
 import icons { Icon }
 
 import ./clicks { first_click }
+import ./lookback
 import ./progress { Pace }
 import ./pulse { sweep_ticks }
 import ./session
@@ -108,7 +109,7 @@ view PauseMenu() {
     <Timeline/>
     <button
       class="primary"
-      class.alone={session.earlier_year is none}
+      class.alone={lookback.earlier_year is none}
       autofocus
       on.click={session.resume(event)}
     >

@@ -6,6 +6,7 @@ import ./game { ticks_per_month }
 import ./graphics
 import ./ground
 import ./ink { Ink }
+import ./lookback
 import ./marks
 import ./palette
 import ./scene { Scene }
@@ -43,11 +44,11 @@ fn follow_game(canvas: HTMLCanvasElement) {
   _ = scene.update_land(session.game.delta, ground.tile_count)
 
   var drawn_ticks = -1, is_land_fresh = true, now = 0.0, watered_at = -water_interval
-  var drawn_pulse = session.game.pulse, seen_jumps = session.jumps
+  var drawn_pulse = session.game.pulse, seen_jumps = lookback.jumps
   var stirs = if session.game.ticks == 0 { fresh_stirs } else { 0 }
   loop {
-    if session.jumps != seen_jumps {
-      (seen_jumps, is_land_fresh, stirs) = (session.jumps, false, 0)
+    if lookback.jumps != seen_jumps {
+      (seen_jumps, is_land_fresh, stirs) = (lookback.jumps, false, 0)
     }
 
     // A move shows in the pulse, even if the game is paused before its next tick.
@@ -82,7 +83,7 @@ fn draw(canvas: HTMLCanvasElement, pen: CanvasRenderingContext2D, scene: Scene) 
   scene.draw(pen, session.game.delta)
   ink = Ink { pen, pixel: chart.width / F64(max(canvas.client_width, 240)) }
   marks.draw_islands(ink, session.game)
-  if session.screen == :menu or session.watch.running or session.game.is_over() { return }
+  if session.screen == :menu or lookback.watch.running or session.game.is_over() { return }
   marks.draw_ripples(ink, session.game, session.entries)
   marks.draw_play(ink, session.game)
 }

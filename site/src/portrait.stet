@@ -10,6 +10,7 @@ import ./clicks { first_click }
 import ./coast { Coast, coasts }
 import ./dashboard { Goals, Logbook, Water }
 import ./graphics
+import ./lookback
 import ./palette { Bands }
 import ./scene { Scene }
 import ./session
@@ -57,7 +58,7 @@ action save() {
 }
 
 pub view Portrait() {
-  live is_present = session.earlier_year is none
+  live is_present = lookback.earlier_year is none
 
   <div
     class="portrait"
@@ -102,12 +103,14 @@ pub view Results() {
   </hgroup>
   <div class="past">
     <Timeline/>
-    <button on.click={session.watch()}><Icon name={icons.play}/>"Watch it grow"</button>
+    <button on.click={lookback.watch(session.played.present_stop())}>
+      <Icon name={icons.play}/>"Watch it grow"
+    </button>
     <PlayFromYear/>
   </div>
-  if session.earlier_year is not none { <Water/> }
+  if lookback.earlier_year is not none { <Water/> }
   <Goals/>
-  if session.earlier_year is not none { <Logbook/> }
+  if lookback.earlier_year is not none { <Logbook/> }
   <div class="picture">
     <div class="segmented" role="group" aria-label="Colors">
       for choice in Bands.all {

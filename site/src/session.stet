@@ -5,9 +5,9 @@ import ./chimes
 import ./clicks { FirstClick }
 import ./coast { Coast, coasts }
 import ./demonstration
-import ./frames
 import ./game { last_tick, ticks_per_year }
 import ./history { History, Move, Moves }
+import ./lookback
 import ./lull
 import ./progress { Score, Unfinished }
 import ./stored
@@ -19,34 +19,27 @@ pub var screen = Screen.menu
 // The player's game.
 pub var played = History(coasts[0])
 
-// The year whose start is being looked at. It's none at the present.
-pub var earlier_year: Int? = none
-const watched_year_ms = 100.0
-
 // What the map and the panel show.
-pub live game = match (@screen, @earlier_year) {
+pub live game = match (@screen, lookback.earlier_year) {
   (:menu, _) => demonstration.game
   (_, some(year)) => @played.start_of(year).game
   (_, none) => @played.now.game
 }
 
-pub live entries = match @earlier_year {
+pub live entries = match lookback.earlier_year {
   some(year) => @played.start_of(year).entries
   none => @played.now.entries
 }
 
-// This counts the games, so that whatever draws one can tell when to start afresh.
+// This counts the games that have been opened. Each gets a new map and a new clock, and going back
+// within one doesn't count.
 pub var round = 0
-
-// This counts the times that the game on show has jumped to another time.
-pub var jumps = 0
 
 // Whether the game on the results screen is the player's best on its coast.
 pub var is_best = false
 
 fn open(next: Screen) {
-  watch.stop()
-  @earlier_year = none
+  lookback.end()
   @round += 1
   @screen = next
 }
@@ -134,44 +127,18 @@ pub fn press_fork_button(press: PointerEvent) {
 
 pub fn take_back() {
   if @played.last_fork() is none { return }
-  @earlier_year = none
+  lookback.jump_to_present()
   @played.take_back()
-  @jumps += 1
   pause()
   stored.save_unfinished(@played)
 }
 
 pub fn click_take_back(_: FirstClick) { take_back() }
 
-fn show_stop(stop: Int) {
-  @earlier_year = if stop < @played.present_stop() { stop } else { none }
-}
-
-pub fn look_at(stop: Int) {
-  watch.stop()
-  show_stop(stop)
-  @jumps += 1
-}
-
-// Runs a finished game's timeline from its start.
-pub action watch() {
-  restart if running
-
-  claim never uses chimes.ring
-
-  show_stop(0)
-  @jumps += 1
-  var stopwatch = await frames.start_stopwatch(), watched_ms = 0.0
-  while @earlier_year is not none {
-    watched_ms += await stopwatch.lap()
-    show_stop((watched_ms / watched_year_ms).to_int_clamped())
-  }
-}
-
+// The map already shows that year, so there's no jump.
 pub fn play_from(year: Int, click: FirstClick) {
   lull.begin(:play, click.event)
-  watch.stop()
-  @earlier_year = none
+  lookback.end()
   @played.go_back_to_year(year)
   @screen = :playing
   stored.save_unfinished(@played)
@@ -193,7 +160,7 @@ pub fn pause() {
 pub fn resume(click: PointerEvent?) {
   if click is some(event) { lull.begin(:resume, event) }
   if @screen != :paused { return }
-  if @earlier_year is not none { look_at(@played.present_stop()) }
+  if lookback.earlier_year is not none { lookback.jump_to_present() }
   @screen = :playing
 
   // Another tab's game may have taken this one's place.

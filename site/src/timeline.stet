@@ -1,12 +1,13 @@
 // The slider that looks back through a game's years, and the button that plays on from one.
 import ./clicks { first_click }
 import ./game { years }
+import ./lookback
 import ./session
 
 pub view Timeline() {
   live present = session.played.present_stop()
-  live stop: Int = session.earlier_year else @present
-  live words = match session.earlier_year {
+  live stop: Int = lookback.earlier_year else @present
+  live words = match lookback.earlier_year {
     some(year) => "{year}"
     none => if session.played.now.game.is_over() { "{years}" } else { "now" }
   }
@@ -20,14 +21,14 @@ pub view Timeline() {
       max={@present}
       value={@stop}
       aria-valuetext={@words}
-      on.input={session.look_at(value)}
+      on.input={lookback.jump_to(value, session.played.present_stop())}
     />
     <b aria-hidden="true">{@words}</b>
   </div>
 }
 
 pub view PlayFromYear() {
-  if session.earlier_year is some(year) {
+  if lookback.earlier_year is some(year) {
     <button on.click={session.play_from(year, first_click(event) else return)}>
       "Play from year {year}"
     </button>
