@@ -6,6 +6,7 @@ import ./clicks { first_click }
 import ./coast { Coast, coasts }
 import ./daily
 import ./game { ticks_per_year }
+import ./reopening
 import ./session
 import ./stored
 
@@ -46,7 +47,7 @@ pub view Menu() {
       <button
         class="primary"
         autofocus
-        on.click={await session.continue_game(coast, unfinished, event)}
+        on.click={await reopening.continue_game(coast, unfinished, event)}
       >
         <Icon name={icons.history}/>
         "Continue {coast.name}, year {unfinished.ticks / ticks_per_year}"
@@ -93,7 +94,7 @@ view CoastRow(coast: Coast, is_chosen: Bool) {
     </button>
     if is_chosen { <p>{coast.blurb}</p> }
     if is_chosen and @best is some(best) and best.moves is not none {
-      <button class="small see-best" on.click={await session.see_best(coast, best)}>
+      <button class="small see-best" on.click={await reopening.see_best(coast, best)}>
         "See your best"
       </button>
     }

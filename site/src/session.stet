@@ -1,15 +1,12 @@
 // The page's state: which screen is showing, the game on it, and the clock that drives that.
-import widgets/toasts
-
 import ./chimes
 import ./clicks { FirstClick }
 import ./coast { Coast, coasts }
 import ./demonstration
-import ./game { last_tick, ticks_per_year }
-import ./history { History, Move, Moves }
+import ./game { ticks_per_year }
+import ./history { History, Move }
 import ./lookback
 import ./lull
-import ./progress { Score, Unfinished }
 import ./stored
 
 pub type Screen = menu | playing | paused | portrait
@@ -59,51 +56,15 @@ fn begin(coast: Coast, cause: lull.Cause, click: FirstClick) {
   stored.save_unfinished(@played)
 }
 
-// A whole game takes a second or so to grow, so the page gets a turn after each few years. It's
-// none if one of the moves can't be made.
-fn replay(coast: Coast, moves: Moves, ticks: Int) -> History? {
-  var regrown = History(coast)
-  loop {
-    regrown.follow(moves, min(regrown.ticks() + 5 * ticks_per_year, ticks))
-    if regrown.ticks() == ticks { break }
-    await sleep(1ms)
-  }
-
-  if regrown.moves == moves { regrown } else { none }
-}
-
-pub fn continue_game(coast: Coast, unfinished: Unfinished, click: PointerEvent) {
-  lull.begin(:continue_game, click)
-  asked_in = @round
-  found = await replay(coast, unfinished.moves, unfinished.ticks)
-
-  // The player may have chosen something else meanwhile.
-  if @round != asked_in { return }
-  @played = found else {
-    stored.drop_unfinished()
-    toasts.show("That game was damaged, and can't be continued.", kind: :error)
-    return
-  }
-
+pub fn open_paused(take unfinished: History) {
+  @played = unfinished
   open(:paused)
 }
 
-pub fn see_best(coast: Coast, best: Score) {
-  asked_in = @round
-  found = if best.read_moves() is some(moves) {
-    await replay(coast, moves, last_tick)
-  } else {
-    none
-  }
-
-  if @round != asked_in { return }
-  if take found is some(finished) and best.is_earned_by(finished.now.game) {
-    @played = finished
-    @is_best = true
-    open(:portrait)
-  } else {
-    toasts.show("That game was damaged, and can't be shown. It still counts.", kind: :error)
-  }
+pub fn open_best(take finished: History) {
+  @played = finished
+  @is_best = true
+  open(:portrait)
 }
 
 fn make(move: Move) {
