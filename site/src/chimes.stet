@@ -2,6 +2,8 @@
 import browser
 
 import ./game { News }
+import ./logbook { Entry }
+import ./stored
 
 data Note { hertz: F64, delay: F64 = 0.0, seconds: F64 = 1.1, volume: F64 = 0.1 }
 
@@ -40,7 +42,13 @@ fn notes_for(news: News) -> List<Note> {
   }
 }
 
-pub fn ring(news: News) {
+// Rings for these entries of the logbook, unless the sound is off.
+pub fn ring(entries: [Entry]) {
+  if not stored.progress.value.has_sound { return }
+  for entry in entries { strike(entry.news) }
+}
+
+fn strike(news: News) {
   if @audio is none and window.supports("AudioContext") { @audio = AudioContext() }
   context = @audio else return
   for note in notes_for(news) {

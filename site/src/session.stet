@@ -1,4 +1,4 @@
-// The page's state: which screen is showing, the game on it, and the clock that drives that.
+// Which screen is showing, the game on it, and what the player can do to those.
 import ./chimes
 import ./clicks { FirstClick }
 import ./coast { Coast, coasts }
@@ -67,11 +67,27 @@ pub fn open_best(take finished: History) {
   open(:portrait)
 }
 
+// Plays on, and rings a chime for each thing that this adds to the logbook.
+fn play_aloud(step: fn(edit History)) {
+  heard = @played.now.entries.size
+  step(edit @played)
+  chimes.ring(@played.now.entries[heard..])
+}
+
+pub fn tick() {
+  play_aloud(played => played.tick())
+  if @played.ticks() % ticks_per_year == 0 { stored.save_unfinished(@played) }
+}
+
+pub fn finish() {
+  @is_best = stored.record_score(@played)
+  stored.drop_unfinished()
+  @screen = :portrait
+}
+
 fn make(move: Move) {
   if @screen != :playing { return }
-  heard = @played.now.entries.size
-  @played.make(move)
-  ring_from(heard)
+  play_aloud(played => played.make(move))
   stored.save_unfinished(@played)
 }
 
@@ -105,11 +121,6 @@ pub fn play_from(year: Int, click: FirstClick) {
   stored.save_unfinished(@played)
 }
 
-fn ring_from(first_entry: Int) {
-  if not stored.progress.value.has_sound { return }
-  for entry in @played.now.entries[first_entry..] { chimes.ring(entry.news) }
-}
-
 pub fn pause() {
   if @screen != :playing { return }
   @screen = :paused
@@ -126,17 +137,4 @@ pub fn resume(click: PointerEvent?) {
 
   // Another tab's game may have taken this one's place.
   stored.save_unfinished(@played)
-}
-
-pub fn finish() {
-  @is_best = stored.record_score(@played)
-  stored.drop_unfinished()
-  @screen = :portrait
-}
-
-pub fn tick() {
-  heard = @played.now.entries.size
-  @played.tick()
-  ring_from(heard)
-  if @played.ticks() % ticks_per_year == 0 { stored.save_unfinished(@played) }
 }
