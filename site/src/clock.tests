@@ -1,6 +1,6 @@
 import test_tabs { css, wait }
 
-import ./helpers { at_menu, offered, played_to, reload, stored_unfinished, unfinished_json }
+import ./helpers { at_menu, offer, played_to, reload, stored_unfinished, unfinished_json }
 
 with test_tabs
 
@@ -19,7 +19,7 @@ test "the game stands still while it's paused, and pauses when the tab is left" 
   tab = played_to("Heron Bay", [], 54)
   tab.press("p")
   wait(3s)
-  expect offered(tab) == ["28", "72"]
+  expect offer(tab) == ["28", "72"]
   tab.click("Resume")
   expect not tab.is_visible("Paused") and tab.is_focused("Fork")
   tab.hide()
@@ -31,7 +31,7 @@ test "a frame that takes a whole second counts as a quarter of one" {
   tab = played_to("Heron Bay", [], 0)
   tab.set_frame_rate(1)
   wait(3s)
-  expect offered(tab) == ["19", "81"]
+  expect offer(tab) == ["19", "81"]
   tab.press("p")
   expect stored_unfinished(tab) == unfinished_json("Heron Bay", [], 45)
 }

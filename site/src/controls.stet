@@ -10,11 +10,10 @@ import ./stored
 import ./timeline { PlayFromYear, Timeline }
 
 pub view Moves() {
-  live split = session.game.offer()
+  live offer = session.game.offer()
   live is_paused = session.screen == :paused
-  live is_risky =
-    not @is_paused and @split is some(offered) and session.game.would_stop_ships(offered)
-  live swept = if @split is not none and session.game.pulse.moment() is some(moment) {
+  live is_risky = not @is_paused and @offer is some(offer) and session.game.would_stop_ships(offer)
+  live swept = if @offer is not none and session.game.pulse.moment() is some(moment) {
     F64(moment) * 100.0 / F64(sweep_ticks - 1)
   } else {
     0.0
@@ -26,7 +25,7 @@ pub view Moves() {
     <button
       id="fork"
       class="fork plain"
-      class.ready={@split is not none}
+      class.ready={@offer is not none}
       class.risky={@is_risky}
       aria-label="Fork"
       disabled={@is_paused}
@@ -36,11 +35,11 @@ pub view Moves() {
     >
       <span class="sweep" style.width="{@swept}%"></span>
       <b class="share left">
-        if @split is some(offered) { "{offered.left}" }
+        if @offer is some(offer) { "{offer.left}" }
       </b>
       <span class="verb">"Fork" <small>{advice(@is_risky)}</small></span>
       <b class="share right">
-        if @split is some(offered) { "{offered.right}" }
+        if @offer is some(offer) { "{offer.right}" }
       </b>
     </button>
     <button class="pass" disabled={@is_paused} on.click={session.pass()}>

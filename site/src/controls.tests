@@ -1,17 +1,17 @@
 import test_tabs { BrowserTab, css, role, wait }
 
-import ./helpers { at_menu, logbook, offered, played_to, run_between, run_for, water }
+import ./helpers { at_menu, logbook, offer, played_to, run_between, run_for, water }
 
 with test_tabs
 
 // The pulse takes 27 ticks to arrive, and 96 to offer each share from 1 unit up.
 test "the split on offer sweeps from left to right once the pulse has arrived" {
   tab = played_to("Heron Bay", [], 18)
-  expect offered(tab).is_empty() and tab.is_visible("the pulse is coming")
+  expect offer(tab).is_empty() and tab.is_visible("the pulse is coming")
   run_between(tab, 18, 54)
-  expect offered(tab) == ["28", "72"]
+  expect offer(tab) == ["28", "72"]
   run_between(tab, 54, 102)
-  expect offered(tab) == ["78", "22"]
+  expect offer(tab) == ["78", "22"]
 }
 
 test "Space, the map, the button and Enter each fork once, by just the split that's on offer" {
@@ -41,15 +41,15 @@ test "the Fork button shows a sweep's last split for 12 more ticks, and then a p
   tab = played_to("Heron Bay", [], 122)
   full = tab.bounding_box(css(".sweep"))
   for tick in 122..135 {
-    expect offered(tab) == ["98", "2"] and tab.is_visible("now, to split like this")
+    expect offer(tab) == ["98", "2"] and tab.is_visible("now, to split like this")
     expect tab.bounding_box(css(".sweep")) == full
     run_between(tab, tick, tick + 1)
   }
 
-  expect offered(tab) == [] and tab.is_visible("the pulse is coming")
+  expect offer(tab) == [] and tab.is_visible("the pulse is coming")
   tab.press("space")
   run_between(tab, 135, 150)
-  expect water(tab) == ["100"] and offered(tab) == ["1", "99"]
+  expect water(tab) == ["100"] and offer(tab) == ["1", "99"]
 }
 
 test "Space, the map and the button each make a late fork, and just one" {
@@ -63,7 +63,7 @@ test "Space, the map and the button each make a late fork, and just one" {
 
   expect water(tab) == ["98", "2"] and logbook(tab) == ["Year 1 100 units forked into 98 and 2."]
   run_between(tab, press, arrival)
-  expect offered(tab) == ["1", "97"]
+  expect offer(tab) == ["1", "97"]
 }
 
 test "a pass in the slack does nothing, and leaves the split on offer" {
@@ -76,16 +76,16 @@ test "a pass in the slack does nothing, and leaves the split on offer" {
 
 test "the Fork button warns that a late split would stop the ships" {
   tab = played_to("Ochre Gulf", [75, 150, 234], 610)
-  expect offered(tab) == ["29", "1"] and tab.is_visible("would stop the ships")
+  expect offer(tab) == ["29", "1"] and tab.is_visible("would stop the ships")
   tab.press("space")
   expect water(tab) == ["25", "25", "29", "1", "20"]
 }
 
 test "a late split is offered even when the next mouth has one unit" {
   tab = played_to("Heron Bay", [27], 275)
-  expect offered(tab) == ["97", "2"] and tab.is_visible("now, to split like this")
+  expect offer(tab) == ["97", "2"] and tab.is_visible("now, to split like this")
   run_between(tab, 275, 285)
-  expect offered(tab) == [] and tab.is_visible("one unit can't be split")
+  expect offer(tab) == [] and tab.is_visible("one unit can't be split")
 }
 
 test "a press that's early, repeated, held down or made while paused forks nothing" {
@@ -100,7 +100,7 @@ test "a press that's early, repeated, held down or made while paused forks nothi
   run_between(tab, 54, 108)
   tab.key_repeat(key)
   tab.key_up(key)
-  expect water(tab) == ["28", "72"] and offered(tab) == ["8", "20"]
+  expect water(tab) == ["28", "72"] and offer(tab) == ["8", "20"]
 
   tab.press("p")
   for button in ["Fork", "Pass"] {
@@ -109,7 +109,7 @@ test "a press that's early, repeated, held down or made while paused forks nothi
     tab.pointer_up()
   }
 
-  expect water(tab) == ["28", "72"] and offered(tab) == ["8", "20"]
+  expect water(tab) == ["28", "72"] and offer(tab) == ["8", "20"]
 
   // Pressing a disabled button hasn't cost the page its keys.
   tab.press("p")

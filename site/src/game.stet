@@ -75,7 +75,7 @@ pub fn Game.visited(self) -> read Mouth { @delta.river.mouths[@pulse.at] }
 pub fn Game.target(self) -> read Mouth { @delta.river.mouths[@pulse.target()] }
 
 // The split that the needle is at.
-pub fn Game.split(self) -> Split? {
+pub fn Game.needle_split(self) -> Split? {
   claim never panics
   claim (result is not none)
     == (not @is_over() and @pulse.phase == :sweeping and @visited().flow >= 2)
@@ -223,7 +223,7 @@ pub fn Game.tick(edit self) -> List<News> {
   }
 
   if @is_over() { return [] }
-  @pulse.tick(@mouths().size, has_split: @split() is not none)
+  @pulse.tick(@mouths().size, has_split: @needle_split() is not none)
   prove has_slack_left(slack_due(old @pulse, old @mouths()), @pulse, old @mouths(), none)
   @ticks += 1
   if @ticks % ticks_per_month != 0 { return [] }

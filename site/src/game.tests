@@ -53,7 +53,7 @@ const heron_bay = coasts[0]
 const ochre_gulf = coasts[3]
 
 fn run_to(edit game: Game, ticks: Int) { _ = run(edit game, ticks - game.ticks) }
-fn offered(game: Game) -> (Int, Int)? { game.offer().map(split => (split.left, split.right)) }
+fn offer(game: Game) -> (Int, Int)? { game.offer().map(split => (split.left, split.right)) }
 
 fn forked_at(coast: Coast, presses: [Int], until: Int) -> Game {
   var game = Game(coast)
@@ -69,21 +69,21 @@ fn forked_at(coast: Coast, presses: [Int], until: Int) -> Game {
 test "a sweep's last split stays on offer for 12 ticks, with no needle, and delays nothing" {
   var game = forked_at(heron_bay, [], 122)
   for tick in 122..150 {
-    expect offered(game) == if tick <= 134 { (98, 2) } else { none }
-    expect (game.split() is none) == (tick > 122)
+    expect offer(game) == if tick <= 134 { (98, 2) } else { none }
+    expect (game.needle_split() is none) == (tick > 122)
     if tick >= 135 { expect game.fork() is none }
     _ = game.tick()
   }
 
-  expect offered(game) == (1, 99)
+  expect offer(game) == (1, 99)
 }
 
 test "after a late fork the pulse sets out afresh" {
   (press, arrival) = each((123, 150), (134, 161))
   var game = forked_at(heron_bay, [press], arrival - 1)
-  expect flows(game) == [98, 2] and offered(game) is none
+  expect flows(game) == [98, 2] and offer(game) is none
   _ = game.tick()
-  expect offered(game) == (1, 97)
+  expect offer(game) == (1, 97)
 }
 
 test "a late fork splits the mouth that the pulse has left, and the pulse goes past both branches" {
@@ -92,9 +92,9 @@ test "a late fork splits the mouth that the pulse has left, and the pulse goes p
     each((205, [49, 1, 50], 232, 2, some([50, 50]), 73), (330, [50, 49, 1], 357, 0, none, 76))
 
   var game = forked_at(heron_bay, [75, press], arrival - 1)
-  expect flows(game) == forked and offered(game) is none
+  expect flows(game) == forked and offer(game) is none
   _ = game.tick()
-  expect offered(game) == (1, 49) and game.pulse.at == at
+  expect offer(game) == (1, 49) and game.pulse.at == at
   run_to(edit game, last_tick)
   expect game.square_km() == square_km
   if ending is some(mouths) { expect flows(game) == mouths }
@@ -117,7 +117,7 @@ test "there's no slack after a mouth of one unit, even if it gains water just th
   var game = forked_at(heron_bay, [27], 155)
   expect game.fork() is none and flows(game) == [1, 99]
   run_to(edit game, 177)
-  expect offered(game) == (1, 98)
+  expect offer(game) == (1, 98)
 
   game = forked_at(ochre_gulf, [150, 395, 669], 1529)
   expect flows(game) == [1, 97, 1, 1] and game.pulse.at == 2 and game.pulse.ticks == 95
@@ -137,7 +137,7 @@ test "a pass during the slack does nothing, and doesn't end it" {
 test "a late split's warning is about the mouth that it would fork" {
   set_time_limit(2m)
   var game = forked_at(ochre_gulf, [75, 150, 234], 610)
-  expect flows(game) == [25, 25, 30, 20] and offered(game) == (29, 1)
+  expect flows(game) == [25, 25, 30, 20] and offer(game) == (29, 1)
   expect game.would_stop_ships(Split { left: 29, right: 1 })
   _ = game.fork()
   expect flows(game) == [25, 25, 29, 1, 20]
@@ -149,13 +149,13 @@ test "a late split's warning is about the mouth that it would fork" {
 
   // Here the pulse is making for the only deep mouth, which a press would leave alone.
   earlier = forked_at(ochre_gulf, [75, 150, 234], 858 + 123)
-  expect earlier.visited().flow == 30 and offered(earlier) == (24, 1)
+  expect earlier.visited().flow == 30 and offer(earlier) == (24, 1)
   expect not earlier.would_stop_ships(Split { left: 24, right: 1 })
 }
 
 test "the slack ends if its own mouth chokes, and doesn't pass to another" {
   var game = forked_at(ochre_gulf, [each(1110, 1116)], 2099)
-  expect flows(game) == [98, 2] and offered(game) == (1, 1)
+  expect flows(game) == [98, 2] and offer(game) == (1, 1)
   _ = game.tick()
   expect flows(game) == [100] and game.fork() is none
 }
@@ -170,8 +170,8 @@ test "when another mouth chokes, the slack keeps its mouth and its 12 ticks, and
   )
 
   var game = forked_at(ochre_gulf, presses, choke - 1)
-  expect offered(game) == before and game.tick().any(news => news is :choked(_))
-  expect offered(game) == after
+  expect offer(game) == before and game.tick().any(news => news is :choked(_))
+  expect offer(game) == after
   run_to(edit game, last_chance)
   var missed = copy game
   _ = missed.tick()
@@ -183,7 +183,7 @@ test "the slack ends with the game" {
   var game = forked_at(heron_bay, [], 60)
   game.pass()
   run_to(edit game, last_tick - 1)
-  expect game.split() is none and offered(game) == (98, 2)
+  expect game.needle_split() is none and offer(game) == (98, 2)
   _ = game.tick()
   expect game.fork() is none
 }
@@ -195,7 +195,7 @@ test "a press forks the needle's mouth, or else one whose sweep has just ended" 
   set_time_limit(3m)
   var game = Game(ochre_gulf), chance = random.new(seed), swept: Swept? = none
   while game.year() < 50 {
-    (mouths, needle) = (game.mouths().list(), game.split())
+    (mouths, needle) = (game.mouths().list(), game.needle_split())
     var at = game.pulse.at, expected = needle
     if swept is some(last)
         and game.ticks <= last.tick + 12
@@ -250,7 +250,7 @@ test "once the port has closed, no split is said to stop the ships" {
   var game = game_with(100)
   _ = run(edit game, travel_ticks)
   _ = game.fork()
-  while game.mouths().size > 1 or game.split() is none { _ = game.tick() }
+  while game.mouths().size > 1 or game.needle_split() is none { _ = game.tick() }
   expect game.is_navigable() and not game.is_port_open()
   expect not game.would_stop_ships(Split { left: 50, right: 50 })
 }
@@ -321,7 +321,8 @@ test "when a mouth chokes, a sweep of any other mouth goes on undisturbed" {
 fn play_eagerly(edit game: Game, seed: Int) -> List<News> {
   var chance = random.new(seed), news = List<News>(), moment = 48
   while not game.is_over() {
-    if game.pulse.phase == :sweeping and (game.pulse.ticks == moment or game.split() is none) {
+    if game.pulse.phase == :sweeping
+        and (game.pulse.ticks == moment or game.needle_split() is none) {
       if chance.below(8) == 0 or game.fork() is none { game.pass() }
       moment = chance.below(60)
     }

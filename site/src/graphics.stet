@@ -4,8 +4,8 @@ import browser
 // Each canvas on the page has this count in its key, so that any loss replaces it with a new one.
 pub var losses = 0
 
-// A canvas is watched for as long as the task that asks.
-pub fn watch(canvas: HTMLCanvasElement) { canvas.on_contextlost(_ => @losses += 1) }
+// This goes on for as long as the task that asks.
+pub fn count_losses_of(canvas: HTMLCanvasElement) { canvas.on_contextlost(_ => @losses += 1) }
 
 pub fn hidden_canvas(width: F64, height: F64) -> OffscreenCanvas {
   canvas = OffscreenCanvas(width, height)

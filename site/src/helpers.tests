@@ -93,7 +93,7 @@ pub fn run_between(tab: BrowserTab, from: Int, to: Int) {
 // Lets this many ticks pass in a game whose clock has just been started.
 pub fn run_for(tab: BrowserTab, ticks: Int) { run_between(tab, 0, ticks) }
 
-pub fn offered(tab: BrowserTab) -> List<Text> { tab.texts(css(".ready .share")) }
+pub fn offer(tab: BrowserTab) -> List<Text> { tab.texts(css(".ready .share")) }
 pub fn water(tab: BrowserTab) -> List<Text> { tab.texts(css(".water li")) }
 pub fn logbook(tab: BrowserTab) -> List<Text> { tab.texts(css(".logbook li")) }
 pub fn figures(tab: BrowserTab) -> List<Text> { tab.texts(css(".goals b")) }

@@ -2,7 +2,7 @@
 import test_tabs { css, wait }
 
 import ./helpers {
-  at_menu, offered, phone, played_out, played_to, press_with, reopen, unfinished_json, water,
+  at_menu, offer, phone, played_out, played_to, press_with, reopen, unfinished_json, water,
 }
 
 with test_tabs
@@ -12,12 +12,12 @@ const live_map = css(".map")
 test "a double click on Resume forks nothing, and a later press on the map does" {
   tab = played_to("Heron Bay", [], 75)
   tab.press("p")
-  expect offered(tab) == ["50", "50"]
+  expect offer(tab) == ["50", "50"]
   tab.set_frame_rate(10)
   tab.double_click("Resume")
   expect not tab.is_visible("Paused") and water(tab) == ["100"]
   wait(600ms)
-  shown = offered(tab)
+  shown = offer(tab)
   tab.click(live_map)
   expect shown.size == 2 and water(tab) == shown
 }
@@ -31,7 +31,7 @@ test "a second click on Start over forks nothing at the brisk pace" {
   // The 36th tick is due at just 300 ms, where rounding could leave it out.
   tab.set_frame_rate(1000)
   wait(301ms)
-  expect offered(tab) == ["10", "90"]
+  expect offer(tab) == ["10", "90"]
   tab.pointer_down()
   tab.pointer_up()
   expect water(tab) == ["100"]
@@ -55,7 +55,7 @@ test "the map ignores presses for just half a second after a button that lay ove
 
   // At some paces the pulse is still on its way, and then there's nothing to fork.
   wait(20ms)
-  shown = offered(tab)
+  shown = offer(tab)
   press_with(tab, is_finger, live_map)
   expect water(tab) == if shown.is_empty() { ["100"] } else { shown }
 }
@@ -89,7 +89,7 @@ test "just after Play is tapped, the map and the Fork button fork nothing, but S
   tab.set_frame_rate(20)
   tab.tap("Play Heron Bay")
   wait(300ms)
-  shown = offered(tab)
+  shown = offer(tab)
   for target in [css(".map"), "Fork"] { tab.tap(target) }
   tab.finger_down("Fork", 8.0, 8.0)
   tab.finger_up()
@@ -97,7 +97,7 @@ test "just after Play is tapped, the map and the Fork button fork nothing, but S
 
   way = each("space", css(".map"), "Fork")
   if way != "space" { wait(210ms) }
-  later = offered(tab)
+  later = offer(tab)
   if way == "space" { tab.press(way) } else { tab.tap(way) }
   expect water(tab) == later
 }
@@ -112,7 +112,7 @@ test "just after Play from year is tapped, the map and the Fork button fork noth
   for target in [css(".map"), "Fork"] { tab.tap(target) }
   expect water(tab) == ["100"]
   wait(100ms)
-  shown = offered(tab)
+  shown = offer(tab)
   tab.tap("Fork")
   expect water(tab) == shown
 }
@@ -142,7 +142,7 @@ test "a second click forks nothing where scrolling brings the Fork button under 
   expect tab.bounding_box(button).overlaps(fork)
   tab.click(button)
   wait(300ms)
-  expect tab.bounding_box("Fork") == fork and offered(tab).size == 2
+  expect tab.bounding_box("Fork") == fork and offer(tab).size == 2
   tab.pointer_down()
   tab.pointer_up()
   expect water(tab) == ["100"]
@@ -158,7 +158,7 @@ test "just after Start over the Fork button works, and so does the map if Enter 
 
   // The 30th tick is due at just 250 ms, where rounding could leave it out.
   wait(250ms)
-  shown = offered(tab)
+  shown = offer(tab)
   expect shown.size == 2
   tab.click(live_map)
   if is_clicked {
@@ -174,7 +174,7 @@ test "the half second after Continue goes on when the game is resumed with P" {
   reopen(tab, "Continue Heron Bay, year 1")
   tab.press("p")
   for target in [live_map, "Fork"] { tab.click(target) }
-  expect water(tab) == ["100"] and offered(tab) == ["50", "50"]
+  expect water(tab) == ["100"] and offer(tab) == ["50", "50"]
   wait(250ms)
   tab.click(live_map)
   expect water(tab) == ["65", "35"]

@@ -40,7 +40,7 @@ data Instant { ticks: Int, pulse: Pulse }
 
 // Draws each frame in which there's something new to show.
 fn follow_game(canvas: HTMLCanvasElement) {
-  graphics.watch(canvas)
+  graphics.count_losses_of(canvas)
   pen = canvas.get_context("2d") else return
   _ = fit(canvas)
   var backdrop = Backdrop(session.game, if canvas.width > widest_for_coarse_land { 2 } else { 1 })

@@ -6,7 +6,7 @@ import ./coast { Island, coasts }
 import ./game { Game, Split }
 import ./marks
 import ./helpers {
-  Device, at_menu, color, is_sea, offered, played_out, played_to, reopen, run_between, true_scale,
+  Device, at_menu, color, is_sea, offer, played_out, played_to, reopen, run_between, true_scale,
   unfinished_json,
 }
 
@@ -57,7 +57,7 @@ test "a red cross ends a branch's dotted line just when it's forecast to choke" 
   (ticks, share, left_chokes, right_chokes) =
     each((273, 1, true, false), (75, 50, false, false), (983, 98, false, true))
   tab = played_to("Heron Bay", [], ticks, device: true_scale)
-  expect offered(tab) == ["{share}", "{100 - share}"]
+  expect offer(tab) == ["{share}", "{100 - share}"]
 
   (left, right) = game_at(ticks).delta.forecast_fork(0, share, 360)
   for (forecast, chokes) in [(left, left_chokes), (right, right_chokes)] {
@@ -89,7 +89,7 @@ test "the needle writes each share on its own branch's side, whichever way the m
   tab = played_to("Heron Bay", [], 0, device: true_scale)
   var game = game_at(45)
   run_between(tab, 0, 45)
-  expect offered(tab) == ["19", "81"]
+  expect offer(tab) == ["19", "81"]
   check_shares(tab, game.delta.tip_of(game.visited()).position, 0.0)
 
   tab.press("space")
@@ -97,7 +97,7 @@ test "the needle writes each share on its own branch's side, whichever way the m
   run_between(tab, 45, 120)
   for _ in 45..120 { _ = game.tick() }
   tip = game.delta.tip_of(game.visited())
-  expect offered(tab) == ["10", "9"] and tip.bearing < -0.5
+  expect offer(tab) == ["10", "9"] and tip.bearing < -0.5
   check_shares(tab, tip.position, tip.bearing)
 }
 
@@ -331,7 +331,7 @@ test "a paused map is painted again, whole, when its window shrinks" {
   expect not is_sea(color(tab, bank / pixel))
     and color(tab, bank / pixel).g > color(tab, bank / pixel).r
   for at, center in marks.badge_centers(game, pixel.pow(0.65)) {
-    if game.split() is not none and at == game.pulse.at { continue }
+    if game.needle_split() is not none and at == game.pulse.at { continue }
     expect has_badge(tab, center, pixel)
   }
 }
@@ -344,7 +344,7 @@ fn has_ships(tab: BrowserTab, game: Game) -> Bool {
 test "a game that's watched as it grows has only its islands marked, until the slider is moved" {
   set_time_limit(3m)
   game = game_at(41 * 72, forks: [75, 150])
-  expect game.split() == Split { left: 18, right: 7 }
+  expect game.needle_split() == Split { left: 18, right: 7 }
   tip = game.delta.tip_of(game.visited())
   dial = tip.position + chart.direction(tip.bearing - 1.15) * 30.0
   badged = [0, 1, 2].filter(at => at != game.pulse.at)

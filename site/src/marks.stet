@@ -67,28 +67,28 @@ pub fn draw_play(ink: Ink, game: Game) {
   }
 
   claim every at, mouth in game.mouths() {
-    (at == game.pulse.at and game.split() is not none) or draw_badge(mouth: mouth) called
+    (at == game.pulse.at and game.needle_split() is not none) or draw_badge(mouth: mouth) called
   }
 
-  claim before draw_needle(_, _, split) { split == game.split() }
+  claim before draw_needle(_, _, split) { split == game.needle_split() }
 
   if game.is_navigable() and game.is_port_open() { draw_shipping(ink, game) }
-  split = game.split()
-  if split is some(offered) { draw_forecasts(ink, game, offered) }
+  needle_split = game.needle_split()
+  if needle_split is some(split) { draw_forecasts(ink, game, split) }
   centers = badge_centers(game, ink.size(1.0))
   draw_threads(ink, game, centers)
   for at, mouth in game.mouths() {
-    if split is not none and at == game.pulse.at { continue }
+    if needle_split is not none and at == game.pulse.at { continue }
 
     // The needle's neighbors fade, so that its numbers can be read.
     tip = game.delta.tip_of(mouth)
     gap = chart.distance(tip.position, game.delta.tip_of(game.visited()).position)
-    ink.set_opacity(if split is not none and gap < ink.size(60.0) { 0.35 } else { 1.0 })
+    ink.set_opacity(if needle_split is not none and gap < ink.size(60.0) { 0.35 } else { 1.0 })
     draw_badge(ink, mouth, centers[at])
   }
 
   ink.set_opacity(1.0)
-  if split is some(offered) { draw_needle(ink, game, offered) } else { draw_pulse(ink, game) }
+  if needle_split is some(split) { draw_needle(ink, game, split) } else { draw_pulse(ink, game) }
 }
 
 // A badge goes just off its tip, unless another is there, or one of the needle's numbers. Each of
@@ -106,7 +106,7 @@ pub fn badge_centers(game: Game, scale: F64) -> List<Point> {
     radius: (badge_pixels + 1.0) * scale,
   })
 
-  if game.split() is not none {
+  if game.needle_split() is not none {
     for side in [-1.0, 1.0] {
       center = share_spot(game.delta.tip_of(game.visited()), side, scale)
       labels.push(Label { center, radius: 16.0 * scale, is_fixed: true })
@@ -129,7 +129,7 @@ fn share_spot(tip: waters.Tip, side: F64, scale: F64) -> Point {
 fn draw_threads(ink: Ink, game: Game, centers: [Point]) {
   radius = ink.size(badge_pixels)
   for at, mouth in game.mouths() {
-    if game.split() is not none and at == game.pulse.at { continue }
+    if game.needle_split() is not none and at == game.pulse.at { continue }
     way = game.delta.tip_of(mouth).position - centers[at]
     if way.length() < radius * 1.5 + 4.0 { continue }
     ink.line(
@@ -212,7 +212,7 @@ fn draw_needle(ink: Ink, game: Game, split: Split) {
 
 // The faint line is where the mouth will go if it's left alone.
 fn draw_forecasts(ink: Ink, game: Game, split: Split) {
-  proved require split == game.split()
+  proved require split == game.needle_split()
 
   months = min(forecast_months, game.months_left())
   (left, right) = game.delta.forecast_fork(game.pulse.at, split.left, months)

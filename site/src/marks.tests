@@ -17,7 +17,7 @@ test "on a phone no badge covers another, or the needle's numbers, or strays far
     for at, center in centers {
       expect centers[..at].all(other => chart.distance(center, other) >= 38.0)
       expect chart.distance(center, game.delta.tip_of(game.mouths()[at]).position) < 150.0
-      if game.split() is none { continue }
+      if game.needle_split() is none { continue }
       for side in [-1.0, 1.0] {
         expect chart.distance(center, share_spot(game.delta.tip_of(game.visited()), side, scale))
           > 45.0

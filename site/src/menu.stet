@@ -12,7 +12,7 @@ import ./stored
 
 pub view Menu() {
   var today = time.date(Clock.now())
-  live offered = coasts + [daily.coast_of(@today)]
+  live todays_coasts = coasts + [daily.coast_of(@today)]
   live chosen = session.game.coast().name
   live unfinished_coast = if stored.unfinished.value is some(unfinished) {
     daily.coast_named(unfinished.coast)
@@ -21,10 +21,10 @@ pub view Menu() {
   }
 
   // An earlier day's coast stays on the list for as long as it's the chosen one.
-  live choices = if @offered.any(coast => coast.name == @chosen) {
-    @offered
+  live choices = if @todays_coasts.any(coast => coast.name == @chosen) {
+    @todays_coasts
   } else {
-    @offered + [session.game.coast()]
+    @todays_coasts + [session.game.coast()]
   }
 
   // One long sleep until midnight would end late on a device that had been asleep too.

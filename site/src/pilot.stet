@@ -18,7 +18,7 @@ pub fn Pilot.new(seed: Int = 12) -> Pilot { Pilot { whim: random.new(seed) } }
 pub fn Pilot.act(edit self, edit game: Game) {
   claim never panics
 
-  if game.split() is none {
+  if game.needle_split() is none {
     @plan = :undecided
     return
   }

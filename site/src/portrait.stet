@@ -29,7 +29,7 @@ live finished = session.played.now.game
 // This takes a second or so, which it spreads over frames to keep the page responsive.
 fn develop(canvas: HTMLCanvasElement) {
   @is_developed = false
-  graphics.watch(canvas)
+  graphics.count_losses_of(canvas)
   pen = canvas.get_context("2d") else return
   var scene = Scene(@bands.colors(), detail, 1.25)
   while not scene.update_land(@finished.delta, tiles_per_frame) { _ = await Window.next_frame() }

@@ -1,7 +1,7 @@
 import test_tabs { css, wait }
 
 import ./helpers {
-  at_menu, figures, forks_json, gulf_forks, heron_bay_best, logbook, offered, played_out, played_to,
+  at_menu, figures, forks_json, gulf_forks, heron_bay_best, logbook, offer, played_out, played_to,
   progress_json, reload, reopen, run_between, run_for, saved_picture, stored_unfinished,
   unfinished_json, water, ways_to_begin,
 }
@@ -56,9 +56,9 @@ test "a game that's left during the slack is continued with the rest of it" {
   reopen(tab, "Continue Heron Bay, year 1")
   tab.press("p")
   run_for(tab, 4)
-  expect offered(tab) == ["98", "2"]
+  expect offer(tab) == ["98", "2"]
   run_between(tab, 4, 5)
-  expect offered(tab) == []
+  expect offer(tab) == []
 }
 
 test "a day's coast can be continued after its day" {

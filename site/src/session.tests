@@ -1,6 +1,6 @@
 import test_tabs { css, wait }
 
-import ./helpers { figures, logbook, offered, played_to, run_between, run_for, water }
+import ./helpers { figures, logbook, offer, played_to, run_between, run_for, water }
 
 with test_tabs
 
@@ -17,9 +17,9 @@ test "Z or its button takes back the last fork and pauses, whether or not the ga
   // It's at tick 75, so the pulse arrives at tick 102.
   tab.press("p")
   run_for(tab, 26)
-  expect offered(tab) == []
+  expect offer(tab) == []
   run_between(tab, 26, 27)
-  expect offered(tab) == ["1", "49"]
+  expect offer(tab) == ["1", "49"]
 }
 
 test "a held Z takes back one fork, and with none left it does nothing" {
@@ -34,7 +34,7 @@ test "a held Z takes back one fork, and with none left it does nothing" {
   tab.press("p")
   run_for(tab, 75)
   tab.press("z")
-  expect not tab.is_visible("Paused") and offered(tab) == ["50", "50"]
+  expect not tab.is_visible("Paused") and offer(tab) == ["50", "50"]
 }
 
 test "the pass that sent the pulse to a fork isn't taken back with it" {
@@ -47,7 +47,7 @@ test "the pass that sent the pulse to a fork isn't taken back with it" {
   tab.press("z")
   tab.click("Resume")
   run_for(tab, 115 - 40)
-  expect water(tab) == ["100"] and offered(tab) == ["50", "50"]
+  expect water(tab) == ["100"] and offer(tab) == ["50", "50"]
 }
 
 test "taking back the fork that lost the port gives back the port, and takes back the land" {

@@ -7,7 +7,7 @@ pub data Label { center: Point, radius: F64, is_fixed: Bool = false }
 const most_nudges = 200
 
 // Labels that overlap by less than this many points are left alone.
-const slack = 1.0
+const allowed_overlap = 1.0
 
 // The pen moves words in from the map's edge, which would undo the spacing.
 fn Label.keep_on_map(edit self) {
@@ -42,7 +42,7 @@ fn nudge(labels: [Label], at: Int) -> Point {
   for other_at, other in labels {
     gap = chart.distance(label.center, other.center)
     overlap = label.radius + other.radius - gap
-    if other_at == at or overlap <= slack { continue }
+    if other_at == at or overlap <= allowed_overlap { continue }
 
     // Two in the very same place, such as a corner, each take their own way toward the open map.
     away = if gap > 0.0 {

@@ -1,6 +1,6 @@
 import test_tabs { css, wait }
 
-import ./helpers { figures, logbook, offered, played_out, played_to, run_between, run_for, water }
+import ./helpers { figures, logbook, offer, played_out, played_to, run_between, run_for, water }
 
 with test_tabs
 
@@ -10,7 +10,7 @@ test "looking back changes nothing, and playing from a year grows the same delta
   tab.press("p")
   expect tab.attribute("Year", "max") == "46" and tab.value("Year") == "46"
   expect not tab.has_text(css(".pause-menu"), "Play from")
-  present = offered(tab)
+  present = offer(tab)
   tab.type("Year", "40")
   expect figures(tab) == ["1 of 3", "100 units", "27 km²"]
   tab.press_in("Year", "left")
@@ -18,7 +18,7 @@ test "looking back changes nothing, and playing from a year grows the same delta
   expect logbook(tab) == ["Year 0 The river meets the sea."]
 
   tab.click("Resume")
-  expect tab.is_visible("Year 45 of 100") and offered(tab) == present and present.size == 2
+  expect tab.is_visible("Year 45 of 100") and offer(tab) == present and present.size == 2
   tab.press("p")
   tab.type("Year", "39")
   tab.click("Play from year 39")
