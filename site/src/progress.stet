@@ -58,7 +58,6 @@ pub fn Progress.record(edit self, coast: Str, score: Score) -> Bool {
       and (best.stars, best.square_km) >= (before.stars, before.square_km)
   }
 
-  claim @bests.get(coast) is some(best) and best.stars >= score.stars
   claim result
     == if (old @bests).get(coast) is some(best) {
       (score.stars, score.square_km) > (best.stars, best.square_km)

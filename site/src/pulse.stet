@@ -44,8 +44,6 @@ pub spec fn has_ticked(before: Pulse, after: Pulse, mouths: Int) -> Bool {
 // Only a sweep that `has_split` on offer leaves any slack.
 pub fn Pulse.tick(edit self, mouths: Size, has_split: Bool) {
   require @at < mouths
-  claim @at == old @at or (@at == (old @at + 1) % mouths and @phase == :traveling)
-
   claim has_ticked(old self, self, mouths)
 
   match @phase {
@@ -97,10 +95,13 @@ fn Slack.after_closing(self, closed: Size) -> Slack? {
 pub fn left_share(flow: Int, moment: Moment) -> Int {
   require 2 <= flow <= 100
   claim 0 < result < flow
-  claim if moment == 0 { result == 1 }
 
   // Every split has an equal part of the sweep, to within a tick.
   claim (result - 1) * 96 <= (flow - 1) * moment < result * 96
+
+  // This follows from the claim above, and is here for the prover. Without it, the proof of
+  // `History.go_back` isn't found.
+  claim if moment == 0 { result == 1 }
 
   1 + (flow - 1) * moment / sweep_ticks
 }

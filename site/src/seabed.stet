@@ -26,7 +26,6 @@ pub fn Seabed.is_land(self, cell: Int) -> Bool { @sediment[cell] >= @depth[cell]
 pub fn Seabed.is_old_land(self, cell: Int) -> Bool { @depth[cell] <= 0 }
 
 pub fn Seabed.is_new_land(self, cell: Int) -> Bool {
-  claim if result { @sediment[cell] > 0 }
   claim result == (0 < @depth[cell] <= @sediment[cell])
 
   @is_land(cell) and not @is_old_land(cell)
