@@ -37,7 +37,7 @@ test "a second click on Start over forks nothing at the brisk pace" {
   expect water(tab) == ["100"]
 }
 
-test "the map ignores presses for just half a second after a button that lay over it" {
+test "the map ignores presses for just half a second after Resume or Start over" {
   set_time_limit(5m)
   tab = played_to("Heron Bay", [], 75)
   tab.press("p")
